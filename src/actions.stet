@@ -1,0 +1,103 @@
+// The things that a board app can do to a board, and the line of text that stands for each.
+
+// A group or a parent of none is the top of the board.
+pub type Action =
+  | add_note(note: Text, group: Text?, text: Text)
+  | edit_note(note: Text, text: Text)
+  | move_note(note: Text, group: Text?)
+  | delete_note(note: Text)
+  | add_group(group: Text, parent: Text?, title: Text)
+  | rename_group(group: Text, title: Text)
+  | nest_group(group: Text, parent: Text?)
+  | remove_group(group: Text)
+  | allow(voter: Text, dots: u32)
+  | vote(voter: Text, note: Text, dots: i32)
+
+// A line that isn't an action. `expected` says what it should have been.
+pub data Malformed { expected: Text }
+
+table Verb | operands: Str {
+  note     | "ID GROUP TEXT"
+  rewrite  | "ID TEXT"
+  move     | "ID GROUP"
+  delete   | "ID"
+  group    | "ID PARENT TITLE"
+  rename   | "ID TITLE"
+  nest     | "ID PARENT"
+  ungroup  | "ID"
+  voter    | "NAME DOTS"
+  vote     | "NAME NOTE DOTS"
+}
+
+const top = "-"
+
+// The part of a line that hasn't been read yet.
+type Words { rest: Str }
+
+fn Words.next(edit self) -> Text? {
+  line = @rest.trim_start()
+  end = line.find_in(blanks) else line.size
+  word = copy line[..end]
+  @rest = line[end..]
+  if word.is_empty() { none } else { word }
+}
+
+const blanks = ascii_set_where(byte => byte.is_space())
+
+fn Words.id(edit self) -> Text? {
+  word = try @next()
+  if word == top { none } else { word }
+}
+
+// Takes all the rest of the line.
+fn Words.text(edit self) -> Text? {
+  text = copy @rest.trim()
+  @rest = ""
+  if text.is_empty() { none } else { text }
+}
+
+fn place(take word: Text) -> Text? {
+  if word == top { none } else { word }
+}
+
+fn Words.action(edit self, verb: Verb) -> Action? {
+  id = try @id()
+  action: Action = match verb {
+    :note => :add_note(id, place(try @next()), try @text())
+    :rewrite => :edit_note(id, try @text())
+    :move => :move_note(id, place(try @next()))
+    :delete => :delete_note(id)
+    :group => :add_group(id, place(try @next()), try @text())
+    :rename => :rename_group(id, try @text())
+    :nest => :nest_group(id, place(try @next()))
+    :ungroup => :remove_group(id)
+    :voter => :allow(id, try u32.of(try (try @next()).to_int()))
+    :vote => :vote(id, try @id(), try i32.of(try (try @next()).to_int()))
+  }
+
+  if @rest.is_blank() { action } else { none }
+}
+
+pub fn parse(line: Str) -> Action {
+  var words = Words { rest: line }
+  verb = Verb.from_name(words.next() else "")
+    else fail Malformed { expected: "one of {Verb.all.map(verb => verb.name).join(", ")}" }
+
+  words.action(verb) else fail Malformed { expected: "{verb.name} {verb.operands}" }
+}
+
+// Returns the line that `parse` reads as this action, so that a user can correct it and resend it.
+pub fn Action.line(self) -> Text {
+  match self {
+    :add_note(note, group, text) => "note {note} {group else top} {text}"
+    :edit_note(note, text) => "rewrite {note} {text}"
+    :move_note(note, group) => "move {note} {group else top}"
+    :delete_note(note) => "delete {note}"
+    :add_group(group, parent, title) => "group {group} {parent else top} {title}"
+    :rename_group(group, title) => "rename {group} {title}"
+    :nest_group(group, parent) => "nest {group} {parent else top}"
+    :remove_group(group) => "ungroup {group}"
+    :allow(voter, dots) => "voter {voter} {dots}"
+    :vote(voter, note, dots) => "vote {voter} {note} {dots}"
+  }
+}
