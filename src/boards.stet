@@ -1,0 +1,61 @@
+// A board, and what each action does to it.
+import ./actions { Action }
+
+pub data Note { group: Text?, text: Text }
+pub data Group { parent: Text?, title: Text }
+
+// `dots` has the voter's dots on each note, and leaves out the notes that have none.
+pub data Voter { allowance: u32 = 0, dots: Map<Text, Int> = Map() }
+
+// A board may be broken, since an app may pass through a broken state between two saves.
+pub data Board {
+  notes: Map<Text, Note> = Map(),
+  groups: Map<Text, Group> = Map(),
+  voters: Map<Text, Voter> = Map(),
+}
+
+// Why an action does harm that no later action can mend.
+pub type Misfit = no_such_note | no_such_group | overwrites_note | overwrites_group
+
+// Adding the same thing twice isn't a misfit, since an app may resend an action after a crash.
+pub fn Board.misfit(self, action: Action) -> Misfit? {
+  match action {
+    :add_note(id, _, text) => {
+      if @notes.get(id) is some(note) and note.text != text { :overwrites_note } else { none }
+    }
+    :add_group(id, _, title) => {
+      if @groups.get(id) is some(group) and group.title != title { :overwrites_group } else { none }
+    }
+    :edit_note(id, _) | :move_note(id, _) | :delete_note(id) => {
+      if @notes.has(id) { none } else { :no_such_note }
+    }
+    :rename_group(id, _) | :nest_group(id, _) | :remove_group(id) => {
+      if @groups.has(id) { none } else { :no_such_group }
+    }
+    :allow(_, _) | :vote(_, _, _) => none
+  }
+}
+
+// Does just what the action says, whether or not that breaks the board.
+pub fn Board.apply(edit self, action: Action) {
+  match action {
+    :add_note(id, group, text) => @notes[id] = Note { group, text }
+    :edit_note(id, text) => if edit @notes.get(id) is some(note) { note.text = text }
+    :move_note(id, group) => if edit @notes.get(id) is some(note) { note.group = group }
+    :delete_note(id) => {
+      @notes.swap_remove(id)
+      for _, edit voter in @voters { voter.dots.swap_remove(id) }
+    }
+    :add_group(id, parent, title) => @groups[id] = Group { parent, title }
+    :rename_group(id, title) => if edit @groups.get(id) is some(group) { group.title = title }
+    :nest_group(id, parent) => if edit @groups.get(id) is some(group) { group.parent = parent }
+    :remove_group(id) => @groups.swap_remove(id)
+    :allow(name, dots) => @voters.get_or_insert(name, Voter {}).allowance = dots
+    :vote(name, note, dots) => @voters.get_or_insert(name, Voter {}).add_dots(note, dots)
+  }
+}
+
+fn Voter.add_dots(edit self, note: Str, dots: Int) {
+  total = (@dots.get(note) else 0) + dots
+  if total == 0 { @dots.swap_remove(note) } else { @dots[note] = total }
+}
