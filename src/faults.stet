@@ -31,6 +31,22 @@ pub fn find(board: Board) -> List<Fault> {
   found
 }
 
+// Returns whether `find` would list the fault, without looking at the rest of the board. The caller
+// passes the board's `circular_groups`, since they take a while to find and seldom change.
+pub fn Fault.is_on(self, board: Board, circular: Set<Text>) -> Bool {
+  match self {
+    :lost_note(id) => board.notes.get(id) is some(note) and not is_place(board, note.group)
+    :lost_group(id) => board.groups.get(id) is some(group) and not is_place(board, group.parent)
+    :circular_group(id) => circular.has(id)
+    :impossible_dots(name, note) => {
+      board.voters.get(name) is some(voter)
+        and voter.dots.get(note) is some(dots)
+        and not are_possible(board, note, dots)
+    }
+    :overspent(name) => board.voters.get(name) is some(voter) and is_overspent(voter)
+  }
+}
+
 fn is_place(board: Board, group: Text?) -> Bool {
   if group is some(id) { board.groups.has(id) } else { true }
 }

@@ -1,6 +1,7 @@
 // Boards and actions for the tests.
 import ./actions { Action }
 import ./boards { Board }
+import ./faults { Fault }
 
 // Reads actions that are separated by semicolons.
 pub fn script(lines: Str) -> List<Action> {
@@ -13,4 +14,66 @@ pub fn board_of(lines: Str) -> Board {
   var board = Board {}
   for action in script(lines) { board.apply(action) }
   board
+}
+
+// Generated actions use few names, so that they often meet. A note, a group and a voter may share
+// one.
+pub type Name = a | b | c
+pub type Dots = Int where -2 <= it <= 3
+
+pub type Step =
+  | note(Name, Name?, Name)
+  | rewrite(Name, Name)
+  | move(Name, Name?)
+  | delete(Name)
+  | group(Name, Name?, Name)
+  | rename(Name, Name)
+  | nest(Name, Name?)
+  | ungroup(Name)
+  | voter(Name, Dots)
+  | vote(Name, Name, Dots)
+
+fn place(name: Name?) -> Str { name?.name else "-" }
+
+pub fn Step.line(self) -> Text {
+  match self {
+    :note(id, group, text) => "note {id.name} {place(group)} text {text.name}"
+    :rewrite(id, text) => "rewrite {id.name} text {text.name}"
+    :move(id, group) => "move {id.name} {place(group)}"
+    :delete(id) => "delete {id.name}"
+    :group(id, parent, title) => "group {id.name} {place(parent)} {title.name}"
+    :rename(id, title) => "rename {id.name} {title.name}"
+    :nest(id, parent) => "nest {id.name} {place(parent)}"
+    :ungroup(id) => "ungroup {id.name}"
+    :voter(name, dots) => "voter {name.name} {dots.abs()}"
+    :vote(name, note, dots) => "vote {name.name} {note.name} {dots}"
+  }
+}
+
+pub fn actions_of(steps: [Step]) -> List<Action> {
+  script(steps.map(step => step.line()).join(";"))
+}
+
+// Sound boards for generated actions to start from.
+pub table Start | lines: Str {
+  empty         | ""
+  small         | "group a - a; note a a text a; voter a 2; vote a a 1"
+  full          | "group a - a; group b a b; group c - c; note a a text a; note b b text b; note c - text c; voter a 2; voter b 3; vote a a 1; vote b b 3"
+}
+
+// The definition of the first harmful action, with a check of the whole board after every action.
+pub fn slow_first_harmful(good: Board, all: [Action]) -> Int? {
+  var board = copy good, faults_after = List<List<Fault>>(), is_misfit = List<Bool>()
+  for action in all {
+    is_misfit.push(board.misfit(action) is not none)
+    board.apply(action)
+    faults_after.push(faults.find(board))
+  }
+
+  for index, found in faults_after {
+    lasts = found.any(fault => faults_after[index..].all(later => later.has(fault)))
+    if is_misfit[index] or lasts { return index }
+  }
+
+  none
 }

@@ -1,0 +1,41 @@
+import ./samples { Start, Step, actions_of, board_of, script, slow_first_harmful }
+
+fn blame_all(good: Board, all: [Action]) -> Culprit? {
+  first_harmful(good, all, List.filled_by(all.size, index => Size(index)))
+}
+
+fn culprit_of(lines: Str) -> Culprit? {
+  blame_all(board_of("group g - G; group h g H; note n g text; voter v 1"), script(lines))
+}
+
+test "the action that began a fault is blamed, however long ago that was" {
+  expect culprit_of("note m - text; ungroup g; rewrite n new; vote v m 1")
+    == Culprit { index: 1, harm: :fault(:lost_note("n")) }
+}
+
+test "a fault that was mended blames nobody" {
+  expect culprit_of("ungroup g; move n -; nest h -") is none
+  expect culprit_of("nest g h; nest h -; vote v n 2; vote v n -1; vote v n 1")
+    == Culprit { index: 4, harm: :fault(:overspent("v")) }
+}
+
+test "the action that closed a circle is blamed, and not one that widened it" {
+  expect culprit_of("group i h I; nest g h; nest g i")?.index == 1
+}
+
+test "a misfit is blamed even though the board looks sound" {
+  expect culprit_of("move n h; note n g other")
+    == Culprit { index: 1, harm: :misfit(:overwrites_note) }
+}
+
+test "it blames the same action as a check after every step" (start: Start, steps: List<Step>) {
+  good = board_of(start.lines)
+  var all = actions_of(steps)
+
+  // Each culprit is removed in turn, since an early one would hide the rest.
+  loop {
+    expected = slow_first_harmful(good, all)
+    expect blame_all(good, all)?.index == expected
+    _ = all.remove(expected else break)
+  }
+}
