@@ -5,7 +5,8 @@ SPEC.md is a brief, so these were decided here.
 
 - **Must the board be sound after every action?** No, only when it's saved. An app may pass through
   a broken state, as when it removes a group and then moves its notes out. So an action is harmful
-  only if what it broke is still broken at the save.
+  only if what it broke stays broken until the save. A voter who goes over the allowance, comes back
+  and goes over again loses the later vote, since the first can't be told from moving a dot.
 - **Does an edit count as deliberately deleting the old text?** Yes. Adding a note under an id that
   another text has doesn't, so that's a harmful action.
 - **What depends on a harmful action?** A later action that names a note or a group that it added,

@@ -13,6 +13,36 @@ pub type Action =
   | allow(voter: Text, dots: u32)
   | vote(voter: Text, note: Text, dots: i32)
 
+// An action with its number. A board's actions are numbered from 1, in the order that they came.
+pub data Entry { number: Int, action: Action }
+
+// A note and a group may have the same id.
+pub type Item = note(Text) | group(Text)
+
+pub fn Action.adds(self) -> Item? {
+  match self {
+    :add_note(note, _, _) => :note(note)
+    :add_group(group, _, _) => :group(group)
+    else => none
+  }
+}
+
+// Returns the notes and groups that the action expects to be there already.
+pub fn Action.needs(self) -> List<Item> {
+  match self {
+    :add_note(_, group, _) | :add_group(_, group, _) => items_of(group)
+    :edit_note(note, _) | :delete_note(note) | :vote(_, note, _) => [:note(note)]
+    :move_note(note, group) => items_of(group) + [:note(note)]
+    :rename_group(group, _) | :remove_group(group) => [:group(group)]
+    :nest_group(group, parent) => items_of(parent) + [:group(group)]
+    :allow(_, _) => []
+  }
+}
+
+fn items_of(group: Text?) -> List<Item> {
+  if group is some(id) { [:group(id)] } else { [] }
+}
+
 // A line that isn't an action. `expected` says what it should have been.
 pub data Malformed { expected: Text }
 

@@ -1,5 +1,5 @@
 // Boards and actions for the tests.
-import ./actions { Action }
+import ./actions { Action, Entry }
 import ./boards { Board }
 import ./faults { Fault }
 
@@ -8,6 +8,11 @@ pub fn script(lines: Str) -> List<Action> {
   lines.split(';').filter(line => not line.is_blank()).map(line => {
     actions.parse(line) catch _ { panic("a test has a malformed action") }
   })
+}
+
+// Numbers the actions from 1.
+pub fn numbered(all: [Action]) -> List<Entry> {
+  List.filled_by(all.size, index => Entry { number: index + 1, action: all[index] })
 }
 
 pub fn board_of(lines: Str) -> Board {
@@ -54,11 +59,16 @@ pub fn actions_of(steps: [Step]) -> List<Action> {
   script(steps.map(step => step.line()).join(";"))
 }
 
+const full_board = """
+  group a - a; group b a b; group c - c; note a a text a; note b b text b; note c - text c;
+  voter a 2; voter b 3; vote a a 1; vote b b 3
+  """
+
 // Sound boards for generated actions to start from.
 pub table Start | lines: Str {
   empty         | ""
   small         | "group a - a; note a a text a; voter a 2; vote a a 1"
-  full          | "group a - a; group b a b; group c - c; note a a text a; note b b text b; note c - text c; voter a 2; voter b 3; vote a a 1; vote b b 3"
+  full          | full_board
 }
 
 // The definition of the first harmful action, with a check of the whole board after every action.

@@ -1,0 +1,104 @@
+import ./actions { Action }
+import ./faults
+import ./samples { Start, Step, actions_of, board_of, numbered, script, slow_first_harmful }
+
+const start = "group g - G; note n g first; voter v 1; vote v n 1"
+
+fn rebuilt(lines: Str) -> Snapshot {
+  next_snapshot(Snapshot { board: board_of(start) }, numbered(script(lines)))
+}
+
+// Lists what was set aside, as in "1 2<1" when action 1 is harmful and action 2 depends on it.
+fn summary(next: Snapshot) -> Text {
+  next.set_aside
+    .map(item => match item.reason {
+      :harmful(_) => "{item.entry.number}"
+      :depends_on(source) => "{item.entry.number}<{source}"
+    })
+    .join(" ")
+}
+
+test "an app may pass through a broken board on its way to a sound one" {
+  lines = "ungroup g; move n -; note m - second; vote v m 1; vote v n -1"
+  expect rebuilt(lines) == Snapshot { through: 5, board: board_of("{start}; {lines}") }
+}
+
+test "later actions that don't depend on the harmful one are kept in order" {
+  next = rebuilt("ungroup g; rewrite n second; note m g other; rewrite n third")
+  expect summary(next) == "1"
+  expect next.board == board_of("{start}; rewrite n third; note m g other")
+}
+
+test "dependence carries on from a group to its notes, and to their votes" {
+  next = rebuilt("group h typo H; note m h lost; note k g kept; voter v 2; vote v m 1; move n h")
+  expect summary(next) == "1 2<1 5<2 6<1"
+  expect next.board == board_of("{start}; note k g kept; voter v 2")
+}
+
+test "deleting a note that took another's id doesn't delete the other" {
+  next = rebuilt("note n g second; rewrite n third; delete n")
+  expect summary(next) == "1 2<1 3<1" and next.board == board_of(start)
+}
+
+test "an id that's used again doesn't depend on its earlier use" {
+  next = rebuilt("group h typo H; note m h one; delete m; note m g two; rewrite m three")
+  expect summary(next) == "1 2<1 3<2" and next.board == board_of("{start}; note m g three")
+}
+
+test "a vote that was sent twice doesn't stop its voter from moving the dot" {
+  next = rebuilt("note m g other; vote v n 1; vote v m 1; vote v n -1")
+  expect summary(next) == "2" and next.board.voters["v"].dots == Map.of_pairs([("m", 1)])
+}
+
+test "a voter who goes over, comes back and goes over again loses the last vote" {
+  expect summary(rebuilt("note m g other; vote v n 1; vote v n -1; vote v m 1")) == "4"
+}
+
+test "an action is set aside if it does harm once another has been" {
+  next = rebuilt("group h typo H; move n h; ungroup g")
+  expect summary(next) == "1 2<1 3" and next.board == board_of(start)
+}
+
+// These two read the words of an action's line, and so share nothing with `adds` and `needs`.
+fn added_name(action: Action) -> Text? {
+  words = action.line().words().map(word => copy word)
+  if words[0] == "note" or words[0] == "group" { "{words[0]} {words[1]}" } else { none }
+}
+
+fn needed_names(action: Action) -> List<Text> {
+  match action.line().words().list()[..] {
+    ["note" | "group", _, group, ..] | ["rename" | "ungroup", group, ..] => ["group {group}"]
+    ["rewrite" | "delete", note, ..] | ["vote", _, note, _] => ["note {note}"]
+    ["move", note, group] => ["note {note}", "group {group}"]
+    ["nest", group, parent] => ["group {group}", "group {parent}"]
+    else => []
+  }
+}
+
+fn slow_kept(good: Board, all: [Action]) -> List<Int> {
+  var kept = List.filled_by(all.size, index => Int(index))
+  while slow_first_harmful(good, kept.map(index => all[index])) is some(position) {
+    _ = kept.remove(position)
+    for index in copy kept {
+      for name in needed_names(all[index]) {
+        source = all[..index].find_last_where(earlier => added_name(earlier) == name) else continue
+        if not kept.has(source) { kept.retain(other => other != index) }
+      }
+    }
+  }
+
+  kept
+}
+
+test "it matches a slow model, and the board is sound" (from: Start, steps: List<Step>) {
+  good = board_of(from.lines)
+  pending = numbered(actions_of(steps))
+  kept = slow_kept(good, actions_of(steps))
+  var expected = copy good
+  for index in kept { expected.apply(pending[index].action) }
+
+  next = next_snapshot(Snapshot { board: good }, pending)
+  expect next.board == expected and faults.find(next.board).is_empty()
+  expect next.set_aside.map(item => item.entry)
+    == pending.filter(entry => not kept.has(entry.number - 1))
+}
