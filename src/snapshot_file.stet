@@ -1,0 +1,48 @@
+// The file that has the last good snapshot. It's only ever replaced by a rename, so a reader needs
+// no lock.
+import io
+import json
+import ./actions { Entry }
+import ./audit
+import ./checksums
+import ./faults
+import ./snapshots { Snapshot }
+
+pub table Problem | message: LogLine {
+  damaged         | "the saved board is damaged"
+  unknown_format  | "the saved board is in a format that this version can't read"
+  read_back_wrong | "the new snapshot didn't read back as it was written, so it wasn't used"
+  failed_audit    | "the new snapshot failed its checks, so it wasn't used"
+}
+
+pub Problem is Shown {
+  fn text(self) -> LogLine { @message }
+}
+
+fn path_in(folder: Path) -> Path { "{folder}/board" }
+
+// Returns an empty board if none has been saved yet.
+pub fn load(folder: Path) -> Snapshot {
+  contents = io.read(path_in(folder)) catch io.Error { reason: :missing, .. } { return Snapshot {} }
+  snapshot = decode(contents)
+  if not faults.find(snapshot.board).is_empty() { fail Problem.damaged }
+  snapshot
+}
+
+fn decode(contents: [u8]) -> Snapshot {
+  payload = checksums.payload_of(contents) else fail Problem.damaged
+  json.decode_saved<Snapshot>(payload) catch _ { fail Problem.unknown_format }
+}
+
+// Writes `next` beside the good snapshot, and puts it in that one's place only if what reads back
+// is the same and passes the audit. A rejected file stays until the next save, for someone to
+// examine.
+pub fn replace(folder: Path, good: Snapshot, pending: [Entry], next: Snapshot) {
+  staged: Path = "{folder}/board.staged"
+  io.remove(staged, durable: false)
+  io.stage(path_in(folder), checksums.to_line(json.encode(next)), at: staged)
+  read_back = decode(io.read(staged)) catch Problem(_) { fail Problem.read_back_wrong }
+  if read_back != next { fail Problem.read_back_wrong }
+  if not audit.passes(good, pending, read_back) { fail Problem.failed_audit }
+  io.rename(staged, path_in(folder))
+}

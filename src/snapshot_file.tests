@@ -1,0 +1,53 @@
+import system { FakeDisk }
+import ./rebuild
+import ./samples { Start, Step, actions_of, board_of, numbered, script }
+
+with Fs, Disk, FileInfo, FileControl = FakeDisk.new()
+
+fn save_after(good: Snapshot, pending: [Entry]) -> Snapshot {
+  next = rebuild.next_snapshot(good, pending)
+  replace("w", good, pending, next)
+  next
+}
+
+fn first_save() -> Snapshot {
+  io.make_folders("w")
+  save_after(Snapshot {}, numbered(script("note n - first")))
+}
+
+test "a board starts empty, and then is what was saved" (start: Start, steps: List<Step>) {
+  io.make_folders("w")
+  expect load("w") == Snapshot {}
+  saved = save_after(Snapshot {}, numbered(script(start.lines) + actions_of(steps)))
+  expect load("w") == saved and io.list_names("w") == ["board"]
+}
+
+test "a snapshot that fails its checks doesn't replace the good one" {
+  good = first_save()
+  lines = each("", "note n typo first", "note n - first; group g g G", "note n - first; vote v n 1")
+  expect replace("w", good, [], Snapshot { board: board_of(lines) }) fails Problem.failed_audit
+  expect load("w") == good
+}
+
+test "a snapshot that reads back wrong doesn't replace the good one" {
+  good = first_save()
+  written = checksums.to_line(json.encode(good))
+  another = checksums.to_line(json.encode(Snapshot { ..good, through: 9 }))
+  wrong = each("", written.first_bytes(20), written.replace("first", "fir5t"), another)
+  Fs.read.answer_next(:ok(copy wrong.bytes))
+  expect save_after(good, []) fails Problem.read_back_wrong
+  expect load("w") == good
+
+  // The rejected file isn't in the way of the next save.
+  expect save_after(good, []) == load("w")
+}
+
+test "a saved board isn't trusted either" {
+  io.make_folders("w")
+  io.save("w/board", "garbage")
+  expect load("w") fails Problem.damaged
+  io.save("w/board", checksums.to_line(json.encode(Snapshot { board: board_of("group g g G") })))
+  expect load("w") fails Problem.damaged
+  io.save("w/board", checksums.to_line(`{"arrows":[]}`))
+  expect load("w") fails Problem.unknown_format
+}
