@@ -12,6 +12,8 @@ pub type Action =
   | remove_group(group: Text)
   | allow(voter: Text, dots: u32)
   | vote(voter: Text, note: Text, dots: i32)
+  // No app sends this. It stands for a damaged part of the journal, and has what's left of it.
+  | unreadable(remains: Text)
 
 // An action with its number. A board's actions are numbered from 1, in the order that they came.
 pub data Entry { number: Int, action: Action }
@@ -35,7 +37,7 @@ pub fn Action.needs(self) -> List<Item> {
     :move_note(note, group) => items_of(group) + [:note(note)]
     :rename_group(group, _) | :remove_group(group) => [:group(group)]
     :nest_group(group, parent) => items_of(parent) + [:group(group)]
-    :allow(_, _) => []
+    :allow(_, _) | :unreadable(_) => []
   }
 }
 
@@ -129,5 +131,6 @@ pub fn Action.line(self) -> Text {
     :remove_group(group) => "ungroup {group}"
     :allow(voter, dots) => "voter {voter} {dots}"
     :vote(voter, note, dots) => "vote {voter} {note} {dots}"
+    :unreadable(remains) => "# {remains}"
   }
 }

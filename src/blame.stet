@@ -63,7 +63,7 @@ fn Trace.new(good: Board, lasting: [Fault]) -> Trace {
 fn Trace.apply(edit self, action: Action, index: Size) {
   @board.apply(action)
   match action {
-    :edit_note(_, _) | :rename_group(_, _) => {}
+    :edit_note(_, _) | :rename_group(_, _) | :unreadable(_) => {}
     :add_note(note, _, _) | :move_note(note, _) => @review_note(note, index)
     :delete_note(note) => {
       @review_note(note, index)

@@ -15,7 +15,7 @@ pub data Board {
 }
 
 // Why an action does harm that no later action can mend.
-pub type Misfit = no_such_note | no_such_group | overwrites_note | overwrites_group
+pub type Misfit = no_such_note | no_such_group | overwrites_note | overwrites_group | unreadable
 
 // Adding the same thing twice isn't a misfit, since an app may resend an action after a crash.
 pub fn Board.misfit(self, action: Action) -> Misfit? {
@@ -33,6 +33,7 @@ pub fn Board.misfit(self, action: Action) -> Misfit? {
       if @groups.has(id) { none } else { :no_such_group }
     }
     :allow(_, _) | :vote(_, _, _) => none
+    :unreadable(_) => :unreadable
   }
 }
 
@@ -52,6 +53,7 @@ pub fn Board.apply(edit self, action: Action) {
     :remove_group(id) => @groups.swap_remove(id)
     :allow(name, dots) => @voters.get_or_insert(name, Voter {}).allowance = dots
     :vote(name, note, dots) => @voters.get_or_insert(name, Voter {}).add_dots(note, dots)
+    :unreadable(_) => {}
   }
 }
 
