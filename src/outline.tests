@@ -1,0 +1,49 @@
+import ./actions { Entry }
+import ./rebuild
+import ./samples { Start, Step, actions_of, board_of, numbered, script }
+
+fn saved(lines: Str) -> Snapshot { rebuild.next_snapshot(Snapshot {}, numbered(script(lines))) }
+
+test "an outline has the groups, the votes and what was set aside" {
+  snapshot = saved("""
+    group b - Second; group a - First; group c a Inner; note n10 a Ten; note n2 a Two;
+    note deep c Deep; note loose - Loose; voter bo 1; voter ana 3; vote bo n2 1; vote ana n2 2;
+    note gone typo Mislaid; rewrite gone Mislaid twice
+    """)
+  expect of(snapshot) == """
+    Saved through action 13.
+
+    Board:
+      loose: Loose
+      [a] First
+        n2: Two  (3 dots: ana 2, bo 1)
+        n10: Ten
+        [c] Inner
+          deep: Deep
+      [b] Second
+
+    Dots used:
+      ana: 2 of 3
+      bo: 1 of 1
+
+    Set aside:
+      12: note gone typo Mislaid
+        because note gone would be lost in a missing group
+      13: rewrite gone Mislaid twice
+        because it depends on action 12
+
+    """
+}
+
+test "text can't send commands to the terminal" {
+  snapshot = saved("note a - \u{1b}[2J; note b typo \u{1b}[2J")
+  expect not of(snapshot).has(0x1b) and not notice(snapshot.set_aside[0]).has(0x1b)
+}
+
+test "every note and every action that was set aside is shown" (start: Start, steps: List<Step>) {
+  snapshot =
+    rebuild.next_snapshot(Snapshot { board: board_of(start.lines) }, numbered(actions_of(steps)))
+  shown = of(snapshot)
+  expect snapshot.board.notes.all((id, note) => shown.contains(" {id}: {note.text}"))
+  expect snapshot.set_aside.all(item => shown.contains(item.entry.action.line()))
+}
