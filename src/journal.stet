@@ -13,11 +13,17 @@ Batch is Json { is_saved = true }
 
 pub data UnknownFormat {}
 
+pub UnknownFormat is Shown {
+  fn text(self) -> LogLine { "the journal is in a format that this version can't read" }
+}
+
 // The entries that a snapshot doesn't have yet. Each list in `due` was followed by a request to
 // save, and `pending` has those that came after the last request.
 pub data Backlog { due: List<List<Entry>> = [], pending: List<Entry> = [] }
 
 pub fn Backlog.size(self) -> Int { @due.sum(entries => entries.size) + @pending.size }
+
+pub fn Backlog.last_number(self) -> Int? { (@pending.last() else @due.last()?.last())?.number }
 
 pub fn Batch.entries(self) -> List<Entry> {
   List.filled_by(@actions.size, index => Entry { number: @first + index, action: @actions[index] })
@@ -89,7 +95,8 @@ fn unreadable(number: Size, lines: [Text]) -> Batch {
   Batch { first: number, actions: [:unreadable(lines.join(" "))] }
 }
 
-fn Backlog.add(edit self, batch: Batch, through: Int) {
+// Adds the batch's entries, apart from those numbered up to `through`.
+pub fn Backlog.add(edit self, batch: Batch, through: Int) {
   @pending.append(batch.entries().filter(entry => entry.number > through))
   if batch.then_save and not @pending.is_empty() { @due.push(replace(edit @pending, [])) }
 }

@@ -1,13 +1,63 @@
-// Reads actions from standard input, and prints each as it was understood.
+// boardsaver record|save|show FOLDER
+import cli
 import io
-import ./actions
+import json
+import system
+import ./journal
+import ./outline
+import ./session { Session }
+import ./snapshot_file
 
-fn main() -> u8 {
-  input = io.read_stdin() catch e { return io.report(3, "boardsaver: {e}") }
-  for line in input.utf8_lossy().lines() {
-    action = actions.parse(line) catch e { return io.report(1, "expected {e.expected}") }
-    Console.print(action.line())
+// Saves a workshop's sticky-note board, and never replaces a good save with a broken one.
+type Command =
+  | record(folder: cli.File)      // journal actions from standard input, and save them
+  | save(folder: cli.File)        // save what an interrupted run left in the journal
+  | show(folder: cli.File, Show)  // print the saved board and what was set aside
+
+data Show {
+  json: Bool,  // print it as JSON, for an app to load
+}
+
+Command is cli.Cli
+Show is cli.Cli
+
+fn record(folder: Path) -> u8 {
+  io.make_folders(folder)
+  var opened = Session.open(folder)
+  opened.record()
+  exit_code_of(opened)
+}
+
+fn save(folder: Path) -> u8 {
+  var opened = Session.open(folder)
+  opened.save()
+  exit_code_of(opened)
+}
+
+fn exit_code_of(ended: Session) -> u8 {
+  if ended.left_some_out { 1 } else { 0 }
+}
+
+fn show(folder: Path, options: Show) -> u8 {
+  if not io.exists(folder) { fail io.error(folder, :missing) }
+  good = snapshot_file.load(folder)
+  io.write_stdout(if options.json { "{json.encode(good)}\n" } else { outline.of(good) })
+  unsaved = journal.read_backlog(folder, good.through).size()
+  if unsaved > 0 {
+    io.print_error("boardsaver: the journal has {unsaved.with_noun("action", "actions")} to save")
   }
 
   0
+}
+
+fn main() -> u8 {
+  command = cli.read<Command>("boardsaver") catch e { return cli.report(e) }
+  system.private_file_modes()  // A board holds a client's confidences.
+  match command {
+    :record(folder) => record(folder.path())
+    :save(folder) => save(folder.path())
+    :show(folder, options) => show(folder.path(), options)
+  } catch e {
+    io.report(3, "boardsaver: {e}")
+  }
 }

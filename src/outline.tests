@@ -1,4 +1,3 @@
-import ./actions { Entry }
 import ./rebuild
 import ./samples { Start, Step, actions_of, board_of, numbered, script }
 
