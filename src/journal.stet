@@ -33,6 +33,8 @@ fn Batch.line(self) -> Text { checksums.to_line(json.encode(self)) }
 
 fn path_in(folder: Path) -> Path { "{folder}/journal" }
 
+pub fn exists(folder: Path) -> Bool { io.exists(path_in(folder)) }
+
 // The batch is durable when this returns.
 pub fn append(folder: Path, batch: Batch) { io.append_lines(path_in(folder), batch.line()) }
 

@@ -1,5 +1,6 @@
 // boardsaver record|save|show FOLDER
 import cli
+import error
 import io
 import json
 import system
@@ -29,9 +30,16 @@ fn record(folder: Path) -> u8 {
 }
 
 fn save(folder: Path) -> u8 {
+  require_board(folder)
   var opened = Session.open(folder)
   opened.save()
   exit_code_of(opened)
+}
+
+fn require_board(folder: Path) {
+  if not journal.exists(folder) and not snapshot_file.exists(folder) {
+    fail error.other("there's no board in {folder.display()}")
+  }
 }
 
 fn exit_code_of(ended: Session) -> u8 {
@@ -39,7 +47,7 @@ fn exit_code_of(ended: Session) -> u8 {
 }
 
 fn show(folder: Path, options: Show) -> u8 {
-  if not io.exists(folder) { fail io.error(folder, :missing) }
+  require_board(folder)
   good = snapshot_file.load(folder)
   io.write_stdout(if options.json { "{json.encode(good)}\n" } else { outline.of(good) })
   unsaved = journal.read_backlog(folder, good.through).size()

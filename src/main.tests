@@ -1,5 +1,9 @@
 // These tests run the real main on a simulated machine.
-import server/scenarios { CommandResult, HostProcess, becomes_true, run_command, start_command }
+import server/scenarios {
+  CommandResult, HostProcess, becomes_true, check_concurrent, power_loss, run_command,
+  set_disk_fault, start_command, write_file,
+}
+import ./snapshots { Snapshot }
 
 fn with_tool(scene: fn()) { scenarios.run(main, autostart: false, scene) }
 
@@ -83,10 +87,105 @@ test "a board has one writer, can be shown meanwhile, and outlives a kill" with 
   })
 }
 
-test "only record makes a folder" with scenarios {
+test "only record starts a board" with scenarios {
   with_tool(() => {
-    result = run_command(each("show typo", "save typo"))
-    expect result.exit_code == 3 and result.stderr.contains("no such file or folder")
+    write_file("other/letter", "")
+    folder = each("typo", "other")
+    expect run_command("{each("show", "save")} {folder}")
+      == CommandResult { exit_code: 3, stderr: "boardsaver: there's no board in {folder}\n" }
     expect run_command("record").exit_code == 2
   })
+}
+
+fn saved_snapshot() -> Snapshot {
+  json.try_decode<Snapshot>(run_command("show w --json").stdout) else panic("there's no good save")
+}
+
+// Actions 2 to 6, of which 3 is harmful and 4 depends on it.
+const afternoon = """
+  note b - Two
+  note a - Clash
+  rewrite a Clash again
+  save
+  note c - Three
+  delete b
+
+  """
+
+// What the board and the list hold once the first so many actions have been saved.
+table outcome(count: Int) -> (Str, Str) {
+  1    => ("One", "")
+  2    => ("One Two", "")
+  3    => ("One Two", "3")
+  4    => ("One Two", "3 4")
+  5    => ("One Three Two", "3 4")
+  else => ("One Three", "3 4")
+}
+
+// Returns how many of the afternoon's actions are saved, having checked that they're saved right.
+fn count_saved() -> Int {
+  snapshot = saved_snapshot()
+  readable = snapshot.set_aside.filter(item => item.entry.action is not :unreadable(_))
+  count = snapshot.through - (snapshot.set_aside.size - readable.size)
+  expect 1 <= count <= 6
+  (texts, numbers) = outcome(count)
+  expect snapshot.board.notes.map((_, note) => note.text).sorted().join(" ") == texts
+  expect readable.map(item => "{item.entry.number}").join(" ") == numbers
+  count
+}
+
+test "whatever fails, the save stays good and nothing acknowledged is lost" with scenarios {
+  with_tool(() => {
+    _ = record_lines("note a - One\n")
+    replies = simulate(() => record_lines(afternoon)).stdout.lines().map(line => copy line)
+    saved = count_saved()
+    expect saved == 1 or saved == 4 or saved == 6
+    expect not replies.has("saved 4") or saved >= 4
+    expect not replies.has("saved 6") or saved == 6
+
+    expect run_command("save w").exit_code <= 1
+    recovered = count_saved()
+    expect recovered >= 1 + replies.count(line => line.starts_with("ok "))
+
+    // The journal still takes actions, and they last.
+    expect record_lines("group g - Later\n").exit_code == 0
+    power_loss()
+    expect saved_snapshot().board.groups.has("g") and run_command("show w").stderr == ""
+  })
+}
+
+test "a recovery can fail too" with scenarios {
+  with_tool(() => {
+    _ = record_lines("note a - One\n")
+    writer = start_command("record w")
+    say(writer, afternoon, "ok 6\n")
+    power_loss()
+    _ = simulate(() => run_command("save w"))
+    expect count_saved() >= 4
+    expect run_command("save w").exit_code <= 1 and count_saved() == 6
+  })
+}
+
+test "nothing is acknowledged while the disk is full or failing" with scenarios {
+  with_tool(() => {
+    _ = record_lines("note a - One\n")
+    set_disk_fault(each(:full, :error))
+    result = record_lines(afternoon)
+    expect result.exit_code == 3 and not result.stdout.contains("ok")
+    set_disk_fault(:ok)
+    expect record_lines(afternoon).exit_code == 1 and count_saved() == 6
+  })
+}
+
+test "two writers at once act as if one ran after the other" with scenarios {
+  with_tool(
+    () => check_concurrent(
+      "record w",
+      each("record w", "save w"),
+      reads: ["show w"],
+      busy: ["another boardsaver"],
+      first_input: afternoon,
+      second_input: "note d - Four\n",
+    )
+  )
 }

@@ -24,6 +24,9 @@ pub InUse is Shown {
 pub fn Saver.open(folder: Path) -> Saver {
   // The kernel releases the lock however this process ends, so it's never left stale.
   lock = io.lock("{folder}/", 0s) catch io.Error { reason: :busy, .. } { fail InUse {} }
+
+  // A run that was killed may have renamed a snapshot into place without making that durable.
+  io.sync(folder)
   good = snapshot_file.load(folder)
   backlog = journal.recover(folder, good.through)
   last_number = backlog.last_number() else good.through

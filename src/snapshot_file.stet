@@ -21,6 +21,8 @@ pub Problem is Shown {
 
 fn path_in(folder: Path) -> Path { "{folder}/board" }
 
+pub fn exists(folder: Path) -> Bool { io.exists(path_in(folder)) }
+
 // Returns an empty board if none has been saved yet.
 pub fn load(folder: Path) -> Snapshot {
   contents = io.read(path_in(folder)) catch io.Error { reason: :missing, .. } { return Snapshot {} }
