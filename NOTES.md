@@ -23,3 +23,11 @@ SPEC.md is a brief, so these were decided here.
 4. Only harmful actions, and those that depend on them, are set aside. The rest are kept, in the
    order that I made them.
 5. A crash, a power cut or a full disk loses nothing that was acknowledged.
+
+## Other rules
+- A last line with no line feed is refused, since its sender may have died partway through it.
+- Adding a note or a group again with the same text does no harm, so an app may resend one.
+- A voter who was never given an allowance has none. Deleting a note gives its dots back.
+- A journal line that a crash cut short is listed as set aside, though it was never acknowledged,
+  because it can't be told from one that the disk spoiled later.
+- A file in a format that this version doesn't know is never replaced.

@@ -1,7 +1,7 @@
 // These tests run the real main on a simulated machine.
 import server/scenarios {
   CommandResult, HostProcess, becomes_true, check_concurrent, power_loss, run_command,
-  set_disk_fault, start_command, write_file,
+  set_disk_fault, start_command, write_file, read_file, remove_file,
 }
 import ./snapshots { Snapshot }
 
@@ -188,4 +188,50 @@ test "two writers at once act as if one ran after the other" with scenarios {
       second_input: "note d - Four\n",
     )
   )
+}
+
+fn spoil(path: Str, word: Str) -> Text {
+  spoiled = (read_file(path) else panic("the file is missing")).replace(word, "#")
+  write_file(path, spoiled)
+  spoiled
+}
+
+test "a saved board that's damaged or gone is rebuilt just as it was" with scenarios {
+  with_tool(() => {
+    // The deletion depends on the clash unless the rebuild knows that a save came between them.
+    _ = record_lines("note a - One\n{afternoon}delete a\n")
+    before = saved_snapshot()
+    if each(true, false) {
+      spoiled = spoil("w/board", "Three")
+      expect run_command("show w").exit_code == 3
+      message = run_command("save w").stderr
+      expect read_file("w/{message.words().last() else ""}") == spoiled
+    } else {
+      remove_file("w/board")
+      _ = run_command("save w")
+    }
+
+    expect saved_snapshot() == before
+  })
+}
+
+test "a damaged board isn't replaced by an empty one" with scenarios {
+  with_tool(() => {
+    _ = record_lines("note a - One\nnote b - Two\n")
+    spoiled = spoil("w/board", "Two")
+    remove_file("w/journal")
+    expect record_lines("note c - Three\n").exit_code == 3 and read_file("w/board") == spoiled
+  })
+}
+
+test "an acknowledged note in a damaged journal is listed as far as it can be read" with scenarios {
+  with_tool(() => {
+    writer = start_command("record w")
+    say(writer, "note a - Prices are unclear\n", "ok 1\n")
+    say(writer, "note b - Two\n", "ok 2\n")
+    power_loss()
+    _ = spoil("w/journal", "are")
+    expect run_command("save w").exit_code == 1
+    expect shown().contains("b: Two") and shown().contains("Prices # unclear")
+  })
 }

@@ -15,22 +15,36 @@ pub type Saver {
   pub readonly last_number: Int,
 }
 
-pub data InUse {}
+pub table Obstacle | message: LogLine {
+  in_use           | "another boardsaver is writing to this board"
+  beyond_repair    | "the saved board is damaged, and the journal has no save to rebuild it from"
+}
 
-pub InUse is Shown {
-  fn text(self) -> LogLine { "another boardsaver is writing to this board" }
+pub Obstacle is Shown {
+  fn text(self) -> LogLine { @message }
 }
 
 pub fn Saver.open(folder: Path) -> Saver {
   // The kernel releases the lock however this process ends, so it's never left stale.
-  lock = io.lock("{folder}/", 0s) catch io.Error { reason: :busy, .. } { fail InUse {} }
+  lock = io.lock("{folder}/", 0s) catch io.Error { reason: :busy, .. } { fail Obstacle.in_use }
 
   // A run that was killed may have renamed a snapshot into place without making that durable.
   io.sync(folder)
-  good = snapshot_file.load(folder)
+  good = snapshot_file.load(folder) catch snapshot_file.Problem.damaged { start_over(folder) }
   backlog = journal.recover(folder, good.through)
   last_number = backlog.last_number() else good.through
   Saver { folder, _lock: lock, good, backlog, last_number }
+}
+
+// Returns the empty snapshot to use in place of a damaged one. Every save in the journal is then
+// due again.
+fn start_over(folder: Path) -> Snapshot {
+  if journal.read_backlog(folder, 0).due.is_empty() { fail Obstacle.beyond_repair }
+  name = snapshot_file.keep_damaged(folder)
+  io.print_error(
+    "boardsaver: rebuilding a damaged board from its journal, and keeping it as {name}"
+  )
+  Snapshot {}
 }
 
 pub fn Saver.has_unsaved(self) -> Bool { @last_number > @good.through }

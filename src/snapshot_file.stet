@@ -1,5 +1,6 @@
 // The file that has the last good snapshot. It's only ever replaced by a rename, so a reader needs
 // no lock.
+import crc
 import io
 import json
 import ./actions { Entry }
@@ -9,7 +10,7 @@ import ./faults
 import ./snapshots { Snapshot }
 
 pub table Problem | message: LogLine {
-  damaged         | "the saved board is damaged"
+  damaged         | "the saved board is damaged, so run `boardsaver save` to rebuild it"
   unknown_format  | "the saved board is in a format that this version can't read"
   read_back_wrong | "the new snapshot didn't read back as it was written, so it wasn't used"
   failed_audit    | "the new snapshot failed its checks, so it wasn't used"
@@ -29,6 +30,15 @@ pub fn load(folder: Path) -> Snapshot {
   snapshot = decode(contents)
   if not faults.find(snapshot.board).is_empty() { fail Problem.damaged }
   snapshot
+}
+
+// Copies a damaged snapshot, which may have text that the journal has lost too, and returns the
+// copy's name. That has a checksum in it, so that later damage doesn't overwrite this copy.
+pub fn keep_damaged(folder: Path) -> Text {
+  contents = io.read(path_in(folder))
+  name = "board.damaged-{crc.crc32c(0, contents).hex(8)}"
+  io.save("{folder}/{name}", contents)
+  name
 }
 
 fn decode(contents: [u8]) -> Snapshot {
