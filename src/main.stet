@@ -3,6 +3,7 @@ import cli
 import error
 import io
 import json
+import sockets
 import system
 import ./journal
 import ./outline
@@ -22,10 +23,15 @@ data Show {
 Command is cli.Cli
 Show is cli.Cli
 
+// How long the last save may take after a signal. If it's cut off, the journal still has
+// everything.
+const time_to_save = 30s
+
 fn record(folder: Path) -> u8 {
   io.make_folders(folder)
   var opened = Session.open(folder)
-  opened.record()
+  (_, received) = sockets.until_signal([:int, :term, :hup], time_to_save, () => opened.record())
+  if received is some(signal) { Signals.exit_with_signal(signal) }
   exit_code_of(opened)
 }
 

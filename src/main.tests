@@ -1,4 +1,5 @@
 // These tests run the real main on a simulated machine.
+import unix
 import server/scenarios {
   CommandResult, HostProcess, becomes_true, check_concurrent, power_loss, run_command,
   set_disk_fault, start_command, write_file, read_file, remove_file,
@@ -233,5 +234,31 @@ test "an acknowledged note in a damaged journal is listed as far as it can be re
     _ = spoil("w/journal", "are")
     expect run_command("save w").exit_code == 1
     expect shown().contains("b: Two") and shown().contains("Prices # unclear")
+  })
+}
+
+test "a signal ends a recording with a save, even in the middle of one" with scenarios {
+  with_tool(() => {
+    set_disk_fault(:slow(50ms))
+    writer = start_command("record w")
+    say(writer, "note a - One\n", "ok 1\n")
+    writer.type_text("note b - Two\n{each("", "save\n")}")
+    scenarios.wait(each(25ms, 75ms, 125ms))  // Each of these is during another sync.
+    expect not writer.stdout().contains("saved")
+    (signal, exit_code) = each((unix.SignalKind.term, 143), (:int, 130), (:hup, 129))
+    writer.signal(signal)
+    expect writer.wait_for_exit(5s) == exit_code
+    expect writer.stdout() == "ready 0\nok 1\nok 2\nsaved 2\n" and saved_snapshot().through == 2
+  })
+}
+
+test "if the app stops listening, what it sent is still in the journal" with scenarios {
+  with_tool(() => {
+    writer = start_command("record w")
+    say(writer, "note a - One\n", "ok 1\n")
+    writer.close_output()
+    writer.type_text("note b - Two\n")
+    expect writer.wait_for_exit(1s) == 3
+    expect run_command("save w") == CommandResult { stdout: "saved 2\n" }
   })
 }

@@ -1,5 +1,6 @@
 // The conversation with a board app, which sends a line for each action and gets a line in reply.
 import io
+import tasks
 import ./actions { Action }
 import ./outline
 import ./saver { Saver }
@@ -8,6 +9,7 @@ pub type Session {
   saver: Saver,
   // Actions that have been read, and are neither journaled nor acknowledged yet.
   unanswered: List<Action> = [],
+  unfinished_line: List<u8> = [],
   line_number: Int = 0,
   // Whether any line was refused, or any action was set aside.
   pub readonly left_some_out: Bool = false,
@@ -15,25 +17,38 @@ pub type Session {
 
 pub fn Session.open(folder: Path) -> Session { Session { saver: Saver.open(folder) } }
 
-// Answers standard input until it ends, and then saves.
+// Answers standard input until it ends or the task is canceled, and then saves. A cancel only ends
+// the wait for input, so every whole line that was read gets its reply.
 pub fn Session.record(edit self) {
+  tasks.uncanceled(forever, () => @greet())
+  while next_input() is some(chunk) { tasks.uncanceled(forever, () => @handle_input(chunk)) }
+  tasks.uncanceled(forever, () => @finish())
+}
+
+fn next_input() -> List<u8>? {
+  if tasks.is_canceled() { return none }
+  io.read_stdin_chunk() catch io.Error { reason: :canceled, .. } { none }
+}
+
+fn Session.greet(edit self) {
   if @saver.is_save_due() { @make_due_saves() }
   io.write_stdout("ready {@saver.last_number}\n")
+}
 
-  var unfinished = List<u8>()
-  while io.read_stdin_chunk() is some(chunk) {
-    var rest = chunk[..]
-    while rest.cut('\n') is (end_of_line, some(after)) {
-      @handle_line(replace(edit unfinished, []) + end_of_line)
-      rest = after
-    }
-
-    unfinished.extend(rest)
-    @acknowledge(wants_save: false)
+fn Session.handle_input(edit self, chunk: [u8]) {
+  var rest = chunk
+  while rest.cut('\n') is (end_of_line, some(after)) {
+    @handle_line(replace(edit @unfinished_line, []) + end_of_line)
+    rest = after
   }
 
+  @unfinished_line.extend(rest)
+  @acknowledge(wants_save: false)
+}
+
+fn Session.finish(edit self) {
   // An app that died partway through "delete n12" mustn't delete n1.
-  if not unfinished.is_empty() {
+  if not @unfinished_line.is_empty() {
     @line_number += 1
     @refuse("it doesn't end with a line feed")
   }
