@@ -1,4 +1,5 @@
 // These tests run the real main on a simulated machine.
+import exec { Script }
 import unix
 import server/scenarios {
   CommandResult, HostProcess, becomes_true, check_concurrent, power_loss, run_command,
@@ -6,7 +7,14 @@ import server/scenarios {
 }
 import ./snapshots { Snapshot }
 
-fn with_tool(scene: fn()) { scenarios.run(main, autostart: false, scene) }
+with scenarios
+
+fn with_tool(dd: Script = Script {}, scene: fn()) {
+  scenarios.run(main, autostart: false, () => {
+    Exec.register("dd", dd)
+    scene()
+  })
+}
 
 fn record_lines(input: [u8]) -> CommandResult { run_command("record w", input: input) }
 
@@ -18,7 +26,7 @@ fn say(process: HostProcess, lines: Str, reply: Str) {
   expect becomes_true(1s, () => process.stdout().ends_with(reply))
 }
 
-test "actions are acknowledged and saved, and the next run carries on" with scenarios {
+test "actions are acknowledged and saved, and the next run carries on" {
   with_tool(() => {
     expect record_lines("# Morning\n\nnote a - One\r\nsave\nsave\nnote b - Two\n")
       == CommandResult { stdout: "ready 0\nok 1\nsaved 1\nsaved 1\nok 2\nsaved 2\n" }
@@ -29,7 +37,7 @@ test "actions are acknowledged and saved, and the next run carries on" with scen
   })
 }
 
-test "a harmful action and its dependents are listed, and the rest are saved" with scenarios {
+test "a harmful action and its dependents are listed, and the rest are saved" {
   with_tool(() => {
     replies = """
       ready 0
@@ -50,7 +58,7 @@ test "a harmful action and its dependents are listed, and the rest are saved" wi
   })
 }
 
-test "a line that's malformed or unfinished is refused in its turn" with scenarios {
+test "a line that's malformed or unfinished is refused in its turn" {
   with_tool(() => {
     replies = """
       ready 0
@@ -66,7 +74,7 @@ test "a line that's malformed or unfinished is refused in its turn" with scenari
   })
 }
 
-test "a board has one writer, can be shown meanwhile, and outlives a kill" with scenarios {
+test "a board has one writer, can be shown meanwhile, and outlives a kill" {
   with_tool(() => {
     writer = start_command("record w")
     say(writer, "note a - One\nsave\nnote b ", "saved 1\n")
@@ -88,7 +96,7 @@ test "a board has one writer, can be shown meanwhile, and outlives a kill" with 
   })
 }
 
-test "only record starts a board" with scenarios {
+test "only record starts a board" {
   with_tool(() => {
     write_file("other/letter", "")
     folder = each("typo", "other")
@@ -135,7 +143,7 @@ fn count_saved() -> Int {
   count
 }
 
-test "whatever fails, the save stays good and nothing acknowledged is lost" with scenarios {
+test "whatever fails, the save stays good and nothing acknowledged is lost" {
   with_tool(() => {
     _ = record_lines("note a - One\n")
     replies = simulate(() => record_lines(afternoon)).stdout.lines().map(line => copy line)
@@ -155,7 +163,7 @@ test "whatever fails, the save stays good and nothing acknowledged is lost" with
   })
 }
 
-test "a recovery can fail too" with scenarios {
+test "a recovery can fail too" {
   with_tool(() => {
     _ = record_lines("note a - One\n")
     writer = start_command("record w")
@@ -167,7 +175,7 @@ test "a recovery can fail too" with scenarios {
   })
 }
 
-test "nothing is acknowledged while the disk is full or failing" with scenarios {
+test "nothing is acknowledged while the disk is full or failing" {
   with_tool(() => {
     _ = record_lines("note a - One\n")
     set_disk_fault(each(:full, :error))
@@ -178,7 +186,7 @@ test "nothing is acknowledged while the disk is full or failing" with scenarios 
   })
 }
 
-test "two writers at once act as if one ran after the other" with scenarios {
+test "two writers at once act as if one ran after the other" {
   with_tool(
     () => check_concurrent(
       "record w",
@@ -197,7 +205,7 @@ fn spoil(path: Str, word: Str) -> Text {
   spoiled
 }
 
-test "a saved board that's damaged or gone is rebuilt just as it was" with scenarios {
+test "a saved board that's damaged or gone is rebuilt just as it was" {
   with_tool(() => {
     // The deletion depends on the clash unless the rebuild knows that a save came between them.
     _ = record_lines("note a - One\n{afternoon}delete a\n")
@@ -216,7 +224,7 @@ test "a saved board that's damaged or gone is rebuilt just as it was" with scena
   })
 }
 
-test "a damaged board isn't replaced by an empty one" with scenarios {
+test "a damaged board isn't replaced by an empty one" {
   with_tool(() => {
     _ = record_lines("note a - One\nnote b - Two\n")
     spoiled = spoil("w/board", "Two")
@@ -225,7 +233,7 @@ test "a damaged board isn't replaced by an empty one" with scenarios {
   })
 }
 
-test "an acknowledged note in a damaged journal is listed as far as it can be read" with scenarios {
+test "an acknowledged note in a damaged journal is listed as far as it can be read" {
   with_tool(() => {
     writer = start_command("record w")
     say(writer, "note a - Prices are unclear\n", "ok 1\n")
@@ -237,7 +245,7 @@ test "an acknowledged note in a damaged journal is listed as far as it can be re
   })
 }
 
-test "a signal ends a recording with a save, even in the middle of one" with scenarios {
+test "a signal ends a recording with a save, even in the middle of one" {
   with_tool(() => {
     set_disk_fault(:slow(50ms))
     writer = start_command("record w")
@@ -252,7 +260,7 @@ test "a signal ends a recording with a save, even in the middle of one" with sce
   })
 }
 
-test "if the app stops listening, what it sent is still in the journal" with scenarios {
+test "if the app stops listening, what it sent is still in the journal" {
   with_tool(() => {
     writer = start_command("record w")
     say(writer, "note a - One\n", "ok 1\n")
@@ -261,4 +269,15 @@ test "if the app stops listening, what it sent is still in the journal" with sce
     expect writer.wait_for_exit(1s) == 3
     expect run_command("save w") == CommandResult { stdout: "saved 2\n" }
   })
+}
+
+test "a save goes ahead with a warning if the page cache can't be emptied" {
+  with_tool(
+    each(Script { runnable: false }, Script { code: 1 }, Script { steps: [:sleep(1h)] }),
+    () => {
+      result = record_lines("note a - One\n")
+      expect result.exit_code == 0 and result.stderr.contains("back from memory")
+      expect shown().contains("a: One")
+    },
+  )
 }

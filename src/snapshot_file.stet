@@ -7,6 +7,7 @@ import ./actions { Entry }
 import ./audit
 import ./checksums
 import ./faults
+import ./page_cache
 import ./snapshots { Snapshot }
 
 pub table Problem | message: LogLine {
@@ -53,6 +54,7 @@ pub fn replace(folder: Path, good: Snapshot, pending: [Entry], next: Snapshot) {
   staged: Path = "{folder}/board.staged"
   io.remove(staged, durable: false)
   io.stage(path_in(folder), checksums.to_line(json.encode(next)), at: staged)
+  page_cache.evict(staged)
   read_back = decode(io.read(staged)) catch Problem(_) { fail Problem.read_back_wrong }
   if read_back != next { fail Problem.read_back_wrong }
   if not audit.passes(good, pending, read_back) { fail Problem.failed_audit }

@@ -1,8 +1,17 @@
+import exec { FakeExec, FakeStreams, Script, Scripts }
 import system { FakeDisk }
 import ./rebuild
 import ./samples { Start, Step, actions_of, board_of, numbered, script }
 
-with Fs, Disk, FileInfo, FileControl = FakeDisk.new()
+with Fs, Disk, FileInfo, FileControl = FakeDisk.new(),
+  Exec, Scripts = machine_with_dd(),
+  Net = FakeStreams.new()
+
+fn machine_with_dd() -> FakeExec {
+  var fake = FakeExec.new()
+  fake.register("dd", Script {})
+  fake
+}
 
 fn save_after(good: Snapshot, pending: [Entry]) -> Snapshot {
   next = rebuild.next_snapshot(good, pending)
