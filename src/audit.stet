@@ -4,16 +4,59 @@ import ./actions { Action, Entry }
 import ./faults
 import ./snapshots { Snapshot }
 
+// Each text that the good snapshot had, or that an action has written since, is accounted for.
+pub spec fn every_text_survives(good: Snapshot, pending: [Entry], staged: Snapshot) -> Bool {
+  (every id, note in good.board.notes { survives(id, note.text, pending, 0, staged) })
+    and (every item in good.set_aside { is_listed(item.entry, staged) })
+    and every index in 0..pending.size { is_accounted_for(pending, index, staged) }
+}
+
+spec fn is_accounted_for(pending: [Entry], index: Int, staged: Snapshot) -> Bool {
+  if pending.get(index) is some(entry)
+      and entry.action is :add_note(id, _, text) | :edit_note(id, text) {
+    is_listed(entry, staged) or survives(id, text, pending, index + 1, staged)
+  }
+}
+
+spec fn survives(id: Text, text: Text, pending: [Entry], from: Int, staged: Snapshot) -> Bool {
+  staged.board.notes.get(id)?.text == text or is_given_up(id, pending, from, staged)
+}
+
+// An action that wasn't set aside deletes or rewrites the note.
+spec fn is_given_up(id: Text, pending: [Entry], from: Int, staged: Snapshot) -> Bool {
+  any index in max(from, 0)..pending.size {
+    pending[index].action is :delete_note(target) | :edit_note(target, _)
+      and target == id
+      and not is_listed(pending[index], staged)
+  }
+}
+
+spec fn is_listed(entry: Entry, staged: Snapshot) -> Bool {
+  any item in staged.set_aside { item.entry == entry }
+}
+
 pub fn passes(good: Snapshot, pending: [Entry], staged: Snapshot) -> Bool {
+  claim if result {
+    faults.is_sound(staged.board) and every_text_survives(good, pending, staged)
+  }
+
   faults.find(staged.board).is_empty() and keeps_every_text(good, pending, staged)
 }
 
 fn keeps_every_text(good: Snapshot, pending: [Entry], staged: Snapshot) -> Bool {
+  claim if result { every_text_survives(good, pending, staged) }
+
   listed = Set.of(staged.set_aside.map(item => item.entry))
 
   // Going backward, these are the notes that a later action deletes or rewrites.
   var replaced = Set<Text>()
-  for _, entry in reverse pending {
+  for at, entry in reverse pending {
+    invariant every id: Text {
+      if replaced.has(id) { is_given_up(id, pending, at, staged) }
+    }
+
+    invariant every index in at..pending.size { is_accounted_for(pending, index, staged) }
+
     if listed.has(entry) { continue }
     if written_by(entry.action) is some((id, text)) and not replaced.has(id) {
       if not shows(staged, id, text) { return false }

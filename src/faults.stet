@@ -1,4 +1,6 @@
 // Finds what's wrong with a board: lost notes, circular groups and impossible vote counts.
+part proofs/faults
+
 import ./boards { Board, Voter }
 
 // A fault names only what suffers from it, so it stays the same fault until that is put right.
@@ -9,7 +11,51 @@ pub type Fault =
   | impossible_dots(voter: Text, note: Text)  // They're below zero, or on a missing note.
   | overspent(voter: Text)
 
+pub spec fn is_sound(board: Board) -> Bool {
+  loses_nothing(board) and has_no_circle(board) and has_possible_votes(board)
+}
+
+pub spec fn loses_nothing(board: Board) -> Bool {
+  (every _, note in board.notes {
+    if note.group is some(id) { board.groups.has(id) }
+  })
+    and every _, group in board.groups {
+      if group.parent is some(id) { board.groups.has(id) }
+    }
+}
+
+pub spec fn has_no_circle(board: Board) -> Bool {
+  every id: Text, levels: Int {
+    if levels > 0 { ancestor(board, id, levels) != id }
+  }
+}
+
+spec fn ancestor(board: Board, id: Text, levels: Int) -> Text? {
+  if levels <= 0 { return id }
+  group = try board.groups.get(id)
+  ancestor(board, try group.parent, levels - 1)
+}
+
+pub spec fn has_possible_votes(board: Board) -> Bool {
+  every _, voter in board.voters { is_possible_voter(board, voter) }
+}
+
+spec fn is_possible_voter(board: Board, voter: Voter) -> Bool {
+  voter.dots.values().sum() <= voter.allowance
+    and every note, dots in voter.dots { dots > 0 and board.notes.has(note) }
+}
+
 pub fn find(board: Board) -> List<Fault> {
+  claim if result.is_empty() { is_sound(board) }
+
+  var found = find_lost(board)
+  for id in circular_groups(board) { found.push(:circular_group(id)) }
+  found + find_impossible_votes(board)
+}
+
+fn find_lost(board: Board) -> List<Fault> {
+  claim if result.is_empty() { loses_nothing(board) }
+
   var found = List<Fault>()
   for id, note in board.notes {
     if not is_place(board, note.group) { found.push(:lost_note(id)) }
@@ -19,15 +65,26 @@ pub fn find(board: Board) -> List<Fault> {
     if not is_place(board, group.parent) { found.push(:lost_group(id)) }
   }
 
-  for id in circular_groups(board) { found.push(:circular_group(id)) }
-  for name, voter in board.voters {
-    for note, dots in voter.dots {
-      if not are_possible(board, note, dots) { found.push(:impossible_dots(name, note)) }
-    }
+  found
+}
 
-    if is_overspent(voter) { found.push(:overspent(name)) }
+fn find_impossible_votes(board: Board) -> List<Fault> {
+  claim if result.is_empty() { has_possible_votes(board) }
+
+  var found = List<Fault>()
+  for name, voter in board.voters { found.append(faults_of_voter(board, name, voter)) }
+  found
+}
+
+fn faults_of_voter(board: Board, name: Str, voter: Voter) -> List<Fault> {
+  claim if result.is_empty() { is_possible_voter(board, voter) }
+
+  var found = List<Fault>()
+  for note, dots in voter.dots {
+    if not are_possible(board, note, dots) { found.push(:impossible_dots(name, note)) }
   }
 
+  if is_overspent(voter) { found.push(:overspent(name)) }
   found
 }
 
@@ -57,10 +114,12 @@ fn is_overspent(voter: Voter) -> Bool { voter.dots.values().sum() > voter.allowa
 
 // Returns the groups that are inside themselves.
 pub fn circular_groups(board: Board) -> Set<Text> {
+  claim if result.is_empty() { has_no_circle(board) }
+
   ranks = rank_groups(board)
   var circular = Set<Text>()
   for id, group in board.groups {
-    if group.parent is some(parent) and ranks.has(parent) and ranks[parent] >= ranks[id] {
+    if group.parent is some(parent) and board.groups.has(parent) and ranks[parent] >= ranks[id] {
       circular.add(id)
       var member = parent
       while circular.add(member) {
@@ -69,6 +128,7 @@ pub fn circular_groups(board: Board) -> Set<Text> {
     }
   }
 
+  prove if circular.is_empty() { has_no_circle(board) } by { ranks_rule_out_circles(board, ranks) }
   circular
 }
 
