@@ -10,6 +10,20 @@ import ./outline
 import ./session { Session }
 import ./snapshot_file
 
+// These are the only functions that write, and of them only `replace` names the good snapshot's
+// file as its target.
+claim never uses files except [
+  files.read,
+  io.make_folders,
+  io.lock,
+  io.sync,
+  system.private_file_modes,
+  journal.append,
+  journal.recover,
+  snapshot_file.keep_damaged,
+  snapshot_file.replace,
+]
+
 // Saves a workshop's sticky-note board, and never replaces a good save with a broken one.
 type Command =
   | record(folder: cli.File)      // journal actions from standard input, and save them

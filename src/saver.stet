@@ -53,6 +53,10 @@ pub fn Saver.is_save_due(self) -> Bool { not @backlog.due.is_empty() }
 // Journals the actions, and returns them with their numbers once they're durable. A request to save
 // is journaled too, so that a rebuild after a crash sets aside just what this run would have.
 pub fn Saver.accept(edit self, take actions: List<Action>, wants_save: Bool) -> List<Entry> {
+  claim if succeeds and not result.is_empty() {
+    any journal.append(_, batch) returned _ { result == batch.entries() }
+  }
+
   then_save = wants_save and not (actions.is_empty() and @backlog.pending.is_empty())
   if actions.is_empty() and not then_save { return [] }
 

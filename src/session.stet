@@ -2,6 +2,7 @@
 import io
 import tasks
 import ./actions { Action }
+import ./journal
 import ./outline
 import ./saver { Saver }
 
@@ -71,6 +72,10 @@ fn Session.refuse(edit self, why: Str) {
 }
 
 fn Session.acknowledge(edit self, wants_save: Bool) {
+  claim before send_oks(entries) {
+    any journal.append(_, batch) returned _ { entries == batch.entries() }
+  }
+
   entries = @saver.accept(replace(edit @unanswered, []), wants_save)
   if not entries.is_empty() { send_oks(entries) }
 }

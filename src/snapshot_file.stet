@@ -22,6 +22,7 @@ pub Problem is Shown {
 }
 
 fn path_in(folder: Path) -> Path { "{folder}/board" }
+fn staged_path_in(folder: Path) -> Path { "{folder}/board.staged" }
 
 pub fn exists(folder: Path) -> Bool { io.exists(path_in(folder)) }
 
@@ -51,7 +52,23 @@ fn decode(contents: [u8]) -> Snapshot {
 // is the same and passes the audit. A rejected file stays until the next save, for someone to
 // examine.
 pub fn replace(folder: Path, good: Snapshot, pending: [Entry], next: Snapshot) {
-  staged: Path = "{folder}/board.staged"
+  claim before io.rename(from, _, _) {
+    last io.read(path, _) returned contents
+      and path == from
+      and last decode(decoded) returned read_back
+      and decoded == contents
+      and read_back == next
+      and faults.is_sound(read_back.board)
+      and audit.every_text_survives(good, pending, read_back)
+  }
+
+  // The rename is its only way to change the good snapshot, and it doesn't succeed without one.
+  claim before io.remove(path, _) { path == staged_path_in(folder) }
+  claim before io.stage(_, _, at, _) { at == staged_path_in(folder) and io.read never called }
+  claim never uses files except [files.read, io.remove, io.stage, io.rename, page_cache.evict]
+  claim if succeeds { io.rename returned _ }
+
+  staged = staged_path_in(folder)
   io.remove(staged, durable: false)
   io.stage(path_in(folder), checksums.to_line(json.encode(next)), at: staged)
   page_cache.evict(staged)
