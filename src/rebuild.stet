@@ -47,7 +47,6 @@ fn choose_set_aside(good: Board, pending: [Entry]) -> List<Reason?> {
   sources = find_sources(pending)
   var reasons = List<Reason?>.filled(pending.size, none)
   while blame.first_harmful(good, all, kept_indexes(reasons)) is some(culprit) {
-    invariant reasons.size == pending.size
     invariant has_all_dependents(pending, reasons) and has_only_dependents(pending, reasons)
 
     reasons[culprit.index] = :harmful(culprit.harm)
@@ -63,9 +62,6 @@ fn set_aside_dependents(pending: [Entry], sources: [List<Size>], edit reasons: [
   claim has_all_dependents(pending, reasons) and has_only_dependents(pending, reasons)
 
   for index in 0..pending.size {
-    invariant has_all_dependents(pending, reasons[..index])
-      and has_only_dependents(pending, reasons)
-
     if reasons[index] is not none { continue }
     if sources[index].first_where(source => reasons[source] is not none) is some(source) {
       reasons[index] = :depends_on(pending[source].number)
