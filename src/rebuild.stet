@@ -45,15 +45,32 @@ fn choose_set_aside(good: Board, pending: [Entry]) -> List<Reason?> {
 
   all = pending.map(entry => entry.action)
   sources = find_sources(pending)
-  var reasons = List<Reason?>.filled(pending.size, none)
+  var reasons = List<Reason?>.filled(pending.size, none), reconsidered = Set<Int>()
   while blame.first_harmful(good, all, kept_indexes(reasons)) is some(culprit) {
     invariant has_all_dependents(pending, reasons) and has_only_dependents(pending, reasons)
 
+    reconsider_after(culprit.index, edit reasons, edit reconsidered)
     reasons[culprit.index] = :harmful(culprit.harm)
     set_aside_dependents(pending, sources, edit reasons)
   }
 
   reasons
+}
+
+// A later action may have hidden this culprit's fault, and been blamed in its place, so it gets
+// another try without the culprit. It gets only one, or the search could take exponential time.
+fn reconsider_after(culprit: Size, edit reasons: [Reason?], edit reconsidered: Set<Int>) {
+  claim every index, reason in reasons {
+    if index <= culprit {
+      reason == (old reasons)[index]
+    } else {
+      reason is not some(:depends_on(_))
+    }
+  }
+
+  for index in culprit + 1..reasons.size {
+    if reasons[index] is not some(:harmful(_)) or reconsidered.add(index) { reasons[index] = none }
+  }
 }
 
 fn set_aside_dependents(pending: [Entry], sources: [List<Size>], edit reasons: [Reason?]) {

@@ -59,6 +59,17 @@ test "an action is set aside if it does harm once another has been" {
   expect summary(next) == "1 2<1 3" and next.board == board_of(start)
 }
 
+test "an action isn't blamed for a fault that it only hid for a while" {
+  expect summary(rebuilt("group h g H; nest g h; ungroup h; group h g H")) == "2"
+  expect summary(rebuilt("note m typo one; note m g two")) == "1"
+}
+
+test "culprits that come to light in reverse order don't take exponential time" {
+  notes = List.filled_by(40, n => "note m{n} h{39 - n} text")
+  groups = List.filled_by(40, n => "group h{n} typo title")
+  expect rebuilt((notes + groups).join(";")).set_aside.size == 80
+}
+
 // These two read the words of an action's line, and so share nothing with `adds` and `needs`.
 fn added_name(action: Action) -> Text? {
   words = action.line().words().map(word => copy word)
@@ -75,19 +86,28 @@ fn needed_names(action: Action) -> List<Text> {
   }
 }
 
-fn slow_kept(good: Board, all: [Action]) -> List<Int> {
-  var kept = List.filled_by(all.size, index => Int(index))
-  while slow_first_harmful(good, kept.map(index => all[index])) is some(position) {
-    _ = kept.remove(position)
-    for index in copy kept {
-      for name in needed_names(all[index]) {
-        source = all[..index].find_last_where(earlier => added_name(earlier) == name) else continue
-        if not kept.has(source) { kept.retain(other => other != index) }
-      }
-    }
+fn kept_without(blamed: [Int], all: [Action]) -> List<Int> {
+  var kept = List<Int>()
+  for index, action in all {
+    sources = needed_names(action).filter_map(name => {
+      all[..index].find_last_where(earlier => added_name(earlier) == name)
+    })
+
+    if not blamed.has(index) and sources.all(source => kept.has(source)) { kept.push(index) }
   }
 
   kept
+}
+
+fn slow_kept(good: Board, all: [Action]) -> List<Int> {
+  var blamed = List<Int>(), ever_blamed = List<Int>()
+  loop {
+    kept = kept_without(blamed, all)
+    culprit = kept[slow_first_harmful(good, kept.map(index => all[index])) else return kept]
+    blamed.retain(index => index < culprit or ever_blamed.count(each => each == index) == 2)
+    blamed.push(culprit)
+    ever_blamed.push(culprit)
+  }
 }
 
 test "it matches a slow model, and the board is sound" (from: Start, steps: List<Step>) {
