@@ -69,7 +69,8 @@ fn exit_code_of(ended: Session) -> u8 {
 fn show(folder: Path, options: Show) -> u8 {
   require_board(folder)
   good = snapshot_file.load(folder)
-  io.write_stdout(if options.json { "{json.encode(good)}\n" } else { outline.of(good) })
+  shown = if options.json { "{json.encode(good)}\n" } else { outline.of(good) }
+  io.with_stdout(add => add(shown))
   unsaved = journal.read_backlog(folder, good.through).size()
   if unsaved > 0 {
     io.print_error("boardsaver: the journal has {unsaved.with_noun("action", "actions")} to save")

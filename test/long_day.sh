@@ -30,3 +30,7 @@ grep -E 'Mislaid|Clash|stranger|Stray|^nest' day | diff - set_aside
 
 "$PROGRAM" show w > board
 [ "$(grep -c ': Thought .*(1 dot: ana 1)' board)" = 50000 ]
+
+# A reader that leaves early gets no complaint.
+"$PROGRAM" show w 2> errors | head -n 1 > /dev/null
+[ ! -s errors ]
