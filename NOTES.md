@@ -26,8 +26,8 @@ SPEC.md is a brief, so these were decided here.
 
 ## Other rules
 - A last line with no line feed is refused, since its sender may have died partway through it.
-- An action that was blamed gets one more try if an earlier one then turns out to be harmful. If it's
-  blamed again, it stays set aside.
+- An action that was blamed gets one more try if an earlier one then turns out to be harmful. If
+  it's blamed again, it stays set aside.
 - Adding a note or a group again with the same text does no harm, so an app may resend one.
 - A voter who was never given an allowance has none. Deleting a note gives its dots back.
 - A journal line that a crash cut short is listed as set aside, though it was never acknowledged,

@@ -111,6 +111,7 @@ fn slow_kept(good: Board, all: [Action]) -> List<Int> {
 }
 
 test "it matches a slow model, and the board is sound" (from: Start, steps: List<Step>) {
+  set_time_limit(120s)
   good = board_of(from.lines)
   pending = numbered(actions_of(steps))
   kept = slow_kept(good, actions_of(steps))

@@ -23,7 +23,8 @@ fi
 
 cp w/board good
 code=0
-echo 'note b - Second' | PATH="$PWD/spoiling:$PATH" "$PROGRAM" record w > replies 2> errors || code=$?
+echo 'note b - Second' |
+  PATH="$PWD/spoiling:$PATH" "$PROGRAM" record w > replies 2> errors || code=$?
 [ "$code" = 3 ]
 grep -q "didn't read back" errors
 printf 'ready 1\nok 2\n' | diff - replies

@@ -34,8 +34,12 @@ printf 'ready 0\nok 1\nsaved 1\n' | diff - replies
 
 # SIGKILL in the middle of a stream of notes and saves loses nothing that was acknowledged.
 : > replies
-awk 'BEGIN { for (n = 1; n <= 1000000; n++) { print "note n" n " - Text " n; if (n % 50 == 0) print "save" } }' |
-  "$PROGRAM" record killed > replies &
+awk 'BEGIN {
+  for (n = 1; n <= 1000000; n++) {
+    print "note n" n " - Text " n
+    if (n % 50 == 0) print "save"
+  }
+}' | "$PROGRAM" record killed > replies &
 writer=$!
 wait_for_reply 'saved 200'
 kill -KILL "$writer"
