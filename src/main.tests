@@ -58,6 +58,45 @@ test "a harmful action and its dependents are listed, and the rest are saved" {
   })
 }
 
+// Records lines that are separated by semicolons, and returns the replies that set one aside.
+fn set_aside_from(lines: Str) -> List<Text> {
+  result = record_lines("{lines.replace("; ", "\n")}\n")
+  count = lines.split(';').count() - lines.count("; save")
+  expect result.exit_code == 1 and result.stdout.ends_with("saved {count}\n")
+  result.stdout.lines().filter(line => line.starts_with("set-aside")).map(line => copy line)
+}
+
+const one_in_pains = "group g - Pains; note a g One; save"
+
+test "a stray ungroup is set aside, and not the notes that follow it" {
+  with_tool(() => {
+    expect set_aside_from("{one_in_pains}; ungroup g; note b g Two; move a -")
+      == ["set-aside 3 (note b would be lost in a missing group): ungroup g"]
+    expect shown().contains("Board:\n  a: One\n  [g] Pains\n    b: Two\n\n")
+  })
+}
+
+test "a stray ungroup is set aside, and not the groups that follow it" {
+  with_tool(() => {
+    expect set_aside_from("{one_in_pains}; ungroup g; group h g Billing; note b h Two; delete a")
+      == ["set-aside 3 (group h would be lost in a missing group): ungroup g"]
+  })
+}
+
+test "an ungroup is kept once its group has been empty" {
+  with_tool(() => {
+    expect set_aside_from("{one_in_pains}; ungroup g; move a -; note b g Two")
+      == ["set-aside 5 (note b would be lost in a missing group): note b g Two"]
+  })
+}
+
+test "an ungroup is kept once its group is back, though its note is lost elsewhere" {
+  with_tool(() => {
+    expect set_aside_from("{one_in_pains}; ungroup g; move a typo; group g - Gains")
+      == ["set-aside 4 (note a would be lost in a missing group): move a typo"]
+  })
+}
+
 test "a line that's malformed or unfinished is refused in its turn" {
   with_tool(() => {
     replies = """
