@@ -1,6 +1,9 @@
 import ./actions { Action }
 import ./faults
-import ./samples { Start, Step, actions_of, board_of, numbered, script, slow_first_harmful }
+import ./samples {
+  Name, Start, Step, actions_of, board_of, boards_through, numbered, script, slow_first_harmful,
+  sound_day, stays_missing_and_in_use,
+}
 
 const start = "group g - G; note n g first; voter v 1; vote v n 1"
 
@@ -68,6 +71,26 @@ test "culprits that come to light in reverse order don't take exponential time" 
   notes = List.filled_by(40, n => "note m{n} h{39 - n} text")
   groups = List.filled_by(40, n => "group h{n} typo title")
   expect rebuilt((notes + groups).join(";")).set_aside.size == 80
+}
+
+// Rebuilds a sound day with one more action in it, and expects the day's own board.
+fn expect_costs_only_itself(good: Board, day: [Action], at: Int, stray: Action) {
+  next = next_snapshot(Snapshot { board: good }, numbered(day[..at] + [stray] + day[at..]))
+  expect summary(next) == "{at + 1}" and next.board == boards_through(good, day)[day.size]
+}
+
+test "a stray ungroup costs a sound day nothing else" (steps: List<Step>) {
+  good = board_of(Start.full.lines)
+  day = sound_day(good, steps)
+  for at in 0..=day.size {
+    for group in Name.all {
+      stray: Action = :remove_group(group.name)
+      from_then_on = boards_through(good, day[..at] + [stray] + day[at..])
+      if stays_missing_and_in_use(group.name, from_then_on[at + 1..]) {
+        expect_costs_only_itself(good, day, at, stray)
+      }
+    }
+  }
 }
 
 // These two read the words of an action's line, and so share nothing with `adds` and `needs`.
