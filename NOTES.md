@@ -25,6 +25,8 @@ SPEC.md is a brief, so these were decided here.
 5. A crash, a power cut or a full disk loses nothing that was acknowledged.
 
 ## Other rules
+- An `ungroup` that isn't harmful doesn't answer for a note or a group that's moved from there to
+  another missing group. The move does.
 - A last line with no line feed is refused, since its sender may have died partway through it.
 - An action that was blamed gets one more try if an earlier one then turns out to be harmful. If
   it's blamed again, it stays set aside.

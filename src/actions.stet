@@ -29,6 +29,15 @@ pub fn Action.adds(self) -> Item? {
   }
 }
 
+// Returns the note or group that the action puts somewhere or takes away.
+pub fn Action.displaces(self) -> Item? {
+  match self {
+    :add_note(note, _, _) | :move_note(note, _) | :delete_note(note) => :note(note)
+    :add_group(group, _, _) | :nest_group(group, _) | :remove_group(group) => :group(group)
+    :edit_note(_, _) | :rename_group(_, _) | :allow(_, _) | :vote(_, _, _) | :unreadable(_) => none
+  }
+}
+
 // Returns the notes and groups that the action expects to be there already.
 pub fn Action.needs(self) -> List<Item> {
   match self {

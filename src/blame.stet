@@ -2,26 +2,30 @@
 import ./actions { Action }
 import ./boards { Board, Misfit }
 import ./faults { Fault }
+import ./removals { Removals }
 
 pub type Harm = misfit(Misfit) | fault(Fault)
 pub data Culprit { index: Size, harm: Harm }
 
 // Replays the actions at the `kept` indexes. An action is harmful if it's a misfit, or if it began
-// a fault that lasts to the end. Returns none if no action is, and the board is then sound.
+// a fault that lasts to the end. An ungroup's fault is that its group is missing and in use.
+// Returns none if no action is harmful, and the board is then sound.
 pub fn first_harmful(good: Board, actions: [Action], kept: [Size]) -> Culprit? {
-  var board = copy good, first_misfit: Culprit? = none
+  var board = copy good, first_misfit: Culprit? = none, removed = Set<Text>()
   for index in kept {
     if first_misfit is none and board.misfit(actions[index]) is some(misfit) {
       first_misfit = Culprit { index, harm: :misfit(misfit) }
     }
 
+    if actions[index] is :remove_group(id) { removed.add(id) }
     board.apply(actions[index])
   }
 
   lasting = faults.find(board)
   if lasting.is_empty() { return first_misfit }
 
-  var trace = Trace.new(good, lasting)
+  missed = lasting.filter_map(fault => fault.lost_in(board)).filter(id => removed.has(id))
+  var trace = Trace.new(good, lasting, Removals.new(good, missed))
   for index in kept { trace.apply(actions[index], index) }
   first_fault = trace.earliest()
   if first_misfit is some(misfit) and misfit.index <= first_fault.index {
@@ -32,12 +36,14 @@ pub fn first_harmful(good: Board, actions: [Action], kept: [Size]) -> Culprit? {
 }
 
 // `since` is the action that began the fault, or none while the board doesn't have it.
-data Watched { fault: Fault, since: Size? = none }
+// If that action is an ungroup, `left_in` is its group.
+data Watched { fault: Fault, since: Size? = none, left_in: Text? = none }
 
 // A replay that follows some faults as they come and go. Checking the whole board after each action
 // would be too slow for a day's journal, so it looks only at the faults that the action can affect.
 type Trace {
   board: Board,
+  removals: Removals,
   watched: List<Watched>,
   // The positions in `watched` of the faults of each note and voter.
   by_note: Map<Text, List<Size>> = Map(),
@@ -46,8 +52,8 @@ type Trace {
   circular: Set<Text> = Set(),
 }
 
-fn Trace.new(good: Board, lasting: [Fault]) -> Trace {
-  var trace = Trace { board: good, watched: lasting.map(fault => Watched { fault }) }
+fn Trace.new(good: Board, lasting: [Fault], take removals: Removals) -> Trace {
+  var trace = Trace { board: good, removals, watched: lasting.map(fault => Watched { fault }) }
   for position, fault in lasting {
     match fault {
       :lost_note(id) | :impossible_dots(_, id) => trace.by_note.get_or_insert(id, []).push(position)
@@ -61,7 +67,7 @@ fn Trace.new(good: Board, lasting: [Fault]) -> Trace {
 }
 
 fn Trace.apply(edit self, action: Action, index: Size) {
-  @board.apply(action)
+  @removals.apply(edit @board, action, index)
   match action {
     :edit_note(_, _) | :rename_group(_, _) | :unreadable(_) => {}
     :add_note(note, _, _) | :move_note(note, _) => @review_note(note, index)
@@ -76,7 +82,10 @@ fn Trace.apply(edit self, action: Action, index: Size) {
     }
     :add_group(_, _, _) | :nest_group(_, _) | :remove_group(_) => {
       if @watches_circles { @circular = faults.circular_groups(@board) }
-      for edit each in @watched { each.review(@board, @circular, index) }
+      for edit each in @watched {
+        each.review(@board, @circular, index)
+        if each.since == index and action is :remove_group(id) { each.left_in = id }
+      }
     }
   }
 }
@@ -90,12 +99,26 @@ fn Trace.review_voter(edit self, name: Str, index: Size) {
 }
 
 fn Watched.review(edit self, board: Board, circular: Set<Text>, index: Size) {
-  @since = if @fault.is_on(board, circular) { @since else index } else { none }
+  // An ungroup answers for a note or a group only while that stays where it was left.
+  if @left_in is not none and @fault.lost_in(board) != @left_in { @forget() }
+  if @fault.is_on(board, circular) { @since = @since else index } else { @forget() }
 }
 
+fn Watched.forget(edit self) {
+  @since = none
+  @left_in = none
+}
+
+// If an ungroup lost several things, this names one that has been lost for longest.
 fn Trace.earliest(self) -> Culprit {
-  first = @watched.min_by(each => each.began()) else panic("some fault is watched")
-  Culprit { index: first.began(), harm: :fault(first.fault) }
+  first =
+    @watched.min_by(each => (@cause_of(each), each.began())) else panic("some fault is watched")
+  Culprit { index: @cause_of(first), harm: :fault(first.fault) }
+}
+
+fn Trace.cause_of(self, watched: Watched) -> Size {
+  group = watched.fault.lost_in(@board) else return watched.began()
+  min(watched.began(), @removals.removed_by(group) else return watched.began())
 }
 
 fn Watched.began(self) -> Size { @since else panic("some action began each lasting fault") }

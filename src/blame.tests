@@ -19,6 +19,22 @@ test "a fault that was mended blames nobody" {
     == Culprit { index: 4, harm: :fault(:overspent("v")) }
 }
 
+test "an ungroup is blamed while anything is in its group, even if that changes" {
+  expect culprit_of("ungroup g; note m g new; delete n; ungroup g; move m g; nest h -")
+    == Culprit { index: 0, harm: :fault(:lost_note("m")) }
+}
+
+test "an ungroup's reason names what's still in its group, and has been for longest" {
+  expect culprit_of("ungroup g; note m g new; move n typo")
+    == Culprit { index: 0, harm: :fault(:lost_group("h")) }
+}
+
+test "an ungroup isn't blamed once its group has been empty or back" {
+  expect culprit_of("ungroup h; note m h new")?.index == 1
+  expect culprit_of("ungroup g; nest h -; move n g; move n typo")?.index == 3
+  expect culprit_of("ungroup g; group g - G; ungroup g")?.index == 2
+}
+
 test "the action that closed a circle is blamed, and not one that widened it" {
   expect culprit_of("group i h I; nest g h; nest g i")?.index == 1
 }

@@ -1,5 +1,5 @@
 // A board, and what each action does to it.
-import ./actions { Action }
+import ./actions { Action, Item }
 
 pub data Note { group: Text?, text: Text }
 pub data Group { parent: Text?, title: Text }
@@ -12,6 +12,14 @@ pub data Board {
   notes: Map<Text, Note> = Map(),
   groups: Map<Text, Group> = Map(),
   voters: Map<Text, Voter> = Map(),
+}
+
+// Returns the group that the item is directly in, or none if it's at the top or not on the board.
+pub fn Board.place_of(self, item: Item) -> Text? {
+  match item {
+    :note(id) => (try @notes.get(id)).group
+    :group(id) => (try @groups.get(id)).parent
+  }
 }
 
 // Why an action does harm that no later action can mend.

@@ -104,6 +104,15 @@ pub fn Fault.is_on(self, board: Board, circular: Set<Text>) -> Bool {
   }
 }
 
+// If the fault is that something is lost, returns the missing group that it's in.
+pub fn Fault.lost_in(self, board: Board) -> Text? {
+  match self {
+    :lost_note(id) => board.place_of(:note(id))
+    :lost_group(id) => board.place_of(:group(id))
+    :circular_group(_) | :impossible_dots(_, _) | :overspent(_) => none
+  }
+}
+
 fn is_place(board: Board, group: Text?) -> Bool {
   if group is some(id) { board.groups.has(id) } else { true }
 }
