@@ -97,6 +97,35 @@ test "an ungroup is kept once its group is back, though its note is lost elsewhe
   })
 }
 
+test "a resent note is set aside alone" {
+  with_tool(() => {
+    morning = "group g - Pains; note a g One; move a -; ungroup g; voter ana 3; save"
+    expect set_aside_from("{morning}; note a g One; vote ana a 1; rewrite a One better")
+      == ["set-aside 6 (note a would be lost in a missing group): note a g One"]
+    expect shown().contains("Board:\n  a: One better  (1 dot: ana 1)\n\n")
+  })
+}
+
+test "a resent group is set aside alone" {
+  with_tool(() => {
+    later = "note b g Two; rename g Pain points; note c g Three"
+    expect set_aside_from("group g - Pains; save; group g g Pains; {later}")
+      == ["set-aside 2 (group g would be inside itself): group g g Pains"]
+  })
+}
+
+test "a resent line that's a dependent has none of its own, unlike one with other text" {
+  with_tool(() => {
+    later = "group h typo Lost; note a h One; vote ana a 1; note a - Other; vote ana a 1"
+    expect set_aside_from("note a - One; voter ana 2; save; {later}") == [
+      "set-aside 3 (group h would be lost in a missing group): group h typo Lost",
+      "set-aside 4 (it depends on action 3): note a h One",
+      "set-aside 6 (it would overwrite another note with that id): note a - Other",
+      "set-aside 7 (it depends on action 6): vote ana a 1",
+    ]
+  })
+}
+
 test "a line that's malformed or unfinished is refused in its turn" {
   with_tool(() => {
     replies = """
