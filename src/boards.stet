@@ -22,6 +22,27 @@ pub fn Board.place_of(self, item: Item) -> Text? {
   }
 }
 
+// The note's text or the group's title, or none if it isn't on the board.
+pub spec fn Board.text_of(self, item: Item) -> Text? {
+  match item {
+    :note(id) => @notes.get(id)?.text
+    :group(id) => @groups.get(id)?.title
+  }
+}
+
+// What an action makes of an item's text or title.
+pub spec fn changed_text(action: Action, item: Item, before: Text?) -> Text? {
+  match action {
+    :add_note(id, _, text) if item == :note(id) => text
+    :add_group(id, _, title) if item == :group(id) => title
+    :edit_note(id, text) if item == :note(id) and before is not none => text
+    :rename_group(id, title) if item == :group(id) and before is not none => title
+    :delete_note(id) if item == :note(id) => none
+    :remove_group(id) if item == :group(id) => none
+    else => before
+  }
+}
+
 // Why an action does harm that no later action can mend.
 pub type Misfit = no_such_note | no_such_group | overwrites_note | overwrites_group | unreadable
 
@@ -47,6 +68,8 @@ pub fn Board.misfit(self, action: Action) -> Misfit? {
 
 // Does just what the action says, whether or not that breaks the board.
 pub fn Board.apply(edit self, action: Action) {
+  claim every item: Item { @text_of(item) == changed_text(action, item, (old self).text_of(item)) }
+
   match action {
     :add_note(id, group, text) => @notes[id] = Note { group, text }
     :edit_note(id, text) => if edit @notes.get(id) is some(note) { note.text = text }

@@ -3,14 +3,14 @@ part proofs/rebuild
 
 import ./actions { Action, Entry, Item }
 import ./blame
-import ./boards { Board }
+import ./boards { Board, changed_text }
 import ./snapshots { Reason, SetAside, Snapshot }
 
 pub fn next_snapshot(good: Snapshot, pending: [Entry]) -> Snapshot {
   claim any choose_set_aside(_, _) returned reasons {
     reasons.size == pending.size
-      and has_all_dependents(pending, reasons)
-      and has_only_dependents(pending, reasons)
+      and has_all_dependents(good.board, pending, reasons)
+      and has_only_dependents(good.board, pending, reasons)
       and result.set_aside == good.set_aside + listed(pending, reasons, pending.size)
       and identical(result.board, replay(good.board, unlisted(pending, reasons, pending.size)))
   }
@@ -41,17 +41,18 @@ fn replay(good: Board, entries: [Entry]) -> Board {
 // the later ones broke, or make them harmful, so it looks again after each.
 fn choose_set_aside(good: Board, pending: [Entry]) -> List<Reason?> {
   claim result.size == pending.size
-  claim has_all_dependents(pending, result) and has_only_dependents(pending, result)
+  claim has_all_dependents(good, pending, result) and has_only_dependents(good, pending, result)
 
   all = pending.map(entry => entry.action)
   sources = find_sources(pending)
   var reasons = List<Reason?>.filled(pending.size, none), reconsidered = Set<Int>()
   while blame.first_harmful(good, all, kept_indexes(reasons)) is some(culprit) {
-    invariant has_all_dependents(pending, reasons) and has_only_dependents(pending, reasons)
+    invariant has_all_dependents(good, pending, reasons)
+      and has_only_dependents(good, pending, reasons)
 
     reconsider_after(culprit.index, edit reasons, edit reconsidered)
     reasons[culprit.index] = :harmful(culprit.harm)
-    set_aside_dependents(pending, sources, edit reasons)
+    set_aside_dependents(good, pending, sources, edit reasons)
   }
 
   reasons
@@ -73,10 +74,15 @@ fn reconsider_after(culprit: Size, edit reasons: [Reason?], edit reconsidered: S
   }
 }
 
-fn set_aside_dependents(pending: [Entry], sources: [List<Size>], edit reasons: [Reason?]) {
+fn set_aside_dependents(
+  good: Board,
+  pending: [Entry],
+  sources: [List<Size>],
+  edit reasons: [Reason?],
+) {
   proved require reasons.size == pending.size and are_sources(pending, sources)
-  proved require has_only_dependents(pending, reasons)
-  claim has_all_dependents(pending, reasons) and has_only_dependents(pending, reasons)
+  proved require has_only_dependents(good, pending, reasons)
+  claim has_all_dependents(good, pending, reasons) and has_only_dependents(good, pending, reasons)
 
   for index in 0..pending.size {
     if reasons[index] is not none { continue }
@@ -121,11 +127,46 @@ fn sources_of(pending: [Entry], index: Size, added_by: Map<Item, Size>) -> List<
 }
 
 // The later action names a note or a group that the earlier one was the last to add.
-spec fn depends(pending: [Entry], later: Int, earlier: Int) -> Bool {
+spec fn depends(
+  good: Board,
+  pending: [Entry],
+  reasons: [Reason?],
+  later: Int,
+  earlier: Int,
+) -> Bool {
   0 <= earlier < later < pending.size
-    and pending[earlier].action.adds() is some(item)
+    and added(good, pending, reasons, earlier) is some(item)
     and names(pending[later].action, item)
-    and every between in earlier + 1..later { pending[between].action.adds() != item }
+    and every between in earlier + 1..later { added(good, pending, reasons, between) != item }
+}
+
+// A line that's set aside adds nothing if the rebuilt board already has its item, with its text.
+spec fn added(good: Board, pending: [Entry], reasons: [Reason?], index: Int) -> Item? {
+  (item, text) = try match (try pending.get(index)).action {
+    :add_note(id, _, text) => some((Item.note(id), text))
+    :add_group(id, _, title) => some((Item.group(id), title))
+    else => none
+  }
+
+  is_set_aside = (try reasons.get(index)) is not none
+  if is_set_aside and text_after(good, pending, reasons, index, item) == text { none } else { item }
+}
+
+// The item's text or title once those of the first `count` actions that are kept have been made.
+spec fn text_after(
+  good: Board,
+  pending: [Entry],
+  reasons: [Reason?],
+  count: Int,
+  item: Item,
+) -> Text? {
+  if count <= 0 or count > pending.size or count > reasons.size { return good.text_of(item) }
+  before = text_after(good, pending, reasons, count - 1, item)
+  if reasons[count - 1] is none {
+    changed_text(pending[count - 1].action, item, before)
+  } else {
+    before
+  }
 }
 
 spec fn names(action: Action, item: Item) -> Bool {
@@ -145,10 +186,10 @@ spec fn names(action: Action, item: Item) -> Bool {
 }
 
 // No action is kept if one that it depends on is set aside.
-spec fn has_all_dependents(pending: [Entry], reasons: [Reason?]) -> Bool {
+spec fn has_all_dependents(good: Board, pending: [Entry], reasons: [Reason?]) -> Bool {
   every later in 0..reasons.size {
     every earlier in 0..later {
-      if depends(pending, later, earlier) and reasons[earlier] is not none {
+      if depends(good, pending, reasons, later, earlier) and reasons[earlier] is not none {
         reasons[later] is not none
       }
     }
@@ -156,11 +197,11 @@ spec fn has_all_dependents(pending: [Entry], reasons: [Reason?]) -> Bool {
 }
 
 // An action that's listed as a dependent does depend on the one that it names, which is set aside.
-spec fn has_only_dependents(pending: [Entry], reasons: [Reason?]) -> Bool {
+spec fn has_only_dependents(good: Board, pending: [Entry], reasons: [Reason?]) -> Bool {
   every later in 0..reasons.size {
     if reasons[later] is some(:depends_on(number)) {
       any earlier in 0..later {
-        depends(pending, later, earlier)
+        depends(good, pending, reasons, later, earlier)
           and pending[earlier].number == number
           and reasons[earlier] is not none
       }

@@ -93,6 +93,21 @@ test "a stray ungroup costs a sound day nothing else" (steps: List<Step>) {
   }
 }
 
+test "a line that's resent to a missing group costs a sound day nothing else" (steps: List<Step>) {
+  good = board_of(Start.full.lines)
+  day = sound_day(good, steps)
+  for at, board in boards_through(good, day) {
+    notes: List<Action> = board.notes.map((id, note) => :add_note(id, "gone", note.text))
+    groups: List<Action> = board.groups.map((id, group) => :add_group(id, "gone", group.title))
+    for resent in notes + groups {
+      // If a later action puts it somewhere else, the line does no harm.
+      if day[at..].all(later => later.displaces() != resent.displaces()) {
+        expect_costs_only_itself(good, day, at, resent)
+      }
+    }
+  }
+}
+
 // These two read the words of an action's line, and so share nothing with `adds` and `needs`.
 fn added_name(action: Action) -> Text? {
   words = action.line().words().map(word => copy word)
@@ -109,14 +124,24 @@ fn needed_names(action: Action) -> List<Text> {
   }
 }
 
-fn kept_without(blamed: [Int], all: [Action]) -> List<Int> {
-  var kept = List<Int>()
-  for index, action in all {
-    sources = needed_names(action).filter_map(name => {
-      all[..index].find_last_where(earlier => added_name(earlier) == name)
-    })
+fn is_resent(board: Board, action: Action) -> Bool {
+  match action {
+    :add_note(id, _, text) => board.notes.any((name, note) => name == id and note.text == text)
+    :add_group(id, _, text) => board.groups.any((name, group) => name == id and group.title == text)
+    else => false
+  }
+}
 
-    if not blamed.has(index) and sources.all(source => kept.has(source)) { kept.push(index) }
+fn kept_without(blamed: [Int], good: Board, all: [Action]) -> List<Int> {
+  var kept = List<Int>(), board = copy good, added = List<Text?>()
+  for index, action in all {
+    sources = needed_names(action).filter_map(name => added.find_last_where(each => each == name))
+    is_kept = not blamed.has(index) and sources.all(source => kept.has(source))
+    added.push(if not is_kept and is_resent(board, action) { none } else { added_name(action) })
+    if is_kept {
+      kept.push(index)
+      board.apply(action)
+    }
   }
 
   kept
@@ -125,7 +150,7 @@ fn kept_without(blamed: [Int], all: [Action]) -> List<Int> {
 fn slow_kept(good: Board, all: [Action]) -> List<Int> {
   var blamed = List<Int>(), ever_blamed = List<Int>()
   loop {
-    kept = kept_without(blamed, all)
+    kept = kept_without(blamed, good, all)
     culprit = kept[slow_first_harmful(good, kept.map(index => all[index])) else return kept]
     blamed.retain(index => index < culprit or ever_blamed.count(each => each == index) == 2)
     blamed.push(culprit)
