@@ -10,7 +10,8 @@ SPEC.md is a brief, so these were decided here.
 - **Does an edit count as deliberately deleting the old text?** Yes. Adding a note under an id that
   another text has doesn't, so that's a harmful action.
 - **What depends on a harmful action?** A later action that names a note or a group that it added,
-  and so on from there. Votes don't depend on one another: each is kept if the counts allow it.
+  and so on from there. A resent line adds nothing. Votes don't depend on one another: each is kept
+  if the counts allow it.
 - **Should it save on a timer?** It doesn't. A timer could fire halfway through a change, or rebuild
   the board under an app that's still sending actions for the old one. The app says when to save,
   and the journal keeps every acknowledged action until then.
@@ -30,7 +31,6 @@ SPEC.md is a brief, so these were decided here.
 - A last line with no line feed is refused, since its sender may have died partway through it.
 - An action that was blamed gets one more try if an earlier one then turns out to be harmful. If
   it's blamed again, it stays set aside.
-- Adding a note or a group again with the same text does no harm, so an app may resend one.
 - A voter who was never given an allowance has none. Deleting a note gives its dots back.
 - A journal line that a crash cut short is listed as set aside, though it was never acknowledged,
   because it can't be told from one that the disk spoiled later.

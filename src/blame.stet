@@ -7,28 +7,38 @@ import ./removals { Removals }
 pub type Harm = misfit(Misfit) | fault(Fault)
 pub data Culprit { index: Size, harm: Harm }
 
-// Replays the actions at the `kept` indexes. An action is harmful if it's a misfit, or if it began
-// a fault that lasts to the end. An ungroup's fault is that its group is missing and in use.
-// Returns none if no action is harmful, and the board is then sound.
-pub fn first_harmful(good: Board, actions: [Action], kept: [Size]) -> Culprit? {
-  var board = copy good, first_misfit: Culprit? = none, removed = Set<Text>()
-  for index in kept {
-    if first_misfit is none and board.misfit(actions[index]) is some(misfit) {
-      first_misfit = Culprit { index, harm: :misfit(misfit) }
-    }
+// A replay of the actions that are being kept, which may turn out to hold a harmful one.
+pub type Attempt {
+  pub readonly board: Board,
+  kept: List<Size> = [],
+  first_misfit: Culprit? = none,
+  removed: Set<Text> = Set(),
+}
 
-    if actions[index] is :remove_group(id) { removed.add(id) }
-    board.apply(actions[index])
+pub fn Attempt.new(good: Board) -> Attempt { Attempt { board: good } }
+
+pub fn Attempt.apply(edit self, action: Action, index: Size) {
+  if @first_misfit is none and @board.misfit(action) is some(misfit) {
+    @first_misfit = Culprit { index, harm: :misfit(misfit) }
   }
 
-  lasting = faults.find(board)
-  if lasting.is_empty() { return first_misfit }
+  if action is :remove_group(id) { @removed.add(id) }
+  @board.apply(action)
+  @kept.push(index)
+}
 
-  missed = lasting.filter_map(fault => fault.lost_in(board)).filter(id => removed.has(id))
+// An action is harmful if it's a misfit, or if it began a fault that lasts to the end. An ungroup's
+// fault is that its group is missing and in use. Returns none if no action is harmful, and the
+// board is then sound.
+pub fn Attempt.first_harmful(self, good: Board, actions: [Action]) -> Culprit? {
+  lasting = faults.find(@board)
+  if lasting.is_empty() { return @first_misfit }
+
+  missed = lasting.filter_map(fault => fault.lost_in(@board)).filter(id => @removed.has(id))
   var trace = Trace.new(good, lasting, Removals.new(good, missed))
-  for index in kept { trace.apply(actions[index], index) }
+  for index in @kept { trace.apply(actions[index], index) }
   first_fault = trace.earliest()
-  if first_misfit is some(misfit) and misfit.index <= first_fault.index {
+  if @first_misfit is some(misfit) and misfit.index <= first_fault.index {
     misfit
   } else {
     first_fault

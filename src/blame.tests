@@ -1,7 +1,9 @@
 import ./samples { Start, Step, actions_of, board_of, script, slow_first_harmful }
 
 fn blame_all(good: Board, all: [Action]) -> Culprit? {
-  first_harmful(good, all, List.filled_by(all.size, index => Size(index)))
+  var attempt = Attempt.new(good)
+  for index, action in all { attempt.apply(action, index) }
+  attempt.first_harmful(good, all)
 }
 
 fn culprit_of(lines: Str) -> Culprit? {

@@ -43,6 +43,15 @@ pub spec fn changed_text(action: Action, item: Item, before: Text?) -> Text? {
   }
 }
 
+// Returns whether the action adds a note or a group that's there already, with that text or title.
+pub fn Board.already_has(self, action: Action) -> Bool {
+  match action {
+    :add_note(id, _, text) => @notes.get(id) is some(note) and note.text == text
+    :add_group(id, _, title) => @groups.get(id) is some(group) and group.title == title
+    else => false
+  }
+}
+
 // Why an action does harm that no later action can mend.
 pub type Misfit = no_such_note | no_such_group | overwrites_note | overwrites_group | unreadable
 
@@ -68,7 +77,9 @@ pub fn Board.misfit(self, action: Action) -> Misfit? {
 
 // Does just what the action says, whether or not that breaks the board.
 pub fn Board.apply(edit self, action: Action) {
-  claim every item: Item { @text_of(item) == changed_text(action, item, (old self).text_of(item)) }
+  claim every item: Item {
+    @text_of(item) == changed_text(action, item, (old self).text_of(item))
+  }
 
   match action {
     :add_note(id, group, text) => @notes[id] = Note { group, text }

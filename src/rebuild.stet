@@ -1,8 +1,9 @@
 // Builds the next snapshot from the last good one, without the actions that would spoil it.
+
 part proofs/rebuild
 
 import ./actions { Action, Entry, Item }
-import ./blame
+import ./blame { Attempt, Harm }
 import ./boards { Board, changed_text }
 import ./snapshots { Reason, SetAside, Snapshot }
 
@@ -44,86 +45,79 @@ fn choose_set_aside(good: Board, pending: [Entry]) -> List<Reason?> {
   claim has_all_dependents(good, pending, result) and has_only_dependents(good, pending, result)
 
   all = pending.map(entry => entry.action)
-  sources = find_sources(pending)
-  var reasons = List<Reason?>.filled(pending.size, none), reconsidered = Set<Int>()
-  while blame.first_harmful(good, all, kept_indexes(reasons)) is some(culprit) {
-    invariant has_all_dependents(good, pending, reasons)
-      and has_only_dependents(good, pending, reasons)
-
-    reconsider_after(culprit.index, edit reasons, edit reconsidered)
-    reasons[culprit.index] = :harmful(culprit.harm)
-    set_aside_dependents(good, pending, sources, edit reasons)
+  var blamed = List<Harm?>.filled(pending.size, none), reconsidered = Set<Int>()
+  loop {
+    (reasons, attempt) = replay_without(blamed, good, pending)
+    culprit = attempt.first_harmful(good, all) else return reasons
+    reconsider_after(culprit.index, edit blamed, edit reconsidered)
+    blamed[culprit.index] = culprit.harm
   }
-
-  reasons
 }
 
 // A later action may have hidden this culprit's fault, and been blamed in its place, so it gets
 // another try without the culprit. It gets only one, or the search could take exponential time.
-fn reconsider_after(culprit: Size, edit reasons: [Reason?], edit reconsidered: Set<Int>) {
-  claim every index, reason in reasons {
-    if index <= culprit {
-      reason == (old reasons)[index]
-    } else {
-      reason is not some(:depends_on(_))
-    }
-  }
-
-  for index in culprit + 1..reasons.size {
-    if reasons[index] is not some(:harmful(_)) or reconsidered.add(index) { reasons[index] = none }
+fn reconsider_after(culprit: Size, edit blamed: [Harm?], edit reconsidered: Set<Int>) {
+  for index in culprit + 1..blamed.size {
+    if blamed[index] is not none and reconsidered.add(index) { blamed[index] = none }
   }
 }
 
-fn set_aside_dependents(
-  good: Board,
-  pending: [Entry],
-  sources: [List<Size>],
-  edit reasons: [Reason?],
-) {
-  proved require reasons.size == pending.size and are_sources(pending, sources)
-  proved require has_only_dependents(good, pending, reasons)
-  claim has_all_dependents(good, pending, reasons) and has_only_dependents(good, pending, reasons)
+// Replays all but the blamed actions and their dependents, and returns why each is set aside.
+fn replay_without(blamed: [Harm?], good: Board, pending: [Entry]) -> (List<Reason?>, Attempt) {
+  proved require blamed.size == pending.size
+  claim result.0.size == pending.size
+  claim has_all_dependents(good, pending, result.0) and has_only_dependents(good, pending, result.0)
 
-  for index in 0..pending.size {
-    if reasons[index] is not none { continue }
-    if sources[index].first_where(source => reasons[source] is not none) is some(source) {
-      reasons[index] = :depends_on(pending[source].number)
-    }
-  }
-}
+  var reasons = List<Reason?>(), attempt = Attempt.new(good)
 
-fn kept_indexes(reasons: [Reason?]) -> List<Size> {
-  var kept = List<Size>()
-  for index, reason in reasons {
-    if reason is none { kept.push(index) }
-  }
-
-  kept
-}
-
-// Returns the indexes of the actions that each action depends on.
-fn find_sources(pending: [Entry]) -> List<List<Size>> {
-  claim are_sources(pending, result)
-
-  var sources = List<List<Size>>(), added_by = Map<Item, Size>()
+  // The notes and groups whose last addition was set aside, with that action's index.
+  var withheld = Map<Item, Size>()
   for index, entry in pending {
-    invariant sources.size == index and are_last_additions(pending, index, added_by)
-    invariant every later in 0..index { are_sources_of(pending, later, sources[later]) }
+    invariant reasons.size == index and are_withheld(good, pending, reasons, withheld)
+    invariant has_all_dependents(good, pending, reasons)
+      and has_only_dependents(good, pending, reasons)
+    invariant every item: Item {
+      attempt.board.text_of(item) == text_after(good, pending, reasons, index, item)
+    }
 
-    sources.push(sources_of(pending, index, added_by))
-    if entry.action.adds() is some(item) { added_by[item] = index }
+    reason: Reason? = match blamed[index] {
+      some(harm) => :harmful(harm)
+      none => withheld_source(entry.action, withheld)
+        .map(source => Reason.depends_on(pending[source].number))
+    }
+
+    proof verdict_fits(good, pending, reasons, withheld, reason)
+    proof additions_stay(good, pending, reasons, reason)
+    if reason is none {
+      attempt.apply(entry.action, index)
+      if not withheld.is_empty() and entry.action.adds() is some(item) {
+        withheld.swap_remove(item)
+      }
+    } else if entry.action.adds() is some(item) and not attempt.board.already_has(entry.action) {
+      withheld[item] = index
+    }
+
+    reasons.push(reason)
   }
 
-  sources
+  (reasons, attempt)
 }
 
-fn sources_of(pending: [Entry], index: Size, added_by: Map<Item, Size>) -> List<Size> {
-  proved require index < pending.size and are_last_additions(pending, index, added_by)
-  claim are_sources_of(pending, index, result)
+// Returns the index of an action that's set aside, and that this one depends on.
+fn withheld_source(action: Action, withheld: Map<Item, Size>) -> Size? {
+  claim match result {
+    some(source) => any item, index in withheld { index == source and names(action, item) }
+    none => every item, _ in withheld { not names(action, item) }
+  }
 
-  needs = pending[index].action.needs()
-  prove every item: Item { needs.has(item) == names(pending[index].action, item) }
-  needs.filter_map(item => added_by.get(item))
+  if withheld.is_empty() { return none }
+  needs = action.needs()
+  prove every item: Item { needs.has(item) == names(action, item) }
+  for item in needs {
+    if withheld.get(item) is some(source) { return source }
+  }
+
+  none
 }
 
 // The later action names a note or a group that the earlier one was the last to add.

@@ -48,6 +48,22 @@ test "an id that's used again doesn't depend on its earlier use" {
   expect summary(next) == "1 2<1 3<2" and next.board == board_of("{start}; note m g three")
 }
 
+test "a resent line is judged by the rebuilt board at that point" {
+  expect summary(rebuilt("rewrite n second; note n typo second; rewrite n third")) == "2"
+  expect summary(rebuilt("rewrite n second; note n g first; delete n")) == "2 3<2"
+  expect summary(rebuilt("delete n; note n typo first; rewrite n second")) == "2 3<2"
+  expect summary(rebuilt("note m typo one; note m typo one; rewrite m two")) == "1 2 3<2"
+}
+
+test "what follows a resent line depends on what it would have without that line" {
+  expect summary(rebuilt("note n g second; note n typo first; rewrite n third")) == "1 2 3<1"
+}
+
+test "a resent line that's kept puts its note where it says, and what follows is kept" {
+  next = rebuilt("note n g second; note n - first; rewrite n third")
+  expect summary(next) == "1" and next.board == board_of("{start}; move n -; rewrite n third")
+}
+
 test "a vote that was sent twice doesn't stop its voter from moving the dot" {
   next = rebuilt("note m g other; vote v n 1; vote v m 1; vote v n -1")
   expect summary(next) == "2" and next.board.voters["v"].dots == Map.of_pairs([("m", 1)])

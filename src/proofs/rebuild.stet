@@ -1,32 +1,102 @@
-// What the search for each action's sources keeps true.
+// What a replay without the blamed actions keeps true as it goes.
 part of rebuild
 
-spec fn is_last_to_add(pending: [Entry], later: Int, earlier: Int) -> Bool {
-  0 <= earlier < later < pending.size
-    and pending[earlier].action.adds() is some(item)
-    and names(pending[later].action, item)
-    and every between in earlier + 1..later { pending[between].action.adds() != item }
-}
-
-spec fn are_sources(pending: [Entry], sources: [List<Size>]) -> Bool {
-  sources.size == pending.size
-    and every later in 0..sources.size { are_sources_of(pending, later, sources[later]) }
-}
-
-spec fn are_sources_of(pending: [Entry], later: Int, sources: [Size]) -> Bool {
-  (every earlier in sources { is_last_to_add(pending, later, earlier) })
-    and every earlier in 0..later {
-      if is_last_to_add(pending, later, earlier) { sources.has(earlier) }
-    }
-}
-
-// `added_by` has the last action before `end` to add each note and group.
-spec fn are_last_additions(pending: [Entry], end: Int, added_by: Map<Item, Size>) -> Bool {
-  0 <= end <= pending.size
-    and (every item, index in added_by { index < end and pending[index].action.adds() == item })
-    and every index in 0..end {
-      if pending[index].action.adds() is some(item) {
-        added_by.get(item) is some(last) and last >= index
+// `withheld` has just the items whose last addition was set aside, each with that action's index.
+spec fn are_withheld(
+  good: Board,
+  pending: [Entry],
+  reasons: [Reason?],
+  withheld: Map<Item, Size>,
+) -> Bool {
+  (every item, index in withheld {
+    index < reasons.size
+      and reasons[index] is not none
+      and is_last_addition(good, pending, reasons, index, item)
+  })
+    and every index in 0..reasons.size {
+      if added(good, pending, reasons, index) is some(item)
+          and reasons[index] is not none
+          and is_last_addition(good, pending, reasons, index, item) {
+        withheld.get(item) == index
       }
     }
+}
+
+spec fn is_last_addition(
+  good: Board,
+  pending: [Entry],
+  reasons: [Reason?],
+  index: Int,
+  item: Item,
+) -> Bool {
+  added(good, pending, reasons, index) == item
+    and every later in index + 1..reasons.size { added(good, pending, reasons, later) != item }
+}
+
+// One more verdict keeps the rules on dependents, if it goes by what's withheld.
+proof fn verdict_fits(
+  good: Board,
+  pending: [Entry],
+  reasons: [Reason?],
+  withheld: Map<Item, Size>,
+  next: Reason?,
+) {
+  require reasons.size < pending.size and are_withheld(good, pending, reasons, withheld)
+  require has_all_dependents(good, pending, reasons) and has_only_dependents(good, pending, reasons)
+  require match next {
+    none => every item, _ in withheld { not names(pending[reasons.size].action, item) }
+    some(:depends_on(number)) => any item, index in withheld {
+      pending[index].number == number and names(pending[reasons.size].action, item)
+    }
+    some(:harmful(_)) => true
+  }
+
+  claim has_all_dependents(good, pending, reasons + [next])
+  claim has_only_dependents(good, pending, reasons + [next])
+
+  additions_stay(good, pending, reasons, next)
+  prove every later in 0..=reasons.size {
+    every earlier in 0..later {
+      depends(good, pending, reasons + [next], later, earlier)
+        == depends(good, pending, reasons, later, earlier)
+    }
+  }
+
+  prove every item, index in withheld {
+    if names(pending[reasons.size].action, item) {
+      depends(good, pending, reasons, reasons.size, index)
+    }
+  }
+}
+
+// A verdict on one more action changes nothing that's said of the earlier ones.
+proof fn additions_stay(good: Board, pending: [Entry], reasons: [Reason?], next: Reason?) {
+  require reasons.size < pending.size
+  claim every index in 0..reasons.size {
+    added(good, pending, reasons + [next], index) == added(good, pending, reasons, index)
+  }
+
+  claim every item: Item {
+    text_after(good, pending, reasons + [next], reasons.size, item)
+      == text_after(good, pending, reasons, reasons.size, item)
+  }
+
+  prove every count in 0..=reasons.size {
+    every item: Item {
+      text_after(good, pending, reasons + [next], count, item)
+        == text_after(good, pending, reasons, count, item)
+    }
+  } by {
+    texts_stay(good, pending, reasons, next, count)
+  }
+}
+
+proof fn texts_stay(good: Board, pending: [Entry], reasons: [Reason?], next: Reason?, count: Int) {
+  require 0 <= count <= reasons.size < pending.size
+  claim every item: Item {
+    text_after(good, pending, reasons + [next], count, item)
+      == text_after(good, pending, reasons, count, item)
+  }
+
+  if count > 0 { texts_stay(good, pending, reasons, next, count - 1) }
 }
