@@ -83,6 +83,12 @@ test "an action isn't blamed for a fault that it only hid for a while" {
   expect summary(rebuilt("note m typo one; note m g two")) == "1"
 }
 
+test "a resent line doesn't use up a later action's retry" {
+  // The last line is blamed for a circle, and has to be retried once `nest g h` is out.
+  expect summary(rebuilt("nest g h; group h g H")) == "1"
+  expect summary(rebuilt("note n h first; nest g h; group h g H")) == "1 2"
+}
+
 test "culprits that come to light in reverse order don't take exponential time" {
   notes = List.filled_by(40, n => "note m{n} h{39 - n} text")
   groups = List.filled_by(40, n => "group h{n} typo title")
