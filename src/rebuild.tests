@@ -115,17 +115,35 @@ test "a stray ungroup costs a sound day nothing else" (steps: List<Step>) {
   }
 }
 
+// Returns a line for each note and group on the board that resends it to this place.
+fn resends(board: Board, place: Text) -> List<Action> {
+  notes: List<Action> = board.notes.map((id, note) => :add_note(id, place, note.text))
+  notes + board.groups.map((id, group) => Action.add_group(id, place, group.title))
+}
+
 test "a line that's resent to a missing group costs a sound day nothing else" (steps: List<Step>) {
+  set_time_limit(120s)
   good = board_of(Start.full.lines)
   day = sound_day(good, steps)
   for at, board in boards_through(good, day) {
-    notes: List<Action> = board.notes.map((id, note) => :add_note(id, "gone", note.text))
-    groups: List<Action> = board.groups.map((id, group) => :add_group(id, "gone", group.title))
-    for resent in notes + groups {
+    for resent in resends(board, "gone") {
       // If a later action puts it somewhere else, the line does no harm.
       if day[at..].all(later => later.displaces() != resent.displaces()) {
         expect_costs_only_itself(good, day, at, resent)
       }
+    }
+  }
+}
+
+test "any day is judged as if a resent line before it had never been sent" (steps: List<Step>) {
+  set_time_limit(120s)
+  good = Snapshot { board: board_of(Start.full.lines) }
+  day = numbered(actions_of(steps))
+  without = next_snapshot(good, day)
+  for resent in ["a", "b", "c", "gone"].flat_map(place => resends(good.board, place)) {
+    next = next_snapshot(good, [Entry { number: 0, action: resent }] + day)
+    if next.set_aside.first()?.entry.number == 0 {
+      expect next.set_aside[1..] == without.set_aside and next.board == without.board
     }
   }
 }
