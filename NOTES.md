@@ -30,7 +30,8 @@ SPEC.md is a brief, so these were decided here.
   another missing group. The move does.
 - A last line with no line feed is refused, since its sender may have died partway through it.
 - An action that was blamed gets one more try if an earlier one then turns out to be harmful. If
-  it's blamed again, it stays set aside.
+  it's blamed again, it stays set aside. A resent line that turns out to be harmful doesn't use up
+  that try: the actions after it start afresh, up to 8 times each.
 - A voter who was never given an allowance has none. Deleting a note gives its dots back.
 - A journal line that a crash cut short is listed as set aside, though it was never acknowledged,
   because it can't be told from one that the disk spoiled later.

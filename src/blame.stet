@@ -10,6 +10,8 @@ pub data Culprit { index: Size, harm: Harm }
 // A replay of the actions that are being kept, which may turn out to hold a harmful one.
 pub type Attempt {
   pub readonly board: Board,
+  // The indexes of the lines that added what the board already had.
+  pub readonly resent: Set<Size> = Set(),
   kept: List<Size> = [],
   first_misfit: Culprit? = none,
   removed: Set<Text> = Set(),
@@ -22,6 +24,7 @@ pub fn Attempt.apply(edit self, action: Action, index: Size) {
     @first_misfit = Culprit { index, harm: :misfit(misfit) }
   }
 
+  if @board.already_has(action) { @resent.add(index) }
   if action is :remove_group(id) { @removed.add(id) }
   @board.apply(action)
   @kept.push(index)

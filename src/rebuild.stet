@@ -45,20 +45,34 @@ fn choose_set_aside(good: Board, pending: [Entry]) -> List<Reason?> {
   claim has_all_dependents(good, pending, result) and has_only_dependents(good, pending, result)
 
   all = pending.map(entry => entry.action)
-  var blamed = List<Harm?>.filled(pending.size, none), reconsidered = Set<Int>()
+  var blamed = List<Harm?>.filled(pending.size, none), retries = List.filled(pending.size, Retry {})
   loop {
     (reasons, attempt) = replay_without(blamed, good, pending)
     culprit = attempt.first_harmful(good, all) else return reasons
-    reconsider_after(culprit.index, edit blamed, edit reconsidered)
+    reconsider_after(culprit.index, attempt.resent.has(culprit.index), edit blamed, edit retries)
     blamed[culprit.index] = culprit.harm
   }
 }
 
-// A later action may have hidden this culprit's fault, and been blamed in its place, so it gets
-// another try without the culprit. It gets only one, or the search could take exponential time.
-fn reconsider_after(culprit: Size, edit blamed: [Harm?], edit reconsidered: Set<Int>) {
+// An action may have hidden an earlier culprit's fault, and been blamed in its place, so it gets
+// another try without that culprit. Without limits on this, the search could take exponential time.
+data Retry { is_used: Bool = false, fresh_starts: Int = 0 }
+
+const max_fresh_starts = 8
+
+// Each action gets one retry. But one that follows a resent line is to be judged as if that line
+// had never been sent, so it starts afresh, with its retry unused.
+fn reconsider_after(culprit: Size, is_resent: Bool, edit blamed: [Harm?], edit retries: [Retry]) {
   for index in culprit + 1..blamed.size {
-    if blamed[index] is not none and reconsidered.add(index) { blamed[index] = none }
+    edit retry = retries[index]
+    if blamed[index] is none and not retry.is_used { continue }
+    if is_resent and retry.fresh_starts < max_fresh_starts {
+      retry = Retry { fresh_starts: retry.fresh_starts + 1 }
+      blamed[index] = none
+    } else if not retry.is_used {
+      retry.is_used = true
+      blamed[index] = none
+    }
   }
 }
 

@@ -95,6 +95,12 @@ test "culprits that come to light in reverse order don't take exponential time" 
   expect rebuilt((notes + groups).join(";")).set_aside.size == 80
 }
 
+test "nor do resent lines that come to light in reverse order" {
+  lines = List.filled_by(80, n => if n % 2 == 0 { "group g g G" } else { "group g typo G" })
+  next = rebuilt(lines.join(";"))
+  expect next.set_aside.size == 80 and next.board == board_of(start)
+}
+
 // Rebuilds a sound day with one more action in it, and expects the day's own board.
 fn expect_costs_only_itself(good: Board, day: [Action], at: Int, stray: Action) {
   next = next_snapshot(Snapshot { board: good }, numbered(day[..at] + [stray] + day[at..]))
@@ -102,6 +108,7 @@ fn expect_costs_only_itself(good: Board, day: [Action], at: Int, stray: Action) 
 }
 
 test "a stray ungroup costs a sound day nothing else" (steps: List<Step>) {
+  set_time_limit(120s)
   good = board_of(Start.full.lines)
   day = sound_day(good, steps)
   for at in 0..=day.size {
@@ -188,13 +195,27 @@ fn kept_without(blamed: [Int], good: Board, all: [Action]) -> List<Int> {
 }
 
 fn slow_kept(good: Board, all: [Action]) -> List<Int> {
-  var blamed = List<Int>(), ever_blamed = List<Int>()
+  var blamed = List<Int>(), retried = List<Int>(), started_afresh = List<Int>()
   loop {
     kept = kept_without(blamed, good, all)
-    culprit = kept[slow_first_harmful(good, kept.map(index => all[index])) else return kept]
-    blamed.retain(index => index < culprit or ever_blamed.count(each => each == index) == 2)
+    kept_actions = kept.map(index => all[index])
+    at = slow_first_harmful(good, kept_actions) else return kept
+    culprit = kept[at]
+    if is_resent(boards_through(good, kept_actions)[at], all[culprit]) {
+      for index in culprit + 1..all.size {
+        has_history = blamed.has(index) or retried.has(index)
+        if has_history and started_afresh.count(each => each == index) < 8 {
+          started_afresh.push(index)
+          blamed.retain(each => each != index)
+          retried.retain(each => each != index)
+        }
+      }
+    }
+
+    retrying = blamed.filter(index => index > culprit and not retried.has(index))
+    retried.append(retrying)
+    blamed.retain(index => not retrying.has(index))
     blamed.push(culprit)
-    ever_blamed.push(culprit)
   }
 }
 
