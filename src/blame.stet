@@ -93,18 +93,22 @@ fn Trace.apply(edit self, action: Action, index: Size) {
       @review_voter(name, index)
       @review_note(note, index)
     }
-    :add_group(_, _, _) | :nest_group(_, _) | :remove_group(_) => {
+    :add_group(group, _, _) | :nest_group(group, _) | :remove_group(group) => {
       if @watches_circles { @circular = faults.circular_groups(@board) }
       for edit each in @watched {
+        if each.fault is :lost_group(id) and id == group { each.forget_if_moved(@board) }
         each.review(@board, @circular, index)
-        if each.since == index and action is :remove_group(id) { each.left_in = id }
+        if action is :remove_group(_) and each.since == index { each.left_in = group }
       }
     }
   }
 }
 
 fn Trace.review_note(edit self, note: Str, index: Size) {
-  for at in @by_note.get(note) else return { @watched[at].review(@board, @circular, index) }
+  for at in @by_note.get(note) else return {
+    @watched[at].forget_if_moved(@board)
+    @watched[at].review(@board, @circular, index)
+  }
 }
 
 fn Trace.review_voter(edit self, name: Str, index: Size) {
@@ -112,9 +116,12 @@ fn Trace.review_voter(edit self, name: Str, index: Size) {
 }
 
 fn Watched.review(edit self, board: Board, circular: Set<Text>, index: Size) {
-  // An ungroup answers for a note or a group only while that stays where it was left.
-  if @left_in is not none and @fault.lost_in(board) != @left_in { @forget() }
   if @fault.is_on(board, circular) { @since = @since else index } else { @forget() }
+}
+
+// An ungroup answers for a note or a group only while that stays where it was left.
+fn Watched.forget_if_moved(edit self, board: Board) {
+  if @left_in is not none and @fault.lost_in(board) != @left_in { @forget() }
 }
 
 fn Watched.forget(edit self) {
