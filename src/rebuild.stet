@@ -125,9 +125,7 @@ fn withheld_source(action: Action, withheld: Map<Item, Size>) -> Size? {
   }
 
   if withheld.is_empty() { return none }
-  needs = action.needs()
-  prove every item: Item { needs.has(item) == names(action, item) }
-  for item in needs {
+  for item in action.needs() {
     if withheld.get(item) is some(source) { return source }
   }
 

@@ -55,18 +55,6 @@ proof fn verdict_fits(
   claim has_only_dependents(good, pending, reasons + [next])
 
   additions_stay(good, pending, reasons, next)
-  prove every later in 0..=reasons.size {
-    every earlier in 0..later {
-      depends(good, pending, reasons + [next], later, earlier)
-        == depends(good, pending, reasons, later, earlier)
-    }
-  }
-
-  prove every item, index in withheld {
-    if names(pending[reasons.size].action, item) {
-      depends(good, pending, reasons, reasons.size, index)
-    }
-  }
 }
 
 // A verdict on one more action changes nothing that's said of the earlier ones.
@@ -80,23 +68,4 @@ proof fn additions_stay(good: Board, pending: [Entry], reasons: [Reason?], next:
     text_after(good, pending, reasons + [next], reasons.size, item)
       == text_after(good, pending, reasons, reasons.size, item)
   }
-
-  prove every count in 0..=reasons.size {
-    every item: Item {
-      text_after(good, pending, reasons + [next], count, item)
-        == text_after(good, pending, reasons, count, item)
-    }
-  } by {
-    texts_stay(good, pending, reasons, next, count)
-  }
-}
-
-proof fn texts_stay(good: Board, pending: [Entry], reasons: [Reason?], next: Reason?, count: Int) {
-  require 0 <= count <= reasons.size < pending.size
-  claim every item: Item {
-    text_after(good, pending, reasons + [next], count, item)
-      == text_after(good, pending, reasons, count, item)
-  }
-
-  if count > 0 { texts_stay(good, pending, reasons, next, count - 1) }
 }
