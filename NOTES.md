@@ -1,20 +1,9 @@
 # Notes
 
 ## Open questions
-SPEC.md is a brief, so these were decided here.
-
-- **Must the board be sound after every action?** No, only when it's saved. An app may pass through
-  a broken state, as when it removes a group and then moves its notes out. So an action is harmful
-  only if what it broke stays broken until the save. A voter who goes over the allowance, comes back
-  and goes over again loses the later vote, since the first can't be told from moving a dot.
-- **Does an edit count as deliberately deleting the old text?** Yes. Adding a note under an id that
-  another text has doesn't, so that's a harmful action.
-- **What depends on a harmful action?** A later action that names a note or a group that it added,
-  and so on from there. A resent line adds nothing. Votes don't depend on one another: each is kept
-  if the counts allow it.
-- **Should it save on a timer?** It doesn't. A timer could fire halfway through a change, or rebuild
-  the board under an app that's still sending actions for the old one. The app says when to save,
-  and the journal keeps every acknowledged action until then.
+- **Should a blamed action be retried without limit?** It isn't, since that can take exponential
+  time. But the limits under "Other rules" can break rule 4. With note n and group g on the board,
+  `move n h; nest g h; group h g H` sets all three aside, though the last does no harm by itself.
 
 ## Rules that must always hold
 1. A save that can't be read back, or that fails its checks, never replaces my good one.
@@ -26,8 +15,16 @@ SPEC.md is a brief, so these were decided here.
 5. A crash, a power cut or a full disk loses nothing that was acknowledged.
 
 ## Other rules
+- The board need only be sound at a save, so an action is harmful only if what it broke stays broken
+  until then. A voter who goes over the allowance, comes back and goes over again loses the later
+  vote, since the first can't be told from moving a dot.
+- An action depends on the last line to add a note or a group that it names, and so on from there.
+  A resent line that's set aside doesn't count. Votes don't depend on one another.
+- There's no timed save.
 - An `ungroup` that isn't harmful doesn't answer for a note or a group that's moved from there to
   another missing group. The move does.
+- The reason for an `ungroup` names something that's in its group at the save, and of those, one
+  that has been lost for longest.
 - A last line with no line feed is refused, since its sender may have died partway through it.
 - An action that was blamed gets one more try if an earlier one then turns out to be harmful. If
   it's blamed again, it stays set aside. A resent line that turns out to be harmful doesn't use up
