@@ -43,6 +43,35 @@ pub spec fn changed_text(action: Action, item: Item, before: Text?) -> Text? {
   }
 }
 
+// What an action makes of the group that an item is directly in.
+spec fn changed_place(action: Action, item: Item, before: Board) -> Text? {
+  is_there = before.text_of(item) is not none
+  match action {
+    :add_note(id, group, _) if item == :note(id) => group
+    :add_group(id, parent, _) if item == :group(id) => parent
+    :move_note(id, group) if item == :note(id) and is_there => group
+    :nest_group(id, parent) if item == :group(id) and is_there => parent
+    :delete_note(id) if item == :note(id) => none
+    :remove_group(id) if item == :group(id) => none
+    else => before.place_of(item)
+  }
+}
+
+pub spec fn Board.dots_of(self, voter: Text, note: Text) -> Int {
+  @voters.get(voter)?.dots.get(note) else 0
+}
+
+// What an action makes of one voter's dots on one note.
+spec fn changed_dots(action: Action, voter: Text, note: Text, before: Int) -> Int {
+  match action {
+    :vote(name, id, dots) if name == voter and id == note => before + dots
+    :delete_note(id) if id == note => 0
+    else => before
+  }
+}
+
+pub spec fn Board.allowance_of(self, voter: Text) -> Int { @voters.get(voter)?.allowance else 0 }
+
 // Returns whether the action adds a note or a group that's there already, with that text or title.
 pub fn Board.already_has(self, action: Action) -> Bool {
   match action {
@@ -55,8 +84,24 @@ pub fn Board.already_has(self, action: Action) -> Bool {
 // Why an action does harm that no later action can mend.
 pub type Misfit = no_such_note | no_such_group | overwrites_note | overwrites_group | unreadable
 
-// Adding the same thing twice isn't a misfit, since an app may resend an action after a crash.
+// The action can be read, finds the item that it changes, and doesn't add one over another.
+// Adding the same thing twice fits, since an app may resend an action after a crash.
+pub spec fn Board.fits(self, action: Action) -> Bool {
+  match action {
+    :add_note(id, _, text) => (@text_of(:note(id)) else text) == text
+    :add_group(id, _, title) => (@text_of(:group(id)) else title) == title
+    :edit_note(id, _) | :move_note(id, _) | :delete_note(id) => @text_of(:note(id)) is not none
+    :rename_group(id, _) | :nest_group(id, _) | :remove_group(id) => {
+      @text_of(:group(id)) is not none
+    }
+    :allow(_, _) | :vote(_, _, _) => true
+    :unreadable(_) => false
+  }
+}
+
 pub fn Board.misfit(self, action: Action) -> Misfit? {
+  claim (result is none) == @fits(action)
+
   match action {
     :add_note(id, _, text) => {
       if @notes.get(id) is some(note) and note.text != text { :overwrites_note } else { none }
@@ -79,6 +124,18 @@ pub fn Board.misfit(self, action: Action) -> Misfit? {
 pub fn Board.apply(edit self, action: Action) {
   claim every item: Item {
     @text_of(item) == changed_text(action, item, (old self).text_of(item))
+  }
+
+  claim every item: Item { @place_of(item) == changed_place(action, item, old self) }
+  claim every voter: Text, note: Text {
+    @dots_of(voter, note) == changed_dots(action, voter, note, (old self).dots_of(voter, note))
+  }
+
+  claim every voter: Text {
+    @allowance_of(voter) == match action {
+      :allow(name, dots) if name == voter => dots
+      else => (old self).allowance_of(voter)
+    }
   }
 
   match action {
