@@ -45,16 +45,37 @@ spec fn is_possible_voter(board: Board, voter: Voter) -> Bool {
     and every note, dots in voter.dots { dots > 0 and board.notes.has(note) }
 }
 
+pub spec fn has_fault(board: Board, fault: Fault) -> Bool {
+  match fault {
+    :lost_note(id) => board.notes.get(id)?.group is some(group) and not board.groups.has(group)
+    :lost_group(id) => board.groups.get(id)?.parent is some(group) and not board.groups.has(group)
+    :circular_group(id) => is_inside_itself(board, id)
+    :impossible_dots(voter, note) => board.voters.get(voter)?.dots.get(note) is some(dots)
+      and (dots <= 0 or not board.notes.has(note))
+    :overspent(name) =>
+      board.voters.get(name) is some(voter) and voter.dots.values().sum() > voter.allowance
+  }
+}
+
+pub spec fn is_inside_itself(board: Board, id: Text) -> Bool {
+  any levels: Int { levels > 0 and ancestor(board, id, levels) == id }
+}
+
+// It misses nothing, and raises no false alarm.
 pub fn find(board: Board) -> List<Fault> {
-  claim if result.is_empty() { is_sound(board) }
+  claim result.is_empty() == is_sound(board)
+  claim every fault in result { has_fault(board, fault) }
 
   var found = find_lost(board)
   for id in circular_groups(board) { found.push(:circular_group(id)) }
-  found + find_impossible_votes(board)
+  found.append(find_impossible_votes(board))
+  prove every fault in found { not is_sound(board) } by { sound_boards_have_no_fault(board, fault) }
+  found
 }
 
 fn find_lost(board: Board) -> List<Fault> {
   claim if result.is_empty() { loses_nothing(board) }
+  claim every fault in result { has_fault(board, fault) }
 
   var found = List<Fault>()
   for id, note in board.notes {
@@ -70,6 +91,7 @@ fn find_lost(board: Board) -> List<Fault> {
 
 fn find_impossible_votes(board: Board) -> List<Fault> {
   claim if result.is_empty() { has_possible_votes(board) }
+  claim every fault in result { has_fault(board, fault) }
 
   var found = List<Fault>()
   for name, voter in board.voters { found.append(faults_of_voter(board, name, voter)) }
@@ -77,7 +99,9 @@ fn find_impossible_votes(board: Board) -> List<Fault> {
 }
 
 fn faults_of_voter(board: Board, name: Str, voter: Voter) -> List<Fault> {
+  proved require identical(board.voters.get(name), some(voter))
   claim if result.is_empty() { is_possible_voter(board, voter) }
+  claim every fault in result { has_fault(board, fault) }
 
   var found = List<Fault>()
   for note, dots in voter.dots {
@@ -91,6 +115,10 @@ fn faults_of_voter(board: Board, name: Str, voter: Voter) -> List<Fault> {
 // Returns whether `find` would list the fault, without looking at the rest of the board. The caller
 // passes the board's `circular_groups`, since they take a while to find and seldom change.
 pub fn Fault.is_on(self, board: Board, circular: Set<Text>) -> Bool {
+  claim if (if self is :circular_group(id) { circular.has(id) == is_inside_itself(board, id) }) {
+    result == has_fault(board, self)
+  }
+
   match self {
     :lost_note(id) => board.notes.get(id) is some(note) and not is_place(board, note.group)
     :lost_group(id) => board.groups.get(id) is some(group) and not is_place(board, group.parent)
@@ -123,34 +151,86 @@ fn is_overspent(voter: Voter) -> Bool { voter.dots.values().sum() > voter.allowa
 
 // Returns the groups that are inside themselves.
 pub fn circular_groups(board: Board) -> Set<Text> {
-  claim if result.is_empty() { has_no_circle(board) }
+  claim every id: Text { result.has(id) == is_inside_itself(board, id) }
 
   ranks = rank_groups(board)
   var circular = Set<Text>()
   for id, group in board.groups {
+    invariant every found in circular {
+      is_inside_itself(board, found) and ancestor(board, found, 1) is some(up) and circular.has(up)
+    }
+
+    invariant every seen, _ in board.groups {
+      _rest.has(seen) or circular.has(seen) or follows_parent(board, ranks, seen)
+    }
+
     if group.parent is some(parent) and board.groups.has(parent) and ranks[parent] >= ranks[id] {
+      spec before = circular
       circular.add(id)
       var member = parent
+      proof parent_is_in_circle(board, id)
       while circular.add(member) {
+        invariant is_inside_itself(board, member) and circular.has(id)
+        invariant every found in before { circular.has(found) }
+        invariant every found in circular {
+          is_inside_itself(board, found)
+            and ancestor(board, found, 1) is some(up)
+            and (circular.has(up) or up == member)
+        }
+
+        proof parent_is_in_circle(board, member)
         member = board.groups[member].parent else panic("a circle has no top")
       }
     }
   }
 
-  prove if circular.is_empty() { has_no_circle(board) } by { ranks_rule_out_circles(board, ranks) }
+  prove every id: Text, levels: Int {
+    if levels > 0 and ancestor(board, id, levels) == id { circular.has(id) }
+  } by {
+    climb_meets_set_or_descends(board, ranks, circular, id, levels)
+  }
+
   circular
 }
 
 // Numbers the groups so that each comes after its parent, except for one group in each circle.
 fn rank_groups(board: Board) -> Map<Text, Int> {
+  claim every id, _ in board.groups { result.has(id) }
+  claim every id, _ in result {
+    follows_parent(board, result, id) or is_inside_itself(board, id)
+  }
+
   var ranks = Map<Text, Int>()
   for start, _ in board.groups {
+    invariant every id, _ in board.groups { _rest.has(id) or ranks.has(id) }
+    invariant every id, rank in ranks {
+      rank < ranks.size and (follows_parent(board, ranks, id) or is_inside_itself(board, id))
+    }
+
     var path = Set<Text>(), next: Text? = start
     while next is some(id) and board.groups.has(id) and not ranks.has(id) and path.add(id) {
+      invariant is_climb(board, path.keys(), next)
+      invariant every id in path { not ranks.has(id) }
+      invariant path.has(start) or next == start
+
       next = board.groups[id].parent
     }
 
-    for _, id in reverse path.keys() { ranks[id] = ranks.size }
+    climb = path.keys()
+    proof if next is some(id) and climb.find(id) is some(at) {
+      climb_closes_circle(board, climb, at)
+    }
+
+    spec before = ranks
+    for at, id in reverse climb {
+      invariant every done, _ in before { ranks.has(done) }
+      invariant every index in 0..climb.size { ranks.has(climb[index]) == (index >= at) }
+      invariant every done, rank in ranks {
+        rank < ranks.size and (follows_parent(board, ranks, done) or is_inside_itself(board, done))
+      }
+
+      ranks[id] = ranks.size
+    }
   }
 
   ranks
