@@ -1,4 +1,5 @@
-import ./samples { Start, Step, actions_of, board_of, script, slow_first_harmful }
+import ./model { slow_first_harmful }
+import ./samples { Start, Step, actions_of, board_of, plain_board_of, script }
 
 fn blame_all(good: Board, all: [Action]) -> Culprit? {
   var attempt = Attempt.new(good)
@@ -47,13 +48,13 @@ test "a misfit is blamed even though the board looks sound" {
 }
 
 test "it blames the same action as a check after every step" (start: Start, steps: List<Step>) {
-  good = board_of(start.lines)
+  good = plain_board_of(start.lines)
   var all = actions_of(steps)
 
   // Each culprit is removed in turn, since an early one would hide the rest.
   loop {
     expected = slow_first_harmful(good, all)
-    expect blame_all(good, all)?.index == expected
+    expect blame_all(good.board(), all)?.index == expected
     _ = all.remove(expected else break)
   }
 }

@@ -1,4 +1,4 @@
-import ./samples { board_of, script }
+import ./samples { Start, Step, actions_of, board_of, plain_board_of, script }
 
 test "notes and groups are added, changed and removed" {
   expect board_of("note n - old; rewrite n new; move n g") == board_of("note n g new")
@@ -23,4 +23,18 @@ test "an action on something that isn't there, or over something that is, is a m
   expect misfit_of("note n g other") == :overwrites_note
   expect misfit_of("group g - other") == :overwrites_group
   expect misfit_of(each("note n g text", "group g - title", "move n x", "ungroup g")) is none
+}
+
+test "each action fits and changes a board as it does a plain one" (
+  from: Start,
+  steps: List<Step>,
+) {
+  var board = board_of(from.lines), plain = plain_board_of(from.lines)
+  for action in actions_of(steps) {
+    expect (board.misfit(action) is none) == plain.fits(action)
+    expect board.already_has(action) == plain.is_resent(action)
+    board.apply(action)
+    plain = plain.after(action)
+    expect board == plain.board()
+  }
 }

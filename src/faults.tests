@@ -1,4 +1,4 @@
-import ./samples { board_of }
+import ./samples { Start, Step, actions_of, board_of, plain_board_of }
 
 fn faults_of(lines: Str) -> List<Fault> { find(board_of(lines)) }
 
@@ -41,5 +41,13 @@ test "a group is circular just if a climb from it comes back" (parents: [Parent;
     }
 
     expect circular_groups(board).has("{start}") == comes_back
+  }
+}
+
+test "it finds the same faults as a plain board does" (from: Start, steps: List<Step>) {
+  for plain in plain_board_of(from.lines).through(actions_of(steps)) {
+    board = plain.board()
+    found = find(board).map(fault => (fault, fault.lost_in(board)))
+    expect Set.of(found) == Set.of(plain.faults())
   }
 }

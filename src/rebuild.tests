@@ -1,8 +1,7 @@
 import ./actions { Action }
-import ./faults
+import ./model { PlainBoard, slow_first_harmful }
 import ./samples {
-  Name, Start, Step, actions_of, board_of, boards_through, numbered, script, slow_first_harmful,
-  sound_day, stays_missing_and_in_use,
+  Name, Start, Step, actions_of, board_of, numbered, plain_board_of, script, sound_day,
 }
 
 const start = "group g - G; note n g first; voter v 1; vote v n 1"
@@ -102,20 +101,20 @@ test "nor do resent lines that come to light in reverse order" {
 }
 
 // Rebuilds a sound day with one more action in it, and expects the day's own board.
-fn expect_costs_only_itself(good: Board, day: [Action], at: Int, stray: Action) {
-  next = next_snapshot(Snapshot { board: good }, numbered(day[..at] + [stray] + day[at..]))
-  expect summary(next) == "{at + 1}" and next.board == boards_through(good, day)[day.size]
+fn expect_costs_only_itself(good: PlainBoard, day: [Action], at: Int, stray: Action) {
+  next = next_snapshot(Snapshot { board: good.board() }, numbered(day[..at] + [stray] + day[at..]))
+  expect summary(next) == "{at + 1}" and next.board == good.after_all(day).board()
 }
 
 test "a stray ungroup costs a sound day nothing else" (steps: List<Step>) {
   set_time_limit(120s)
-  good = board_of(Start.full.lines)
+  good = plain_board_of(Start.full.lines)
   day = sound_day(good, steps)
   for at in 0..=day.size {
     for group in Name.all {
       stray: Action = :remove_group(group.name)
-      from_then_on = boards_through(good, day[..at] + [stray] + day[at..])
-      if stays_missing_and_in_use(group.name, from_then_on[at + 1..]) {
+      from_then_on = good.through(day[..at] + [stray] + day[at..])
+      if from_then_on[at + 1..].all(board => board.is_missing_and_in_use(group.name)) {
         expect_costs_only_itself(good, day, at, stray)
       }
     }
@@ -130,10 +129,10 @@ fn resends(board: Board, place: Text) -> List<Action> {
 
 test "a line that's resent to a missing group costs a sound day nothing else" (steps: List<Step>) {
   set_time_limit(120s)
-  good = board_of(Start.full.lines)
+  good = plain_board_of(Start.full.lines)
   day = sound_day(good, steps)
-  for at, board in boards_through(good, day) {
-    for resent in resends(board, "gone") {
+  for at, board in good.through(day) {
+    for resent in resends(board.board(), "gone") {
       // If a later action puts it somewhere else, the line does no harm.
       if day[at..].all(later => later.displaces() != resent.displaces()) {
         expect_costs_only_itself(good, day, at, resent)
@@ -171,37 +170,29 @@ fn needed_names(action: Action) -> List<Text> {
   }
 }
 
-fn is_resent(board: Board, action: Action) -> Bool {
-  match action {
-    :add_note(id, _, text) => board.notes.any((name, note) => name == id and note.text == text)
-    :add_group(id, _, text) => board.groups.any((name, group) => name == id and group.title == text)
-    else => false
-  }
-}
-
-fn kept_without(blamed: [Int], good: Board, all: [Action]) -> List<Int> {
+fn kept_without(blamed: [Int], good: PlainBoard, all: [Action]) -> List<Int> {
   var kept = List<Int>(), board = copy good, added = List<Text?>()
   for index, action in all {
     sources = needed_names(action).filter_map(name => added.find_last_where(each => each == name))
     is_kept = not blamed.has(index) and sources.all(source => kept.has(source))
-    added.push(if not is_kept and is_resent(board, action) { none } else { added_name(action) })
+    added.push(if not is_kept and board.is_resent(action) { none } else { added_name(action) })
     if is_kept {
       kept.push(index)
-      board.apply(action)
+      board = board.after(action)
     }
   }
 
   kept
 }
 
-fn slow_kept(good: Board, all: [Action]) -> List<Int> {
+fn slow_kept(good: PlainBoard, all: [Action]) -> List<Int> {
   var blamed = List<Int>(), retried = List<Int>(), started_afresh = List<Int>()
   loop {
     kept = kept_without(blamed, good, all)
     kept_actions = kept.map(index => all[index])
     at = slow_first_harmful(good, kept_actions) else return kept
     culprit = kept[at]
-    if is_resent(boards_through(good, kept_actions)[at], all[culprit]) {
+    if good.after_all(kept_actions[..at]).is_resent(all[culprit]) {
       for index in culprit + 1..all.size {
         has_history = blamed.has(index) or retried.has(index)
         if has_history and started_afresh.count(each => each == index) < 8 {
@@ -221,14 +212,13 @@ fn slow_kept(good: Board, all: [Action]) -> List<Int> {
 
 test "it matches a slow model, and the board is sound" (from: Start, steps: List<Step>) {
   set_time_limit(120s)
-  good = board_of(from.lines)
+  good = plain_board_of(from.lines)
   pending = numbered(actions_of(steps))
   kept = slow_kept(good, actions_of(steps))
-  var expected = copy good
-  for index in kept { expected.apply(pending[index].action) }
+  expected = good.after_all(kept.map(index => pending[index].action))
 
-  next = next_snapshot(Snapshot { board: good }, pending)
-  expect next.board == expected and faults.find(next.board).is_empty()
+  next = next_snapshot(Snapshot { board: good.board() }, pending)
+  expect next.board == expected.board() and expected.faults().is_empty()
   expect next.set_aside.map(item => item.entry)
     == pending.filter(entry => not kept.has(entry.number - 1))
 }

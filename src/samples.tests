@@ -1,7 +1,7 @@
 // Boards and actions for the tests.
 import ./actions { Action, Entry }
 import ./boards { Board }
-import ./faults { Fault }
+import ./model { PlainBoard }
 
 // Reads actions that are separated by semicolons.
 pub fn script(lines: Str) -> List<Action> {
@@ -20,6 +20,8 @@ pub fn board_of(lines: Str) -> Board {
   for action in script(lines) { board.apply(action) }
   board
 }
+
+pub fn plain_board_of(lines: Str) -> PlainBoard { PlainBoard {}.after_all(script(lines)) }
 
 // Generated actions use few names, so that they often meet. A note, a group and a voter may share
 // one.
@@ -71,61 +73,12 @@ pub table Start | lines: Str {
   full          | full_board
 }
 
-// Returns the board before any action, and after each.
-pub fn boards_through(good: Board, all: [Action]) -> List<Board> {
-  var board = copy good, each_board: List<Board> = [good]
-  for action in all {
-    board.apply(action)
-    each_board.push(board)
-  }
-
-  each_board
-}
-
-// On all these boards the group is missing, and has some note or group directly in it.
-pub fn stays_missing_and_in_use(id: Text, from_then_on: [Board]) -> Bool {
-  from_then_on.all(board => {
-    not board.groups.has(id)
-      and (board.notes.any((_, note) => note.group == id)
-        or board.groups.any((_, group) => group.parent == id))
-  })
-}
-
-// Each fault, with the missing group if the fault is that something is lost in one.
-fn placed_faults(board: Board) -> List<(Fault, Text?)> {
-  faults.find(board).map(fault => match fault {
-    :lost_note(id) => (fault, board.notes[id].group)
-    :lost_group(id) => (fault, board.groups[id].parent)
-    else => (fault, none)
-  })
-}
-
-// The definition of the first harmful action, with a check of the whole board after every action.
-pub fn slow_first_harmful(good: Board, all: [Action]) -> Int? {
-  each_board = boards_through(good, all)
-  found = each_board.map(board => placed_faults(board))
-  for index, action in all {
-    does_lasting_harm = match action {
-      :remove_group(id) => stays_missing_and_in_use(id, each_board[index + 1..])
-      else => found[index + 1].any(begun => {
-        not found[index].has(begun)
-          and found[index + 1..].all(later => later.any(each => each.0 == begun.0))
-      })
-    }
-
-    if does_lasting_harm or each_board[index].misfit(action) is not none { return index }
-  }
-
-  none
-}
-
 // Returns a day with no mistakes, by leaving out each step that would break the board.
-pub fn sound_day(good: Board, steps: [Step]) -> List<Action> {
+pub fn sound_day(good: PlainBoard, steps: [Step]) -> List<Action> {
   var board = copy good, day = List<Action>()
   for action in actions_of(steps) {
-    var next = copy board
-    next.apply(action)
-    if board.misfit(action) is none and faults.find(next).is_empty() {
+    next = board.after(action)
+    if board.fits(action) and next.faults().is_empty() {
       board = next
       day.push(action)
     }
