@@ -1,9 +1,11 @@
 # Notes
 
 ## Open questions
-- **Should a blamed action be retried without limit?** It isn't, since that can take exponential
-  time. But the limits under "Other rules" can break rule 4. With note n and group g on the board,
-  `move n h; nest g h; group h g H` sets all three aside, though the last does no harm by itself.
+- **Should the first harmful action come back if it's harmless once a later one is out too?** It
+  doesn't, since SPEC.md rebuilds without it. With v's only dot on n,
+  `vote v m 1; vote v n 5; vote v n -1` loses both of the first two, though losing the second would do.
+- **Should an action come back without its dependents?** It's only tried with them. If it's harmless
+  alone, but one of them clashes with an action that was kept, it stays out.
 
 ## Rules that must always hold
 1. A save that can't be read back, or that fails its checks, never replaces my good one.
@@ -26,9 +28,12 @@
 - The reason for an `ungroup` names something that's in its group at the save, and of those, one
   that has been lost for longest.
 - A last line with no line feed is refused, since its sender may have died partway through it.
-- An action that was blamed gets one more try if an earlier one then turns out to be harmful. If
-  it's blamed again, it stays set aside. A resent line that turns out to be harmful doesn't use up
-  that try: the actions after it start afresh, up to 8 times each.
+- An action that was blamed gets one more try if an earlier one then turns out to be harmful. A
+  resent line that turns out to be harmful doesn't use up that try: the actions after it start
+  afresh, up to 8 times each.
+- An action gets a last look if it was blamed while a later one was out, or if an earlier one's
+  verdict has changed since. It's put back with its dependents, unless that would spoil the rebuilt
+  day. A dependent that's harmful itself is then set aside in its own right.
 - A voter who was never given an allowance has none. Deleting a note gives its dots back.
 - A journal line that a crash cut short is listed as set aside, though it was never acknowledged,
   because it can't be told from one that the disk spoiled later.

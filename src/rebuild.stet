@@ -38,18 +38,70 @@ fn replay(good: Board, entries: [Entry]) -> Board {
   board
 }
 
-// Returns why each action is set aside, or none for one that's kept. Leaving one out may mend what
-// the later ones broke, or make them harmful, so it looks again after each.
+// Verdicts that leave no harmful action in the day.
+data Verdicts {
+  blamed: List<Harm?>,
+  reasons: List<Reason?>,
+  // An action's blame is firm if no later action was blamed at the time, and no earlier one's
+  // verdict has changed since. Any other may rest on a verdict that was wrong.
+  is_firm: List<Bool>,
+}
+
+// Returns why each action is set aside, or none for one that's kept.
 fn choose_set_aside(good: Board, pending: [Entry]) -> List<Reason?> {
   claim result.size == pending.size
   claim has_all_dependents(good, pending, result) and has_only_dependents(good, pending, result)
 
   all = pending.map(entry => entry.action)
+  var verdicts = search(good, pending, all), cleared = Set<Size>()
+
+  // Putting one action back may clear another, so it goes round until none is.
+  loop {
+    count = cleared.size
+    for index in 0..pending.size {
+      if verdicts.blamed[index] is none or verdicts.is_firm[index] { continue }
+      verdicts = put_back(index, verdicts, cleared, good, pending, all) else continue
+      cleared.add(index)
+    }
+
+    if cleared.size == count { return verdicts.reasons }
+  }
+}
+
+// Leaving one action out may mend what the later ones broke, or make them harmful, so this looks
+// again after each.
+fn search(good: Board, pending: [Entry], all: [Action]) -> Verdicts {
   var blamed = List<Harm?>.filled(pending.size, none), retries = List.filled(pending.size, Retry {})
+  var is_firm = List.filled(pending.size, false)
   loop {
     (reasons, attempt) = replay_without(blamed, good, pending)
-    culprit = attempt.first_harmful(good, all) else return reasons
+    culprit = attempt.first_harmful(good, all) else return Verdicts { blamed, reasons, is_firm }
+    is_firm[culprit.index..].fill(false)
+    is_firm[culprit.index] = blamed[culprit.index..].all(harm => harm is none)
     reconsider_after(culprit.index, attempt.resent.has(culprit.index), edit blamed, edit retries)
+    blamed[culprit.index] = culprit.harm
+  }
+}
+
+// Returns the verdicts with a blamed action put back, or none if that would spoil the day. Its
+// dependents come back with it, and may be blamed in their turn. One that was `cleared` before may
+// not, so that no action is put back twice.
+fn put_back(
+  index: Size,
+  verdicts: Verdicts,
+  cleared: Set<Size>,
+  good: Board,
+  pending: [Entry],
+  all: [Action],
+) -> Verdicts? {
+  var blamed = copy verdicts.blamed, is_firm = copy verdicts.is_firm
+  blamed[index] = none
+  is_firm[index..].fill(false)
+  loop {
+    (reasons, attempt) = replay_without(blamed, good, pending)
+    culprit = attempt.first_harmful(good, all) else return Verdicts { blamed, reasons, is_firm }
+    came_back = culprit.index > index and verdicts.reasons[culprit.index] is some(:depends_on(_))
+    if not came_back or cleared.has(culprit.index) { return none }
     blamed[culprit.index] = culprit.harm
   }
 }

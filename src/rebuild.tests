@@ -1,5 +1,5 @@
 import ./actions { Action }
-import ./model { PlainBoard, slow_first_harmful }
+import ./model { PlainBoard, does_lasting_harm, slow_first_harmful }
 import ./samples {
   Name, Start, Step, actions_of, board_of, numbered, plain_board_of, script, sound_day,
 }
@@ -85,7 +85,29 @@ test "an action isn't blamed for a fault that it only hid for a while" {
 test "a resent line doesn't use up a later action's retry" {
   // The last line is blamed for a circle, and has to be retried once `nest g h` is out.
   expect summary(rebuilt("nest g h; group h g H")) == "1"
-  expect summary(rebuilt("note n h first; nest g h; group h g H")) == "1 2"
+  expect summary(rebuilt("group g h G; nest g h; group h g H")) == "1 2"
+
+  // With the last line kept, this resent one does no harm after all.
+  expect summary(rebuilt("note n h first; nest g h; group h g H")) == "2"
+}
+
+test "an action that has run out of retries is put back if it does no harm" {
+  next = rebuilt("note a typo one; note b typo two; note b - three; note a - four")
+  expect summary(next) == "1 2" and next.board == board_of("{start}; note b - three; note a - four")
+}
+
+test "so is one that was blamed only because that action was out" {
+  next = rebuilt("move n h; nest g h; group h g H")
+  expect summary(next) == "2" and next.board == board_of("{start}; group h g H; move n h")
+}
+
+test "its dependents come back with it, apart from a harmful one" {
+  next = rebuilt("move n h; nest g h; group h g H; note a h one; nest h typo; note b h two")
+  expect summary(next) == "2 5"
+}
+
+test "the first harmful action stays out, though it's harmless once a later one is out too" {
+  expect summary(rebuilt("note m g other; vote v m 1; vote v n 5; vote v n -1")) == "2 3"
 }
 
 test "culprits that come to light in reverse order don't take exponential time" {
@@ -185,13 +207,17 @@ fn kept_without(blamed: [Int], good: PlainBoard, all: [Action]) -> List<Int> {
   kept
 }
 
-fn slow_kept(good: PlainBoard, all: [Action]) -> List<Int> {
+// Returns the blamed actions, and those whose blame is firm.
+fn slow_search(good: PlainBoard, all: [Action]) -> (List<Int>, List<Int>) {
   var blamed = List<Int>(), retried = List<Int>(), started_afresh = List<Int>()
+  var firm = List<Int>()
   loop {
     kept = kept_without(blamed, good, all)
     kept_actions = kept.map(index => all[index])
-    at = slow_first_harmful(good, kept_actions) else return kept
+    at = slow_first_harmful(good, kept_actions) else return (blamed, firm)
     culprit = kept[at]
+    firm.retain(index => index < culprit)
+    if blamed.all(index => index < culprit) { firm.push(culprit) }
     if good.after_all(kept_actions[..at]).is_resent(all[culprit]) {
       for index in culprit + 1..all.size {
         has_history = blamed.has(index) or retried.has(index)
@@ -210,6 +236,41 @@ fn slow_kept(good: PlainBoard, all: [Action]) -> List<Int> {
   }
 }
 
+fn slow_put_back(
+  index: Int,
+  blamed: [Int],
+  cleared: [Int],
+  good: PlainBoard,
+  all: [Action],
+) -> List<Int>? {
+  settled = kept_without(blamed, good, all) + cleared + [index]
+  var others = blamed.filter(other => other != index)
+  loop {
+    kept = kept_without(others, good, all)
+    at = slow_first_harmful(good, kept.map(each => all[each])) else return others
+    if settled.has(kept[at]) { return none }
+    others.push(kept[at])
+  }
+}
+
+fn slow_kept(good: PlainBoard, all: [Action]) -> List<Int> {
+  var (blamed, firm) = slow_search(good, all)
+  var cleared = List<Int>()
+  for _round in 0..all.size {
+    count = cleared.size
+    for index in 0..all.size {
+      if not blamed.has(index) or firm.has(index) { continue }
+      blamed = slow_put_back(index, blamed, cleared, good, all) else continue
+      cleared.push(index)
+      firm.retain(each => each < index)
+    }
+
+    if cleared.size == count { break }
+  }
+
+  kept_without(blamed, good, all)
+}
+
 test "it matches a slow model, and the board is sound" (from: Start, steps: List<Step>) {
   set_time_limit(120s)
   good = plain_board_of(from.lines)
@@ -221,4 +282,55 @@ test "it matches a slow model, and the board is sound" (from: Start, steps: List
   expect next.board == expected.board() and expected.faults().is_empty()
   expect next.set_aside.map(item => item.entry)
     == pending.filter(entry => not kept.has(entry.number - 1))
+}
+
+// Rule 4 from its own words, with nothing about the order of the search or its retries. An action
+// that's listed as harmful does lasting harm in the day as it was sent, once the earlier ones on
+// the list are out. Or else it would spoil the rebuilt day if it were put back.
+fn expect_only_harm_is_set_aside(good: PlainBoard, all: [Action]) {
+  next = next_snapshot(Snapshot { board: good.board() }, numbered(all))
+  harmful = next.set_aside.filter(item => item.reason is :harmful(_))
+  blamed = harmful.map(item => item.entry.number - 1)
+  day_without = kept_without(blamed, good, all).map(index => all[index])
+  expect day_without.size + next.set_aside.size == all.size
+  expect next.board == good.after_all(day_without).board()
+  expect slow_first_harmful(good, day_without) is none
+  expect blamed.filter(index => is_innocent(index, blamed, good, all)) == []
+}
+
+fn is_innocent(index: Int, blamed: [Int], good: PlainBoard, all: [Action]) -> Bool {
+  as_sent = kept_without(blamed.filter(other => other < index), good, all)
+  if as_sent.find(index) is some(at) {
+    each_board = good.through(as_sent.map(kept => all[kept]))
+    if does_lasting_harm(each_board, all[index], at) { return false }
+  }
+
+  put_back = kept_without(blamed.filter(other => other != index), good, all)
+  slow_first_harmful(good, put_back.map(kept => all[kept])) is none
+}
+
+test "only harmful actions and their dependents are set aside" (from: Start, steps: List<Step>) {
+  set_time_limit(120s)
+  expect_only_harm_is_set_aside(plain_board_of(from.lines), actions_of(steps))
+}
+
+// Generated days seldom have several actions that hide one another's faults, and these often do.
+const tangling = """
+  move n h; move n -; nest g h; group h g H; group h - H; ungroup g; ungroup h; note m h text;
+  vote v n 1; vote v n -1
+  """
+
+test "only harmful actions are set aside in any day of four that can tangle" {
+  set_time_limit(120s)
+  good = plain_board_of(start)
+  lines = script(tangling)
+  for first in lines {
+    for second in lines {
+      for third in lines {
+        for fourth in lines {
+          expect_only_harm_is_set_aside(good, [first, second, third, fourth])
+        }
+      }
+    }
+  }
 }
