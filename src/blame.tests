@@ -3,7 +3,7 @@ import ./samples { Start, Step, actions_of, board_of, plain_board_of, script }
 
 fn blame_all(good: Board, all: [Action]) -> Culprit? {
   var attempt = Attempt.new(good)
-  for index, action in all { attempt.apply(action, index) }
+  for action in all { attempt.apply(action) }
   attempt.first_harmful(good, all)
 }
 

@@ -115,9 +115,7 @@ fn faults_of_voter(board: Board, name: Str, voter: Voter) -> List<Fault> {
 // Returns whether `find` would list the fault, without looking at the rest of the board. The caller
 // passes the board's `circular_groups`, since they take a while to find and seldom change.
 pub fn Fault.is_on(self, board: Board, circular: Set<Text>) -> Bool {
-  claim if (if self is :circular_group(id) { circular.has(id) == is_inside_itself(board, id) }) {
-    result == has_fault(board, self)
-  }
+  claim if are_circles_known(self, board, circular) { result == has_fault(board, self) }
 
   match self {
     :lost_note(id) => board.notes.get(id) is some(note) and not is_place(board, note.group)
@@ -130,6 +128,10 @@ pub fn Fault.is_on(self, board: Board, circular: Set<Text>) -> Bool {
     }
     :overspent(name) => board.voters.get(name) is some(voter) and is_overspent(voter)
   }
+}
+
+pub spec fn are_circles_known(fault: Fault, board: Board, circular: Set<Text>) -> Bool {
+  if fault is :circular_group(id) { circular.has(id) == is_inside_itself(board, id) }
 }
 
 // If the fault is that something is lost, returns the missing group that it's in.

@@ -5,37 +5,38 @@ part proofs/rebuild
 import ./actions { Action, Entry, Item }
 import ./blame { Attempt, Harm }
 import ./boards { Board, changed_text }
+import ./faults { is_sound }
+import ./harm { board_after, does_harm, is_harmless }
 import ./snapshots { Reason, SetAside, Snapshot }
 
 pub fn next_snapshot(good: Snapshot, pending: [Entry]) -> Snapshot {
+  proved require is_sound(good.board)
   claim any choose_set_aside(_, _) returned reasons {
-    reasons.size == pending.size
-      and has_all_dependents(good.board, pending, reasons)
-      and has_only_dependents(good.board, pending, reasons)
+    are_fair(good.board, pending, reasons)
       and result.set_aside == good.set_aside + listed(pending, reasons, pending.size)
-      and identical(result.board, replay(good.board, unlisted(pending, reasons, pending.size)))
+      and identical(result.board, board_after(good.board, day_of(pending, reasons), pending.size))
   }
 
+  claim is_sound(result.board)
+  claim result.through == (pending.last()?.number else good.through)
+
+  // A day with no mistakes loses nothing.
+  claim if is_harmless(good.board, whole_day(pending)) { result.set_aside == good.set_aside }
+
   reasons = choose_set_aside(good.board, pending)
-  var kept = List<Entry>(), set_aside = copy good.set_aside
+  var board = copy good.board, set_aside = copy good.set_aside
   for index, entry in pending {
-    invariant kept == unlisted(pending, reasons, index)
+    invariant identical(board, board_after(good.board, day_of(pending, reasons), index))
     invariant set_aside == good.set_aside + listed(pending, reasons, index)
+    invariant if is_harmless(good.board, whole_day(pending)) { set_aside == good.set_aside }
 
     match reasons[index] {
       some(reason) => set_aside.push(SetAside { entry, reason })
-      none => kept.push(entry)
+      none => board.apply(entry.action)
     }
   }
 
-  through = pending.last()?.number else good.through
-  Snapshot { through, board: replay(good.board, kept), set_aside }
-}
-
-fn replay(good: Board, entries: [Entry]) -> Board {
-  var board = copy good
-  for entry in entries { board.apply(entry.action) }
-  board
+  Snapshot { through: pending.last()?.number else good.through, board, set_aside }
 }
 
 // Verdicts that leave no harmful action in the day.
@@ -49,37 +50,70 @@ data Verdicts {
 
 // Returns why each action is set aside, or none for one that's kept.
 fn choose_set_aside(good: Board, pending: [Entry]) -> List<Reason?> {
-  claim result.size == pending.size
-  claim has_all_dependents(good, pending, result) and has_only_dependents(good, pending, result)
+  proved require is_sound(good)
+  claim are_fair(good, pending, result)
+  claim if is_harmless(good, whole_day(pending)) {
+    every reason in result { reason is none }
+  }
 
   all = pending.map(entry => entry.action)
   var verdicts = search(good, pending, all), cleared = Set<Size>()
 
   // Putting one action back may clear another, so it goes round until none is.
   loop {
-    count = cleared.size
+    invariant verdicts.hold_for(good, pending)
+    invariant if is_harmless(good, whole_day(pending)) { verdicts.keep_all() }
+
+    var has_changed = false
     for index in 0..pending.size {
+      invariant verdicts.hold_for(good, pending)
+      invariant if is_harmless(good, whole_day(pending)) { verdicts.keep_all() }
+      invariant has_changed
+        or every seen in 0..index { is_rightly_blamed(good, pending, verdicts.blamed, seen) }
+
       if verdicts.blamed[index] is none or verdicts.is_firm[index] { continue }
       verdicts = put_back(index, verdicts, cleared, good, pending, all) else continue
       cleared.add(index)
+      has_changed = true
     }
 
-    if cleared.size == count { return verdicts.reasons }
+    prove verdicts.reasons.map(reason => harm_in(reason)) == verdicts.blamed
+    if not has_changed { return verdicts.reasons }
   }
 }
 
 // Leaving one action out may mend what the later ones broke, or make them harmful, so this looks
 // again after each.
 fn search(good: Board, pending: [Entry], all: [Action]) -> Verdicts {
+  proved require is_sound(good) and all == pending.map(entry => entry.action)
+  claim result.hold_for(good, pending)
+  claim if is_harmless(good, whole_day(pending)) { result.keep_all() }
+
   var blamed = List<Harm?>.filled(pending.size, none), retries = List.filled(pending.size, Retry {})
   var is_firm = List.filled(pending.size, false)
   loop {
+    invariant firm_blames_hold(good, pending, blamed, is_firm)
+    invariant if is_harmless(good, whole_day(pending)) {
+      every harm in blamed { harm is none }
+    }
+
     (reasons, attempt) = replay_without(blamed, good, pending)
+    prove if every harm in blamed { harm is none } { attempt.day == whole_day(pending) }
     culprit = attempt.first_harmful(good, all) else return Verdicts { blamed, reasons, is_firm }
-    is_firm[culprit.index..].fill(false)
-    is_firm[culprit.index] = blamed[culprit.index..].all(harm => harm is none)
-    reconsider_after(culprit.index, attempt.resent.has(culprit.index), edit blamed, edit retries)
-    blamed[culprit.index] = culprit.harm
+    at = culprit.index
+    spec blamed_before = blamed
+    spec firm_before = is_firm
+    is_firm[at..].fill(false)
+    is_firm[at] = blamed[at..].all(harm => harm is none)
+    reconsider_after(at, attempt.resent.has(at), edit blamed, edit retries)
+    blamed[at] = culprit.harm
+    prove if is_firm[at] and blamed[at] is some(harm) {
+      harms_day_as_sent(good, pending, blamed, at, harm)
+    } by {
+      prove blames_just_before(blamed, at, reasons)
+    }
+
+    proof earlier_blames_stay_firm(good, pending, blamed_before, firm_before, blamed, at)
   }
 }
 
@@ -94,12 +128,26 @@ fn put_back(
   pending: [Entry],
   all: [Action],
 ) -> Verdicts? {
+  proved require is_sound(good) and all == pending.map(entry => entry.action)
+  proved require index < pending.size and verdicts.hold_for(good, pending)
+  claim match result {
+    some(next) => next.hold_for(good, pending)
+    none => spoils_if_put_back(good, pending, verdicts.blamed, index)
+  }
+
   var blamed = copy verdicts.blamed, is_firm = copy verdicts.is_firm
   blamed[index] = none
   is_firm[index..].fill(false)
   loop {
+    invariant blamed.size == pending.size
+    invariant every earlier in 0..index { blamed[earlier] == verdicts.blamed[earlier] }
+    invariant blamed == verdicts.blamed.with_item_at(index, none)
+      or spoils_if_put_back(good, pending, verdicts.blamed, index)
+
     (reasons, attempt) = replay_without(blamed, good, pending)
+    proof earlier_blames_stay_firm(good, pending, verdicts.blamed, verdicts.is_firm, blamed, index)
     culprit = attempt.first_harmful(good, all) else return Verdicts { blamed, reasons, is_firm }
+    prove spoils_if_put_back(good, pending, verdicts.blamed, index)
     came_back = culprit.index > index and verdicts.reasons[culprit.index] is some(:depends_on(_))
     if not came_back or cleared.has(culprit.index) { return none }
     blamed[culprit.index] = culprit.harm
@@ -115,6 +163,8 @@ const max_fresh_starts = 8
 // Each action gets one retry. But one that follows a resent line is to be judged as if that line
 // had never been sent, so it starts afresh, with its retry unused.
 fn reconsider_after(culprit: Size, is_resent: Bool, edit blamed: [Harm?], edit retries: [Retry]) {
+  claim every index in 0..min(culprit, blamed.size) { blamed[index] == (old blamed)[index] }
+
   for index in culprit + 1..blamed.size {
     edit retry = retries[index]
     if blamed[index] is none and not retry.is_used { continue }
@@ -131,8 +181,12 @@ fn reconsider_after(culprit: Size, is_resent: Bool, edit blamed: [Harm?], edit r
 // Replays all but the blamed actions and their dependents, and returns why each is set aside.
 fn replay_without(blamed: [Harm?], good: Board, pending: [Entry]) -> (List<Reason?>, Attempt) {
   proved require blamed.size == pending.size
-  claim result.0.size == pending.size
-  claim has_all_dependents(good, pending, result.0) and has_only_dependents(good, pending, result.0)
+  claim is_rebuild(good, pending, result.0)
+  claim every index in 0..pending.size { harm_in(result.0[index]) == blamed[index] }
+  claim identical(result.1.good, good) and result.1.day == day_of(pending, result.0)
+  claim if every harm in blamed { harm is none } {
+    every reason in result.0 { reason is none }
+  }
 
   var reasons = List<Reason?>(), attempt = Attempt.new(good)
 
@@ -146,6 +200,16 @@ fn replay_without(blamed: [Harm?], good: Board, pending: [Entry]) -> (List<Reaso
       attempt.board.text_of(item) == text_after(good, pending, reasons, index, item)
     }
 
+    invariant identical(attempt.good, good) and attempt.day.size == index
+    invariant every at in 0..index {
+      harm_in(reasons[at]) == blamed[at]
+        and attempt.day[at] == if reasons[at] is none { some(pending[at].action) } else { none }
+    }
+
+    invariant if every harm in blamed { harm is none } {
+      every each in reasons { each is none }
+    }
+
     reason: Reason? = match blamed[index] {
       some(harm) => :harmful(harm)
       none => withheld_source(entry.action, withheld)
@@ -155,12 +219,15 @@ fn replay_without(blamed: [Harm?], good: Board, pending: [Entry]) -> (List<Reaso
     proof verdict_fits(good, pending, reasons, withheld, reason)
     proof additions_stay(good, pending, reasons, reason)
     if reason is none {
-      attempt.apply(entry.action, index)
+      attempt.apply(entry.action)
       if not withheld.is_empty() and entry.action.adds() is some(item) {
         withheld.swap_remove(item)
       }
-    } else if entry.action.adds() is some(item) and not attempt.board.already_has(entry.action) {
-      withheld[item] = index
+    } else {
+      attempt.skip()
+      if entry.action.adds() is some(item) and not attempt.board.already_has(entry.action) {
+        withheld[item] = index
+      }
     }
 
     reasons.push(reason)
@@ -182,6 +249,75 @@ fn withheld_source(action: Action, withheld: Map<Item, Size>) -> Size? {
   }
 
   none
+}
+
+// Rule 4. What's kept does no harm, and what's set aside is harmful or depends on something that
+// is.
+spec fn are_fair(good: Board, pending: [Entry], reasons: [Reason?]) -> Bool {
+  is_rebuild(good, pending, reasons)
+    and is_harmless(good, day_of(pending, reasons))
+    and every index in 0..pending.size {
+      is_rightly_blamed(good, pending, reasons.map(reason => harm_in(reason)), index)
+    }
+}
+
+spec fn is_rightly_blamed(good: Board, pending: [Entry], blamed: [Harm?], index: Int) -> Bool {
+  if blamed.get(index) is some(some(harm)) {
+    harms_day_as_sent(good, pending, blamed, index, harm)
+      or spoils_if_put_back(good, pending, blamed, index)
+  }
+}
+
+// The action does this harm in the day as it was sent, less what's blamed before it.
+spec fn harms_day_as_sent(
+  good: Board,
+  pending: [Entry],
+  blamed: [Harm?],
+  index: Int,
+  harm: Harm,
+) -> Bool {
+  any trial: List<Reason?> {
+    is_rebuild(good, pending, trial)
+      and blames_just_before(blamed, index, trial)
+      and does_harm(good, day_of(pending, trial), index, harm)
+  }
+}
+
+spec fn blames_just_before(blamed: [Harm?], index: Int, trial: [Reason?]) -> Bool {
+  trial.size == blamed.size and every at in 0..trial.size {
+    harm_in(trial[at]) == if at < index { blamed[at] } else { none }
+  }
+}
+
+// The day isn't harmless if the action and its dependents are put back, and the rest stay out.
+spec fn spoils_if_put_back(good: Board, pending: [Entry], blamed: [Harm?], index: Int) -> Bool {
+  any trial: List<Reason?> {
+    is_rebuild(good, pending, trial)
+      and trial.size == blamed.size
+      and (every at in 0..trial.size {
+        harm_in(trial[at]) == if at == index { none } else { blamed[at] }
+      })
+      and not is_harmless(good, day_of(pending, trial))
+  }
+}
+
+// Besides the actions that are called harmful, the reasons set aside just their dependents.
+spec fn is_rebuild(good: Board, pending: [Entry], reasons: [Reason?]) -> Bool {
+  reasons.size == pending.size
+    and has_all_dependents(good, pending, reasons)
+    and has_only_dependents(good, pending, reasons)
+}
+
+spec fn harm_in(reason: Reason?) -> Harm? {
+  if reason is some(:harmful(harm)) { harm } else { none }
+}
+
+spec fn whole_day(pending: [Entry]) -> [Action?] { pending.map(entry => some(entry.action)) }
+
+// The actions in their order, with none in place of each that has a reason to be set aside.
+spec fn day_of(pending: [Entry], reasons: [Reason?]) -> [Action?] {
+  range_list(0, min(pending.size, reasons.size))
+    .map(index => if reasons[index] is none { some(pending[index].action) } else { none })
 }
 
 // The later action names a note or a group that the earlier one was the last to add.
@@ -267,14 +403,7 @@ spec fn has_only_dependents(good: Board, pending: [Entry], reasons: [Reason?]) -
   }
 }
 
-// Those of the first `count` actions that have no reason to be set aside, in order.
-spec fn unlisted(pending: [Entry], reasons: [Reason?], count: Int) -> [Entry] {
-  if count <= 0 or count > pending.size or count > reasons.size { return [] }
-  earlier = unlisted(pending, reasons, count - 1)
-  if reasons[count - 1] is none { earlier + [pending[count - 1]] } else { earlier }
-}
-
-// Those that do have one, in order.
+// Those of the first `count` actions that have a reason to be set aside, in order.
 spec fn listed(pending: [Entry], reasons: [Reason?], count: Int) -> [SetAside] {
   if count <= 0 or count > pending.size or count > reasons.size { return [] }
   earlier = listed(pending, reasons, count - 1)

@@ -2,22 +2,61 @@
 // it was removed. What's in it may change meanwhile, so no one note's fault would show that.
 import ./actions { Action }
 import ./boards { Board }
+import ./harm { applied, count_in, is_missing_and_in_use }
 
 // `held` counts the notes and groups that are directly in the group.
 data Followed { held: Size = 0, removed_by: Size? = none }
 
 pub type Removals { groups: Map<Text, Followed> }
 
+// The counts are the board's, and each group that counts as removed is missing and in use.
+pub spec fn Removals.agrees_with(self, board: Board) -> Bool {
+  every id, group in @groups {
+    group.held == count_in(board, id)
+      and if group.removed_by is not none { is_missing_and_in_use(board, id) }
+  }
+}
+
 pub fn Removals.new(board: Board, ids: [Text]) -> Removals {
+  claim result.agrees_with(board)
+  claim every id: Text { result.removed_by(id) is none }
+
   var removals = Removals { groups: Map.of(ids, id => (id, Followed {})) }
   if ids.is_empty() { return removals }
-  for _, note in board.notes { removals.enter(note.group) }
-  for _, group in board.groups { removals.enter(group.parent) }
+  for at in 0..board.notes.size {
+    invariant every id, each in removals.groups {
+      each.removed_by is none
+        and each.held == board.notes.entry_list()[..at].count(note => note.value.group == id)
+    }
+
+    removals.enter(board.notes.value_at(at).group)
+  }
+
+  for at in 0..board.groups.size {
+    invariant every id, each in removals.groups {
+      each.removed_by is none
+        and each.held
+          == board.notes.entry_list().count(note => note.value.group == id)
+            + board.groups.entry_list()[..at].count(group => group.value.parent == id)
+    }
+
+    removals.enter(board.groups.value_at(at).parent)
+  }
+
   removals
 }
 
 // Applies the action to the board, and follows what that does to the groups.
 pub fn Removals.apply(edit self, edit board: Board, action: Action, index: Size) {
+  proved require @agrees_with(board)
+  claim identical(board, applied(old board, action))
+  claim @agrees_with(board)
+  claim every id: Text {
+    if @removed_by(id) is some(since) {
+      (old self).removed_by(id) == since or (since == index and action == :remove_group(id))
+    }
+  }
+
   if @groups.is_empty() { return board.apply(action) }
   item = action.displaces() else return board.apply(action)
   from = board.place_of(item)

@@ -2,6 +2,7 @@
 // carries on from the journal.
 import io
 import ./actions { Action, Entry }
+import ./faults
 import ./journal { Backlog, Batch }
 import ./rebuild
 import ./snapshot_file
@@ -14,6 +15,7 @@ pub type Saver {
   backlog: Backlog,
   pub readonly last_number: Int,
 }
+  claim faults.is_sound(@good.board)
 
 pub table Obstacle | message: LogLine {
   in_use           | "another boardsaver is writing to this board"

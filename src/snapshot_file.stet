@@ -28,6 +28,8 @@ pub fn exists(folder: Path) -> Bool { io.exists(path_in(folder)) }
 
 // Returns an empty board if none has been saved yet.
 pub fn load(folder: Path) -> Snapshot {
+  claim if succeeds { faults.is_sound(result.board) }
+
   contents = io.read(path_in(folder)) catch io.Error { reason: :missing, .. } { return Snapshot {} }
   snapshot = decode(contents)
   if not faults.find(snapshot.board).is_empty() { fail Problem.damaged }

@@ -84,3 +84,32 @@ proof fn climb_meets_set_or_descends(
     climb_meets_set_or_descends(board, ranks, found, parent, levels - 1)
   }
 }
+
+// Each group that has a parent on the one board has the same parent on the other.
+pub spec fn nests_within(one: Board, other: Board) -> Bool {
+  every id, group in one.groups {
+    group.parent is none or other.groups.get(id)?.parent == group.parent
+  }
+}
+
+pub proof fn circles_carry_over(one: Board, other: Board) {
+  require nests_within(one, other)
+  claim every id: Text {
+    if is_inside_itself(one, id) { is_inside_itself(other, id) }
+  }
+
+  prove every id: Text, levels: Int {
+    if ancestor(one, id, levels) == id { ancestor(other, id, levels) == id }
+  } by {
+    ancestors_carry_over(one, other, id, levels)
+  }
+}
+
+proof fn ancestors_carry_over(one: Board, other: Board, id: Text, levels: Int) {
+  require nests_within(one, other)
+  claim if ancestor(one, id, levels) is some(above) { ancestor(other, id, levels) == above }
+
+  if levels > 0 and one.groups.get(id)?.parent is some(parent) {
+    ancestors_carry_over(one, other, parent, levels - 1)
+  }
+}

@@ -69,3 +69,41 @@ proof fn additions_stay(good: Board, pending: [Entry], reasons: [Reason?], next:
       == text_after(good, pending, reasons, reasons.size, item)
   }
 }
+
+spec fn Verdicts.hold_for(self, good: Board, pending: [Entry]) -> Bool {
+  firm_blames_hold(good, pending, @blamed, @is_firm)
+    and is_rebuild(good, pending, @reasons)
+    and is_harmless(good, day_of(pending, @reasons))
+    and every index in 0..pending.size { harm_in(@reasons[index]) == @blamed[index] }
+}
+
+spec fn Verdicts.keep_all(self) -> Bool {
+  every reason in @reasons { reason is none }
+}
+
+spec fn firm_blames_hold(good: Board, pending: [Entry], blamed: [Harm?], is_firm: [Bool]) -> Bool {
+  blamed.size == pending.size and is_firm.size == pending.size and every index in 0..pending.size {
+    if is_firm[index] and blamed[index] is some(harm) {
+      harms_day_as_sent(good, pending, blamed, index, harm)
+    }
+  }
+}
+
+// A firm blame doesn't rest on the verdicts that follow it.
+proof fn earlier_blames_stay_firm(
+  good: Board,
+  pending: [Entry],
+  blamed: [Harm?],
+  is_firm: [Bool],
+  changed: [Harm?],
+  from: Int,
+) {
+  require firm_blames_hold(good, pending, blamed, is_firm)
+  require changed.size == blamed.size and from <= blamed.size
+  require every index in 0..from { changed[index] == blamed[index] }
+  claim every index in 0..from {
+    if is_firm[index] and changed[index] is some(harm) {
+      harms_day_as_sent(good, pending, changed, index, harm)
+    }
+  }
+}
