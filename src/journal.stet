@@ -23,9 +23,36 @@ pub data Backlog { due: List<List<Entry>> = [], pending: List<Entry> = [] }
 
 pub fn Backlog.size(self) -> Int { @due.sum(entries => entries.size) + @pending.size }
 
-pub fn Backlog.last_number(self) -> Int? { (@pending.last() else @due.last()?.last())?.number }
+pub spec fn Backlog.entries(self) -> [Entry] { @due.flat_map(entries => entries[..]) + @pending }
+
+// The entries' numbers rise from `through`, and each save that's due has something to save.
+pub spec fn Backlog.follows(self, through: Int) -> Bool {
+  rise_from(through, @entries()) and every entries in @due { not entries.is_empty() }
+}
+
+pub spec fn rise_from(through: Int, entries: [Entry]) -> Bool {
+  every later in 0..entries.size {
+    through < entries[later].number
+      and every earlier in 0..later { entries[earlier].number < entries[later].number }
+  }
+}
+
+pub fn Backlog.last_number(self) -> Int? {
+  claim if every entries in @due { not entries.is_empty() } { result == @entries().last()?.number }
+
+  (@pending.last() else @due.last()?.last())?.number
+}
+
+pub spec fn Batch.has(self, entry: Entry) -> Bool {
+  @actions.get(entry.number - @first) == entry.action
+}
 
 pub fn Batch.entries(self) -> List<Entry> {
+  claim result.size == @actions.size
+  claim every index, entry in result {
+    entry.number == @first + index and entry.action == @actions[index]
+  }
+
   List.filled_by(@actions.size, index => Entry { number: @first + index, action: @actions[index] })
 }
 
@@ -36,7 +63,51 @@ fn path_in(folder: Path) -> Path { "{folder}/journal" }
 pub fn exists(folder: Path) -> Bool { io.exists(path_in(folder)) }
 
 // The batch is durable when this returns.
-pub fn append(folder: Path, batch: Batch) { io.append_lines(path_in(folder), batch.line()) }
+pub fn append(folder: Path, batch: Batch) {
+  claim before io.append_lines(path, lines, _, _) {
+    path == path_in(folder) and lines == batch.line()
+  }
+
+  claim if succeeds { io.append_lines returned _ }
+  claim never uses files except [io.append_lines]
+
+  io.append_lines(path_in(folder), batch.line())
+}
+
+// The backlog has, in order and once each, just the journal's actions that are numbered above
+// `through`. Anything else in it stands for damage.
+pub spec fn is_backlog_of(contents: [u8], through: Int, backlog: Backlog) -> Bool {
+  lines = contents.parts('\n')
+  backlog.follows(through)
+    and invents_nothing(lines, backlog.entries())
+    and every at in 0..lines.size { has_line(lines, at, through, backlog.entries()) }
+}
+
+spec fn invents_nothing(lines: [[u8]], entries: [Entry]) -> Bool {
+  every entry in entries {
+    entry.action is :unreadable(_)
+      or any line in lines { batch_in(line) is some(batch) and batch.has(entry) }
+  }
+}
+
+// A line whose numbers don't follow those before it counts as damage.
+spec fn has_line(lines: [[u8]], at: Int, through: Int, entries: [Entry]) -> Bool {
+  if lines.get(at) is some(line)
+      and batch_in(line) is some(batch)
+      and is_in_turn(lines, at, batch) {
+    every index, action in batch.actions {
+      batch.first + index <= through or any entry in entries {
+        entry.number == batch.first + index and entry.action == action
+      }
+    }
+  }
+}
+
+spec fn is_in_turn(lines: [[u8]], at: Int, batch: Batch) -> Bool {
+  batch.first >= 1 and every earlier in 0..min(at, lines.size) {
+    if batch_in(lines[earlier]) is some(other) { other.first + other.actions.size <= batch.first }
+  }
+}
 
 // Returns what follows the action numbered `through`, and changes nothing.
 pub fn read_backlog(folder: Path, through: Int) -> Backlog {
@@ -45,8 +116,24 @@ pub fn read_backlog(folder: Path, through: Int) -> Backlog {
 
 // Like `read_backlog`, for the one program that may append.
 pub fn recover(folder: Path, through: Int) -> Backlog {
+  claim if succeeds {
+    any contents_in(from) returned contents {
+      from == folder and is_backlog_of(contents, through, result)
+    }
+  }
+
+  // Nothing is ever removed from the journal.
+  claim before io.save(path, saved, _) {
+    path == path_in(folder)
+      and last contents_in(folder) returned contents
+      and contents.is_prefix_of(saved)
+  }
+
+  claim never uses files except [files.read, io.save]
+
   var contents = contents_in(folder)
   found = scan(contents, through)
+  prove contents_in(folder) returned contents
 
   // The last run ended early. If its last sync failed, those bytes read back although they aren't
   // on the disk, and only a new copy of the file will put them there.
@@ -60,6 +147,13 @@ pub fn recover(folder: Path, through: Int) -> Backlog {
 }
 
 fn contents_in(folder: Path) -> List<u8> {
+  // Only a missing journal counts as empty.
+  claim before io.read(path, _) { path == path_in(folder) }
+  claim if succeeds {
+    io.read returned result
+      or (result.is_empty() and io.read failed io.Error { reason: :missing, .. })
+  }
+
   io.read(path_in(folder)) catch io.Error { reason: :missing, .. } { [] }
 }
 
@@ -69,10 +163,26 @@ data Scan { backlog: Backlog, damaged_end: Batch? }
 // Damage becomes an `unreadable` action, which a save then lists. That goes for the last line too,
 // since a write that a crash cut short looks just like an acknowledged one that the disk spoiled.
 fn scan(contents: [u8], through: Int) -> Scan {
+  claim if succeeds { is_backlog_of(contents, through, result.backlog) }
+
   var backlog = Backlog {}, next: Size = 1, damaged = List<Text>()
+  spec lines = contents.parts('\n')
+  spec var done = 0
   for line in contents.split('\n') {
+    invariant 0 <= done <= lines.size and _rest.remaining() == lines[done..]
+    invariant backlog.follows(through) and every entry in backlog.entries() { entry.number < next }
+    invariant invents_nothing(lines, backlog.entries())
+    invariant every at in 0..done { has_line(lines, at, through, backlog.entries()) }
+    invariant next == 1 or any at in 0..done {
+      batch_in(lines[at]) is some(batch) and next == batch.first + batch.actions.size
+    }
+
+    prove line == lines[done]
+    spec done += 1
     if line.is_empty() { continue }
-    if decode(line) is some(batch) and batch.first >= next {
+    found = batch_in(line)
+    if found is none and checksums.payload_of(line) is not none { fail UnknownFormat {} }
+    if found is some(batch) and batch.first >= next {
       if batch.first > next { backlog.add(unreadable(batch.first - 1, damaged), through) }
       backlog.add(batch, through)
       next = batch.first + batch.actions.size
@@ -88,9 +198,10 @@ fn scan(contents: [u8], through: Int) -> Scan {
   Scan { backlog, damaged_end }
 }
 
-fn decode(line: [u8]) -> Batch? {
+// Returns none if the line is damaged, or is in another format.
+fn batch_in(line: [u8]) -> Batch? {
   payload = try checksums.payload_of(line)
-  json.decode_saved<Batch>(payload) catch _ { fail UnknownFormat {} }
+  json.decode_saved<Batch>(payload) catch _ { none }
 }
 
 fn unreadable(number: Size, lines: [Text]) -> Batch {
@@ -99,6 +210,13 @@ fn unreadable(number: Size, lines: [Text]) -> Batch {
 
 // Adds the batch's entries, apart from those numbered up to `through`.
 pub fn Backlog.add(edit self, batch: Batch, through: Int) {
+  claim @entries() == (old self).entries() + batch.entries().filter(entry => entry.number > through)
+  claim if batch.then_save { @pending.is_empty() } else { @due == old @due }
+  claim if (old self).follows(through)
+      and every entry in (old self).entries() { entry.number < batch.first } {
+    @follows(through)
+  }
+
   @pending.append(batch.entries().filter(entry => entry.number > through))
   if batch.then_save and not @pending.is_empty() { @due.push(replace(edit @pending, [])) }
 }

@@ -1,5 +1,5 @@
 import system { FakeDisk }
-import ./samples { numbered, script }
+import ./samples { Step, actions_of, numbered, script }
 
 with Fs, Disk, FileInfo, FileControl = FakeDisk.new()
 
@@ -23,6 +23,36 @@ test "the backlog has what follows a snapshot, divided at each request to save" 
   expect read_backlog("w", 0) == Backlog { due: [all[..2]], pending: all[2..] }
   expect read_backlog("w", 2) == Backlog { pending: all[2..] }
   expect read_backlog("w", 4) == Backlog {} and read_backlog("elsewhere", 0) == Backlog {}
+}
+
+test "what's appended reads back, with its saves" (sent: List<(List<Step>, Bool)>, through: u8) {
+  io.make_folders("w")
+  var expected = Backlog {}, count = 0
+  for (steps, then_save) in sent {
+    append("w", Batch { first: count + 1, actions: actions_of(steps), then_save })
+    for action in actions_of(steps) {
+      count += 1
+      if count > through { expected.pending.push(Entry { number: count, action }) }
+    }
+
+    if then_save and not expected.pending.is_empty() {
+      expected = Backlog { due: expected.due + [expected.pending] }
+    }
+  }
+
+  expect recover("w", through) == expected and read_backlog("w", through) == expected
+}
+
+test "any text reads back from its line" (first: Size, actions: List<Action>) {
+  line = Batch { first, actions }.line()
+  expect line.count("\n") == 1 and batch_in(line.trim_suffix("\n")) == Batch { first, actions }
+}
+
+test "a line that's there twice is made once, and listed" {
+  all = write_four()
+  append("w", Batch { first: 3, actions: [all[2].action] })
+  pending = recover("w", 2).pending
+  expect pending[..2] == all[2..] and pending.size == 3 and remains_in(pending[2]).contains("three")
 }
 
 test "a damaged line keeps its place and what's left of its text" {
