@@ -7,6 +7,7 @@ import sockets
 import system
 import ./journal
 import ./outline
+import ./saver
 import ./session { Session }
 import ./snapshot_file
 
@@ -23,6 +24,11 @@ claim never uses files except [
   snapshot_file.keep_damaged,
   snapshot_file.replace,
 ]
+
+// They're reached only through a Saver, whose claims say what they're handed.
+claim never uses snapshot_file.replace except [saver.Saver.save]
+claim never uses journal.append except [saver.Saver.accept]
+claim never uses journal.recover except [saver.Saver.open]
 
 // Saves a workshop's sticky-note board, and never replaces a good save with a broken one.
 type Command =

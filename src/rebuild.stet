@@ -19,6 +19,8 @@ pub fn next_snapshot(good: Snapshot, pending: [Entry]) -> Snapshot {
 
   claim is_sound(result.board)
   claim result.through == (pending.last()?.number else good.through)
+  claim good.set_aside.is_prefix_of(result.set_aside)
+  claim every item in result.set_aside { good.set_aside.has(item) or pending.has(item.entry) }
 
   // A day with no mistakes loses nothing.
   claim if is_harmless(good.board, whole_day(pending)) { result.set_aside == good.set_aside }
@@ -405,6 +407,8 @@ spec fn has_only_dependents(good: Board, pending: [Entry], reasons: [Reason?]) -
 
 // Those of the first `count` actions that have a reason to be set aside, in order.
 spec fn listed(pending: [Entry], reasons: [Reason?], count: Int) -> [SetAside] {
+  claim every item in result { pending.has(item.entry) }
+
   if count <= 0 or count > pending.size or count > reasons.size { return [] }
   earlier = listed(pending, reasons, count - 1)
   reason = reasons[count - 1] else return earlier

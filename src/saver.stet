@@ -2,6 +2,7 @@
 // carries on from the journal.
 import io
 import ./actions { Action, Entry }
+import ./audit { every_text_survives }
 import ./faults
 import ./journal { Backlog, Batch }
 import ./rebuild
@@ -14,8 +15,22 @@ pub type Saver {
   good: Snapshot,
   backlog: Backlog,
   pub readonly last_number: Int,
+  // The snapshot that it started from, and every entry that it has found in the journal or added.
+  opened: ProofOnly<Snapshot>,
+  pub readonly journaled: ProofOnly<List<Entry>>,
+  // Those of them that a save has been handed.
+  saved: ProofOnly<List<Entry>> = proof_only([]),
 }
   claim faults.is_sound(@good.board)
+  // Each entry is saved once and in its turn, and `through` says how far that has got.
+  claim @journaled == @saved + @backlog.entries()
+  claim @backlog.follows(@good.through) and every entry in @saved { entry.number <= @good.through }
+  claim @last_number == (@backlog.entries().last()?.number else @good.through)
+  // Rule 3, across any number of saves.
+  claim every_text_survives(@opened, @saved, @good)
+  // Only a save changes what it takes to be in the folder.
+  claim every method except [save] { identical(@good, old @good) }
+  claim every method { @folder == old @folder and identical(@opened, old @opened) }
 
 pub table Obstacle | message: LogLine {
   in_use           | "another boardsaver is writing to this board"
@@ -27,6 +42,26 @@ pub Obstacle is Shown {
 }
 
 pub fn Saver.open(folder: Path) -> Saver {
+  // It starts from the snapshot in the folder, or from nothing once a damaged one has been copied.
+  claim if succeeds {
+    (any snapshot_file.load(from) returned loaded {
+      from == folder and identical(result.good, loaded)
+    })
+      or (snapshot_file.load(folder) failed snapshot_file.Problem.damaged
+        and snapshot_file.keep_damaged(folder) returned _
+        and identical(result.good, Snapshot {}))
+  }
+
+  claim if succeeds {
+    result.folder == folder
+      and identical(result.opened, result.good)
+      and any journal.recover(from, through) returned backlog {
+        from == folder and through == result.good.through and result.journaled == backlog.entries()
+      }
+  }
+
+  claim before snapshot_file.load(_) { io.lock returned _ }
+
   // The kernel releases the lock however this process ends, so it's never left stale.
   lock = io.lock("{folder}/", 0s) catch io.Error { reason: :busy, .. } { fail Obstacle.in_use }
 
@@ -35,7 +70,9 @@ pub fn Saver.open(folder: Path) -> Saver {
   good = snapshot_file.load(folder) catch snapshot_file.Problem.damaged { start_over(folder) }
   backlog = journal.recover(folder, good.through)
   last_number = backlog.last_number() else good.through
-  Saver { folder, _lock: lock, good, backlog, last_number }
+  opened: ProofOnly<Snapshot> = proof_only(good)
+  journaled: ProofOnly<List<Entry>> = proof_only(backlog.entries())
+  Saver { folder, _lock: lock, good, backlog, last_number, opened, journaled }
 }
 
 // Returns the empty snapshot to use in place of a damaged one. Every save in the journal is then
@@ -50,6 +87,7 @@ fn start_over(folder: Path) -> Snapshot {
 }
 
 pub fn Saver.has_unsaved(self) -> Bool { @last_number > @good.through }
+pub spec fn Saver.is_all_due(self) -> Bool { @backlog.pending.is_empty() }
 pub fn Saver.is_save_due(self) -> Bool { not @backlog.due.is_empty() }
 
 // Journals the actions, and returns them with their numbers once they're durable. A request to save
@@ -59,6 +97,19 @@ pub fn Saver.accept(edit self, take actions: List<Action>, wants_save: Bool) -> 
     any journal.append(_, batch) returned _ { result == batch.entries() }
   }
 
+  // The batch has just these actions, and its numbers carry on from the last.
+  claim before journal.append(folder, batch) {
+    folder == old @folder and batch.actions == old actions and batch.first == old @last_number + 1
+  }
+
+  claim journal.append.calls.size <= 1
+  claim if succeeds {
+    result.map(entry => entry.action) == old actions
+      and @journaled == old @journaled + result
+      and @last_number == old @last_number + result.size
+      and if wants_save { @is_all_due() }
+  }
+
   then_save = wants_save and not (actions.is_empty() and @backlog.pending.is_empty())
   if actions.is_empty() and not then_save { return [] }
 
@@ -66,18 +117,35 @@ pub fn Saver.accept(edit self, take actions: List<Action>, wants_save: Bool) -> 
   journal.append(@folder, batch)
   @backlog.add(batch, @good.through)
   @last_number += batch.actions.size
+  @journaled = proof_only(@journaled + batch.entries())
   batch.entries()
 }
 
 // Makes the earliest save that's due, and returns what it set aside.
 pub fn Saver.save(edit self) -> List<SetAside> {
   require @is_save_due()
+  claim before snapshot_file.replace(folder, good, pending, _) {
+    folder == old @folder and identical(good, old @good) and pending == (old @backlog.due)[0]
+  }
 
-  pending = @backlog.due.remove(0)
+  claim snapshot_file.replace.calls.size <= 1
+  claim if succeeds {
+    any snapshot_file.replace(_, _, _, next) returned _ { identical(@good, next) }
+  }
+
+  claim if succeeds { @good.set_aside == old @good.set_aside + result }
+  claim @journaled == old @journaled
+    and @last_number == old @last_number
+    and @is_all_due() == (old self).is_all_due()
+
+  pending = @backlog.due[0]
   next = rebuild.next_snapshot(@good, pending)
   snapshot_file.replace(@folder, @good, pending, next)
+  proof audit.texts_survive_two_saves(@opened, @saved, @good, pending, next)
   set_aside = copy next.set_aside[@good.set_aside.size..]
+  @saved = proof_only(@saved + pending)
   @good = next
+  _ = @backlog.due.remove(0)
   set_aside
 }
 

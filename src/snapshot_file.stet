@@ -28,7 +28,14 @@ pub fn exists(folder: Path) -> Bool { io.exists(path_in(folder)) }
 
 // Returns an empty board if none has been saved yet.
 pub fn load(folder: Path) -> Snapshot {
-  claim if succeeds { faults.is_sound(result.board) }
+  claim before io.read(path, _) { path == path_in(folder) }
+  claim if succeeds {
+    faults.is_sound(result.board)
+      and ((last io.read returned contents
+          and last decode(contents) returned loaded
+          and identical(result, loaded))
+        or io.read failed io.Error { reason: :missing, .. })
+  }
 
   contents = io.read(path_in(folder)) catch io.Error { reason: :missing, .. } { return Snapshot {} }
   snapshot = decode(contents)
@@ -39,6 +46,14 @@ pub fn load(folder: Path) -> Snapshot {
 // Copies a damaged snapshot, which may have text that the journal has lost too, and returns the
 // copy's name. That has a checksum in it, so that later damage doesn't overwrite this copy.
 pub fn keep_damaged(folder: Path) -> Text {
+  claim if succeeds {
+    any io.read(from, _) returned contents {
+      from == path_in(folder) and any io.save(_, saved, _) returned _ { saved == contents }
+    }
+  }
+
+  claim never uses files except [files.read, io.save]
+
   contents = io.read(path_in(folder))
   name = "board.damaged-{crc.crc32c(0, contents).hex(8)}"
   io.save("{folder}/{name}", contents)
@@ -68,7 +83,13 @@ pub fn replace(folder: Path, good: Snapshot, pending: [Entry], next: Snapshot) {
   claim before io.remove(path, _) { path == staged_path_in(folder) }
   claim before io.stage(_, _, at, _) { at == staged_path_in(folder) and io.read never called }
   claim never uses files except [files.read, io.remove, io.stage, io.rename, page_cache.evict]
-  claim if succeeds { io.rename returned _ }
+  claim before io.rename(from, to, is_durable) {
+    from == staged_path_in(folder) and to == path_in(folder) and is_durable
+  }
+
+  claim if succeeds {
+    io.rename returned _ and audit.every_text_survives(good, pending, next)
+  }
 
   staged = staged_path_in(folder)
   io.remove(staged, durable: false)
