@@ -14,16 +14,83 @@ pub type Session {
   line_number: Int = 0,
   // Whether any line was refused, or any action was set aside.
   pub readonly left_some_out: Bool = false,
+  // The whole lines that have been read, and the actions that the journal had before them.
+  lines: ProofOnly<List<List<u8>>> = proof_only([]),
+  recovered: ProofOnly<List<Action>>,
 }
 
-pub fn Session.open(folder: Path) -> Session { Session { saver: Saver.open(folder) } }
+// All that has been read.
+spec fn Session.input(self) -> [u8] { @lines.flat_map(line => line + ['\n']) + @unfinished_line }
+
+spec fn Session.journaled(self) -> [Action] { @saver.journaled.map(entry => entry.action) }
+
+// Each line that's an action has been journaled or is waiting to be, once and in order.
+spec fn Session.is_in_step(self) -> Bool {
+  @journaled() + @unanswered == @recovered + @lines.flat_map(line => actions_in(line))
+}
+
+// The same with nothing waiting, and with the input cut at every line feed.
+spec fn Session.has_answered_all(self) -> Bool {
+  @is_in_step()
+    and @unanswered.is_empty()
+    and not @unfinished_line.has('\n')
+    and every line in @lines { not line.has('\n') }
+}
+
+spec fn actions_in(line: [u8]) -> [Action] {
+  if line.size <= Size.max_items() and request_in(line) is some(:act(action)) {
+    [action]
+  } else {
+    []
+  }
+}
+
+pub fn Session.open(folder: Path) -> Session {
+  claim if succeeds { result.has_answered_all() and result.input() == [] }
+
+  saver = Saver.open(folder)
+  recovered: ProofOnly<List<Action>> = proof_only(saver.journaled.map(entry => entry.action))
+  Session { saver, recovered }
+}
 
 // Answers standard input until it ends or the task is canceled, and then saves. A cancel only ends
 // the wait for input, so every whole line that was read gets its reply.
 pub fn Session.record(edit self) {
+  claim if succeeds and (old self).has_answered_all() {
+    @has_answered_all()
+      and not @saver.has_unsaved()
+      and @input() == (old self).input() + next_input.calls.flat_map(call => chunk_in(call.result))
+  }
+
   tasks.uncanceled(forever, () => @greet())
-  while next_input() is some(chunk) { tasks.uncanceled(forever, () => @handle_input(chunk)) }
+  while next_input() is some(chunk) {
+    invariant if (old self).has_answered_all() {
+      @has_answered_all()
+        and @input()
+          == (old self).input() + next_input.calls.flat_map(call => chunk_in(call.result))
+    }
+
+    spec before = self
+    tasks.uncanceled(forever, () => @handle_input(chunk))
+    prove if before.has_answered_all() {
+      @has_answered_all() and @input() == before.input() + chunk
+    }
+  }
+
+  prove if (old self).has_answered_all() {
+    @has_answered_all()
+      and @input() == (old self).input() + next_input.calls.flat_map(call => chunk_in(call.result))
+  }
+
+  spec read = self
   tasks.uncanceled(forever, () => @finish())
+  prove if read.has_answered_all() {
+    @has_answered_all() and @input() == read.input() and not @saver.has_unsaved()
+  }
+}
+
+spec fn chunk_in(result_of_call: List<u8>??) -> [u8] {
+  if result_of_call is some(some(chunk)) { chunk } else { [] }
 }
 
 fn next_input() -> List<u8>? {
@@ -32,13 +99,28 @@ fn next_input() -> List<u8>? {
 }
 
 fn Session.greet(edit self) {
+  claim if succeeds and (old self).has_answered_all() {
+    @has_answered_all() and @input() == (old self).input()
+  }
+
   if @saver.is_save_due() { @make_due_saves() }
   io.write_stdout("ready {@saver.last_number}\n")
 }
 
 fn Session.handle_input(edit self, chunk: [u8]) {
+  claim if succeeds and (old self).has_answered_all() {
+    @has_answered_all() and @input() == (old self).input() + chunk
+  }
+
   var rest = chunk
   while rest.cut('\n') is (end_of_line, some(after)) {
+    invariant @input() + rest == (old self).input() + chunk
+    invariant if (old self).has_answered_all() {
+      @is_in_step()
+        and not @unfinished_line.has('\n')
+        and every line in @lines { not line.has('\n') }
+    }
+
     @handle_line(replace(edit @unfinished_line, []) + end_of_line)
     rest = after
   }
@@ -48,6 +130,10 @@ fn Session.handle_input(edit self, chunk: [u8]) {
 }
 
 fn Session.finish(edit self) {
+  claim if succeeds and (old self).has_answered_all() {
+    @has_answered_all() and @input() == (old self).input() and not @saver.has_unsaved()
+  }
+
   // An app that died partway through "delete n12" mustn't delete n1.
   if not @unfinished_line.is_empty() {
     @line_number += 1
@@ -57,12 +143,27 @@ fn Session.finish(edit self) {
   if @saver.has_unsaved() { @save() }
 }
 
+type Request = act(Action) | save | malformed(why: Text)
+
+// Returns none for a blank line or a comment.
+fn request_in(bytes: [u8]) -> Request? {
+  line = (bytes.utf8() else return :malformed("it isn't UTF-8")).trim()
+  if line.is_empty() or line.starts_with("#") { return none }
+  if line == "save" { return :save }
+  :act(actions.parse(line) catch e { return :malformed("expected {e.expected}") })
+}
+
 fn Session.handle_line(edit self, bytes: [u8]) {
+  claim @lines == old @lines + [bytes] and @unfinished_line == old @unfinished_line
+  claim if succeeds and (old self).is_in_step() { @is_in_step() }
+
   @line_number += 1
-  line = (bytes.utf8() else return @refuse("it isn't UTF-8")).trim()
-  if line.is_empty() or line.starts_with("#") { return }
-  if line == "save" { return @save() }
-  @unanswered.push(actions.parse(line) catch e { return @refuse("expected {e.expected}") })
+  @lines = proof_only(@lines + [bytes])
+  match request_in(bytes) else return {
+    :act(action) => @unanswered.push(action)
+    :save => @save()
+    :malformed(why) => @refuse(why)
+  }
 }
 
 fn Session.refuse(edit self, why: Str) {
@@ -72,8 +173,19 @@ fn Session.refuse(edit self, why: Str) {
 }
 
 fn Session.acknowledge(edit self, wants_save: Bool) {
+  // The oks are for the actions that were waiting, once they're in the journal with new numbers.
   claim before send_oks(entries) {
-    any journal.append(_, batch) returned _ { entries == batch.entries() }
+    any journal.append(_, batch) returned _ {
+      entries == batch.entries()
+        and batch.actions == old @unanswered
+        and batch.first == old @saver.last_number + 1
+    }
+  }
+
+  claim if succeeds {
+    @unanswered.is_empty()
+      and @journaled() == (old self).journaled() + old @unanswered
+      and (old @unanswered.is_empty() or send_oks returned _)
   }
 
   entries = @saver.accept(replace(edit @unanswered, []), wants_save)
@@ -81,15 +193,27 @@ fn Session.acknowledge(edit self, wants_save: Bool) {
 }
 
 fn send_oks(entries: [actions.Entry]) {
-  io.write_stdout(entries.map(entry => "ok {entry.number}\n").join(""))
+  claim if succeeds {
+    io.printed() == entries.flat_map(entry => "ok {entry.number}\n".bytes)
+  }
+
+  var replies = ""
+  for entry in entries { replies.add("ok {entry.number}\n") }
+  io.write_stdout(replies)
 }
 
 pub fn Session.save(edit self) {
+  claim if succeeds { not @saver.has_unsaved() }
+
   @acknowledge(wants_save: true)
   @make_due_saves()
 }
 
 fn Session.make_due_saves(edit self) {
+  claim @saver.journaled == old @saver.journaled
+    and @saver.is_all_due() == (old @saver).is_all_due()
+  claim if succeeds { not @saver.is_save_due() }
+
   while @saver.is_save_due() {
     for item in @saver.save() {
       @left_some_out = true
