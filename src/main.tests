@@ -5,6 +5,9 @@ import server/scenarios {
   CommandResult, HostProcess, becomes_true, check_concurrent, power_loss, run_command,
   set_disk_fault, start_command, write_file, read_file, remove_file,
 }
+import ./actions { Entry }
+import ./rebuild
+import ./samples { Step, script }
 import ./snapshots { Snapshot }
 
 with scenarios
@@ -176,6 +179,74 @@ test "only record starts a board" {
 
 fn saved_snapshot() -> Snapshot {
   json.try_decode<Snapshot>(run_command("show w --json").stdout) else panic("there's no good save")
+}
+
+// The number is where the lines are cut in two on their way.
+type Event = send(List<Step>, u8) | save | end_input | kill | cut_power
+type Events = List<Event> where it.size <= 24
+
+// What a board's folder should hold.
+data Expected { saved: Snapshot = Snapshot {}, unsaved: List<Entry> = [], count: Int = 0 }
+
+fn Expected.add(edit self, step: Step) -> Text {
+  @count += 1
+  @unsaved.push(Entry { number: @count, action: script(step.line())[0] })
+  "ok {@count}\n"
+}
+
+fn Expected.save(edit self) -> Text {
+  next = rebuild.next_snapshot(@saved, replace(edit @unsaved, []))
+  notices = next.set_aside[@saved.set_aside.size..].map(item => "{outline.notice(item)}\n")
+  @saved = next
+  "{notices.join("")}saved {@count}\n"
+}
+
+test "each action reaches one save, through any runs, kills and power cuts" (events: Events) {
+  set_time_limit(120s)
+  with_tool(() => {
+    var expected = Expected {}, writer = start_command("record w"), replies = "ready 0\n"
+    expect becomes_true(1s, () => writer.stdout() == replies)
+    for event in events + [Event.save] {
+      match event {
+        :send(steps, cut) => {
+          lines = steps.map(step => "{step.line()}\n").join("")
+          at = min(Int(cut), lines.size)
+          writer.type_text(lines[..at])
+          scenarios.wait(1ms)
+          writer.type_text(lines[at..])
+          for step in steps { replies.add(expected.add(step)) }
+        }
+        :save => {
+          writer.type_text("save\n")
+          replies.add(expected.save())
+        }
+        :end_input => {
+          writer.close_input()
+          if not expected.unsaved.is_empty() { replies.add(expected.save()) }
+        }
+        :kill => writer.signal(:kill)
+        :cut_power => power_loss()
+      }
+
+      expect becomes_true(1s, () => writer.stdout() == replies)
+      if event is :end_input | :kill | :cut_power {
+        _ = writer.wait_for_exit(1s)
+        writer = start_command("record w")
+        replies = "ready {expected.count}\n"
+        expect becomes_true(1s, () => writer.stdout() == replies)
+      }
+
+      if expected.count > 0 { expect saved_snapshot() == expected.saved }
+    }
+
+    // The journal alone gives the same board.
+    writer.signal(:kill)
+    _ = writer.wait_for_exit(1s)
+    if expected.count > 0 {
+      remove_file("w/board")
+      expect run_command("save w").exit_code <= 1 and saved_snapshot() == expected.saved
+    }
+  })
 }
 
 // Actions 2 to 6, of which 3 is harmful and 4 depends on it.
