@@ -1,7 +1,11 @@
 // Decides whether a staged snapshot may replace the good one. It reads the snapshots and the
 // journal's entries for itself, and replays nothing, so that it can catch a bug in a rebuild.
+part proofs/audit
+
 import ./actions { Action, Entry }
+import ./boards { Board, changed_text }
 import ./faults
+import ./harm { board_after, fits }
 import ./snapshots { Snapshot }
 
 // Each text that the good snapshot had, or that an action has written since, is accounted for.
@@ -31,99 +35,25 @@ spec fn is_given_up(id: Text, pending: [Entry], from: Int, staged: Snapshot) -> 
   }
 }
 
-spec fn is_listed(entry: Entry, staged: Snapshot) -> Bool {
+pub spec fn is_listed(entry: Entry, staged: Snapshot) -> Bool {
   any item in staged.set_aside { item.entry == entry }
 }
 
-// Rule 3 carries on from one save to the next, if the second lists none of the first's actions
-// anew.
-pub proof fn texts_survive_two_saves(
-  start: Snapshot,
-  first: [Entry],
-  middle: Snapshot,
-  second: [Entry],
-  end: Snapshot,
-) {
-  require every_text_survives(start, first, middle), every_text_survives(middle, second, end)
-  require every entry in first {
-    if is_listed(entry, end) { is_listed(entry, middle) }
-  }
-
-  claim every_text_survives(start, first + second, end)
-
-  prove every id, note in start.board.notes { survives(id, note.text, first + second, 0, end) } by {
-    text_survives_two_saves(id, note.text, 0, first, middle, second, end)
-  }
-
-  prove every index in 0..first.size + second.size {
-    is_accounted_for(first + second, index, end)
-  } by {
-    if (first + second)[index].action is :add_note(id, _, text) | :edit_note(id, text) {
-      if index >= first.size {
-        later_loss_is_excused(id, first, second, index - first.size + 1, end)
-      } else if not is_listed(first[index], middle) {
-        text_survives_two_saves(id, text, index + 1, first, middle, second, end)
-      }
-    }
-  }
-}
-
-proof fn text_survives_two_saves(
-  id: Text,
-  text: Text,
-  from: Int,
-  first: [Entry],
-  middle: Snapshot,
-  second: [Entry],
-  end: Snapshot,
-) {
-  require 0 <= from <= first.size,
-    survives(id, text, first, from, middle),
-    every_text_survives(middle, second, end)
-  require every entry in first {
-    if is_listed(entry, end) { is_listed(entry, middle) }
-  }
-
-  claim survives(id, text, first + second, from, end)
-
-  later_loss_is_excused(id, first, second, 0, end)
-}
-
-proof fn later_loss_is_excused(
-  id: Text,
-  first: [Entry],
-  second: [Entry],
-  from: Int,
-  end: Snapshot,
-) {
-  require from >= 0
-  claim if is_given_up(id, second, from, end) {
-    is_given_up(id, first + second, first.size + from, end)
-  }
-
-  prove every index in 0..second.size { (first + second)[first.size + index] == second[index] }
-}
-
 pub fn passes(good: Snapshot, pending: [Entry], staged: Snapshot) -> Bool {
-  claim if result {
-    faults.is_sound(staged.board) and every_text_survives(good, pending, staged)
-  }
+  claim result == (faults.is_sound(staged.board) and every_text_survives(good, pending, staged))
 
   faults.find(staged.board).is_empty() and keeps_every_text(good, pending, staged)
 }
 
 fn keeps_every_text(good: Snapshot, pending: [Entry], staged: Snapshot) -> Bool {
-  claim if result { every_text_survives(good, pending, staged) }
+  claim result == every_text_survives(good, pending, staged)
 
   listed = Set.of(staged.set_aside.map(item => item.entry))
 
   // Going backward, these are the notes that a later action deletes or rewrites.
   var replaced = Set<Text>()
   for at, entry in reverse pending {
-    invariant every id: Text {
-      if replaced.has(id) { is_given_up(id, pending, at, staged) }
-    }
-
+    invariant every id: Text { replaced.has(id) == is_given_up(id, pending, at, staged) }
     invariant every index in at..pending.size { is_accounted_for(pending, index, staged) }
 
     if listed.has(entry) { continue }

@@ -3,6 +3,7 @@
 part proofs/rebuild
 
 import ./actions { Action, Entry, Item }
+import ./audit
 import ./blame { Attempt, Harm }
 import ./boards { Board, changed_text }
 import ./faults { is_sound }
@@ -22,6 +23,9 @@ pub fn next_snapshot(good: Snapshot, pending: [Entry]) -> Snapshot {
   claim good.set_aside.is_prefix_of(result.set_aside)
   claim every item in result.set_aside { good.set_aside.has(item) or pending.has(item.entry) }
 
+  // So the audit has no cause to refuse it.
+  claim if are_new(good, pending) { audit.every_text_survives(good, pending, result) }
+
   // A day with no mistakes loses nothing.
   claim if is_harmless(good.board, whole_day(pending)) { result.set_aside == good.set_aside }
 
@@ -29,6 +33,10 @@ pub fn next_snapshot(good: Snapshot, pending: [Entry]) -> Snapshot {
   var board = copy good.board, set_aside = copy good.set_aside
   for index, entry in pending {
     invariant identical(board, board_after(good.board, day_of(pending, reasons), index))
+    invariant every at in 0..index {
+      audit.changes_texts(good.board, day_of(pending, reasons), at)
+    }
+
     invariant set_aside == good.set_aside + listed(pending, reasons, index)
     invariant if is_harmless(good.board, whole_day(pending)) { set_aside == good.set_aside }
 
@@ -38,7 +46,16 @@ pub fn next_snapshot(good: Snapshot, pending: [Entry]) -> Snapshot {
     }
   }
 
-  Snapshot { through: pending.last()?.number else good.through, board, set_aside }
+  next = Snapshot { through: pending.last()?.number else good.through, board, set_aside }
+  proof if are_new(good, pending) {
+    prove every index, entry in pending {
+      audit.is_listed(entry, next) == (reasons[index] is not none)
+    }
+
+    audit.texts_survive_fitting_day(good, pending, day_of(pending, reasons), next)
+  }
+
+  next
 }
 
 // Verdicts that leave no harmful action in the day.
@@ -253,6 +270,14 @@ fn withheld_source(action: Action, withheld: Map<Item, Size>) -> Size? {
   none
 }
 
+// No two of the entries have one number, and none is in the set-aside list yet.
+spec fn are_new(good: Snapshot, pending: [Entry]) -> Bool {
+  every later, entry in pending {
+    not audit.is_listed(entry, good)
+      and every earlier in 0..later { pending[earlier].number != entry.number }
+  }
+}
+
 // Rule 4. What's kept does no harm, and what's set aside is harmful or depends on something that
 // is.
 spec fn are_fair(good: Board, pending: [Entry], reasons: [Reason?]) -> Bool {
@@ -407,7 +432,17 @@ spec fn has_only_dependents(good: Board, pending: [Entry], reasons: [Reason?]) -
 
 // Those of the first `count` actions that have a reason to be set aside, in order.
 spec fn listed(pending: [Entry], reasons: [Reason?], count: Int) -> [SetAside] {
-  claim every item in result { pending.has(item.entry) }
+  claim every item in result {
+    any index in 0..count {
+      pending.get(index) == item.entry and reasons.get(index) is some(some(_))
+    }
+  }
+
+  claim if count <= min(pending.size, reasons.size) {
+    every index in 0..count {
+      reasons[index] is none or any item in result { item.entry == pending[index] }
+    }
+  }
 
   if count <= 0 or count > pending.size or count > reasons.size { return [] }
   earlier = listed(pending, reasons, count - 1)
