@@ -55,7 +55,6 @@ pub fn Attempt.apply(edit self, action: Action) {
 pub fn Attempt.skip(edit self) {
   claim @day == old @day + [none] and identical(@good, old @good) and identical(@board, old @board)
 
-  proof earlier_boards_stay(@good, @day, none)
   @is_kept.push(false)
   @day = proof_only(@day + [none])
 }
@@ -88,6 +87,13 @@ pub fn Attempt.first_harmful(self, good: Board, actions: [Action]) -> Culprit? {
     trace.apply(action, index)
     prove every at in 0..lasting.size { trace.watched[at].has_lasted(good, @day, index + 1) } by {
       fault_lasts_one_more(before.watched[at], good, @day, index, action, before.board, trace.board)
+    }
+
+    // A group that still counts as removed has been missing and in use for one more action.
+    prove every id: Text {
+      if trace.removals.removed_by(id) is not none {
+        is_missing_and_in_use(board_after(good, @day, index + 1), id)
+      }
     }
   }
 

@@ -133,7 +133,6 @@ pub fn recover(folder: Path, through: Int) -> Backlog {
 
   var contents = contents_in(folder)
   found = scan(contents, through)
-  prove contents_in(folder) returned contents
 
   // The last run ended early. If its last sync failed, those bytes read back although they aren't
   // on the disk, and only a new copy of the file will put them there.

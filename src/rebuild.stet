@@ -80,9 +80,6 @@ fn choose_set_aside(good: Board, pending: [Entry]) -> List<Reason?> {
 
   // Putting one action back may clear another, so it goes round until none is.
   loop {
-    invariant verdicts.hold_for(good, pending)
-    invariant if is_harmless(good, whole_day(pending)) { verdicts.keep_all() }
-
     var has_changed = false
     for index in 0..pending.size {
       invariant verdicts.hold_for(good, pending)
@@ -111,6 +108,7 @@ fn search(good: Board, pending: [Entry], all: [Action]) -> Verdicts {
   var blamed = List<Harm?>.filled(pending.size, none), retries = List.filled(pending.size, Retry {})
   var is_firm = List.filled(pending.size, false)
   loop {
+    // This is why a firm blame needs no last look.
     invariant firm_blames_hold(good, pending, blamed, is_firm)
     invariant if is_harmless(good, whole_day(pending)) {
       every harm in blamed { harm is none }
@@ -128,8 +126,6 @@ fn search(good: Board, pending: [Entry], all: [Action]) -> Verdicts {
     blamed[at] = culprit.harm
     prove if is_firm[at] and blamed[at] is some(harm) {
       harms_day_as_sent(good, pending, blamed, at, harm)
-    } by {
-      prove blames_just_before(blamed, at, reasons)
     }
 
     proof earlier_blames_stay_firm(good, pending, blamed_before, firm_before, blamed, at)
@@ -158,15 +154,11 @@ fn put_back(
   blamed[index] = none
   is_firm[index..].fill(false)
   loop {
-    invariant blamed.size == pending.size
-    invariant every earlier in 0..index { blamed[earlier] == verdicts.blamed[earlier] }
     invariant blamed == verdicts.blamed.with_item_at(index, none)
       or spoils_if_put_back(good, pending, verdicts.blamed, index)
 
     (reasons, attempt) = replay_without(blamed, good, pending)
-    proof earlier_blames_stay_firm(good, pending, verdicts.blamed, verdicts.is_firm, blamed, index)
     culprit = attempt.first_harmful(good, all) else return Verdicts { blamed, reasons, is_firm }
-    prove spoils_if_put_back(good, pending, verdicts.blamed, index)
     came_back = culprit.index > index and verdicts.reasons[culprit.index] is some(:depends_on(_))
     if not came_back or cleared.has(culprit.index) { return none }
     blamed[culprit.index] = culprit.harm

@@ -77,11 +77,6 @@ pub fn Session.record(edit self) {
     }
   }
 
-  prove if (old self).has_answered_all() {
-    @has_answered_all()
-      and @input() == (old self).input() + next_input.calls.flat_map(call => chunk_in(call.result))
-  }
-
   spec read = self
   tasks.uncanceled(forever, () => @finish())
   prove if read.has_answered_all() {

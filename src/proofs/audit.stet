@@ -16,58 +16,6 @@ pub proof fn texts_survive_two_saves(
   }
 
   claim every_text_survives(start, first + second, end)
-
-  prove every id, note in start.board.notes { survives(id, note.text, first + second, 0, end) } by {
-    text_survives_two_saves(id, note.text, 0, first, middle, second, end)
-  }
-
-  prove every index in 0..first.size + second.size {
-    is_accounted_for(first + second, index, end)
-  } by {
-    if (first + second)[index].action is :add_note(id, _, text) | :edit_note(id, text) {
-      if index >= first.size {
-        later_loss_is_excused(id, first, second, index - first.size + 1, end)
-      } else if not is_listed(first[index], middle) {
-        text_survives_two_saves(id, text, index + 1, first, middle, second, end)
-      }
-    }
-  }
-}
-
-proof fn text_survives_two_saves(
-  id: Text,
-  text: Text,
-  from: Int,
-  first: [Entry],
-  middle: Snapshot,
-  second: [Entry],
-  end: Snapshot,
-) {
-  require 0 <= from <= first.size,
-    survives(id, text, first, from, middle),
-    every_text_survives(middle, second, end)
-  require every entry in first {
-    if is_listed(entry, end) { is_listed(entry, middle) }
-  }
-
-  claim survives(id, text, first + second, from, end)
-
-  later_loss_is_excused(id, first, second, 0, end)
-}
-
-proof fn later_loss_is_excused(
-  id: Text,
-  first: [Entry],
-  second: [Entry],
-  from: Int,
-  end: Snapshot,
-) {
-  require from >= 0
-  claim if is_given_up(id, second, from, end) {
-    is_given_up(id, first + second, first.size + from, end)
-  }
-
-  prove every index in 0..second.size { (first + second)[first.size + index] == second[index] }
 }
 
 // An action that fits can't take a note's text away, unless it's a deletion or a rewrite.
@@ -87,7 +35,6 @@ pub proof fn texts_survive_fitting_day(
 
   prove every index in 0..pending.size { is_accounted_for(pending, index, staged) } by {
     if day[index] is some(:add_note(id, _, text) | :edit_note(id, text)) {
-      prove fits(good.board, day, index) and changes_texts(good.board, day, index)
       text_stays(id, text, index + 1, good.board, pending, day, staged)
     }
   }

@@ -57,12 +57,6 @@ spec fn group_removed_by(action: Action) -> Text? {
   if action is :remove_group(id) { id } else { none }
 }
 
-proof fn lost_in_means_in_use(board: Board, fault: Fault) {
-  claim if has_fault(board, fault) and fault.lost_in(board) is some(id) {
-    is_missing_and_in_use(board, id)
-  }
-}
-
 // The fault's own beginning is enough to blame an action, and so is its group's removal.
 proof fn cause_does_harm(trace: Trace, watched: Watched, good: Board, day: [Action?], index: Size) {
   require identical(trace.board, board_after(good, day, day.size))
@@ -76,8 +70,6 @@ proof fn cause_does_harm(trace: Trace, watched: Watched, good: Board, day: [Acti
   if watched.since == index and watched.left_in is some(id) {
     prove every count in index + 1..=day.size {
       is_missing_and_in_use(board_after(good, day, count), id)
-    } by {
-      lost_in_means_in_use(board_after(good, day, count), watched.fault)
     }
   }
 }

@@ -25,7 +25,6 @@ proof fn climb_closes_circle(board: Board, path: [Text], at: Int) {
   claim is_inside_itself(board, path[path.size - 1])
 
   climb_reaches_last(board, path, path[at], at)
-  prove ancestor(board, path[path.size - 1], path.size - at) == path[path.size - 1]
 }
 
 proof fn climb_reaches_last(board: Board, path: [Text], next: Text?, at: Int) {
