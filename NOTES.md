@@ -3,7 +3,7 @@
 ## Open questions
 - **Should the first harmful action come back if it's harmless once a later one is out too?** It
   doesn't, since SPEC.md rebuilds without it. With v's only dot on n,
-  `vote v m 1; vote v n 5; vote v n -1` loses both of the first two, though losing the second would do.
+  `vote v m 1; vote v n 5; vote v n -1` loses the first two, though losing the second would do.
 - **Should an action come back without its dependents?** It's only tried with them. If it's harmless
   alone, but one of them clashes with an action that was kept, it stays out.
 
@@ -37,4 +37,6 @@
 - A voter who was never given an allowance has none. Deleting a note gives its dots back.
 - A journal line that a crash cut short is listed as set aside, though it was never acknowledged,
   because it can't be told from one that the disk spoiled later.
+- A damaged journal line is listed as one action, however many it had. If it's the last line, the
+  numbers of its other actions are given out again.
 - A file in a format that this version doesn't know is never replaced.
