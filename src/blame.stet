@@ -85,7 +85,11 @@ pub fn Attempt.first_harmful(self, good: Board, actions: [Action]) -> Culprit? {
     if not @is_kept[index] { continue }
     spec before = trace
     trace.apply(action, index)
+
+    // The trace has made the same action as the day, and so has the same board.
+    prove @day[index] == some(action) and identical(trace.board, board_after(good, @day, index + 1))
     prove every at in 0..lasting.size { trace.watched[at].has_lasted(good, @day, index + 1) } by {
+      prove trace.watched[at] == before.watched[at].after(action, trace.board, index)
       fault_lasts_one_more(before.watched[at], good, @day, index, action, before.board, trace.board)
     }
 

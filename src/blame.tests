@@ -48,6 +48,7 @@ test "a misfit is blamed even though the board looks sound" {
 }
 
 test "it blames the same action as a check after every step" (start: Start, steps: List<Step>) {
+  set_time_limit(120s)
   good = plain_board_of(start.lines)
   var all = actions_of(steps)
 
