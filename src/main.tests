@@ -1,5 +1,6 @@
 // These tests run the real main on a simulated machine.
 import exec { Script }
+import file_details
 import unix
 import server/scenarios {
   CommandResult, HostProcess, becomes_true, check_concurrent, power_loss, run_command,
@@ -164,6 +165,31 @@ test "a board has one writer, can be shown meanwhile, and outlives a kill" {
     _ = writer.wait_for_exit(1s)
     expect run_command("save w") == CommandResult { stdout: "saved 2\n" }
     expect shown().contains("b: Two")
+  })
+}
+
+test "a recording keeps to its own board when another takes the folder's name" {
+  with_tool(() => {
+    is_link = each(false, true)
+    if is_link {
+      for folder in ["acme", "beta"] { io.make_folders("./{folder}") }
+      file_details.make_symlink("acme", "w")
+    }
+
+    writer = start_command("record w")
+    say(writer, "note a - Acme one\nsave\n", "saved 1\n")
+    if is_link {
+      io.remove("w")
+      file_details.make_symlink("beta", "w")
+    } else {
+      io.rename("w", "acme")
+    }
+
+    expect record_lines("note b - Beta one\n").stdout == "ready 0\nok 1\nsaved 1\n"
+    say(writer, "note c - Acme two\nsave\n", "saved 2\n")
+    expect run_command("show w")
+      == CommandResult { stdout: "Saved through action 1.\n\nBoard:\n  b: Beta one\n" }
+    expect run_command("show acme").stdout.ends_with("Board:\n  a: Acme one\n  c: Acme two\n")
   })
 }
 
