@@ -7,6 +7,7 @@ import sockets
 import system
 import ./journal
 import ./outline
+import ./page_cache
 import ./saver
 import ./session { Session }
 import ./snapshot_file
@@ -29,6 +30,26 @@ claim never uses files except [
 claim never uses snapshot_file.replace except [saver.Saver.save]
 claim never uses journal.append except [saver.Saver.accept]
 claim never uses journal.recover except [saver.Saver.open]
+
+// A folder's name may pass to another board during a run. So files are reached only through an open
+// folder, and never by a path. `main` claims that it opens just one.
+claim never uses files except [
+  system.private_file_modes,
+  io.Folder.open_or_create,
+  io.Folder.open_to_edit,
+  io.Folder.open_to_read,
+  io.Folder.append_lines,
+  io.Folder.exists,
+  io.Folder.lock,
+  io.Folder.open,
+  io.Folder.read,
+  io.Folder.remove,
+  io.Folder.rename,
+  io.Folder.save,
+  io.Folder.stage,
+  io.Folder.sync,
+  page_cache.evict,
+]
 
 // Saves a workshop's sticky-note board, and never replaces a good save with a broken one.
 type Command =
@@ -86,6 +107,11 @@ fn show(folder: Path, options: Show) -> u8 {
 }
 
 fn main() -> u8 {
+  claim io.Folder.open_or_create.calls.size
+    + io.Folder.open_to_edit.calls.size
+    + io.Folder.open_to_read.calls.size
+    <= 1
+
   command = cli.read<Command>("boardsaver") catch e { return cli.report(e) }
   system.private_file_modes()  // A board holds a client's confidences.
   match command {
