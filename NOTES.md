@@ -15,6 +15,7 @@
 4. Only harmful actions, and those that depend on them, are set aside. The rest are kept, in the
    order that I made them.
 5. A crash, a power cut or a full disk loses nothing that was acknowledged.
+6. A recording never writes to another board, whatever happens to its folder's name.
 
 ## Other rules
 - The board need only be sound at a save, so an action is harmful only if what it broke stays broken

@@ -58,20 +58,20 @@ pub fn Batch.entries(self) -> List<Entry> {
 
 fn Batch.line(self) -> Text { checksums.to_line(json.encode(self)) }
 
-fn path_in(folder: Path) -> Path { "{folder}/journal" }
+const file_name = "journal"
 
-pub fn exists(folder: Path) -> Bool { io.exists(path_in(folder)) }
+pub fn exists(folder: io.Folder) -> Bool { folder.exists(file_name) }
 
 // The batch is durable when this returns.
-pub fn append(folder: Path, batch: Batch) {
-  claim before io.append_lines(path, lines, _, _) {
-    path == path_in(folder) and lines == batch.line()
+pub fn append(folder: io.Folder, batch: Batch) {
+  claim before io.Folder.append_lines(within, name, lines, _) {
+    within == folder and name == file_name and lines == batch.line()
   }
 
-  claim if succeeds { io.append_lines returned _ }
-  claim never uses files except [io.append_lines]
+  claim if succeeds { io.Folder.append_lines returned _ }
+  claim never uses files except [io.Folder.append_lines]
 
-  io.append_lines(path_in(folder), batch.line())
+  folder.append_lines(file_name, batch.line())
 }
 
 // The backlog has, in order and once each, just the journal's actions that are numbered above
@@ -110,12 +110,12 @@ spec fn is_in_turn(lines: [[u8]], at: Int, batch: Batch) -> Bool {
 }
 
 // Returns what follows the action numbered `through`, and changes nothing.
-pub fn read_backlog(folder: Path, through: Int) -> Backlog {
+pub fn read_backlog(folder: io.Folder, through: Int) -> Backlog {
   scan(contents_in(folder), through).backlog
 }
 
 // Like `read_backlog`, for the one program that may append.
-pub fn recover(folder: Path, through: Int) -> Backlog {
+pub fn recover(folder: io.Folder, through: Int) -> Backlog {
   claim if succeeds {
     any contents_in(from) returned contents {
       from == folder and is_backlog_of(contents, through, result)
@@ -123,13 +123,14 @@ pub fn recover(folder: Path, through: Int) -> Backlog {
   }
 
   // Nothing is ever removed from the journal.
-  claim before io.save(path, saved, _) {
-    path == path_in(folder)
+  claim before io.Folder.save(within, name, saved, _, _) {
+    within == folder
+      and name == file_name
       and last contents_in(folder) returned contents
       and contents.is_prefix_of(saved)
   }
 
-  claim never uses files except [files.read, io.save]
+  claim never uses files except [files.read, io.Folder.save]
 
   var contents = contents_in(folder)
   found = scan(contents, through)
@@ -139,21 +140,21 @@ pub fn recover(folder: Path, through: Int) -> Backlog {
   if found.backlog.size() > 0 {
     if not contents.ends_with("\n") { contents.push('\n') }
     if found.damaged_end is some(batch) { contents.extend(batch.line()) }
-    io.save(path_in(folder), contents)
+    folder.save(file_name, contents)
   }
 
   found.backlog
 }
 
-fn contents_in(folder: Path) -> List<u8> {
+fn contents_in(folder: io.Folder) -> List<u8> {
   // Only a missing journal counts as empty.
-  claim before io.read(path, _) { path == path_in(folder) }
+  claim before io.Folder.read(within, name, _) { within == folder and name == file_name }
   claim if succeeds {
-    io.read returned result
-      or (result.is_empty() and io.read failed io.Error { reason: :missing, .. })
+    io.Folder.read returned result
+      or (result.is_empty() and io.Folder.read failed io.Error { reason: :missing, .. })
   }
 
-  io.read(path_in(folder)) catch io.Error { reason: :missing, .. } { [] }
+  folder.read(file_name) catch io.Error { reason: :missing, .. } { [] }
 }
 
 // `damaged_end` is in the backlog, and has yet to be written to the journal.

@@ -16,9 +16,10 @@ import ./snapshot_file
 // file as its target.
 claim never uses files except [
   files.read,
-  io.make_folders,
-  io.lock,
-  io.sync,
+  io.Folder.open_or_create,
+  io.Folder.open_to_edit,
+  io.Folder.lock,
+  io.Folder.sync,
   system.private_file_modes,
   journal.append,
   journal.recover,
@@ -35,9 +36,7 @@ claim never uses journal.recover except [saver.Saver.open]
 // folder, and never by a path. `main` claims that it opens just one.
 claim never uses files except [
   system.private_file_modes,
-  io.Folder.open_or_create,
-  io.Folder.open_to_edit,
-  io.Folder.open_to_read,
+  open_folder,
   io.Folder.append_lines,
   io.Folder.exists,
   io.Folder.lock,
@@ -68,33 +67,39 @@ Show is cli.Cli
 // everything.
 const time_to_save = 30s
 
-fn record(folder: Path) -> u8 {
-  io.make_folders(folder)
+fn open_folder(command: Command) -> io.Folder {
+  match command {
+    :record(named) => io.Folder.open_or_create(named.path())
+    :save(named) => open_existing(named.path(), path => io.Folder.open_to_edit(path))
+    :show(named, _) => open_existing(named.path(), path => io.Folder.open_to_read(path))
+  }
+}
+
+fn open_existing(path: Path, open: fn(Path) -> io.Folder fails io.Error) -> io.Folder {
+  no_board = error.other("there's no board in {path.display()}")
+  folder = open(path) catch io.Error { reason: :missing, .. } { fail no_board }
+  if not journal.exists(folder) and not snapshot_file.exists(folder) { fail no_board }
+  folder
+}
+
+fn record(take folder: io.Folder) -> u8 {
   var opened = Session.open(folder)
   (_, received) = sockets.until_signal([:int, :term, :hup], time_to_save, () => opened.record())
   if received is some(signal) { Signals.exit_with_signal(signal) }
   exit_code_of(opened)
 }
 
-fn save(folder: Path) -> u8 {
-  require_board(folder)
+fn save(take folder: io.Folder) -> u8 {
   var opened = Session.open(folder)
   opened.save()
   exit_code_of(opened)
-}
-
-fn require_board(folder: Path) {
-  if not journal.exists(folder) and not snapshot_file.exists(folder) {
-    fail error.other("there's no board in {folder.display()}")
-  }
 }
 
 fn exit_code_of(ended: Session) -> u8 {
   if ended.left_some_out { 1 } else { 0 }
 }
 
-fn show(folder: Path, options: Show) -> u8 {
-  require_board(folder)
+fn show(folder: io.Folder, options: Show) -> u8 {
   good = snapshot_file.load(folder)
   shown = if options.json { "{json.encode(good)}\n" } else { outline.of(good) }
   io.with_stdout(add => add(shown))
@@ -107,17 +112,14 @@ fn show(folder: Path, options: Show) -> u8 {
 }
 
 fn main() -> u8 {
-  claim io.Folder.open_or_create.calls.size
-    + io.Folder.open_to_edit.calls.size
-    + io.Folder.open_to_read.calls.size
-    <= 1
+  claim open_folder.calls.size <= 1
 
   command = cli.read<Command>("boardsaver") catch e { return cli.report(e) }
   system.private_file_modes()  // A board holds a client's confidences.
   match command {
-    :record(folder) => record(folder.path())
-    :save(folder) => save(folder.path())
-    :show(folder, options) => show(folder.path(), options)
+    :record(_) => record(open_folder(command))
+    :save(_) => save(open_folder(command))
+    :show(_, options) => show(open_folder(command), options)
   } catch e {
     io.report(3, "boardsaver: {e}")
   }

@@ -10,7 +10,7 @@ import ./snapshot_file
 import ./snapshots { SetAside, Snapshot }
 
 pub type Saver {
-  folder: Path,
+  folder: io.Folder,
   _lock: io.Lock,
   good: Snapshot,
   backlog: Backlog,
@@ -41,7 +41,7 @@ pub Obstacle is Shown {
   fn text(self) -> LogLine { @message }
 }
 
-pub fn Saver.open(folder: Path) -> Saver {
+pub fn Saver.open(take folder: io.Folder) -> Saver {
   // It starts from the snapshot in the folder, or from nothing once a damaged one has been copied.
   claim if succeeds {
     (any snapshot_file.load(from) returned loaded {
@@ -60,13 +60,15 @@ pub fn Saver.open(folder: Path) -> Saver {
       }
   }
 
-  claim before snapshot_file.load(_) { io.lock returned _ }
+  claim before snapshot_file.load(from) {
+    any io.Folder.lock(locked, _, is_shared) returned _ { locked == from and not is_shared }
+  }
 
   // The kernel releases the lock however this process ends, so it's never left stale.
-  lock = io.lock("{folder}/", 0s) catch io.Error { reason: :busy, .. } { fail Obstacle.in_use }
+  lock = folder.lock(0s) catch io.Error { reason: :busy, .. } { fail Obstacle.in_use }
 
   // A run that was killed may have renamed a snapshot into place without making that durable.
-  io.sync(folder)
+  folder.sync()
   good = snapshot_file.load(folder) catch snapshot_file.Problem.damaged { start_over(folder) }
   backlog = journal.recover(folder, good.through)
   last_number = backlog.last_number() else good.through
@@ -77,7 +79,7 @@ pub fn Saver.open(folder: Path) -> Saver {
 
 // Returns the empty snapshot to use in place of a damaged one. Every save in the journal is then
 // due again.
-fn start_over(folder: Path) -> Snapshot {
+fn start_over(folder: io.Folder) -> Snapshot {
   if journal.read_backlog(folder, 0).due.is_empty() { fail Obstacle.beyond_repair }
   name = snapshot_file.keep_damaged(folder)
   io.print_error(

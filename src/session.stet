@@ -45,7 +45,7 @@ spec fn actions_in(line: [u8]) -> [Action] {
   }
 }
 
-pub fn Session.open(folder: Path) -> Session {
+pub fn Session.open(take folder: io.Folder) -> Session {
   claim if succeeds { result.has_answered_all() and result.input() == [] }
 
   saver = Saver.open(folder)

@@ -21,23 +21,23 @@ pub Problem is Shown {
   fn text(self) -> LogLine { @message }
 }
 
-fn path_in(folder: Path) -> Path { "{folder}/board" }
-fn staged_path_in(folder: Path) -> Path { "{folder}/board.staged" }
+const good_name = "board"
+const staged_name = "board.staged"
 
-pub fn exists(folder: Path) -> Bool { io.exists(path_in(folder)) }
+pub fn exists(folder: io.Folder) -> Bool { folder.exists(good_name) }
 
 // Returns an empty board if none has been saved yet.
-pub fn load(folder: Path) -> Snapshot {
-  claim before io.read(path, _) { path == path_in(folder) }
+pub fn load(folder: io.Folder) -> Snapshot {
+  claim before io.Folder.read(within, name, _) { within == folder and name == good_name }
   claim if succeeds {
     faults.is_sound(result.board)
-      and ((last io.read returned contents
+      and ((last io.Folder.read returned contents
           and last decode(contents) returned loaded
           and identical(result, loaded))
-        or io.read failed io.Error { reason: :missing, .. })
+        or io.Folder.read failed io.Error { reason: :missing, .. })
   }
 
-  contents = io.read(path_in(folder)) catch io.Error { reason: :missing, .. } { return Snapshot {} }
+  contents = folder.read(good_name) catch io.Error { reason: :missing, .. } { return Snapshot {} }
   snapshot = decode(contents)
   if not faults.find(snapshot.board).is_empty() { fail Problem.damaged }
   snapshot
@@ -45,18 +45,20 @@ pub fn load(folder: Path) -> Snapshot {
 
 // Copies a damaged snapshot, which may have text that the journal has lost too, and returns the
 // copy's name. That has a checksum in it, so that later damage doesn't overwrite this copy.
-pub fn keep_damaged(folder: Path) -> Text {
+pub fn keep_damaged(folder: io.Folder) -> Text {
   claim if succeeds {
-    any io.read(from, _) returned contents {
-      from == path_in(folder) and any io.save(_, saved, _) returned _ { saved == contents }
+    any io.Folder.read(within, from, _) returned contents {
+      within == folder
+        and from == good_name
+        and any io.Folder.save(_, _, saved, _, _) returned _ { saved == contents }
     }
   }
 
-  claim never uses files except [files.read, io.save]
+  claim never uses files except [files.read, io.Folder.save]
 
-  contents = io.read(path_in(folder))
+  contents = folder.read(good_name)
   name = "board.damaged-{crc.crc32c(0, contents).hex(8)}"
-  io.save("{folder}/{name}", contents)
+  folder.save(name, contents)
   name
 }
 
@@ -68,10 +70,11 @@ fn decode(contents: [u8]) -> Snapshot {
 // Writes `next` beside the good snapshot, and puts it in that one's place only if what reads back
 // is the same and passes the audit. A rejected file stays until the next save, for someone to
 // examine.
-pub fn replace(folder: Path, good: Snapshot, pending: [Entry], next: Snapshot) {
-  claim before io.rename(from, _, _) {
-    last io.read(path, _) returned contents
-      and path == from
+pub fn replace(folder: io.Folder, good: Snapshot, pending: [Entry], next: Snapshot) {
+  claim before io.Folder.rename(_, from, _, _, _) {
+    last io.Folder.read(within, name, _) returned contents
+      and within == folder
+      and name == from
       and last decode(decoded) returned read_back
       and decoded == contents
       and read_back == next
@@ -80,23 +83,31 @@ pub fn replace(folder: Path, good: Snapshot, pending: [Entry], next: Snapshot) {
   }
 
   // The rename is its only way to change the good snapshot, and it doesn't succeed without one.
-  claim before io.remove(path, _) { path == staged_path_in(folder) }
-  claim before io.stage(_, _, at, _) { at == staged_path_in(folder) and io.read never called }
-  claim never uses files except [files.read, io.remove, io.stage, io.rename, page_cache.evict]
-  claim before io.rename(from, to, is_durable) {
-    from == staged_path_in(folder) and to == path_in(folder) and is_durable
+  claim before io.Folder.remove(within, name, _) { within == folder and name == staged_name }
+  claim before io.Folder.stage(within, _, _, at, _, _, drafts) {
+    within == folder and at == staged_name and drafts is none and io.Folder.read never called
+  }
+
+  claim never uses files except [
+    files.read,
+    io.Folder.remove,
+    io.Folder.stage,
+    io.Folder.rename,
+    page_cache.evict,
+  ]
+  claim before io.Folder.rename(within, from, to, is_durable, into) {
+    within == folder and into is none and from == staged_name and to == good_name and is_durable
   }
 
   claim if succeeds {
-    io.rename returned _ and audit.every_text_survives(good, pending, next)
+    io.Folder.rename returned _ and audit.every_text_survives(good, pending, next)
   }
 
-  staged = staged_path_in(folder)
-  io.remove(staged, durable: false)
-  io.stage(path_in(folder), checksums.to_line(json.encode(next)), at: staged)
-  page_cache.evict(staged)
-  read_back = decode(io.read(staged)) catch Problem(_) { fail Problem.read_back_wrong }
+  folder.remove(staged_name, durable: false)
+  folder.stage(good_name, checksums.to_line(json.encode(next)), at: staged_name)
+  page_cache.evict(folder.open(staged_name))
+  read_back = decode(folder.read(staged_name)) catch Problem(_) { fail Problem.read_back_wrong }
   if read_back != next { fail Problem.read_back_wrong }
   if not audit.passes(good, pending, read_back) { fail Problem.failed_audit }
-  io.rename(staged, path_in(folder))
+  folder.rename(staged_name, good_name)
 }

@@ -13,29 +13,27 @@ fn machine_with_dd() -> FakeExec {
   fake
 }
 
+fn folder() -> io.Folder { io.Folder.open_or_create("w") }
+
 fn save_after(good: Snapshot, pending: [Entry]) -> Snapshot {
   next = rebuild.next_snapshot(good, pending)
-  replace("w", good, pending, next)
+  replace(folder(), good, pending, next)
   next
 }
 
-fn first_save() -> Snapshot {
-  io.make_folders("w")
-  save_after(Snapshot {}, numbered(script("note n - first")))
-}
+fn first_save() -> Snapshot { save_after(Snapshot {}, numbered(script("note n - first"))) }
 
 test "a board starts empty, and then is what was saved" (start: Start, steps: List<Step>) {
-  io.make_folders("w")
-  expect load("w") == Snapshot {}
+  expect load(folder()) == Snapshot {}
   saved = save_after(Snapshot {}, numbered(script(start.lines) + actions_of(steps)))
-  expect load("w") == saved and io.list_names("w") == ["board"]
+  expect load(folder()) == saved and io.list_names("w") == ["board"]
 }
 
 test "a snapshot that fails its checks doesn't replace the good one" {
   good = first_save()
   lines = each("", "note n typo first", "note n - first; group g g G", "note n - first; vote v n 1")
-  expect replace("w", good, [], Snapshot { board: board_of(lines) }) fails Problem.failed_audit
-  expect load("w") == good
+  expect replace(folder(), good, [], Snapshot { board: board_of(lines) }) fails Problem.failed_audit
+  expect load(folder()) == good
 }
 
 test "a snapshot that reads back wrong doesn't replace the good one" {
@@ -45,18 +43,18 @@ test "a snapshot that reads back wrong doesn't replace the good one" {
   wrong = each("", written.first_bytes(20), written.replace("first", "fir5t"), another)
   Fs.read.answer_next(:ok(copy wrong.bytes))
   expect save_after(good, []) fails Problem.read_back_wrong
-  expect load("w") == good
+  expect load(folder()) == good
 
   // The rejected file isn't in the way of the next save.
-  expect save_after(good, []) == load("w")
+  expect save_after(good, []) == load(folder())
 }
 
 test "a saved board isn't trusted either" {
   io.make_folders("w")
   io.save("w/board", "garbage")
-  expect load("w") fails Problem.damaged
+  expect load(folder()) fails Problem.damaged
   io.save("w/board", checksums.to_line(json.encode(Snapshot { board: board_of("group g g G") })))
-  expect load("w") fails Problem.damaged
+  expect load(folder()) fails Problem.damaged
   io.save("w/board", checksums.to_line(`{"arrows":[]}`))
-  expect load("w") fails Problem.unknown_format
+  expect load(folder()) fails Problem.unknown_format
 }
