@@ -436,6 +436,29 @@ test "if the app stops listening, what it sent is still in the journal" {
   })
 }
 
+test "a recording ends with a save, whatever the app was sending when it died" {
+  with_tool(() => {
+    writer = start_command("record w")
+    say(writer, "note a - One\n", "ok 1\n")
+    writer.close_output()
+    (last_words, count) = each(("", 1), ("note b - Tw", 1), ("typo\n", 1), ("note b - Two\n", 2))
+    writer.type_text(last_words)
+    writer.close_input()
+    expect writer.wait_for_exit(1s) == 3
+    expect saved_snapshot().through == count and run_command("show w").stderr == ""
+  })
+}
+
+test "a rebuild is finished even if nobody reads what it sets aside" {
+  with_tool(() => {
+    _ = record_lines("note a - One\n{afternoon}")
+    remove_file("w/board")
+    rebuilder = start_command(each("save w", "record w"))
+    rebuilder.close_output()
+    expect rebuilder.wait_for_exit(1s) == 3 and count_saved() == 6
+  })
+}
+
 test "a save goes ahead with a warning if the page cache can't be emptied" {
   with_tool(
     each(Script { runnable: false }, Script { code: 1 }, Script { steps: [:sleep(1h)] }),
