@@ -45,6 +45,9 @@ spec fn actions_in(line: [u8]) -> [Action] {
   }
 }
 
+// Only this excuses a run from saving. What becomes of the app or its replies doesn't.
+spec fn has_saver_failed() -> Bool { Saver.accept failed or Saver.save failed }
+
 pub fn Session.open(take folder: io.Folder) -> Session {
   claim if succeeds { result.has_answered_all() and result.input() == [] }
 
@@ -61,6 +64,8 @@ pub fn Session.record(edit self) {
       and not @saver.has_unsaved()
       and @input() == (old self).input() + next_input.calls.flat_map(call => chunk_in(call.result))
   }
+
+  claim if fails { has_saver_failed() or not @saver.has_unsaved() }
 
   tasks.uncanceled(forever, () => @greet())
   while next_input() is some(chunk) {
@@ -199,6 +204,7 @@ fn send_oks(entries: [actions.Entry]) {
 
 pub fn Session.save(edit self) {
   claim if succeeds { not @saver.has_unsaved() }
+  claim if fails { has_saver_failed() or not @saver.has_unsaved() }
 
   @acknowledge(wants_save: true)
   @make_due_saves()
