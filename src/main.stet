@@ -96,6 +96,7 @@ fn save(take folder: io.Folder) -> u8 {
 }
 
 fn exit_code_of(ended: Session) -> u8 {
+  if ended.cut_off_by is some(e) { fail e }
   if ended.left_some_out { 1 } else { 0 }
 }
 

@@ -14,6 +14,8 @@ pub type Session {
   line_number: Int = 0,
   // Whether any line was refused, or any action was set aside.
   pub readonly left_some_out: Bool = false,
+  // Why the app could no longer be heard or answered. No reply follows, but the saves go ahead.
+  pub readonly cut_off_by: io.Error? = none,
   // The whole lines that have been read, and the actions that the journal had before them.
   lines: ProofOnly<List<List<u8>>> = proof_only([]),
   recovered: ProofOnly<List<Action>>,
@@ -56,8 +58,8 @@ pub fn Session.open(take folder: io.Folder) -> Session {
   Session { saver, recovered }
 }
 
-// Answers standard input until it ends or the task is canceled, and then saves. A cancel only ends
-// the wait for input, so every whole line that was read gets its reply.
+// Answers standard input until it ends, the app is cut off or the task is canceled, and then saves.
+// A cancel only ends the wait for input, so every whole line that was read gets its reply.
 pub fn Session.record(edit self) {
   claim if succeeds and (old self).has_answered_all() {
     @has_answered_all()
@@ -68,12 +70,17 @@ pub fn Session.record(edit self) {
   claim if fails { has_saver_failed() or not @saver.has_unsaved() }
 
   tasks.uncanceled(forever, () => @greet())
-  while next_input() is some(chunk) {
+  while @cut_off_by is none {
     invariant if (old self).has_answered_all() {
       @has_answered_all()
         and @input()
           == (old self).input() + next_input.calls.flat_map(call => chunk_in(call.result))
     }
+
+    chunk = next_input() catch e {
+      @cut_off_by = e
+      none
+    } else break
 
     spec before = self
     tasks.uncanceled(forever, () => @handle_input(chunk))
@@ -104,7 +111,7 @@ fn Session.greet(edit self) {
   }
 
   if @saver.is_save_due() { @make_due_saves() }
-  io.write_stdout("ready {@saver.last_number}\n")
+  @reply("ready {@saver.last_number}\n")
 }
 
 fn Session.handle_input(edit self, chunk: [u8]) {
@@ -169,12 +176,12 @@ fn Session.handle_line(edit self, bytes: [u8]) {
 fn Session.refuse(edit self, why: Str) {
   @acknowledge(wants_save: false)  // Replies keep the order of their lines.
   @left_some_out = true
-  io.write_stdout("refused line {@line_number}: {why}\n")
+  @reply("refused line {@line_number}: {why}\n")
 }
 
 fn Session.acknowledge(edit self, wants_save: Bool) {
   // The oks are for the actions that were waiting, once they're in the journal with new numbers.
-  claim before send_oks(entries) {
+  claim before Session.send_oks(_, entries) {
     any journal.append(_, batch) returned _ {
       entries == batch.entries()
         and batch.actions == old @unanswered
@@ -185,21 +192,26 @@ fn Session.acknowledge(edit self, wants_save: Bool) {
   claim if succeeds {
     @unanswered.is_empty()
       and @journaled() == (old self).journaled() + old @unanswered
-      and (old @unanswered.is_empty() or send_oks returned _)
+      and (old @unanswered.is_empty() or Session.send_oks returned _)
   }
 
   entries = @saver.accept(replace(edit @unanswered, []), wants_save)
-  if not entries.is_empty() { send_oks(entries) }
+  if not entries.is_empty() { @send_oks(entries) }
 }
 
-fn send_oks(entries: [actions.Entry]) {
-  claim if succeeds {
+fn Session.send_oks(edit self, entries: [actions.Entry]) {
+  claim if @cut_off_by is none {
     io.printed() == entries.flat_map(entry => "ok {entry.number}\n".bytes)
   }
 
   var replies = ""
   for entry in entries { replies.add("ok {entry.number}\n") }
-  io.write_stdout(replies)
+  @reply(replies)
+}
+
+fn Session.reply(edit self, lines: Str) {
+  if @cut_off_by is not none { return }
+  io.write_stdout(lines) catch e { @cut_off_by = e }
 }
 
 pub fn Session.save(edit self) {
@@ -218,9 +230,9 @@ fn Session.make_due_saves(edit self) {
   while @saver.is_save_due() {
     for item in @saver.save() {
       @left_some_out = true
-      io.write_stdout("{outline.notice(item)}\n")
+      @reply("{outline.notice(item)}\n")
     }
   }
 
-  io.write_stdout("saved {@saver.saved_through()}\n")
+  @reply("saved {@saver.saved_through()}\n")
 }
