@@ -410,6 +410,17 @@ test "an acknowledged note in a damaged journal is listed as far as it can be re
   })
 }
 
+test "a journal that was emptied or removed isn't taken for one with nothing to save" {
+  with_tool(() => {
+    writer = start_command("record w")
+    say(writer, "note a - One\nsave\nnote b - Two\n", "ok 2\n")
+    power_loss()
+    if each(true, false) { write_file("w/journal", "") } else { remove_file("w/journal") }
+    result = run_command(each("save w", "record w", "show w"))
+    expect result.exit_code == 0 and result.stderr.contains("any actions after 1 are lost")
+  })
+}
+
 test "a signal ends a recording with a save, even in the middle of one" {
   with_tool(() => {
     set_disk_fault(:slow(50ms))
