@@ -421,6 +421,26 @@ test "a journal that was emptied or removed isn't taken for one with nothing to 
   })
 }
 
+test "wherever the journal is cut, a run says so unless it can still rebuild the board" {
+  set_time_limit(120s)
+  with_tool(() => {
+    _ = record_lines("note a - One\nsave\nnote b - Two\n")
+    before = saved_snapshot()
+    whole = read_file("w/journal") else panic("the journal is missing")
+    size = each(0..=whole.size)
+    write_file("w/journal", whole[..size])
+    result = run_command("save w")
+    expect saved_snapshot().board == before.board
+
+    has_warned = "{result.stdout}{result.stderr}".contains("cut short")
+    expect size < whole.size or not has_warned
+    if not has_warned {
+      remove_file("w/board")
+      expect run_command("save w").exit_code == 0 and saved_snapshot() == before
+    }
+  })
+}
+
 test "a signal ends a recording with a save, even in the middle of one" {
   with_tool(() => {
     set_disk_fault(:slow(50ms))
