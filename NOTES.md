@@ -40,4 +40,6 @@
   because it can't be told from one that the disk spoiled later.
 - A damaged journal line is listed as one action, however many it had. If it's the last line, the
   numbers of its other actions are given out again.
+- A journal that's missing, or ends before the saved board does, gets a warning on standard error,
+  and the run goes on from the board. A cut at the end of a later line can't be noticed.
 - A file in a format that this version doesn't know is never replaced.

@@ -111,7 +111,9 @@ spec fn is_in_turn(lines: [[u8]], at: Int, batch: Batch) -> Bool {
 
 // Returns what follows the action numbered `through`, and changes nothing.
 pub fn read_backlog(folder: io.Folder, through: Int) -> Backlog {
-  scan(contents_in(folder), through).backlog
+  found = scan(contents_in(folder), through)
+  if found.ends_early { warn_of_loss(through) }
+  found.backlog
 }
 
 // Like `read_backlog`, for the one program that may append.
@@ -134,6 +136,7 @@ pub fn recover(folder: io.Folder, through: Int) -> Backlog {
 
   var contents = contents_in(folder)
   found = scan(contents, through)
+  if found.ends_early { warn_of_loss(through) }
 
   // The last run ended early. If its last sync failed, those bytes read back although they aren't
   // on the disk, and only a new copy of the file will put them there.
@@ -144,6 +147,13 @@ pub fn recover(folder: io.Folder, through: Int) -> Backlog {
   }
 
   found.backlog
+}
+
+// It only warns, since there's no text to list, and the owner may have removed the journal.
+fn warn_of_loss(through: Int) {
+  io.print_error(
+    "boardsaver: the journal is missing or cut short, so any actions after {through} are lost"
+  )
 }
 
 fn contents_in(folder: io.Folder) -> List<u8> {
@@ -158,7 +168,8 @@ fn contents_in(folder: io.Folder) -> List<u8> {
 }
 
 // `damaged_end` is in the backlog, and has yet to be written to the journal.
-data Scan { backlog: Backlog, damaged_end: Batch? }
+// `ends_early` means that it ends with no damage, but before the snapshot's last action.
+data Scan { backlog: Backlog, damaged_end: Batch? = none, ends_early: Bool = false }
 
 // Damage becomes an `unreadable` action, which a save then lists. That goes for the last line too,
 // since a write that a crash cut short looks just like an acknowledged one that the disk spoiled.
@@ -192,7 +203,7 @@ fn scan(contents: [u8], through: Int) -> Scan {
     }
   }
 
-  if damaged.is_empty() { return Scan { backlog, damaged_end: none } }
+  if damaged.is_empty() { return Scan { backlog, ends_early: next <= through } }
   damaged_end = unreadable(max(next, through + 1), damaged)
   backlog.add(damaged_end, through)
   Scan { backlog, damaged_end }
