@@ -39,6 +39,12 @@ test "text can't send commands to the terminal" {
   expect not of(snapshot).has(0x1b) and not notice(snapshot.set_aside[0]).has(0x1b)
 }
 
+test "a tab in a text is shown as a tab" {
+  snapshot = saved("note a - Cost\t40; note b typo Cost\t50")
+  expect of(snapshot).contains("a: Cost\t40\n") and of(snapshot).contains("typo Cost\t50\n")
+  expect notice(snapshot.set_aside[0]).ends_with("): note b typo Cost\t50")
+}
+
 test "every note and every action that was set aside is shown" (start: Start, steps: List<Step>) {
   snapshot =
     rebuild.next_snapshot(Snapshot { board: board_of(start.lines) }, numbered(actions_of(steps)))
