@@ -45,6 +45,21 @@ test "a tab in a text is shown as a tab" {
   expect notice(snapshot.set_aside[0]).ends_with("): note b typo Cost\t50")
 }
 
+// What a person may type or paste, and what would take over a terminal or reorder a line.
+const ordinary: List<Text> = ["a", " ", "\t", "\\", "\"", "é", "\u{a0}", "\u{200d}", "👍"]
+const dangerous: List<Text> = ["\u{0}", "\u{8}", "\r", "\u{1b}", "\u{7f}", "\u{9b}", "\u{202e}"]
+
+test "a text is shown as it was sent, apart from what's dangerous" (picks: List<u8>) {
+  all = ordinary + dangerous
+  pieces = picks.map(pick => all[Int(pick) % all.size])
+  sent = "<{pieces.join("")}>"
+  expected =
+    "<{pieces.map(piece => if dangerous.has(piece) { "\u{fffd}" } else { piece }).join("")}>"
+  snapshot = saved("group g - {sent}; note a g {sent}; note b typo {sent}")
+  expect of(snapshot).count(" {expected}\n") == 3
+  expect notice(snapshot.set_aside[0]).ends_with("): note b typo {expected}")
+}
+
 test "every note and every action that was set aside is shown" (start: Start, steps: List<Step>) {
   snapshot =
     rebuild.next_snapshot(Snapshot { board: board_of(start.lines) }, numbered(actions_of(steps)))
