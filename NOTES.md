@@ -42,4 +42,6 @@
   numbers of its other actions are given out again.
 - A journal that's missing, or ends before the saved board does, gets a warning on standard error,
   and the run goes on from the board. A cut at the end of a later line can't be noticed.
+- Control characters other than tabs, and marks that change the direction of text, are saved as they
+  were sent, but are shown as U+FFFD. `show --json` has the exact text.
 - A file in a format that this version doesn't know is never replaced.

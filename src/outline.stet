@@ -13,14 +13,17 @@ pub fn of(snapshot: Snapshot) -> Text {
     "  because {explain(item.reason)}",
   ]))
 
-  lines.map(line => "{printf.replace_control_chars(line)}\n").join("")
+  lines.map(line => "{safe_to_show(line)}\n").join("")
 }
 
 // Says on one line what was set aside and why.
 pub fn notice(item: SetAside) -> Text {
-  printf.replace_control_chars(
-    "set-aside {item.entry.number} ({explain(item.reason)}): {item.entry.action.line()}"
-  )
+  safe_to_show("set-aside {item.entry.number} ({explain(item.reason)}): {item.entry.action.line()}")
+}
+
+// A tab is part of what people write, and does no harm to a terminal.
+fn safe_to_show(line: Str) -> Text {
+  line.split('\t').map(part => printf.replace_control_chars(part)).join("\t")
 }
 
 fn explain(reason: Reason) -> Text {
