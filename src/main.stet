@@ -32,6 +32,9 @@ claim never uses snapshot_file.replace except [saver.Saver.save]
 claim never uses journal.append except [saver.Saver.accept]
 claim never uses journal.recover except [saver.Saver.open]
 
+// Every ok goes through `acknowledge`, whose claim says when it may be sent.
+claim never uses Session.send_oks except [Session.acknowledge]
+
 // A folder's name may pass to another board during a run. So files are reached only through an open
 // folder, and never by a path. `main` claims that it opens just one.
 claim never uses files except [

@@ -34,7 +34,8 @@ pub fn load(folder: io.Folder) -> Snapshot {
       and ((last io.Folder.read returned contents
           and last decode(contents) returned loaded
           and identical(result, loaded))
-        or io.Folder.read failed io.Error { reason: :missing, .. })
+        or (io.Folder.read failed io.Error { reason: :missing, .. }
+          and identical(result, Snapshot {})))
   }
 
   contents = folder.read(good_name) catch io.Error { reason: :missing, .. } { return Snapshot {} }
@@ -52,6 +53,11 @@ pub fn keep_damaged(folder: io.Folder) -> Text {
         and from == good_name
         and any io.Folder.save(_, _, saved, _, _) returned _ { saved == contents }
     }
+  }
+
+  // The copy can't land on the snapshot or the journal.
+  claim before io.Folder.save(within, name, _, _, _) {
+    within == folder and name.starts_with("board.damaged-")
   }
 
   claim never uses files except [files.read, io.Folder.save]
