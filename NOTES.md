@@ -1,11 +1,20 @@
 # Notes
 
 ## Open questions
+- **Should an action depend on one that an earlier save set aside?** It doesn't, since the app is
+  meant to have reloaded by then. If it hasn't, `note a - One; note a - Clash; save; delete a`
+  deletes One, whose text is then only in the journal. Without the `save`, One stays. The
+  alternative is to set aside whatever names that id until the app says that it has reloaded.
 - **Should the first harmful action come back if it's harmless once a later one is out too?** It
   doesn't, since SPEC.md rebuilds without it. With v's only dot on n,
   `vote v m 1; vote v n 5; vote v n -1` loses the first two, though losing the second would do.
 - **Should an action come back without its dependents?** It's only tried with them. If it's harmless
-  alone, but one of them clashes with an action that was kept, it stays out.
+  alone, but one of them clashes with an action that was kept, it stays out. With n in g,
+  `move n h; nest g h; group h g H; note a h One; note a - Two` loses group h, for a circle that the
+  rebuilt board wouldn't have.
+- **Should `record` refuse a folder that has someone else's file named `journal`?** It can't tell
+  that from a damaged journal, so it lists the file's text as set aside, and appends to the file,
+  whose permissions may let others read it.
 
 ## Rules that must always hold
 1. A save that can't be read back, or that fails its checks, never replaces my good one.
@@ -39,7 +48,9 @@
 - A journal line that a crash cut short is listed as set aside, though it was never acknowledged,
   because it can't be told from one that the disk spoiled later.
 - A damaged journal line is listed as one action, however many it had. If it's the last line, the
-  numbers of its other actions are given out again.
+  numbers of its other actions are given out again. A request to save that was on it is forgotten,
+  so a board that's rebuilt from that journal may have other verdicts. If that's all that the line
+  had, and it isn't the last, it isn't listed.
 - A journal that's missing, or ends before the saved board does, gets a warning on standard error,
   and the run goes on from the board. A cut at the end of a later line can't be noticed.
 - Control characters other than tabs, and marks that change the direction of text, are saved as they
