@@ -423,6 +423,7 @@ test "a journal that was emptied or removed isn't taken for one with nothing to 
 
 test "wherever the journal is cut, a run says so unless it can still rebuild the board" {
   set_time_limit(120s)
+  run_as_written()
   with_tool(() => {
     _ = record_lines("note a - One\nsave\nnote b - Two\n")
     before = saved_snapshot()
