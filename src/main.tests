@@ -130,6 +130,72 @@ test "a resent line that's a dependent has none of its own, unlike one with othe
   })
 }
 
+const clash_then_delete = "note a - One; note a - Clash; save; delete a"
+
+test "a delete that's meant for a clash doesn't remove the first note after a save" {
+  with_tool(() => {
+    expect set_aside_from(clash_then_delete) == [
+      "set-aside 2 (it would overwrite another note with that id): note a - Clash",
+      "set-aside 3 (it depends on action 2): delete a",
+    ]
+    expect shown().contains("Board:\n  a: One\n\n")
+  })
+}
+
+test "a note stays in doubt over saves and runs, until it's resent" {
+  with_tool(() => {
+    _ = set_aside_from(clash_then_delete)
+    replies = """
+      ready 3
+      ok 4
+      ok 5
+      saved 5
+      ok 6
+      set-aside 6 (it depends on action 2): rewrite a Clash, fixed
+      saved 6
+
+      """
+    expect record_lines("voter ana 2\nvote ana a 1\nsave\nrewrite a Clash, fixed\n")
+      == CommandResult { exit_code: 1, stdout: replies }
+    expect record_lines("note a - One\nrewrite a One, better\nsave\nrewrite a One, best\n")
+      == CommandResult { stdout: "ready 6\nok 7\nok 8\nsaved 8\nok 9\nsaved 9\n" }
+    expect shown() == """
+      Saved through action 9.
+
+      Board:
+        a: One, best  (1 dot: ana 1)
+
+      Dots used:
+        ana: 1 of 2
+
+      Set aside:
+        2: note a - Clash
+          because it would overwrite another note with that id
+        3: delete a
+          because it depends on action 2
+        6: rewrite a Clash, fixed
+          because it depends on action 2
+
+      """
+  })
+}
+
+test "a dependent can start a doubt, and a resent line that's set aside doesn't count" {
+  with_tool(() => {
+    lost = "group h typo Lost; note a h Clash; note b h Two; note c h Three"
+    later = "note a typo One; rewrite a New; delete b; delete c"
+    expect set_aside_from("note a - One; note b - Two; {lost}; save; {later}") == [
+      "set-aside 3 (group h would be lost in a missing group): group h typo Lost",
+      "set-aside 4 (it depends on action 3): note a h Clash",
+      "set-aside 5 (it depends on action 3): note b h Two",
+      "set-aside 6 (it depends on action 3): note c h Three",
+      "set-aside 7 (note a would be lost in a missing group): note a typo One",
+      "set-aside 8 (it depends on action 4): rewrite a New",
+      "set-aside 10 (that note isn't on the board): delete c",
+    ]
+  })
+}
+
 test "a line that's malformed or unfinished is refused in its turn" {
   with_tool(() => {
     replies = """
