@@ -334,3 +334,25 @@ test "only harmful actions are set aside in any day of four that can tangle" {
     }
   }
 }
+
+// This goes by what became of each action, and knows nothing of dependents or of where saves fall.
+test "a note whose id is reused keeps its text until it's resent" (days: List<List<Step>>) {
+  set_time_limit(120s)
+  var saved = Snapshot { board: board_of(Start.full.lines) }
+  var board = plain_board_of(Start.full.lines), at_risk = Map<Text, Text>()
+  for steps in days {
+    pending = numbered(actions_of(steps), after: saved.through)
+    saved = next_snapshot(saved, pending)
+    for entry in pending {
+      is_kept = saved.set_aside.all(item => item.entry != entry)
+      if entry.action is :add_note(id, _, text) and board.board().notes.get(id) is some(note) {
+        if text != note.text { at_risk[id] = note.text } else if is_kept { at_risk.swap_remove(id) }
+      }
+
+      if is_kept { board = board.after(entry.action) }
+      expect at_risk.all((id, text) => board.board().notes.get(id)?.text == text)
+    }
+
+    expect saved.board == board.board()
+  }
+}

@@ -10,9 +10,9 @@ pub fn script(lines: Str) -> List<Action> {
   })
 }
 
-// Numbers the actions from 1.
-pub fn numbered(all: [Action]) -> List<Entry> {
-  List.filled_by(all.size, index => Entry { number: index + 1, action: all[index] })
+// Numbers the actions from `after` + 1.
+pub fn numbered(all: [Action], after: Int = 0) -> List<Entry> {
+  List.filled_by(all.size, index => Entry { number: after + index + 1, action: all[index] })
 }
 
 pub fn board_of(lines: Str) -> Board {
