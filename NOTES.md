@@ -1,10 +1,6 @@
 # Notes
 
 ## Open questions
-- **Should an action depend on one that an earlier save set aside?** It doesn't, since the app is
-  meant to have reloaded by then. If it hasn't, `note a - One; note a - Clash; save; delete a`
-  deletes One, whose text is then only in the journal. Without the `save`, One stays. The
-  alternative is to set aside whatever names that id until the app says that it has reloaded.
 - **Should the first harmful action come back if it's harmless once a later one is out too?** It
   doesn't, since SPEC.md rebuilds without it. With v's only dot on n,
   `vote v m 1; vote v n 5; vote v n -1` loses the first two, though losing the second would do.
@@ -25,13 +21,18 @@
    order that I made them.
 5. A crash, a power cut or a full disk loses nothing that was acknowledged.
 6. A recording never writes to another board, whatever happens to its folder's name.
+7. A note's text is never lost to a delete or rewrite sent after another note reused its id, unless
+   I've since resent that note.
 
 ## Other rules
 - The board need only be sound at a save, so an action is harmful only if what it broke stays broken
   until then. A voter who goes over the allowance, comes back and goes over again loses the later
   vote, since the first can't be told from moving a dot.
 - An action depends on the last line to add a note or a group that it names, and so on from there.
-  A resent line that's set aside doesn't count. Votes don't depend on one another.
+  A resent line that's set aside doesn't count. Votes don't depend on one another. Only a delete or
+  a rewrite of a note in doubt depends on a line from before the last save.
+- A board that was saved with no `in_doubt` opens with no note in doubt. A rebuild from its journal
+  finds them, and so may bring back a note that was deleted or rewritten while it was in doubt.
 - There's no timed save.
 - An `ungroup` that isn't harmful doesn't answer for a note or a group that's moved from there to
   another missing group. The move does.

@@ -196,6 +196,15 @@ test "a dependent can start a doubt, and a resent line that's set aside doesn't 
   })
 }
 
+test "show --json lists the notes in doubt, each with the line that put it there" {
+  with_tool(() => {
+    _ = set_aside_from("note a - One; note b - Two; note a - Clash; note c typo Lost")
+    expect run_command("show w --json").stdout.ends_with(`,"in_doubt":{"a":3}}` + "\n")
+    expect record_lines("note a - One\n").exit_code == 0
+    expect run_command("show w --json").stdout.ends_with(`,"in_doubt":{}}` + "\n")
+  })
+}
+
 test "a line that's malformed or unfinished is refused in its turn" {
   with_tool(() => {
     replies = """
@@ -438,8 +447,8 @@ fn spoil(path: Str, word: Str) -> Text {
 
 test "a saved board that's damaged or gone is rebuilt just as it was" {
   with_tool(() => {
-    // The deletion depends on the clash unless the rebuild knows that a save came between them.
-    _ = record_lines("note a - One\n{afternoon}delete a\n")
+    // The move depends on the clash unless the rebuild knows that a save came between them.
+    _ = record_lines("note a - One\n{afternoon}move a -\ndelete a\n")
     before = saved_snapshot()
     if each(true, false) {
       spoiled = spoil("w/board", "Three")

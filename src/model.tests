@@ -13,6 +13,8 @@ pub data PlainBoard {
   votes: List<Vote> = [],
   allowances: List<(Text, u32)> = [],
   voters: Set<Text> = Set(),
+  // The notes that the last save left in doubt.
+  in_doubt: List<Text> = [],
 }
 
 fn PlainBoard.row(self, item: Item) -> read Row? { @rows.first_where(row => row.item == item) }

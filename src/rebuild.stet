@@ -13,9 +13,10 @@ import ./snapshots { Reason, SetAside, Snapshot }
 pub fn next_snapshot(good: Snapshot, pending: [Entry]) -> Snapshot {
   proved require is_sound(good.board)
   claim any choose_set_aside(_, _) returned reasons {
-    are_fair(good.board, pending, reasons)
+    are_fair(good, pending, reasons)
       and result.set_aside == good.set_aside + listed(pending, reasons, pending.size)
       and identical(result.board, board_after(good.board, day_of(pending, reasons), pending.size))
+      and lists_doubts(good, pending, reasons, result)
   }
 
   claim is_sound(result.board)
@@ -27,26 +28,36 @@ pub fn next_snapshot(good: Snapshot, pending: [Entry]) -> Snapshot {
   claim if are_new(good, pending) { audit.every_text_survives(good, pending, result) }
 
   // A day with no mistakes loses nothing.
-  claim if is_harmless(good.board, whole_day(pending)) { result.set_aside == good.set_aside }
+  claim if has_no_mistake(good, pending) { result.set_aside == good.set_aside }
 
-  reasons = choose_set_aside(good.board, pending)
-  var board = copy good.board, set_aside = copy good.set_aside
+  reasons = choose_set_aside(good, pending)
+  var board = copy good.board, set_aside = copy good.set_aside, in_doubt = copy good.in_doubt
   for index, entry in pending {
     invariant identical(board, board_after(good.board, day_of(pending, reasons), index))
     invariant every at in 0..index {
       audit.changes_texts(good.board, day_of(pending, reasons), at)
     }
 
-    invariant set_aside == good.set_aside + listed(pending, reasons, index)
-    invariant if is_harmless(good.board, whole_day(pending)) { set_aside == good.set_aside }
+    invariant every item: Item {
+      board.text_of(item) == text_after(good, pending, reasons, index, item)
+    }
 
+    invariant every id: Text {
+      in_doubt.get(id) == doubt_after(good, pending, reasons, index, id)
+    }
+
+    invariant set_aside == good.set_aside + listed(pending, reasons, index)
+    invariant if has_no_mistake(good, pending) { set_aside == good.set_aside }
+
+    update_doubts(edit in_doubt, entry, is_kept: reasons[index] is none, board: board)
     match reasons[index] {
       some(reason) => set_aside.push(SetAside { entry, reason })
       none => board.apply(entry.action)
     }
   }
 
-  next = Snapshot { through: pending.last()?.number else good.through, board, set_aside }
+  in_doubt.retain((id, _) => board.notes.has(id))
+  next = Snapshot { through: pending.last()?.number else good.through, board, set_aside, in_doubt }
   proof if are_new(good, pending) {
     prove every index, entry in pending {
       audit.is_listed(entry, next) == (reasons[index] is not none)
@@ -56,6 +67,16 @@ pub fn next_snapshot(good: Snapshot, pending: [Entry]) -> Snapshot {
   }
 
   next
+}
+
+// A `note` line that's kept ends a doubt. One that's set aside starts one, unless it's resent.
+fn update_doubts(edit in_doubt: Map<Text, Int>, entry: Entry, is_kept: Bool, board: Board) {
+  :add_note(id, _, _) = entry.action else return
+  if is_kept {
+    in_doubt.swap_remove(id)
+  } else if not board.already_has(entry.action) {
+    in_doubt[id] = entry.number
+  }
 }
 
 // Verdicts that leave no harmful action in the day.
@@ -68,10 +89,10 @@ data Verdicts {
 }
 
 // Returns why each action is set aside, or none for one that's kept.
-fn choose_set_aside(good: Board, pending: [Entry]) -> List<Reason?> {
-  proved require is_sound(good)
+fn choose_set_aside(good: Snapshot, pending: [Entry]) -> List<Reason?> {
+  proved require is_sound(good.board)
   claim are_fair(good, pending, result)
-  claim if is_harmless(good, whole_day(pending)) {
+  claim if has_no_mistake(good, pending) {
     every reason in result { reason is none }
   }
 
@@ -83,7 +104,7 @@ fn choose_set_aside(good: Board, pending: [Entry]) -> List<Reason?> {
     var has_changed = false
     for index in 0..pending.size {
       invariant verdicts.hold_for(good, pending)
-      invariant if is_harmless(good, whole_day(pending)) { verdicts.keep_all() }
+      invariant if has_no_mistake(good, pending) { verdicts.keep_all() }
       invariant has_changed
         or every seen in 0..index { is_rightly_blamed(good, pending, verdicts.blamed, seen) }
 
@@ -100,23 +121,24 @@ fn choose_set_aside(good: Board, pending: [Entry]) -> List<Reason?> {
 
 // Leaving one action out may mend what the later ones broke, or make them harmful, so this looks
 // again after each.
-fn search(good: Board, pending: [Entry], all: [Action]) -> Verdicts {
-  proved require is_sound(good) and all == pending.map(entry => entry.action)
+fn search(good: Snapshot, pending: [Entry], all: [Action]) -> Verdicts {
+  proved require is_sound(good.board) and all == pending.map(entry => entry.action)
   claim result.hold_for(good, pending)
-  claim if is_harmless(good, whole_day(pending)) { result.keep_all() }
+  claim if has_no_mistake(good, pending) { result.keep_all() }
 
   var blamed = List<Harm?>.filled(pending.size, none), retries = List.filled(pending.size, Retry {})
   var is_firm = List.filled(pending.size, false)
   loop {
     // This is why a firm blame needs no last look.
     invariant firm_blames_hold(good, pending, blamed, is_firm)
-    invariant if is_harmless(good, whole_day(pending)) {
+    invariant if has_no_mistake(good, pending) {
       every harm in blamed { harm is none }
     }
 
     (reasons, attempt) = replay_without(blamed, good, pending)
-    prove if every harm in blamed { harm is none } { attempt.day == whole_day(pending) }
-    culprit = attempt.first_harmful(good, all) else return Verdicts { blamed, reasons, is_firm }
+    prove if has_no_mistake(good, pending) { attempt.day == whole_day(pending) }
+    culprit = attempt.first_harmful(good.board, all)
+      else return Verdicts { blamed, reasons, is_firm }
     at = culprit.index
     spec blamed_before = blamed
     spec firm_before = is_firm
@@ -139,11 +161,11 @@ fn put_back(
   index: Size,
   verdicts: Verdicts,
   cleared: Set<Size>,
-  good: Board,
+  good: Snapshot,
   pending: [Entry],
   all: [Action],
 ) -> Verdicts? {
-  proved require is_sound(good) and all == pending.map(entry => entry.action)
+  proved require is_sound(good.board) and all == pending.map(entry => entry.action)
   proved require index < pending.size and verdicts.hold_for(good, pending)
   claim match result {
     some(next) => next.hold_for(good, pending)
@@ -158,7 +180,8 @@ fn put_back(
       or spoils_if_put_back(good, pending, verdicts.blamed, index)
 
     (reasons, attempt) = replay_without(blamed, good, pending)
-    culprit = attempt.first_harmful(good, all) else return Verdicts { blamed, reasons, is_firm }
+    culprit = attempt.first_harmful(good.board, all)
+      else return Verdicts { blamed, reasons, is_firm }
     came_back = culprit.index > index and verdicts.reasons[culprit.index] is some(:depends_on(_))
     if not came_back or cleared.has(culprit.index) { return none }
     blamed[culprit.index] = culprit.harm
@@ -190,16 +213,16 @@ fn reconsider_after(culprit: Size, is_resent: Bool, edit blamed: [Harm?], edit r
 }
 
 // Replays all but the blamed actions and their dependents, and returns why each is set aside.
-fn replay_without(blamed: [Harm?], good: Board, pending: [Entry]) -> (List<Reason?>, Attempt) {
+fn replay_without(blamed: [Harm?], good: Snapshot, pending: [Entry]) -> (List<Reason?>, Attempt) {
   proved require blamed.size == pending.size
   claim is_rebuild(good, pending, result.0)
   claim every index in 0..pending.size { harm_in(result.0[index]) == blamed[index] }
-  claim identical(result.1.good, good) and result.1.day == day_of(pending, result.0)
-  claim if every harm in blamed { harm is none } {
+  claim identical(result.1.good, good.board) and result.1.day == day_of(pending, result.0)
+  claim if heeds_doubts(good, pending) and every harm in blamed { harm is none } {
     every reason in result.0 { reason is none }
   }
 
-  var reasons = List<Reason?>(), attempt = Attempt.new(good)
+  var reasons = List<Reason?>(), attempt = Attempt.new(good.board), in_doubt = copy good.in_doubt
 
   // The notes and groups whose last addition was set aside, with that action's index.
   var withheld = Map<Item, Size>()
@@ -211,24 +234,32 @@ fn replay_without(blamed: [Harm?], good: Board, pending: [Entry]) -> (List<Reaso
       attempt.board.text_of(item) == text_after(good, pending, reasons, index, item)
     }
 
-    invariant identical(attempt.good, good) and attempt.day.size == index
+    invariant identical(attempt.good, good.board) and attempt.day.size == index
     invariant every at in 0..index {
       harm_in(reasons[at]) == blamed[at]
         and attempt.day[at] == if reasons[at] is none { some(pending[at].action) } else { none }
     }
 
-    invariant if every harm in blamed { harm is none } {
+    invariant every id: Text {
+      in_doubt.get(id) == doubt_after(good, pending, reasons, index, id)
+    }
+
+    invariant if heeds_doubts(good, pending) and every harm in blamed { harm is none } {
       every each in reasons { each is none }
     }
 
     reason: Reason? = match blamed[index] {
       some(harm) => :harmful(harm)
-      none => withheld_source(entry.action, withheld)
-        .map(source => Reason.depends_on(pending[source].number))
+      none => match withheld_source(entry.action, withheld) {
+        some(source) => :depends_on(pending[source].number)
+        none => doubted_source(entry.action, in_doubt).map(number => Reason.depends_on(number))
+      }
     }
 
+    proof kept_lines_end_doubts(good, pending, reasons, index)
     proof verdict_fits(good, pending, reasons, withheld, reason)
     proof additions_stay(good, pending, reasons, reason)
+    update_doubts(edit in_doubt, entry, is_kept: reason is none, board: attempt.board)
     if reason is none {
       attempt.apply(entry.action)
       if not withheld.is_empty() and entry.action.adds() is some(item) {
@@ -262,6 +293,31 @@ fn withheld_source(action: Action, withheld: Map<Item, Size>) -> Size? {
   none
 }
 
+// Returns the number of the line that put a note in doubt, if the action would take its text.
+fn doubted_source(action: Action, in_doubt: Map<Text, Int>) -> Int? {
+  if action is :delete_note(id) | :edit_note(id, _) { in_doubt.get(id) } else { none }
+}
+
+// The day is harmless as it was sent, and takes no text from a note in doubt.
+spec fn has_no_mistake(good: Snapshot, pending: [Entry]) -> Bool {
+  is_harmless(good.board, whole_day(pending)) and heeds_doubts(good, pending)
+}
+
+// Each note in doubt is resent before it's deleted or rewritten.
+spec fn heeds_doubts(good: Snapshot, pending: [Entry]) -> Bool {
+  every later, entry in pending {
+    if entry.action is :delete_note(id) | :edit_note(id, _) and good.in_doubt.has(id) {
+      has_note_line(pending, later, id)
+    }
+  }
+}
+
+spec fn has_note_line(pending: [Entry], count: Int, id: Text) -> Bool {
+  any index in 0..count {
+    pending.get(index)?.action is some(:add_note(other, _, _)) and other == id
+  }
+}
+
 // No two of the entries have one number, and none is in the set-aside list yet.
 spec fn are_new(good: Snapshot, pending: [Entry]) -> Bool {
   every later, entry in pending {
@@ -272,15 +328,15 @@ spec fn are_new(good: Snapshot, pending: [Entry]) -> Bool {
 
 // Rule 4. What's kept does no harm, and what's set aside is harmful or depends on something that
 // is.
-spec fn are_fair(good: Board, pending: [Entry], reasons: [Reason?]) -> Bool {
+spec fn are_fair(good: Snapshot, pending: [Entry], reasons: [Reason?]) -> Bool {
   is_rebuild(good, pending, reasons)
-    and is_harmless(good, day_of(pending, reasons))
+    and is_harmless(good.board, day_of(pending, reasons))
     and every index in 0..pending.size {
       is_rightly_blamed(good, pending, reasons.map(reason => harm_in(reason)), index)
     }
 }
 
-spec fn is_rightly_blamed(good: Board, pending: [Entry], blamed: [Harm?], index: Int) -> Bool {
+spec fn is_rightly_blamed(good: Snapshot, pending: [Entry], blamed: [Harm?], index: Int) -> Bool {
   if blamed.get(index) is some(some(harm)) {
     harms_day_as_sent(good, pending, blamed, index, harm)
       or spoils_if_put_back(good, pending, blamed, index)
@@ -289,7 +345,7 @@ spec fn is_rightly_blamed(good: Board, pending: [Entry], blamed: [Harm?], index:
 
 // The action does this harm in the day as it was sent, less what's blamed before it.
 spec fn harms_day_as_sent(
-  good: Board,
+  good: Snapshot,
   pending: [Entry],
   blamed: [Harm?],
   index: Int,
@@ -298,7 +354,7 @@ spec fn harms_day_as_sent(
   any trial: List<Reason?> {
     is_rebuild(good, pending, trial)
       and blames_just_before(blamed, index, trial)
-      and does_harm(good, day_of(pending, trial), index, harm)
+      and does_harm(good.board, day_of(pending, trial), index, harm)
   }
 }
 
@@ -309,19 +365,19 @@ spec fn blames_just_before(blamed: [Harm?], index: Int, trial: [Reason?]) -> Boo
 }
 
 // The day isn't harmless if the action and its dependents are put back, and the rest stay out.
-spec fn spoils_if_put_back(good: Board, pending: [Entry], blamed: [Harm?], index: Int) -> Bool {
+spec fn spoils_if_put_back(good: Snapshot, pending: [Entry], blamed: [Harm?], index: Int) -> Bool {
   any trial: List<Reason?> {
     is_rebuild(good, pending, trial)
       and trial.size == blamed.size
       and (every at in 0..trial.size {
         harm_in(trial[at]) == if at == index { none } else { blamed[at] }
       })
-      and not is_harmless(good, day_of(pending, trial))
+      and not is_harmless(good.board, day_of(pending, trial))
   }
 }
 
 // Besides the actions that are called harmful, the reasons set aside just their dependents.
-spec fn is_rebuild(good: Board, pending: [Entry], reasons: [Reason?]) -> Bool {
+spec fn is_rebuild(good: Snapshot, pending: [Entry], reasons: [Reason?]) -> Bool {
   reasons.size == pending.size
     and has_all_dependents(good, pending, reasons)
     and has_only_dependents(good, pending, reasons)
@@ -341,7 +397,7 @@ spec fn day_of(pending: [Entry], reasons: [Reason?]) -> [Action?] {
 
 // The later action names a note or a group that the earlier one was the last to add.
 spec fn depends(
-  good: Board,
+  good: Snapshot,
   pending: [Entry],
   reasons: [Reason?],
   later: Int,
@@ -353,8 +409,38 @@ spec fn depends(
     and every between in earlier + 1..later { added(good, pending, reasons, between) != item }
 }
 
+// A note on the board is in doubt if the last line to add its id was set aside. No other is.
+spec fn lists_doubts(good: Snapshot, pending: [Entry], reasons: [Reason?], next: Snapshot) -> Bool {
+  every id: Text {
+    doubt = doubt_after(good, pending, reasons, pending.size, id)
+    next.in_doubt.get(id) == if next.board.notes.has(id) { doubt } else { none }
+  }
+}
+
+// A delete or a rewrite also depends on the line that put its note in doubt, in any earlier save.
+spec fn doubt_at(good: Snapshot, pending: [Entry], reasons: [Reason?], index: Int) -> Int? {
+  :delete_note(id) | :edit_note(id, _) = (try pending.get(index)).action else return none
+  doubt_after(good, pending, reasons, index, id)
+}
+
+// The number of the last line to add the note's id before `count`, if that line was set aside.
+spec fn doubt_after(
+  good: Snapshot,
+  pending: [Entry],
+  reasons: [Reason?],
+  count: Int,
+  id: Text,
+) -> Int? {
+  if count <= 0 or count > pending.size or count > reasons.size { return good.in_doubt.get(id) }
+  if added(good, pending, reasons, count - 1) != Item.note(id) {
+    return doubt_after(good, pending, reasons, count - 1, id)
+  }
+
+  if reasons[count - 1] is none { none } else { pending[count - 1].number }
+}
+
 // A line that's set aside adds nothing if the rebuilt board already has its item, with its text.
-spec fn added(good: Board, pending: [Entry], reasons: [Reason?], index: Int) -> Item? {
+spec fn added(good: Snapshot, pending: [Entry], reasons: [Reason?], index: Int) -> Item? {
   (item, text) = try match (try pending.get(index)).action {
     :add_note(id, _, text) => some((Item.note(id), text))
     :add_group(id, _, title) => some((Item.group(id), title))
@@ -367,13 +453,13 @@ spec fn added(good: Board, pending: [Entry], reasons: [Reason?], index: Int) -> 
 
 // The item's text or title once those of the first `count` actions that are kept have been made.
 spec fn text_after(
-  good: Board,
+  good: Snapshot,
   pending: [Entry],
   reasons: [Reason?],
   count: Int,
   item: Item,
 ) -> Text? {
-  if count <= 0 or count > pending.size or count > reasons.size { return good.text_of(item) }
+  if count <= 0 or count > pending.size or count > reasons.size { return good.board.text_of(item) }
   before = text_after(good, pending, reasons, count - 1, item)
   if reasons[count - 1] is none {
     changed_text(pending[count - 1].action, item, before)
@@ -399,21 +485,22 @@ spec fn names(action: Action, item: Item) -> Bool {
 }
 
 // No action is kept if one that it depends on is set aside.
-spec fn has_all_dependents(good: Board, pending: [Entry], reasons: [Reason?]) -> Bool {
+spec fn has_all_dependents(good: Snapshot, pending: [Entry], reasons: [Reason?]) -> Bool {
   every later in 0..reasons.size {
-    every earlier in 0..later {
-      if depends(good, pending, reasons, later, earlier) and reasons[earlier] is not none {
-        reasons[later] is not none
+    (doubt_at(good, pending, reasons, later) is none or reasons[later] is not none)
+      and every earlier in 0..later {
+        if depends(good, pending, reasons, later, earlier) and reasons[earlier] is not none {
+          reasons[later] is not none
+        }
       }
-    }
   }
 }
 
 // An action that's listed as a dependent does depend on the one that it names, which is set aside.
-spec fn has_only_dependents(good: Board, pending: [Entry], reasons: [Reason?]) -> Bool {
+spec fn has_only_dependents(good: Snapshot, pending: [Entry], reasons: [Reason?]) -> Bool {
   every later in 0..reasons.size {
     if reasons[later] is some(:depends_on(number)) {
-      any earlier in 0..later {
+      doubt_at(good, pending, reasons, later) == number or any earlier in 0..later {
         depends(good, pending, reasons, later, earlier)
           and pending[earlier].number == number
           and reasons[earlier] is not none

@@ -42,6 +42,23 @@ test "deleting a note that took another's id doesn't delete the other" {
   expect summary(next) == "1 2<1 3<1" and next.board == board_of(start)
 }
 
+// Like `rebuilt`, after a save at which action 1 put n in doubt.
+fn rebuilt_in_doubt(lines: Str) -> Snapshot {
+  next_snapshot(rebuilt("note n g second"), numbered(script(lines), after: 1))
+}
+
+test "a note in doubt can be moved and voted on, and stays in doubt" {
+  next = rebuilt_in_doubt("move n -; vote v n -1; group n - N; rename n M; ungroup n; delete n")
+  expect summary(next) == "1 7<1" and next.board == board_of("{start}; move n -; vote v n -1")
+}
+
+test "a doubt goes by the last line to add the id" {
+  expect summary(rebuilt_in_doubt("delete n; note n g third; delete n")) == "1 2<1 3 4<3"
+  expect rebuilt_in_doubt("note n g third").in_doubt == Map.of_pairs([("n", 2)])
+  expect summary(rebuilt_in_doubt("delete n; note n g first; delete n")) == "1 2<1"
+  expect summary(rebuilt_in_doubt("note n g first; note n g second; delete n")) == "1 3 4<3"
+}
+
 test "an id that's used again doesn't depend on its earlier use" {
   next = rebuilt("group h typo H; note m h one; delete m; note m g two; rewrite m three")
   expect summary(next) == "1 2<1 3<2" and next.board == board_of("{start}; note m g three")
@@ -163,9 +180,13 @@ test "a line that's resent to a missing group costs a sound day nothing else" (s
   }
 }
 
-test "any day is judged as if a resent line before it had never been sent" (steps: List<Step>) {
+test "any day is judged as if a resent line before it had never been sent" (
+  steps: List<Step>,
+  doubted: List<Name>,
+) {
   set_time_limit(120s)
-  good = Snapshot { board: board_of(Start.full.lines) }
+  in_doubt = Map.of(doubted, note => (copy note.name, -1))
+  good = Snapshot { board: board_of(Start.full.lines), in_doubt }
   day = numbered(actions_of(steps))
   without = next_snapshot(good, day)
   for resent in ["a", "b", "c", "gone"].flat_map(place => resends(good.board, place)) {
@@ -196,7 +217,10 @@ fn kept_without(blamed: [Int], good: PlainBoard, all: [Action]) -> List<Int> {
   var kept = List<Int>(), board = copy good, added = List<Text?>()
   for index, action in all {
     sources = needed_names(action).filter_map(name => added.find_last_where(each => each == name))
-    is_kept = not blamed.has(index) and sources.all(source => kept.has(source))
+    is_doubted = action is :delete_note(id) | :edit_note(id, _)
+      and good.in_doubt.has(id)
+      and not added.has("note {id}")
+    is_kept = not blamed.has(index) and not is_doubted and sources.all(source => kept.has(source))
     added.push(if not is_kept and board.is_resent(action) { none } else { added_name(action) })
     if is_kept {
       kept.push(index)
@@ -282,6 +306,40 @@ test "it matches a slow model, and the board is sound" (from: Start, steps: List
   expect next.board == expected.board() and expected.faults().is_empty()
   expect next.set_aside.map(item => item.entry)
     == pending.filter(entry => not kept.has(entry.number - 1))
+}
+
+// A `note` line, unless it was resent and set aside.
+data Addition { id: Text, number: Int, is_kept: Bool }
+
+test "it matches the slow model over several saves" (from: Start, days: List<List<Step>>) {
+  set_time_limit(120s)
+  var board = plain_board_of(from.lines), additions = List<Addition>()
+  var saved = Snapshot { board: board.board() }
+  for steps in days {
+    pending = numbered(actions_of(steps), after: saved.through)
+    kept = slow_kept(board, actions_of(steps))
+    var left_out = List<Entry>()
+    for index, entry in pending {
+      is_kept = kept.has(index)
+      if entry.action is :add_note(id, _, _) and (is_kept or not board.is_resent(entry.action)) {
+        additions.push(Addition { id, number: entry.number, is_kept })
+      }
+
+      if is_kept { board = board.after(entry.action) } else { left_out.push(entry) }
+    }
+
+    doubts = board.board().notes
+      .keys()
+      .filter_map(id => additions.last_where(each => each.id == id).map(each => copy each))
+      .filter(last => not last.is_kept)
+    board.in_doubt = doubts.map(doubt => doubt.id)
+
+    next = next_snapshot(saved, pending)
+    expect next.board == board.board()
+    expect next.set_aside[saved.set_aside.size..].map(item => item.entry) == left_out
+    expect next.in_doubt == Map.of(doubts, doubt => (doubt.id, doubt.number))
+    saved = next
+  }
 }
 
 // Rule 4 from its own words, with nothing about the order of the search or its retries. An action

@@ -29,6 +29,19 @@ test "a board starts empty, and then is what was saved" (start: Start, steps: Li
   expect load(folder()) == saved and io.list_names("w") == ["board"]
 }
 
+test "a board that was saved with no list of doubts still opens" {
+  io.make_folders("w")
+  io.save("w/board", concat([
+    `5d13025f {"through":2,"board":{"notes":{"a":{"text":"One"}},"groups":{},"voters":{}},`,
+    `"set_aside":[{"entry":{"number":2,"action":{"add_note":["a",null,"Clash"]}},`,
+    `"reason":{"harmful":{"misfit":"overwrites_note"}}}]}`,
+    "\n",
+  ]))
+
+  same_day = rebuild.next_snapshot(Snapshot {}, numbered(script("note a - One; note a - Clash")))
+  expect load(folder()) == Snapshot { ..same_day, in_doubt: Map() }
+}
+
 test "a snapshot that fails its checks doesn't replace the good one" {
   good = first_save()
   lines = each("", "note n typo first", "note n - first; group g g G", "note n - first; vote v n 1")

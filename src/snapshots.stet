@@ -1,4 +1,5 @@
-// What a save holds: the board, and the list of actions that were left out of it.
+// What a save holds: the board, the list of actions that were left out of it, and the notes that
+// those have put in doubt.
 import json { Json }
 import ./actions { Entry }
 import ./blame { Harm }
@@ -9,6 +10,13 @@ pub type Reason = harmful(Harm) | depends_on(Int)
 pub data SetAside { entry: Entry, reason: Reason }
 
 // `through` is the number of the last action that was either applied or set aside.
-pub data Snapshot { through: Int = 0, board: Board = Board {}, set_aside: List<SetAside> = [] }
+// `in_doubt` has each note on the board whose id was last added by a line that was set aside, with
+// that line's number. A delete or a rewrite of such a note may be meant for that line's.
+pub data Snapshot {
+  through: Int = 0,
+  board: Board = Board {},
+  set_aside: List<SetAside> = [],
+  in_doubt: Map<Text, Int> = Map(),
+}
 
 pub Snapshot is Json { is_saved = true }

@@ -3,7 +3,7 @@ part of rebuild
 
 // `withheld` has just the items whose last addition was set aside, each with that action's index.
 spec fn are_withheld(
-  good: Board,
+  good: Snapshot,
   pending: [Entry],
   reasons: [Reason?],
   withheld: Map<Item, Size>,
@@ -23,7 +23,7 @@ spec fn are_withheld(
 }
 
 spec fn is_last_addition(
-  good: Board,
+  good: Snapshot,
   pending: [Entry],
   reasons: [Reason?],
   index: Int,
@@ -33,9 +33,9 @@ spec fn is_last_addition(
     and every later in index + 1..reasons.size { added(good, pending, reasons, later) != item }
 }
 
-// One more verdict keeps the rules on dependents, if it goes by what's withheld.
+// One more verdict keeps the rules on dependents, if it goes by what's withheld or in doubt.
 proof fn verdict_fits(
-  good: Board,
+  good: Snapshot,
   pending: [Entry],
   reasons: [Reason?],
   withheld: Map<Item, Size>,
@@ -44,10 +44,12 @@ proof fn verdict_fits(
   require reasons.size < pending.size and are_withheld(good, pending, reasons, withheld)
   require has_all_dependents(good, pending, reasons) and has_only_dependents(good, pending, reasons)
   require match next {
-    none => every item, _ in withheld { not names(pending[reasons.size].action, item) }
-    some(:depends_on(number)) => any item, index in withheld {
-      pending[index].number == number and names(pending[reasons.size].action, item)
-    }
+    none => doubt_at(good, pending, reasons, reasons.size) is none
+      and every item, _ in withheld { not names(pending[reasons.size].action, item) }
+    some(:depends_on(number)) => doubt_at(good, pending, reasons, reasons.size) == number
+      or any item, index in withheld {
+        pending[index].number == number and names(pending[reasons.size].action, item)
+      }
     some(:harmful(_)) => true
   }
 
@@ -58,7 +60,7 @@ proof fn verdict_fits(
 }
 
 // A verdict on one more action changes nothing that's said of the earlier ones.
-proof fn additions_stay(good: Board, pending: [Entry], reasons: [Reason?], next: Reason?) {
+proof fn additions_stay(good: Snapshot, pending: [Entry], reasons: [Reason?], next: Reason?) {
   require reasons.size < pending.size
   claim every index in 0..reasons.size {
     added(good, pending, reasons + [next], index) == added(good, pending, reasons, index)
@@ -68,12 +70,33 @@ proof fn additions_stay(good: Board, pending: [Entry], reasons: [Reason?], next:
     text_after(good, pending, reasons + [next], reasons.size, item)
       == text_after(good, pending, reasons, reasons.size, item)
   }
+
+  claim every count in 0..=reasons.size {
+    every id: Text {
+      doubt_after(good, pending, reasons + [next], count, id)
+        == doubt_after(good, pending, reasons, count, id)
+    }
+  }
 }
 
-spec fn Verdicts.hold_for(self, good: Board, pending: [Entry]) -> Bool {
+// If nothing has been set aside, a note is in doubt only if it was at the save, and no line has
+// added its id since.
+proof fn kept_lines_end_doubts(good: Snapshot, pending: [Entry], reasons: [Reason?], count: Int) {
+  require 0 <= count <= reasons.size <= pending.size
+  claim every id: Text {
+    if (every reason in reasons { reason is none })
+        and doubt_after(good, pending, reasons, count, id) is not none {
+      good.in_doubt.has(id) and not has_note_line(pending, count, id)
+    }
+  }
+
+  if count > 0 { kept_lines_end_doubts(good, pending, reasons, count - 1) }
+}
+
+spec fn Verdicts.hold_for(self, good: Snapshot, pending: [Entry]) -> Bool {
   firm_blames_hold(good, pending, @blamed, @is_firm)
     and is_rebuild(good, pending, @reasons)
-    and is_harmless(good, day_of(pending, @reasons))
+    and is_harmless(good.board, day_of(pending, @reasons))
     and every index in 0..pending.size { harm_in(@reasons[index]) == @blamed[index] }
 }
 
@@ -81,7 +104,12 @@ spec fn Verdicts.keep_all(self) -> Bool {
   every reason in @reasons { reason is none }
 }
 
-spec fn firm_blames_hold(good: Board, pending: [Entry], blamed: [Harm?], is_firm: [Bool]) -> Bool {
+spec fn firm_blames_hold(
+  good: Snapshot,
+  pending: [Entry],
+  blamed: [Harm?],
+  is_firm: [Bool],
+) -> Bool {
   blamed.size == pending.size and is_firm.size == pending.size and every index in 0..pending.size {
     if is_firm[index] and blamed[index] is some(harm) {
       harms_day_as_sent(good, pending, blamed, index, harm)
@@ -91,7 +119,7 @@ spec fn firm_blames_hold(good: Board, pending: [Entry], blamed: [Harm?], is_firm
 
 // A firm blame doesn't rest on the verdicts that follow it.
 proof fn earlier_blames_stay_firm(
-  good: Board,
+  good: Snapshot,
   pending: [Entry],
   blamed: [Harm?],
   is_firm: [Bool],
