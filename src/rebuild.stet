@@ -19,6 +19,15 @@ pub fn next_snapshot(good: Snapshot, pending: [Entry]) -> Snapshot {
       and lists_doubts(good, pending, reasons, result)
   }
 
+  // Rule 7. What this leaves in doubt is at risk in the next save too, and so on.
+  claim any choose_set_aside(_, _) returned reasons {
+    every id: Text, text: Text {
+      if is_at_risk(good, day_of(pending, reasons), pending, pending.size, id, text) {
+        result.board.text_of(:note(id)) == text and result.in_doubt.has(id)
+      }
+    }
+  }
+
   claim is_sound(result.board)
   claim result.through == (pending.last()?.number else good.through)
   claim good.set_aside.is_prefix_of(result.set_aside)
@@ -44,6 +53,12 @@ pub fn next_snapshot(good: Snapshot, pending: [Entry]) -> Snapshot {
 
     invariant every id: Text {
       in_doubt.get(id) == doubt_after(good, pending, reasons, index, id)
+    }
+
+    invariant every id: Text, text: Text {
+      if is_at_risk(good, day_of(pending, reasons), pending, index, id, text) {
+        board.text_of(:note(id)) == text and in_doubt.has(id)
+      }
     }
 
     invariant set_aside == good.set_aside + listed(pending, reasons, index)
@@ -296,6 +311,30 @@ fn withheld_source(action: Action, withheld: Map<Item, Size>) -> Size? {
 // Returns the number of the line that put a note in doubt, if the action would take its text.
 fn doubted_source(action: Action, in_doubt: Map<Text, Int>) -> Int? {
   if action is :delete_note(id) | :edit_note(id, _) { in_doubt.get(id) } else { none }
+}
+
+// The note had this text when it was saved in doubt, or when a line with other text reused its id.
+// Of the first `count` actions, no later one that's kept has resent it.
+spec fn is_at_risk(
+  good: Snapshot,
+  day: [Action?],
+  pending: [Entry],
+  count: Int,
+  id: Text,
+  text: Text,
+) -> Bool {
+  if count <= 0 {
+    return good.in_doubt.has(id) and good.board.text_of(:note(id)) == text
+  }
+
+  if pending.get(count - 1)?.action is some(:add_note(named, _, sent)) and named == id {
+    if sent == text and day.get(count - 1) is some(some(_)) { return false }
+    if sent != text and board_after(good.board, day, count - 1).text_of(:note(id)) == text {
+      return true
+    }
+  }
+
+  is_at_risk(good, day, pending, count - 1, id, text)
 }
 
 // The day is harmless as it was sent, and takes no text from a note in doubt.
