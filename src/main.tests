@@ -4,7 +4,7 @@ import file_details
 import unix
 import server/scenarios {
   CommandResult, HostProcess, becomes_true, check_concurrent, power_loss, run_command,
-  set_disk_fault, start_command, write_file, read_file, remove_file,
+  set_disk_fault, start_command, write_file, read_file, read_file_bytes, remove_file,
 }
 import ./actions { Entry }
 import ./rebuild
@@ -482,6 +482,41 @@ test "an acknowledged note in a damaged journal is listed as far as it can be re
     _ = spoil("w/journal", "are")
     expect run_command("save w").exit_code == 1
     expect shown().contains("b: Two") and shown().contains("Prices # unclear")
+  })
+}
+
+// Gives the command a folder whose one file is this `journal`, which anyone may read.
+fn expect_refused_untouched(command: Str, contents: [u8]) {
+  write_file("w/journal", contents)
+  file_details.chmod("w/journal", 0o644)
+  expect run_command(command, input: "note a - Secret\n") == CommandResult {
+    exit_code: 3,
+    stderr: "boardsaver: the file named journal isn't a board's journal, so it was left alone\n",
+  }
+
+  expect io.list_names("w") == ["journal"] and read_file_bytes("w/journal") == contents
+  expect file_details.metadata("w/journal", follow: false)?.mode == 0o644
+}
+
+const commands: List<Text> = ["record w", "save w", "show w", "show w --json"]
+
+test "someone else's file named journal is refused, and left as it was" {
+  with_tool(() => {
+    expect_refused_untouched(each(commands), "20270109 Call the bank.\nTuesday: dentist.\n")
+  })
+}
+
+test "a journal that was cut short in its first checksum is still ours" {
+  with_tool(() => {
+    write_file("w/journal", "f9a")
+    replies = """
+      ready 1
+      ok 2
+      set-aside 1 (the journal is damaged or was cut short here): # f9a
+      saved 2
+
+      """
+    expect record_lines("note a - One\n") == CommandResult { exit_code: 1, stdout: replies }
   })
 }
 
