@@ -520,6 +520,62 @@ test "a journal that was cut short in its first checksum is still ours" {
   })
 }
 
+// What a file may go on with, once it has begun with some of one of our lines.
+table Scrap  | text: Str {
+  digit      | "7"
+  hex_letter | "f"
+  letter     | "g"
+  capital    | "F"
+  space      | " "
+  brace      | "\{"
+  zero       | "\u{0}"
+  line_feed  | "\n"
+  spoiled    | "\n11099647 \{\"first\":4,\"actions\":[],\"then_save\":true}\n"
+  intact     | "\n11099647 \{\"first\":3,\"actions\":[],\"then_save\":true}\n"
+}
+
+type StartSize = Int where 0 <= it <= 10
+
+test "a file is taken for a journal only if it looks like one" (
+  size: StartSize,
+  rest: List<Scrap>,
+) {
+  set_time_limit(120s)
+  contents = "0a1b2c3d \{"[..size] + rest.map(scrap => copy scrap.text).join("")
+  shape = contents.cut(0).0
+    .first_bytes(10).bytes
+    .map(byte => if "0123456789abcdef".has(byte) { u8('#') } else { byte })
+  with_tool(() => {
+    command = each(commands)
+    if rest.has(:intact) or "######## \{".bytes.starts_with(shape) {
+      write_file("w/journal", contents)
+      expect run_command(command, input: "note a - One\n").exit_code <= 1
+    } else {
+      expect_refused_untouched(command, contents)
+    }
+  })
+}
+
+test "beside a saved board, any journal is ours" {
+  with_tool(() => {
+    _ = record_lines("note a - One\n")
+    write_file("w/journal", "Tuesday: dentist.\n")
+    expect run_command("show w").exit_code == 0
+    expect run_command(each("save w", "record w")).exit_code == 1 and shown().contains("dentist")
+  })
+}
+
+test "whatever fails during a board's first action, its folder isn't refused" {
+  set_time_limit(120s)
+  with_tool(() => {
+    // A power cut can keep the end of a long line, and lose its beginning.
+    first = "note a - One{each("", ", and more".repeat(150))}\n"
+    replies = simulate(() => record_lines(first)).stdout
+    expect record_lines("note b - Two\n").exit_code <= 1 and shown().contains("b: Two")
+    expect not replies.contains("ok 1") or shown().contains("a: One")
+  })
+}
+
 test "a journal that was emptied or removed isn't taken for one with nothing to save" {
   with_tool(() => {
     writer = start_command("record w")
