@@ -8,9 +8,6 @@
   alone, but one of them clashes with an action that was kept, it stays out. With n in g,
   `move n h; nest g h; group h g H; note a h One; note a - Two` loses group h, for a circle that the
   rebuilt board wouldn't have.
-- **Should `record` refuse a folder that has someone else's file named `journal`?** It can't tell
-  that from a damaged journal, so it lists the file's text as set aside, and appends to the file,
-  whose permissions may let others read it.
 
 ## Rules that must always hold
 1. A save that can't be read back, or that fails its checks, never replaces my good one.
@@ -23,6 +20,8 @@
 6. A recording never writes to another board, whatever happens to its folder's name.
 7. A note's text is never lost to a delete or rewrite sent after another note reused its id, unless
    I've since resent that note.
+8. A file that's refused as someone else's is never changed.
+9. A crash or a power cut, even during a board's first action, never gets my folder refused.
 
 ## Other rules
 - The board need only be sound at a save, so an action is harmful only if what it broke stays broken
@@ -54,6 +53,7 @@
   had, and it isn't the last, it isn't listed.
 - A journal that's missing, or ends before the saved board does, gets a warning on standard error,
   and the run goes on from the board. A cut at the end of a later line can't be noticed.
+- The hex digits that mark a journal as ours are in lower case, as the program writes them.
 - Control characters other than tabs, and marks that change the direction of text, are saved as they
   were sent, but are shown as U+FFFD. `show --json` has the exact text.
 - A file in a format that this version doesn't know is never replaced.

@@ -14,6 +14,15 @@ pub fn payload_of(line: [u8]) -> [u8]? {
   if body.starts_with(prefix(payload)) { payload } else { none }
 }
 
+// Returns whether the bytes begin as a line with a JSON object does. A crash may have cut that
+// short, or left zeros in place of the rest.
+pub fn may_begin_line(bytes: [u8]) -> Bool {
+  (written, _) = bytes.first_items(prefix_size + 1).cut(0)
+  checksum = written.first_items(prefix_size - 1)
+  checksum.all(byte => byte is '0'..='9' | 'a'..='f')
+    and " \{".bytes.starts_with(written[checksum.size..])
+}
+
 expect to_line("123456789") == "e3069283 123456789\n"
 
 test "a line reads back, but not once a byte has changed" (payload: Text, position: u16, byte: u8) {

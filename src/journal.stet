@@ -17,6 +17,14 @@ pub UnknownFormat is Shown {
   fn text(self) -> LogLine { "the journal is in a format that this version can't read" }
 }
 
+pub data NotOurs {}
+
+pub NotOurs is Shown {
+  fn text(self) -> LogLine {
+    "the file named journal isn't a board's journal, so it was left alone"
+  }
+}
+
 // The entries that a snapshot doesn't have yet. Each list in `due` was followed by a request to
 // save, and `pending` has those that came after the last request.
 pub data Backlog { due: List<List<Entry>> = [], pending: List<Entry> = [] }
@@ -61,6 +69,13 @@ fn Batch.line(self) -> Text { checksums.to_line(json.encode(self)) }
 const file_name = "journal"
 
 pub fn exists(folder: io.Folder) -> Bool { folder.exists(file_name) }
+
+// Fails if the file by that name is someone else's. One that's missing or empty passes.
+pub fn check_is_ours(folder: io.Folder) {
+  contents = contents_in(folder)
+  if checksums.may_begin_line(contents) { return }
+  if contents.split('\n').all(line => checksums.payload_of(line) is none) { fail NotOurs {} }
+}
 
 // The batch is durable when this returns.
 pub fn append(folder: io.Folder, batch: Batch) {

@@ -115,16 +115,27 @@ fn show(folder: io.Folder, options: Show) -> u8 {
   0
 }
 
+fn run(command: Command) -> u8 {
+  folder = open_folder(command)
+  if not snapshot_file.exists(folder) { journal.check_is_ours(folder) }
+  match command {
+    :record(_) => record(folder)
+    :save(_) => save(folder)
+    :show(_, options) => show(folder, options)
+  }
+}
+
 fn main() -> u8 {
   claim open_folder.calls.size <= 1
 
+  // Rule 8. Only a Saver writes, and none is opened on a journal that hasn't been found to be ours.
+  claim before saver.Saver.open(folder) {
+    snapshot_file.exists(folder) returned true or journal.check_is_ours(folder) returned _
+  }
+
+  claim if journal.check_is_ours failed { saver.Saver.open never called }
+
   command = cli.read<Command>("boardsaver") catch e { return cli.report(e) }
   system.private_file_modes()  // A board holds a client's confidences.
-  match command {
-    :record(_) => record(open_folder(command))
-    :save(_) => save(open_folder(command))
-    :show(_, options) => show(open_folder(command), options)
-  } catch e {
-    io.report(3, "boardsaver: {e}")
-  }
+  run(command) catch e { io.report(3, "boardsaver: {e}") }
 }
