@@ -1,21 +1,13 @@
 # Notes
 
-## Open questions
-- **Should the first harmful action come back if it's harmless once a later one is out too?** It
-  doesn't, since SPEC.md rebuilds without it. With v's only dot on n,
-  `vote v m 1; vote v n 5; vote v n -1` loses the first two, though losing the second would do.
-- **Should an action come back without its dependents?** It's only tried with them. If it's harmless
-  alone, but one of them clashes with an action that was kept, it stays out. With n in g,
-  `move n h; nest g h; group h g H; note a h One; note a - Two` loses group h, for a circle that the
-  rebuilt board wouldn't have.
-
 ## Rules that must always hold
 1. A save that can't be read back, or that fails its checks, never replaces my good one.
 2. My saved board has no lost notes, no circular groups and no impossible vote counts.
 3. Every note that was acknowledged is on the board or in the set-aside list, unless I deleted or
    rewrote it.
 4. Only harmful actions, and those that depend on them, are set aside. The rest are kept, in the
-   order that I made them.
+   order that I made them. There are two limits. The first harmful action stays out even if losing a
+   later one would do, and an action comes back only with its dependents.
 5. A crash, a power cut or a full disk loses nothing that was acknowledged.
 6. A recording never writes to another board, whatever happens to its folder's name.
 7. A note's text is never lost to a delete or rewrite sent after another note reused its id, unless

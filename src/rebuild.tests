@@ -127,6 +127,11 @@ test "the first harmful action stays out, though it's harmless once a later one 
   expect summary(rebuilt("note m g other; vote v m 1; vote v n 5; vote v n -1")) == "2 3"
 }
 
+test "an action that's harmless alone stays out, if its dependent clashes with one that's kept" {
+  expect summary(rebuilt("move n h; nest g h; group h g H; note a h one; note a - two"))
+    == "1 2 3 4<3"
+}
+
 test "culprits that come to light in reverse order don't take exponential time" {
   notes = List.filled_by(40, n => "note m{n} h{39 - n} text")
   groups = List.filled_by(40, n => "group h{n} typo title")
