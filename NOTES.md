@@ -1,5 +1,12 @@
 # Notes
 
+## Open questions
+- **Should a damaged journal line put notes in doubt?** It doesn't, since the ids on it can't be
+  trusted. So if the disk spoils the line that has `note a - Clash` before it's saved, or before a
+  rebuild, a later `delete a` is kept and takes the first note, which falls short of rule 7. The
+  alternative is to put every note on the board in doubt at a damaged line, even one that a crash
+  cut short.
+
 ## Rules that must always hold
 1. A save that can't be read back, or that fails its checks, never replaces my good one.
 2. My saved board has no lost notes, no circular groups and no impossible vote counts.
