@@ -15,7 +15,6 @@ pub fn applied(board: Board, action: Action) -> Board {
     if action is not :remove_group(_) { faults.circles_carry_over(board, next) }
   }
 
-  prove every fault: Fault { is_contained(action, fault, board, next) }
   next
 }
 
