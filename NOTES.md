@@ -1,11 +1,10 @@
 # Notes
 
 ## Open questions
-- **Should a damaged journal line put notes in doubt?** It doesn't, since the ids on it can't be
-  trusted. So if the disk spoils the line that has `note a - Clash` before it's saved, or before a
-  rebuild, a later `delete a` is kept and takes the first note, which falls short of rule 7. The
-  alternative is to put every note on the board in doubt at a damaged line, even one that a crash
-  cut short.
+- **Should a restored line end a doubt that began after it was first sent?** It does, since it's
+  judged as if just sent. So if `note a h One` is listed as a resent line, and `note a - Clash` then
+  puts a in doubt, restoring group h counts as resending One for rule 7. The alternative is to keep
+  the doubt unless the restored line has the higher number.
 
 ## Rules that must always hold
 1. A save that can't be read back, or that fails its checks, never replaces my good one.
@@ -18,9 +17,13 @@
 5. A crash, a power cut or a full disk loses nothing that was acknowledged.
 6. A recording never writes to another board, whatever happens to its folder's name.
 7. A note's text is never lost to a delete or rewrite sent after another note reused its id, unless
-   I've since resent that note.
+   I've since resent that note. There's one limit: a damaged journal line puts no note in doubt, so
+   this doesn't hold if the id was reused on such a line.
 8. A file that's refused as someone else's is never changed.
 9. A crash or a power cut, even during a board's first action, never gets my folder refused.
+10. A listed action is made at most once, and leaves the list only when it's made or outdated.
+11. A restore loses no note's text, except to a delete or rewrite that it restores.
+12. After a crash, a restore has happened wholly or not at all, and wholly if it was acknowledged.
 
 ## Other rules
 - The board need only be sound at a save, so an action is harmful only if what it broke stays broken
@@ -43,6 +46,24 @@
 - An action gets a last look if it was blamed while a later one was out, or if an earlier one's
   verdict has changed since. It's put back with its dependents, unless that would spoil the rebuilt
   day. A dependent that's harmful itself is then set aside in its own right.
+- The action that a restore names never waits and is never outdated, even if it's listed as a
+  dependent. It's judged as if just sent, so a delete or a rewrite of a note that's still in doubt is
+  set aside again.
+- A line that a restore finds harmful is no longer a dependent of anything. One that it sets aside as
+  a dependent depends on the lines that it would have if they had all just been sent.
+- `as` changes a `group` line's own id, and not its parent, even if the two were the same.
+- Whether a move is outdated goes by the board before the restore, and not by whether its group comes
+  back. The action that put a thing where it is now is the last one made that adds, moves or nests
+  it, even a resent line or a move to the same place. A move of something that has gone isn't
+  outdated.
+- A line may still give as its reason one that has been restored, if it's listed for a doubt or comes
+  from an older board.
+- A restore's NUMBER is malformed if it's negative.
+- If a damaged journal leaves a rebuild with a restore that would now be refused, the `restore` line
+  is set aside, and can't itself be restored.
+- An older board's lines are never outdated until a restore has judged them afresh. A rebuild repeats
+  a restore of them as it was made. But if the board is rebuilt before its first restore, its list is
+  like any other from then on.
 - A voter who was never given an allowance has none. Deleting a note gives its dots back.
 - A journal line that a crash cut short is listed as set aside, though it was never acknowledged,
   because it can't be told from one that the disk spoiled later.
