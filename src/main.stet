@@ -2,7 +2,6 @@
 import cli
 import error
 import io
-import json
 import sockets
 import system
 import ./journal
@@ -11,6 +10,7 @@ import ./page_cache
 import ./saver
 import ./session { Session }
 import ./snapshot_file
+import ./snapshots
 
 // These are the only functions that write, and of them only `replace` names the good snapshot's
 // file as its target.
@@ -105,9 +105,10 @@ fn exit_code_of(ended: Session) -> u8 {
 
 fn show(folder: io.Folder, options: Show) -> u8 {
   good = snapshot_file.load(folder)
-  shown = if options.json { "{json.encode(good)}\n" } else { outline.of(good) }
+  through = good.through
+  shown = if options.json { "{snapshots.json_for_app(good)}\n" } else { outline.of(good) }
   io.with_stdout(add => add(shown))
-  unsaved = journal.read_backlog(folder, good.through).size()
+  unsaved = journal.read_backlog(folder, through).size()
   if unsaved > 0 {
     io.print_error("boardsaver: the journal has {unsaved.with_noun("action", "actions")} to save")
   }

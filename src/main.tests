@@ -1,6 +1,7 @@
 // These tests run the real main on a simulated machine.
 import exec { Script }
 import file_details
+import json
 import unix
 import server/scenarios {
   CommandResult, HostProcess, becomes_true, check_concurrent, power_loss, run_command,
@@ -278,8 +279,11 @@ test "only record starts a board" {
   })
 }
 
+// Returns what `show --json` prints, with the links that only the file has.
 fn saved_snapshot() -> Snapshot {
-  json.try_decode<Snapshot>(run_command("show w --json").stdout) else panic("there's no good save")
+  printed = json.try_decode<Snapshot>(run_command("show w --json").stdout)
+    else panic("there's no good save")
+  Snapshot { ..printed, links: snapshot_file.load(io.Folder.open_to_read("w")).links }
 }
 
 // The number is where the lines are cut in two on their way.

@@ -8,6 +8,7 @@ import ./blame { Attempt, Harm }
 import ./boards { Board, changed_text }
 import ./faults { is_sound }
 import ./harm { board_after, does_harm, is_harmless }
+import ./links { Linker }
 import ./snapshots { Reason, SetAside, Snapshot }
 
 pub fn next_snapshot(good: Snapshot, pending: [Entry]) -> Snapshot {
@@ -41,6 +42,7 @@ pub fn next_snapshot(good: Snapshot, pending: [Entry]) -> Snapshot {
 
   reasons = choose_set_aside(good, pending)
   var board = copy good.board, set_aside = copy good.set_aside, in_doubt = copy good.in_doubt
+  var linker = Linker { links: good.links }
   for index, entry in pending {
     invariant identical(board, board_after(good.board, day_of(pending, reasons), index))
     invariant every at in 0..index {
@@ -65,6 +67,7 @@ pub fn next_snapshot(good: Snapshot, pending: [Entry]) -> Snapshot {
     invariant if has_no_mistake(good, pending) { set_aside == good.set_aside }
 
     update_doubts(edit in_doubt, entry, is_kept: reasons[index] is none, board: board)
+    linker.follow(entry, reasons[index], board)
     match reasons[index] {
       some(reason) => set_aside.push(SetAside { entry, reason })
       none => board.apply(entry.action)
@@ -72,7 +75,8 @@ pub fn next_snapshot(good: Snapshot, pending: [Entry]) -> Snapshot {
   }
 
   in_doubt.retain((id, _) => board.notes.has(id))
-  next = Snapshot { through: pending.last()?.number else good.through, board, set_aside, in_doubt }
+  through = pending.last()?.number else good.through
+  next = Snapshot { through, board, set_aside, in_doubt, links: take linker.links }
   proof if are_new(good, pending) {
     prove every index, entry in pending {
       audit.is_listed(entry, next) == (reasons[index] is not none)

@@ -2,6 +2,8 @@
 import ./actions { Action, Entry }
 import ./boards { Board }
 import ./model { PlainBoard }
+import ./rebuild
+import ./snapshots { Snapshot }
 
 // Reads actions that are separated by semicolons.
 pub fn script(lines: Str) -> List<Action> {
@@ -19,6 +21,16 @@ pub fn board_of(lines: Str) -> Board {
   var board = Board {}
   for action in script(lines) { board.apply(action) }
   board
+}
+
+// Returns what's saved after these lines, which may have a `save` among them.
+pub fn saved_after(lines: Str, from: Snapshot = Snapshot {}) -> Snapshot {
+  var saved = copy from
+  for day in lines.split_text("; save;") {
+    saved = rebuild.next_snapshot(saved, numbered(script(day), after: saved.through))
+  }
+
+  saved
 }
 
 pub fn plain_board_of(lines: Str) -> PlainBoard { PlainBoard {}.after_all(script(lines)) }

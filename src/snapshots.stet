@@ -4,6 +4,7 @@ import json { Json }
 import ./actions { Entry }
 import ./blame { Harm }
 import ./boards { Board }
+import ./links { Link }
 
 // `depends_on` has the number of an earlier action that was set aside.
 pub type Reason = harmful(Harm) | depends_on(Int)
@@ -12,11 +13,23 @@ pub data SetAside { entry: Entry, reason: Reason }
 // `through` is the number of the last action that was either applied or set aside.
 // `in_doubt` has each note on the board whose id was last added by a line that was set aside, with
 // that line's number. A delete or a rewrite of such a note may be meant for that line's.
+// `links` has an entry for each dependent in the list, by its number.
 pub data Snapshot {
   through: Int = 0,
   board: Board = Board {},
   set_aside: List<SetAside> = [],
   in_doubt: Map<Text, Int> = Map(),
+  links: Map<Int, Link> = Map(),
 }
 
 pub Snapshot is Json { is_saved = true }
+
+// The part of a snapshot that an app loads.
+data ForApp { through: Int, board: Board, set_aside: List<SetAside>, in_doubt: Map<Text, Int> }
+
+ForApp is Json
+
+pub fn json_for_app(take snapshot: Snapshot) -> Text {
+  Snapshot { through, board, set_aside, in_doubt, .. } = take snapshot
+  json.encode(ForApp { through, board, set_aside, in_doubt })
+}
