@@ -15,6 +15,10 @@ pub type Action =
   // No app sends this. It stands for a damaged part of the journal, and has what's left of it.
   | unreadable(remains: Text)
 
+// A request to bring back a listed action. `id` is from its `as`, and `place` from its `in`.
+pub data Restore { number: Int, id: Text? = none, place: Place? = none }
+pub data Place { group: Text? }
+
 // An action with its number. A board's actions are numbered from 1, in the order that they came.
 pub data Entry { number: Int, action: Action }
 
