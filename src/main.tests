@@ -301,7 +301,8 @@ fn Expected.add(edit self, step: Step) -> Text {
 
 fn Expected.save(edit self) -> Text {
   next = rebuild.next_snapshot(@saved, replace(edit @unsaved, []))
-  notices = next.set_aside[@saved.set_aside.size..].map(item => "{outline.notice(item)}\n")
+  notices =
+    next.set_aside[@saved.set_aside.size..].map(item => "{outline.notice(item.outcome())}\n")
   @saved = next
   "{notices.join("")}saved {@count}\n"
 }

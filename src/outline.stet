@@ -1,7 +1,7 @@
 // Shows a snapshot as text for people.
 import printf
 import ./boards { Board }
-import ./snapshots { Reason, SetAside, Snapshot }
+import ./snapshots { Outcome, Reason, Snapshot }
 
 // The board has to be sound, or what can't be reached from its top is left out.
 pub fn of(snapshot: Snapshot) -> Text {
@@ -16,9 +16,15 @@ pub fn of(snapshot: Snapshot) -> Text {
   lines.map(line => "{safe_to_show(line)}\n").join("")
 }
 
-// Says on one line what was set aside and why.
-pub fn notice(item: SetAside) -> Text {
-  safe_to_show("set-aside {item.entry.number} ({explain(item.reason)}): {item.entry.action.line()}")
+// Says on one line what became of an action.
+pub fn notice(outcome: Outcome) -> Text {
+  number = outcome.entry.number
+  heading = match outcome.fate {
+    :restored => "restored {number}"
+    :set_aside(reason) => "set-aside {number} ({explain(reason)})"
+  }
+
+  safe_to_show("{heading}: {outcome.entry.action.line()}")
 }
 
 // A tab is part of what people write, and does no harm to a terminal.

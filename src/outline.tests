@@ -36,13 +36,13 @@ test "an outline has the groups, the votes and what was set aside" {
 
 test "text can't send commands to the terminal" {
   snapshot = saved("note a - \u{1b}[2J; note b typo \u{1b}[2J")
-  expect not of(snapshot).has(0x1b) and not notice(snapshot.set_aside[0]).has(0x1b)
+  expect not of(snapshot).has(0x1b) and not notice(snapshot.set_aside[0].outcome()).has(0x1b)
 }
 
 test "a tab in a text is shown as a tab" {
   snapshot = saved("note a - Cost\t40; note b typo Cost\t50")
   expect of(snapshot).contains("a: Cost\t40\n") and of(snapshot).contains("typo Cost\t50\n")
-  expect notice(snapshot.set_aside[0]).ends_with("): note b typo Cost\t50")
+  expect notice(snapshot.set_aside[0].outcome()).ends_with("): note b typo Cost\t50")
 }
 
 // What a person may type or paste, and what would take over a terminal or reorder a line.
@@ -57,7 +57,7 @@ test "a text is shown as it was sent, apart from what's dangerous" (picks: List<
     "<{pieces.map(piece => if dangerous.has(piece) { "\u{fffd}" } else { piece }).join("")}>"
   snapshot = saved("group g - {sent}; note a g {sent}; note b typo {sent}")
   expect of(snapshot).count(" {expected}\n") == 3
-  expect notice(snapshot.set_aside[0]).ends_with("): note b typo {expected}")
+  expect notice(snapshot.set_aside[0].outcome()).ends_with("): note b typo {expected}")
 }
 
 test "every note and every action that was set aside is shown" (start: Start, steps: List<Step>) {

@@ -230,7 +230,7 @@ fn Session.make_due_saves(edit self) {
   while @saver.is_save_due() {
     for item in @saver.save() {
       @left_some_out = true
-      @reply("{outline.notice(item)}\n")
+      @reply("{outline.notice(item.outcome())}\n")
     }
   }
 

@@ -10,6 +10,12 @@ import ./links { Link }
 pub type Reason = harmful(Harm) | depends_on(Int)
 pub data SetAside { entry: Entry, reason: Reason }
 
+// What an app is told of an action that a save sets aside, or that a restore takes up.
+pub type Fate = restored | set_aside(Reason)
+pub data Outcome { entry: Entry, fate: Fate }
+
+pub fn SetAside.outcome(self) -> Outcome { Outcome { entry: @entry, fate: :set_aside(@reason) } }
+
 // `through` is the number of the last action that was either applied or set aside.
 // `in_doubt` has each note on the board whose id was last added by a line that was set aside, with
 // that line's number. A delete or a rewrite of such a note may be meant for that line's.

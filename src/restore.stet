@@ -1,0 +1,104 @@
+// Brings a listed action back, with its dependents.
+import ./actions { Entry, Item, Restore }
+import ./corrections { corrected, redirected }
+import ./faults { is_sound }
+import ./links { Link }
+import ./rebuild
+import ./snapshots { Fate, Outcome, SetAside, Snapshot }
+
+pub type Refusal = not_listed(Int) | unsuitable(Int) | id_taken(Text)
+
+pub fn refusal(good: Snapshot, request: Restore) -> Refusal? {
+  at = position_of(request.number, good) else return :not_listed(request.number)
+  action =
+    corrected(good.set_aside[at].entry.action, request) else return :unsuitable(request.number)
+  is_taken = match action {
+    :add_note(id, _, _) => good.board.notes.has(id)
+    :add_group(id, _, _) => good.board.groups.has(id)
+    else => false
+  }
+
+  if is_taken { :id_taken(try request.id) } else { none }
+}
+
+fn position_of(number: Int, good: Snapshot) -> Size? {
+  good.set_aside.find_where(item => item.entry.number == number)
+}
+
+// `outcomes` has the action and each dependent, in order, with their corrected lines.
+pub data Restored { next: Snapshot, outcomes: List<Outcome> }
+
+// The request mustn't be one that's refused. `number` is the restore's own.
+pub fn carry_out(good: Snapshot, request: Restore, number: Int) -> Restored {
+  proved require is_sound(good.board)
+
+  proposed = propose(good, request)
+  tried = proposed.filter(outcome => outcome.fate is :restored).map(outcome => outcome.entry)
+  judged = rebuild.next_snapshot(Snapshot { board: good.board, in_doubt: good.in_doubt }, tried)
+  outcomes = with_verdicts(proposed, judged.set_aside)
+  set_aside = still_listed(good.set_aside, outcomes)
+  links = relinked(good.links, outcomes, judged.links)
+  Restored { next: Snapshot { ..judged, through: number, set_aside, links }, outcomes }
+}
+
+// Returns the action and its dependents. Those that it calls restored have yet to be judged.
+fn propose(good: Snapshot, request: Restore) -> List<Outcome> {
+  at = position_of(request.number, good) else panic("the action is listed")
+  named = good.set_aside[at].entry
+  action = corrected(named.action, request) else panic("the request suits the action")
+  listed = Set.of(good.set_aside.map(item => item.entry.number))
+  var proposed: List<Outcome> = [Outcome { entry: Entry { ..named, action }, fate: :restored }]
+  var taken = Set.of([named.number])
+  for item in good.set_aside[at + 1..] {
+    link = good.links.get(item.entry.number) else continue
+    if not link.sources.any(source => taken.has(source)) { continue }
+    taken.add(item.entry.number)
+
+    var entry = copy item.entry
+    if request.id is some(id)
+        and link.sources.has(named.number)
+        and named.action.adds() is some(added) {
+      entry.action = redirected(entry.action, added, id)
+    }
+
+    awaited = link.sources.first_where(source => listed.has(source) and not taken.has(source))
+    fate: Fate = if awaited is some(source) { :set_aside(:depends_on(source)) } else { :restored }
+    proposed.push(Outcome { entry, fate })
+  }
+
+  proposed
+}
+
+fn with_verdicts(proposed: [Outcome], rejected: [SetAside]) -> List<Outcome> {
+  reasons = Map.of(rejected, item => (item.entry.number, item.reason))
+  proposed.map(outcome => match reasons.get(outcome.entry.number) {
+    some(reason) => Outcome { ..outcome, fate: :set_aside(reason) }
+    none => outcome
+  })
+}
+
+fn still_listed(listed: [SetAside], outcomes: [Outcome]) -> List<SetAside> {
+  by_number = Map.of(outcomes, outcome => (outcome.entry.number, outcome))
+  listed.filter_map(item => {
+    outcome = by_number.get(item.entry.number) else return item
+    :set_aside(reason) = outcome.fate else return none
+    SetAside { entry: outcome.entry, reason }
+  })
+}
+
+// A dependent that was judged gets the sources that were found then. The named action keeps its
+// own, since it's judged before any line that it could depend on.
+fn relinked(before: Map<Int, Link>, outcomes: [Outcome], judged: Map<Int, Link>) -> Map<Int, Link> {
+  var after = copy before
+  for index, outcome in outcomes {
+    number = outcome.entry.number
+    if outcome.fate is :set_aside(:depends_on(_)) {
+      edit link = after.get_or_insert(number, Link { sources: [] })
+      if index > 0 and judged.get(number) is some(found) { link.sources = found.sources }
+    } else {
+      after.swap_remove(number)
+    }
+  }
+
+  after
+}

@@ -1,0 +1,101 @@
+import ./actions { Place }
+import ./samples { board_of, saved_after }
+import ./outline
+
+// Carries out the restore, and returns its replies.
+fn Snapshot.restore(edit self, number: Int, id: Text? = none, group: Text? = none) -> List<Text> {
+  place = group.map(word => Place { group: if word == "-" { none } else { word } })
+  request = Restore { number, id, place }
+  expect refusal(self, request) is none
+  restored = carry_out(self, request, @through + 1)
+  self = restored.next
+  restored.outcomes.map(outcome => outline.notice(outcome))
+}
+
+fn Snapshot.send(edit self, lines: Str) { self = saved_after(lines, from: self) }
+
+fn Snapshot.listed(self) -> List<Text> {
+  @set_aside.map(item => "{item.entry.number}: {item.entry.action.line()}")
+}
+
+test "a refusal gives the first thing that's wrong" {
+  saved = saved_after("note a - One; group g - G; note a - Clash; delete a; group g - Clash")
+  expect refusal(saved, Restore { number: 1, id: "a" }) == :not_listed(1)
+  expect refusal(saved, Restore { number: 4, id: "a" }) == :unsuitable(4)
+  expect refusal(saved, Restore { number: 3, id: "a" }) == :id_taken("a")
+  expect refusal(saved, Restore { number: 5, id: "g" }) == :id_taken("g")
+  expect refusal(saved, Restore { number: 3, id: each(none, some("g")) }) is none
+  expect refusal(saved, Restore { number: 5, id: each(none, some("a")) }) is none
+}
+
+test "dependents come back, directly or not, and other lines stay listed" {
+  var saved = saved_after("group g typo G; note x typo X; note a g One; rewrite a Two")
+  expect saved.restore(1, group: "-")
+    == ["restored 1: group g - G", "restored 3: note a g One", "restored 4: rewrite a Two"]
+  expect saved.board == board_of("group g - G; note a g Two") and saved.through == 5
+  expect saved.listed() == ["2: note x typo X"] and saved.links.is_empty()
+}
+
+test "a dependent keeps an id that meant another line's group" {
+  var saved = saved_after("group g typo G; group h g H; group g h Inner; note a g One; nest h -")
+  _ = saved.restore(1, "top", "-")
+  expect saved.board == board_of("group top - G; group h - H; group g h Inner; note a g One")
+}
+
+test "a dependent of two lines waits for the second, whichever comes back first" {
+  var saved = saved_after("note a - One; group g - G; group g - New; note a - Clash; move a g")
+  if each(true, false) {
+    expect saved.restore(3, "h")[1] == "set-aside 5 (it depends on action 4): move a h"
+    expect saved.restore(4, "b")[1] == "restored 5: move b h"
+  } else {
+    expect saved.restore(4, "b")[1] == "set-aside 5 (it depends on action 3): move b g"
+    expect saved.restore(3, "h")[1] == "restored 5: move b h"
+  }
+
+  expect saved.board == board_of("note a - One; group g - G; group h - New; note b h Clash")
+}
+
+test "a line that fails again keeps its place and its dependents, with their corrections" {
+  var saved = saved_after("note a typo One; note x typo X; rewrite a Two")
+  _ = saved.restore(1, "b")
+  expect saved.listed() == ["1: note b typo One", "2: note x typo X", "3: rewrite b Two"]
+  _ = saved.restore(1, "c", "-")
+  expect saved.board == board_of("note c - Two") and saved.listed() == ["2: note x typo X"]
+}
+
+test "dependents are judged together, on today's board" {
+  var saved = saved_after("voter v 1; note a typo One; vote v a 2; vote v a -1; vote w a 1")
+  expect saved.restore(2, group: "-")[1..] == [
+    "restored 3: vote v a 2",
+    "restored 4: vote v a -1",
+    "set-aside 5 (w would use more dots than allowed): vote w a 1",
+  ]
+  saved.send("voter w 1")
+  expect saved.restore(5) == ["restored 5: vote w a 1"]
+}
+
+test "a dependent's delete doesn't take a note that has had its id since" {
+  var saved = saved_after("group g typo G; note a g One; delete a; save; note a - Other")
+  expect saved.restore(1, group: "-")[2] == "set-aside 3 (it depends on action 2): delete a"
+  expect saved.board.notes["a"].text == "Other" and saved.in_doubt == Map.of_pairs([("a", 2)])
+}
+
+test "a delete that's listed for a doubt doesn't come along, and needs the doubt to end" {
+  var saved = saved_after("note a - One; note a - Clash; save; delete a")
+  expect saved.restore(2, "b") == ["restored 2: note b - Clash"]
+  expect saved.restore(3) == ["set-aside 3 (it depends on action 2): delete a"]
+  saved.send("note a - One")
+  expect saved.restore(3) == ["restored 3: delete a"] and saved.board == board_of("note b - Clash")
+}
+
+test "a rewrite that was tried too soon still comes back with its own note" {
+  var saved = saved_after("note a - One; note a - Clash; rewrite a Fixed")
+  expect saved.restore(3) == ["set-aside 3 (it depends on action 2): rewrite a Fixed"]
+  expect saved.restore(2, "b")[1] == "restored 3: rewrite b Fixed"
+}
+
+test "a dependent can be restored by its own number, and then isn't made again" {
+  var saved = saved_after("group g typo G; note a g One; rewrite a Two")
+  expect saved.restore(2, group: "-") == ["restored 2: note a - One", "restored 3: rewrite a Two"]
+  expect saved.restore(1, group: "-") == ["restored 1: group g - G"]
+}
