@@ -42,6 +42,11 @@ pub fn Action.displaces(self) -> Item? {
   }
 }
 
+// Returns the note or group that a `move` or a `nest` moves.
+pub fn Action.moves(self) -> Item? {
+  if self is :move_note(_, _) | :nest_group(_, _) { @displaces() } else { none }
+}
+
 // Returns the notes and groups that the action expects to be there already.
 pub fn Action.needs(self) -> List<Item> {
   match self {

@@ -2,11 +2,13 @@
 // reason.
 import ./actions { Entry, Item }
 import ./boards { Board }
-import ./snapshots { Reason }
+import ./snapshots { Reason, SetAside }
 
 // `sources` has each set-aside line that added a note or a group that the dependent names. It's
 // empty for a delete or a rewrite that's listed only because its note was in doubt.
-pub data Link { sources: List<Int> }
+// `is_overtaken` means that it's a move or a nest, and that a higher-numbered action put what it
+// moves where that is now.
+pub data Link { sources: List<Int>, is_overtaken: Bool = false }
 
 // Finds the links of one save's dependents.
 pub data Linker {
@@ -29,5 +31,27 @@ pub fn Linker.follow(edit self, entry: Entry, reason: Reason?, board: Board) {
     @withheld.swap_remove(item)
   } else if not board.already_has(entry.action) {
     @withheld[item] = entry.number
+  }
+}
+
+// Brings `is_overtaken` up to date, once those of the entries that aren't listed have been made.
+pub fn follow_moves(edit links: Map<Int, Link>, listed: [SetAside], entries: [Entry]) {
+  watched = Set.of(listed.filter_map(item => item.entry.action.moves()))
+  if watched.is_empty() { return }
+
+  // The last of the entries to put each watched item somewhere, or none if it took the item away.
+  var placed_by = Map<Item, Int?>()
+  left_out = Set.of(listed.map(item => item.entry.number))
+  for entry in entries {
+    item = entry.action.displaces() else continue
+    if not watched.has(item) or left_out.has(entry.number) { continue }
+    is_removal = entry.action is :delete_note(_) | :remove_group(_)
+    placed_by[item] = if is_removal { none } else { entry.number }
+  }
+
+  for line in listed {
+    placer = placed_by.get(line.entry.action.moves() else continue) else continue
+    edit link = links.get(line.entry.number) else continue
+    link.is_overtaken = placer is some(number) and number > line.entry.number
   }
 }

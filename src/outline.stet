@@ -21,6 +21,7 @@ pub fn notice(outcome: Outcome) -> Text {
   number = outcome.entry.number
   heading = match outcome.fate {
     :restored => "restored {number}"
+    :outdated => "outdated {number}"
     :set_aside(reason) => "set-aside {number} ({explain(reason)})"
   }
 

@@ -75,6 +75,7 @@ pub fn next_snapshot(good: Snapshot, pending: [Entry]) -> Snapshot {
   }
 
   in_doubt.retain((id, _) => board.notes.has(id))
+  links.follow_moves(edit linker.links, set_aside, pending)
   through = pending.last()?.number else good.through
   next = Snapshot { through, board, set_aside, in_doubt, links: take linker.links }
   proof if are_new(good, pending) {

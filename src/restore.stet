@@ -1,5 +1,5 @@
 // Brings a listed action back, with its dependents.
-import ./actions { Entry, Item, Restore }
+import ./actions { Action, Entry, Item, Restore }
 import ./corrections { corrected, redirected }
 import ./faults { is_sound }
 import ./links { Link }
@@ -37,8 +37,10 @@ pub fn carry_out(good: Snapshot, request: Restore, number: Int) -> Restored {
   judged = rebuild.next_snapshot(Snapshot { board: good.board, in_doubt: good.in_doubt }, tried)
   outcomes = with_verdicts(proposed, judged.set_aside)
   set_aside = still_listed(good.set_aside, outcomes)
-  links = relinked(good.links, outcomes, judged.links)
-  Restored { next: Snapshot { ..judged, through: number, set_aside, links }, outcomes }
+  var next = Snapshot { ..judged, through: number, set_aside, links: good.links }
+  relink(edit next.links, outcomes, judged.links)
+  links.follow_moves(edit next.links, next.set_aside, tried)
+  Restored { next, outcomes }
 }
 
 // Returns the action and its dependents. Those that it calls restored have yet to be judged.
@@ -46,7 +48,7 @@ fn propose(good: Snapshot, request: Restore) -> List<Outcome> {
   at = position_of(request.number, good) else panic("the action is listed")
   named = good.set_aside[at].entry
   action = corrected(named.action, request) else panic("the request suits the action")
-  listed = Set.of(good.set_aside.map(item => item.entry.number))
+  additions = Map.of(good.set_aside, item => (item.entry.number, item.entry.action.adds()))
   var proposed: List<Outcome> = [Outcome { entry: Entry { ..named, action }, fate: :restored }]
   var taken = Set.of([named.number])
   for item in good.set_aside[at + 1..] {
@@ -61,12 +63,21 @@ fn propose(good: Snapshot, request: Restore) -> List<Outcome> {
       entry.action = redirected(entry.action, added, id)
     }
 
-    awaited = link.sources.first_where(source => listed.has(source) and not taken.has(source))
-    fate: Fate = if awaited is some(source) { :set_aside(:depends_on(source)) } else { :restored }
-    proposed.push(Outcome { entry, fate })
+    proposed.push(Outcome { entry, fate: first_fate(item.entry.action, link, additions, taken) })
   }
 
   proposed
+}
+
+// `additions` has what each listed line adds, and `taken` has the lines that this restore takes up.
+fn first_fate(dependent: Action, link: Link, additions: Map<Int, Item?>, taken: Set<Int>) -> Fate {
+  for source in link.sources {
+    if additions.has(source) and not taken.has(source) { return :set_aside(:depends_on(source)) }
+  }
+
+  moved = dependent.moves() else return :restored
+  is_from_list = link.sources.any(source => additions.get(source) == some(some(moved)))
+  if link.is_overtaken and not is_from_list { :outdated } else { :restored }
 }
 
 fn with_verdicts(proposed: [Outcome], rejected: [SetAside]) -> List<Outcome> {
@@ -88,17 +99,14 @@ fn still_listed(listed: [SetAside], outcomes: [Outcome]) -> List<SetAside> {
 
 // A dependent that was judged gets the sources that were found then. The named action keeps its
 // own, since it's judged before any line that it could depend on.
-fn relinked(before: Map<Int, Link>, outcomes: [Outcome], judged: Map<Int, Link>) -> Map<Int, Link> {
-  var after = copy before
+fn relink(edit all: Map<Int, Link>, outcomes: [Outcome], judged: Map<Int, Link>) {
   for index, outcome in outcomes {
     number = outcome.entry.number
     if outcome.fate is :set_aside(:depends_on(_)) {
-      edit link = after.get_or_insert(number, Link { sources: [] })
+      edit link = all.get_or_insert(number, Link { sources: [] })
       if index > 0 and judged.get(number) is some(found) { link.sources = found.sources }
     } else {
-      after.swap_remove(number)
+      all.swap_remove(number)
     }
   }
-
-  after
 }

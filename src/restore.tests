@@ -99,3 +99,51 @@ test "a dependent can be restored by its own number, and then isn't made again" 
   expect saved.restore(2, group: "-") == ["restored 2: note a - One", "restored 3: rewrite a Two"]
   expect saved.restore(1, group: "-") == ["restored 1: group g - G"]
 }
+
+const stray_move = "note a - One; group k - Keep; group h typo Ideas; move a h"
+
+test "a move is outdated by a later action that put its note somewhere, in any save" {
+  later = each("move a k", "move a -", "note a - One", "delete a; note a k New")
+  var saved = saved_after("{stray_move}; {each("", "save;")} {later}")
+  before = copy saved.board.notes
+  expect saved.restore(3, group: "-")[1] == "outdated 4: move a h"
+  expect saved.board.notes == before and saved.set_aside.is_empty() and saved.links.is_empty()
+}
+
+test "it isn't outdated by other work, or by a move that was set aside" {
+  var saved = saved_after("{stray_move}; {each("rewrite a Two", "move a typo", "group a k A")}")
+  expect saved.restore(3, group: "-")[1] == "restored 4: move a h"
+}
+
+test "nor is a move of a note that has gone" {
+  var saved = saved_after("{stray_move}; move a k; {each("", "save;")} delete a")
+  expect saved.restore(3, group: "-")[1] == "set-aside 4 (that note isn't on the board): move a h"
+}
+
+test "a nest can be outdated, and gets the new id, even if its parent doesn't come back" {
+  var saved = saved_after("group g - G; group h typo H; nest g h; nest g -")
+  expect saved.restore(2, "j", each(none, some("-")))[1] == "outdated 3: nest g j"
+}
+
+test "a restored move counts by its own number" {
+  var saved = saved_after("{stray_move}; group j typo More; move a j")
+  (first, second, reply) = each((3, 5, "restored 6: move a j"), (5, 3, "outdated 4: move a h"))
+  _ = saved.restore(first, group: "-")
+  expect saved.restore(second, group: "-")[1] == reply and saved.board.notes["a"].group == "j"
+}
+
+test "a move of a listed note isn't outdated by work on the note whose id it had" {
+  var saved = saved_after("note a - One; group k - K; note a - Clash; move a k; save; move a -")
+  expect saved.restore(3, "b")[1] == "restored 4: move b k"
+}
+
+test "a move that waited is outdated by one that came back without it" {
+  var saved = saved_after("note a - One; group h typo H; note a - Clash; move a h; move a -")
+  _ = saved.restore(3, "b")
+  expect saved.restore(2, group: "-")[1] == "outdated 4: move b h"
+}
+
+test "a move that's restored by its own number is never outdated" {
+  var saved = saved_after("{stray_move}; move a -")
+  expect saved.restore(4, group: "k") == ["restored 4: move a k"]
+}

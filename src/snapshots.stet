@@ -11,7 +11,7 @@ pub type Reason = harmful(Harm) | depends_on(Int)
 pub data SetAside { entry: Entry, reason: Reason }
 
 // What an app is told of an action that a save sets aside, or that a restore takes up.
-pub type Fate = restored | set_aside(Reason)
+pub type Fate = restored | outdated | set_aside(Reason)
 pub data Outcome { entry: Entry, fate: Fate }
 
 pub fn SetAside.outcome(self) -> Outcome { Outcome { entry: @entry, fate: :set_aside(@reason) } }
