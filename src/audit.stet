@@ -79,3 +79,16 @@ fn written_by(action: Action) -> (Text, Text)? {
 fn replaced_by(action: Action) -> Text? {
   if action is :edit_note(id, _) | :delete_note(id) { id } else { none }
 }
+
+// A restore is audited as a save of its corrected lines, from a snapshot that no longer lists them.
+// A listed line is let go only for one that has its number and writes its text.
+pub fn before_restore(good: Snapshot, corrected: [Entry]) -> Snapshot {
+  texts = Set.of(corrected.map(entry => (entry.number, text_in(entry.action))))
+  set_aside =
+    good.set_aside.filter(item => not texts.has((item.entry.number, text_in(item.entry.action))))
+  Snapshot { board: good.board, set_aside }
+}
+
+fn text_in(action: Action) -> Text? {
+  if action is :add_note(_, _, text) | :edit_note(_, text) { text } else { none }
+}

@@ -1,5 +1,7 @@
+import ./actions { Restore }
 import ./rebuild
-import ./samples { Start, Step, actions_of, board_of, numbered, script }
+import ./restore
+import ./samples { Start, Step, actions_of, board_of, numbered, saved_after, script }
 
 // Judges a snapshot that claims to follow from one note and these actions.
 fn accepts(lines: Str, staged_board: Str) -> Bool {
@@ -46,4 +48,24 @@ test "every rebuild passes, unless it drops a note" (start: Start, steps: List<S
     spoiled.board.apply(:delete_note(id))
     expect not passes(good, pending, spoiled)
   }
+}
+
+test "a restore passes, unless it loses a text or a line that it didn't take up" {
+  good = saved_after("note n - first; note n - second; note m typo lost")
+  restored = restore.carry_out(good, Restore { number: 2, id: "k" }, 4)
+  lines = restored.lines()
+  expect passes(before_restore(good, lines), lines, restored.next)
+  spoiled = each(
+    Snapshot { ..restored.next, board: board_of("note n - first") },
+    Snapshot { ..restored.next, board: board_of("note k - second") },
+    Snapshot { ..restored.next, set_aside: [] },
+  )
+  expect not passes(before_restore(good, lines), lines, spoiled)
+}
+
+test "a correction can't change a listed text" {
+  good = saved_after("note n typo first")
+  lines = numbered(script("note n - garbled"))
+  staged = Snapshot { board: board_of("note n - garbled") }
+  expect not passes(before_restore(good, lines), lines, staged)
 }

@@ -28,6 +28,8 @@ fn position_of(number: Int, good: Snapshot) -> Size? {
 // `outcomes` has the action and each dependent, in order, with their corrected lines.
 pub data Restored { next: Snapshot, outcomes: List<Outcome> }
 
+pub fn Restored.lines(self) -> List<Entry> { @outcomes.map(outcome => outcome.entry) }
+
 // The request mustn't be one that's refused. `number` is the restore's own.
 pub fn carry_out(good: Snapshot, request: Restore, number: Int) -> Restored {
   proved require is_sound(good.board)
