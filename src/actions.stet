@@ -12,6 +12,8 @@ pub type Action =
   | remove_group(group: Text)
   | allow(voter: Text, dots: u32)
   | vote(voter: Text, note: Text, dots: i32)
+  // This one is saved alone, and changes the board only through the actions that it brings back.
+  | restore(Restore)
   // No app sends this. It stands for a damaged part of the journal, and has what's left of it.
   | unreadable(remains: Text)
 
@@ -38,7 +40,8 @@ pub fn Action.displaces(self) -> Item? {
   match self {
     :add_note(note, _, _) | :move_note(note, _) | :delete_note(note) => :note(note)
     :add_group(group, _, _) | :nest_group(group, _) | :remove_group(group) => :group(group)
-    :edit_note(_, _) | :rename_group(_, _) | :allow(_, _) | :vote(_, _, _) | :unreadable(_) => none
+    :edit_note(_, _) | :rename_group(_, _) | :allow(_, _) | :vote(_, _, _) => none
+    :restore(_) | :unreadable(_) => none
   }
 }
 
@@ -55,7 +58,7 @@ pub fn Action.needs(self) -> List<Item> {
     :move_note(note, group) => items_of(group) + [:note(note)]
     :rename_group(group, _) | :remove_group(group) => [:group(group)]
     :nest_group(group, parent) => items_of(parent) + [:group(group)]
-    :allow(_, _) | :unreadable(_) => []
+    :allow(_, _) | :restore(_) | :unreadable(_) => []
   }
 }
 
@@ -128,9 +131,29 @@ fn Words.action(edit self, verb: Verb) -> Action? {
   if @rest.is_blank() { action } else { none }
 }
 
+// Takes the next word only if it's this one.
+fn Words.skip(edit self, keyword: Str) -> Bool {
+  if @rest.words().first() != keyword { return false }
+  _ = @next()
+  true
+}
+
+fn Words.restore(edit self) -> Restore? {
+  var request = Restore { number: try (try @next()).to_int() }
+  if @skip("as") { request.id = some(try @id()) }
+  if @skip("in") { request.place = Place { group: place(try @next()) } }
+  if request.number >= 0 and @rest.is_blank() { request } else { none }
+}
+
 pub fn parse(line: Str) -> Action {
   var words = Words { rest: line }
-  verb = Verb.from_name(words.next() else "")
+  first = words.next() else ""
+  if first == "restore" {
+    return :restore(words.restore()
+      else fail Malformed { expected: "restore NUMBER [as ID] [in GROUP]" })
+  }
+
+  verb = Verb.from_name(first)
     else fail Malformed { expected: "one of {Verb.all.map(verb => verb.name).join(", ")}" }
 
   words.action(verb) else fail Malformed { expected: "{verb.name} {verb.operands}" }
@@ -149,6 +172,14 @@ pub fn Action.line(self) -> Text {
     :remove_group(group) => "ungroup {group}"
     :allow(voter, dots) => "voter {voter} {dots}"
     :vote(voter, note, dots) => "vote {voter} {note} {dots}"
+    :restore(request) => request.line()
     :unreadable(remains) => "# {remains}"
   }
+}
+
+fn Restore.line(self) -> Text {
+  var line = "restore {@number}"
+  if @id is some(id) { line.add(" as {id}") }
+  if @place is some(place) { line.add(" in {place.group else top}") }
+  line
 }

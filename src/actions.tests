@@ -12,6 +12,10 @@ test "each action is written as it was read" {
     "ungroup pains",
     "voter ana 3",
     "vote ana n1 -1",
+    "restore 4",
+    "restore 4 as n2",
+    "restore 4 in -",
+    "restore 4 as in in as",
   )
   expect parse(line).line() == line
 }
@@ -28,6 +32,13 @@ test "a malformed line is told what was expected" {
   expect parse("voter ana -1") fails Malformed { expected: "voter NAME DOTS" }
   expect parse("vote ana n1 2147483648") fails Malformed { expected: "vote NAME NOTE DOTS" }
   expect parse(each("", "erase n1")) fails Malformed { .. }
+}
+
+test "so is a malformed restore" {
+  operands = each("", "four", "-4", "4 5", "4 as", "4 as -", "4 in", "4 in g as n", "4 as n as m")
+  expect parse("restore {operands}") fails Malformed {
+    expected: "restore NUMBER [as ID] [in GROUP]",
+  }
 }
 
 test "whatever is accepted reads back the same" (verb: Verb, words: [Text; 3]) {

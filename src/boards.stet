@@ -82,7 +82,14 @@ pub fn Board.already_has(self, action: Action) -> Bool {
 }
 
 // Why an action does harm that no later action can mend.
-pub type Misfit = no_such_note | no_such_group | overwrites_note | overwrites_group | unreadable
+pub type Misfit =
+  | no_such_note
+  | no_such_group
+  | overwrites_note
+  | overwrites_group
+  | unreadable
+  // A restore is replayed as an action only if damage to the journal has left it one to refuse.
+  | refused_restore
 
 // The action can be read, finds the item that it changes, and doesn't add one over another.
 // Adding the same thing twice fits, since an app may resend an action after a crash.
@@ -95,7 +102,7 @@ pub spec fn Board.fits(self, action: Action) -> Bool {
       @text_of(:group(id)) is not none
     }
     :allow(_, _) | :vote(_, _, _) => true
-    :unreadable(_) => false
+    :restore(_) | :unreadable(_) => false
   }
 }
 
@@ -116,6 +123,7 @@ pub fn Board.misfit(self, action: Action) -> Misfit? {
       if @groups.has(id) { none } else { :no_such_group }
     }
     :allow(_, _) | :vote(_, _, _) => none
+    :restore(_) => :refused_restore
     :unreadable(_) => :unreadable
   }
 }
@@ -152,7 +160,7 @@ pub fn Board.apply(edit self, action: Action) {
     :remove_group(id) => @groups.swap_remove(id)
     :allow(name, dots) => @voters.get_or_insert(name, Voter {}).allowance = dots
     :vote(name, note, dots) => @voters.get_or_insert(name, Voter {}).add_dots(note, dots)
-    :unreadable(_) => {}
+    :restore(_) | :unreadable(_) => {}
   }
 }
 

@@ -3,7 +3,7 @@ import ./actions { Action, Item, Restore }
 
 // Returns the line with the request's id and group, or none if those don't suit it.
 pub fn corrected(action: Action, request: Restore) -> Action? {
-  if action is :unreadable(_) { return none }
+  if action is :restore(_) | :unreadable(_) { return none }
   named = if request.id is some(id) { try with_id(action, id) } else { copy action }
   if request.place is some(place) { with_place(named, place.group) } else { named }
 }
@@ -38,7 +38,7 @@ pub fn redirected(action: Action, item: Item, id: Text) -> Action {
     :nest_group(group, parent) => :nest_group(group_id(group, item, id), place_id(parent, item, id))
     :remove_group(group) => :remove_group(group_id(group, item, id))
     :vote(voter, note, dots) => :vote(voter, note_id(note, item, id), dots)
-    :allow(_, _) | :unreadable(_) => action
+    :allow(_, _) | :restore(_) | :unreadable(_) => action
   }
 }
 

@@ -206,6 +206,199 @@ test "show --json lists the notes in doubt, each with the line that put it there
   })
 }
 
+// Records lines that are separated by semicolons.
+fn replies_to(lines: Str, exit_code: Int) -> Text {
+  result = record_lines(lines.split(';').map(line => "{line.trim()}\n").join(""))
+  expect result.exit_code == exit_code and result.stderr == ""
+  result.stdout
+}
+
+test "a clash is restored under a new id, and the old id stays in doubt" {
+  with_tool(() => {
+    morning = """
+      group g - Pains; note a g One; voter ana 2; note a g Clash; vote ana a 1;
+      rewrite a Clash, fixed; restore 4 as b
+      """
+    expect replies_to(morning, exit_code: 1) == """
+      ready 0
+      ok 1
+      ok 2
+      ok 3
+      ok 4
+      ok 5
+      ok 6
+      set-aside 4 (it would overwrite another note with that id): note a g Clash
+      set-aside 5 (it depends on action 4): vote ana a 1
+      set-aside 6 (it depends on action 4): rewrite a Clash, fixed
+      saved 6
+      ok 7
+      restored 4: note b g Clash
+      restored 5: vote ana b 1
+      restored 6: rewrite b Clash, fixed
+      saved 7
+
+      """
+    later = """
+      restore 4; delete a; restore 8 as c; restore 8 in g; note a g One; restore eight;
+      restore 8
+      """
+    expect replies_to(later, exit_code: 1) == """
+      ready 7
+      refused line 1: action 4 isn't set aside
+      ok 8
+      set-aside 8 (it depends on action 4): delete a
+      saved 8
+      refused line 3: action 8 can't be restored that way
+      refused line 4: action 8 can't be restored that way
+      ok 9
+      refused line 6: expected restore NUMBER [as ID] [in GROUP]
+      saved 9
+      ok 10
+      restored 8: delete a
+      saved 10
+
+      """
+    expect shown() == """
+      Saved through action 10.
+
+      Board:
+        [g] Pains
+          b: Clash, fixed  (1 dot: ana 1)
+
+      Dots used:
+        ana: 1 of 2
+
+      """
+  })
+}
+
+test "a restored group's dependents wait, or are set aside again, or come back" {
+  with_tool(() => {
+    day = """
+      group g - Pains; note a g One; note k - Kept; save; group g - Ideas; note a - Clash;
+      move a g; note k g Second; move k -; note c g Three; restore 4 as g; restore 4 as h;
+      restore 5 as b
+      """
+    expect replies_to(day, exit_code: 1) == """
+      ready 0
+      ok 1
+      ok 2
+      ok 3
+      saved 3
+      ok 4
+      ok 5
+      ok 6
+      ok 7
+      ok 8
+      ok 9
+      set-aside 4 (it would overwrite another group with that id): group g - Ideas
+      set-aside 5 (it would overwrite another note with that id): note a - Clash
+      set-aside 6 (it depends on action 4): move a g
+      set-aside 7 (it depends on action 4): note k g Second
+      set-aside 8 (it depends on action 7): move k -
+      set-aside 9 (it depends on action 4): note c g Three
+      saved 9
+      refused line 11: g is already on the board
+      ok 10
+      restored 4: group h - Ideas
+      set-aside 6 (it depends on action 5): move a h
+      set-aside 7 (it would overwrite another note with that id): note k h Second
+      set-aside 8 (it depends on action 7): move k -
+      restored 9: note c h Three
+      saved 10
+      ok 11
+      restored 5: note b - Clash
+      restored 6: move b h
+      saved 11
+
+      """
+    expect shown() == """
+      Saved through action 11.
+
+      Board:
+        k: Kept
+        [g] Pains
+          a: One
+        [h] Ideas
+          b: Clash
+          c: Three
+
+      Set aside:
+        7: note k h Second
+          because it would overwrite another note with that id
+        8: move k -
+          because it depends on action 7
+
+      """
+  })
+}
+
+test "a restore can be tried again, and doesn't undo a later move" {
+  with_tool(() => {
+    morning = """
+      note a - One; note b - Two; group k - Keep; group h typo Ideas; move a h; move b h;
+      move a k; note b - Clash; move b h; save; delete b; restore 8 as c in typo;
+      restore 8 in -
+      """
+    expect replies_to(morning, exit_code: 1) == """
+      ready 0
+      ok 1
+      ok 2
+      ok 3
+      ok 4
+      ok 5
+      ok 6
+      ok 7
+      ok 8
+      ok 9
+      set-aside 4 (group h would be lost in a missing group): group h typo Ideas
+      set-aside 5 (it depends on action 4): move a h
+      set-aside 6 (it depends on action 4): move b h
+      set-aside 8 (it would overwrite another note with that id): note b - Clash
+      set-aside 9 (it depends on action 4): move b h
+      saved 9
+      ok 10
+      set-aside 10 (it depends on action 8): delete b
+      saved 10
+      ok 11
+      set-aside 8 (note c would be lost in a missing group): note c typo Clash
+      set-aside 9 (it depends on action 4): move c h
+      saved 11
+      ok 12
+      restored 8: note c - Clash
+      set-aside 9 (it depends on action 4): move c h
+      saved 12
+
+      """
+    later = "restore 4 in k"
+    expect replies_to(later, exit_code: 0) == """
+      ready 12
+      ok 13
+      restored 4: group h k Ideas
+      outdated 5: move a h
+      restored 6: move b h
+      restored 9: move c h
+      saved 13
+
+      """
+    expect shown() == """
+      Saved through action 13.
+
+      Board:
+        [k] Keep
+          a: One
+          [h] Ideas
+            b: Two
+            c: Clash
+
+      Set aside:
+        10: delete b
+          because it depends on action 8
+
+      """
+  })
+}
+
 test "a line that's malformed or unfinished is refused in its turn" {
   with_tool(() => {
     replies = """

@@ -29,7 +29,7 @@ pub fn notice(outcome: Outcome) -> Text {
 }
 
 // A tab is part of what people write, and does no harm to a terminal.
-fn safe_to_show(line: Str) -> Text {
+pub fn safe_to_show(line: Str) -> Text {
   line.split('\t').map(part => printf.replace_control_chars(part)).join("\t")
 }
 
@@ -42,6 +42,7 @@ fn explain(reason: Reason) -> Text {
       :overwrites_note => "it would overwrite another note with that id"
       :overwrites_group => "it would overwrite another group with that id"
       :unreadable => "the journal is damaged or was cut short here"
+      :refused_restore => "it doesn't suit the board that was rebuilt"
     }
     :harmful(:fault(fault)) => match fault {
       :lost_note(note) => "note {note} would be lost in a missing group"

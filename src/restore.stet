@@ -3,10 +3,19 @@ import ./actions { Action, Entry, Item, Restore }
 import ./corrections { corrected, redirected }
 import ./faults { is_sound }
 import ./links { Link }
+import ./outline
 import ./rebuild
 import ./snapshots { Fate, Outcome, SetAside, Snapshot }
 
 pub type Refusal = not_listed(Int) | unsuitable(Int) | id_taken(Text)
+
+pub fn Refusal.message(self) -> Text {
+  match self {
+    :not_listed(number) => "action {number} isn't set aside"
+    :unsuitable(number) => "action {number} can't be restored that way"
+    :id_taken(id) => "{outline.safe_to_show(id)} is already on the board"
+  }
+}
 
 pub fn refusal(good: Snapshot, request: Restore) -> Refusal? {
   at = position_of(request.number, good) else return :not_listed(request.number)

@@ -1,13 +1,14 @@
 // The one writer of a board's folder. After any failure it has to be dropped, and the next one
 // carries on from the journal.
 import io
-import ./actions { Action, Entry }
+import ./actions { Action, Entry, Restore }
 import ./audit { every_text_survives }
 import ./faults
 import ./journal { Backlog, Batch }
 import ./rebuild
+import ./restore { Refusal }
 import ./snapshot_file
-import ./snapshots { SetAside, Snapshot }
+import ./snapshots { Outcome, Snapshot }
 
 pub type Saver {
   folder: io.Folder,
@@ -123,8 +124,11 @@ pub fn Saver.accept(edit self, take actions: List<Action>, wants_save: Bool) -> 
   batch.entries()
 }
 
-// Makes the earliest save that's due, and returns what it set aside.
-pub fn Saver.save(edit self) -> List<SetAside> {
+// Why a restore is refused on the board as it was last saved.
+pub fn Saver.refusal(self, request: Restore) -> Refusal? { restore.refusal(@good, request) }
+
+// Makes the earliest save that's due, and returns what it set aside or restored.
+pub fn Saver.save(edit self) -> List<Outcome> {
   require @is_save_due()
   claim before snapshot_file.replace(folder, good, pending, _) {
     folder == old @folder and identical(good, old @good) and pending == (old @backlog.due)[0]
@@ -135,20 +139,42 @@ pub fn Saver.save(edit self) -> List<SetAside> {
     any snapshot_file.replace(_, _, _, next) returned _ { identical(@good, next) }
   }
 
-  claim if succeeds { @good.set_aside == old @good.set_aside + result }
   claim @journaled == old @journaled
     and @last_number == old @last_number
     and @is_all_due() == (old self).is_all_due()
 
   pending = @backlog.due[0]
-  next = rebuild.next_snapshot(@good, pending)
-  snapshot_file.replace(@folder, @good, pending, next)
+  (next, outcomes) = if pending is [Entry { number, action: :restore(request) }]
+      and @refusal(request) is none {
+    save_restore(@folder, @good, request, number)
+  } else {
+    save_actions(@folder, @good, pending)
+  }
+
   proof audit.texts_survive_two_saves(@opened, @saved, @good, pending, next)
-  set_aside = copy next.set_aside[@good.set_aside.size..]
   @saved = proof_only(@saved + pending)
   @good = next
   _ = @backlog.due.remove(0)
-  set_aside
+  outcomes
+}
+
+fn save_actions(folder: io.Folder, good: Snapshot, pending: [Entry]) -> (Snapshot, List<Outcome>) {
+  next = rebuild.next_snapshot(good, pending)
+  snapshot_file.replace(folder, good, pending, next)
+  outcomes = next.set_aside[good.set_aside.size..].map(item => item.outcome())
+  (next, outcomes)
+}
+
+fn save_restore(
+  folder: io.Folder,
+  good: Snapshot,
+  request: Restore,
+  number: Int,
+) -> (Snapshot, List<Outcome>) {
+  restored = restore.carry_out(good, request, number)
+  lines = restored.lines()
+  snapshot_file.replace(folder, audit.before_restore(good, lines), lines, restored.next)
+  (restored.next, restored.outcomes)
 }
 
 pub fn Saver.saved_through(self) -> Int { @good.through }

@@ -1,7 +1,7 @@
 // The conversation with a board app, which sends a line for each action and gets a line in reply.
 import io
 import tasks
-import ./actions { Action }
+import ./actions { Action, Restore }
 import ./journal
 import ./outline
 import ./saver { Saver }
@@ -150,14 +150,15 @@ fn Session.finish(edit self) {
   if @saver.has_unsaved() { @save() }
 }
 
-type Request = act(Action) | save | malformed(why: Text)
+type Request = act(Action) | restore(Restore) | save | malformed(why: Text)
 
 // Returns none for a blank line or a comment.
 fn request_in(bytes: [u8]) -> Request? {
   line = (bytes.utf8() else return :malformed("it isn't UTF-8")).trim()
   if line.is_empty() or line.starts_with("#") { return none }
   if line == "save" { return :save }
-  :act(actions.parse(line) catch e { return :malformed("expected {e.expected}") })
+  action = actions.parse(line) catch e { return :malformed("expected {e.expected}") }
+  if action is :restore(request) { :restore(request) } else { :act(action) }
 }
 
 fn Session.handle_line(edit self, bytes: [u8]) {
@@ -168,9 +169,18 @@ fn Session.handle_line(edit self, bytes: [u8]) {
   @lines = proof_only(@lines + [bytes])
   match request_in(bytes) else return {
     :act(action) => @unanswered.push(action)
+    :restore(request) => @restore(request)
     :save => @save()
     :malformed(why) => @refuse(why)
   }
+}
+
+// A restore shares a journal line with its request to save, so a crash leaves both or neither.
+fn Session.restore(edit self, request: Restore) {
+  if @saver.has_unsaved() or not @unanswered.is_empty() { @save() }
+  if @saver.refusal(request) is some(refusal) { return @refuse(refusal.message()) }
+  @unanswered.push(:restore(request))
+  @save()
 }
 
 fn Session.refuse(edit self, why: Str) {
@@ -228,9 +238,10 @@ fn Session.make_due_saves(edit self) {
   claim if succeeds { not @saver.is_save_due() }
 
   while @saver.is_save_due() {
-    for item in @saver.save() {
-      @left_some_out = true
-      @reply("{outline.notice(item.outcome())}\n")
+    outcomes = @saver.save()
+    if outcomes.any(outcome => outcome.fate is :set_aside(_)) { @left_some_out = true }
+    if not outcomes.is_empty() {
+      @reply(outcomes.map(outcome => "{outline.notice(outcome)}\n").join(""))
     }
   }
 
