@@ -243,6 +243,12 @@ pub fn Backlog.add(edit self, batch: Batch, through: Int) {
     @follows(through)
   }
 
+  // A restore is saved alone, even if the request to save before it was on a damaged line.
+  if batch.then_save and batch.actions is [:restore(_)] { @make_due() }
   @pending.append(batch.entries().filter(entry => entry.number > through))
-  if batch.then_save and not @pending.is_empty() { @due.push(replace(edit @pending, [])) }
+  if batch.then_save { @make_due() }
+}
+
+fn Backlog.make_due(edit self) {
+  if not @pending.is_empty() { @due.push(replace(edit @pending, [])) }
 }

@@ -8,8 +8,9 @@ import server/scenarios {
   set_disk_fault, start_command, write_file, read_file, read_file_bytes, remove_file,
 }
 import ./actions { Entry }
+import ./boards { Board }
 import ./rebuild
-import ./samples { Step, script }
+import ./samples { Step, board_of, script }
 import ./snapshots { Snapshot }
 
 with scenarios
@@ -680,6 +681,74 @@ test "an acknowledged note in a damaged journal is listed as far as it can be re
     _ = spoil("w/journal", "are")
     expect run_command("save w").exit_code == 1
     expect shown().contains("b: Two") and shown().contains("Prices # unclear")
+  })
+}
+
+const two_clashes = "note a - One; note a - Two; save; note a - Three; restore 2 as b"
+
+test "a rebuild makes a restore, though the line before it is damaged" {
+  with_tool(() => {
+    _ = replies_to(two_clashes, exit_code: 1)
+    _ = spoil("w/journal", "Three")
+    remove_file("w/board")
+    expect run_command("save w").stdout.ends_with("restored 2: note b - Two\nsaved 4\n")
+    expect replies_to("restore 3", exit_code: 1)
+      == "ready 4\nrefused line 1: action 3 can't be restored that way\n"
+  })
+}
+
+test "a rebuild lists a restore whose action was on a damaged line" {
+  with_tool(() => {
+    _ = replies_to(two_clashes, exit_code: 1)
+    _ = spoil("w/journal", "Two")
+    remove_file("w/board")
+    expect run_command("save w").stdout.ends_with(
+      "set-aside 4 (it doesn't suit the board that was rebuilt): restore 2 as b\nsaved 4\n"
+    )
+    expect replies_to("restore 4", exit_code: 1).ends_with("can't be restored that way\n")
+  })
+}
+
+test "whatever fails, a restore happens wholly or not at all, and wholly if it got its ok" {
+  set_time_limit(120s)
+  with_tool(() => {
+    _ = replies_to("voter v 9; note a - One; note a - Two; vote v a 1; rewrite a 2", exit_code: 1)
+    before = (board_of("voter v 9; note a - One"), 3)
+    after = (board_of("voter v 9; note a - One; note b - 2; vote v b 1"), 0)
+    replies = simulate(() => record_lines("restore 3 as b\n")).stdout
+    expect board_and_listed() == after
+      or (board_and_listed() == before and not replies.contains("restored"))
+
+    expect run_command("save w").exit_code <= 1
+    expect board_and_listed() == after
+      or (board_and_listed() == before and not replies.contains("ok"))
+
+    // An app that didn't hear may send it again, and the vote still counts once.
+    expect record_lines("restore 3 as b\n").exit_code <= 1
+    power_loss()
+    expect board_and_listed() == after
+    remove_file("w/board")
+    expect run_command("save w").exit_code == 1 and board_and_listed() == after
+  })
+}
+
+// Counts the listed lines, apart from any that a crash cut short.
+fn board_and_listed() -> (Board, Int) {
+  saved = saved_snapshot()
+  (saved.board, saved.set_aside.count(item => item.entry.action is not :unreadable(_)))
+}
+
+test "of two writers that restore one action at once, only one does" {
+  with_tool(() => {
+    _ = replies_to("note a - One; note a - Two", exit_code: 1)
+    check_concurrent(
+      "record w",
+      "record w",
+      reads: ["show w"],
+      busy: ["another boardsaver"],
+      first_input: "restore 2 as b\n",
+      second_input: "restore 2 as c\n",
+    )
   })
 }
 
