@@ -18,7 +18,14 @@ pub type Action =
   | unreadable(remains: Text)
 
 // A request to bring back a listed action. `id` is from its `as`, and `place` from its `in`.
-pub data Restore { number: Int, id: Text? = none, place: Place? = none }
+pub data Restore {
+  number: Int,
+  id: Text? = none,
+  place: Place? = none,
+  // This isn't on the line. It's added for the journal, from `links.last_unlinked`.
+  last_unlinked: Int? = none,
+}
+
 pub data Place { group: Text? }
 
 // An action with its number. A board's actions are numbered from 1, in the order that they came.

@@ -2,7 +2,7 @@
 // reason.
 import ./actions { Entry, Item }
 import ./boards { Board }
-import ./snapshots { Reason, SetAside }
+import ./snapshots { Reason, SetAside, Snapshot }
 
 // `sources` has each set-aside line that added a note or a group that the dependent names. It's
 // empty for a delete or a rewrite that's listed only because its note was in doubt.
@@ -54,4 +54,27 @@ pub fn follow_moves(edit links: Map<Int, Link>, listed: [SetAside], entries: [En
     edit link = links.get(line.entry.number) else continue
     link.is_overtaken = placer is some(number) and number > line.entry.number
   }
+}
+
+// A line that an older version saved has only its reason to go by. That doesn't say whether a
+// delete or a rewrite is listed just for a doubt, so neither gets a source.
+pub fn from_reason(item: SetAside) -> Link? {
+  :depends_on(source) = item.reason else return none
+  if item.entry.action is :delete_note(_) | :edit_note(_, _) { return none }
+  Link { sources: [source] }
+}
+
+// Returns the number of the last dependent that an older version saved.
+pub fn last_unlinked(saved: Snapshot) -> Int? {
+  saved.set_aside.last_where(
+    item => item.reason is :depends_on(_) and not saved.links.has(item.entry.number)
+  )?.entry.number
+}
+
+// A rebuild from the journal finds the links that an older version didn't save. They have to go
+// again at the first restore that was made without them, or it would turn out differently.
+pub fn as_first_seen(links: Map<Int, Link>, last_unlinked: Int?) -> Map<Int, Link> {
+  var seen = copy links
+  if last_unlinked is some(last) and links.has(last) { seen.retain((number, _) => number > last) }
+  seen
 }

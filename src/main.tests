@@ -684,6 +684,41 @@ test "an acknowledged note in a damaged journal is listed as far as it can be re
   })
 }
 
+// The version before `restore` wrote these two files.
+const older_board: List<Text> = [
+  `85374c26 {"through":6,"board":{"notes":{"a":{"text":"One"}},"groups":{},"voters":{}},`,
+  `"set_aside":[{"entry":{"number":2,"action":{"add_group":["h","typo","H"]}},`,
+  `"reason":{"harmful":{"fault":{"lost_group":"h"}}}},{"entry":{"number":3,`,
+  `"action":{"add_note":["b","h","Two"]}},"reason":{"depends_on":2}},{"entry":{"number":4,`,
+  `"action":{"edit_note":["b","2"]}},"reason":{"depends_on":3}},{"entry":{"number":5,`,
+  `"action":{"move_note":["a","h"]}},"reason":{"depends_on":2}}],"in_doubt":{}}`,
+  "\n",
+]
+
+const older_journal: List<Text> = [
+  `e40c0e04 {"first":1,"actions":[{"add_note":["a",null,"One"]},{"add_group":["h","typo","H"]},`,
+  `{"add_note":["b","h","Two"]},{"edit_note":["b","2"]},{"move_note":["a","h"]},`,
+  `{"move_note":["a",null]}],"then_save":false}`,
+  "\n",
+  `e792d56b {"first":7,"actions":[],"then_save":true}`,
+  "\n",
+]
+
+test "an older board can be restored, and its journal then rebuilds the same board and list" {
+  with_tool(() => {
+    write_file("w/board", older_board.join(""))
+    write_file("w/journal", older_journal.join(""))
+    expect replies_to("note c typo Three; rewrite c 3; restore 2 in -", exit_code: 1).ends_with(
+      "restored 2: group h - H\nrestored 3: note b h Two\nrestored 5: move a h\nsaved 9\n"
+    )
+    expect replies_to("restore 7 in h", exit_code: 0).contains("restored 8: rewrite c 3")
+    before = saved_snapshot()
+    expect before.set_aside.map(item => item.entry.number) == [4]
+    remove_file("w/board")
+    expect run_command("save w").exit_code == 1 and saved_snapshot() == before
+  })
+}
+
 const two_clashes = "note a - One; note a - Two; save; note a - Three; restore 2 as b"
 
 test "a rebuild makes a restore, though the line before it is damaged" {

@@ -18,7 +18,7 @@ pub fn Refusal.message(self) -> Text {
 }
 
 pub fn refusal(good: Snapshot, request: Restore) -> Refusal? {
-  at = position_of(request.number, good) else return :not_listed(request.number)
+  at = position_of(request.number, good.set_aside) else return :not_listed(request.number)
   action =
     corrected(good.set_aside[at].entry.action, request) else return :unsuitable(request.number)
   is_taken = match action {
@@ -30,8 +30,8 @@ pub fn refusal(good: Snapshot, request: Restore) -> Refusal? {
   if is_taken { :id_taken(try request.id) } else { none }
 }
 
-fn position_of(number: Int, good: Snapshot) -> Size? {
-  good.set_aside.find_where(item => item.entry.number == number)
+fn position_of(number: Int, listed: [SetAside]) -> Size? {
+  listed.find_where(item => item.entry.number == number)
 }
 
 // `outcomes` has the action and each dependent, in order, with their corrected lines.
@@ -43,35 +43,40 @@ pub fn Restored.lines(self) -> List<Entry> { @outcomes.map(outcome => outcome.en
 pub fn carry_out(good: Snapshot, request: Restore, number: Int) -> Restored {
   proved require is_sound(good.board)
 
-  proposed = propose(good, request)
+  known = links.as_first_seen(good.links, request.last_unlinked)
+  proposed = propose(good.set_aside, known, request)
   tried = proposed.filter(outcome => outcome.fate is :restored).map(outcome => outcome.entry)
   judged = rebuild.next_snapshot(Snapshot { board: good.board, in_doubt: good.in_doubt }, tried)
   outcomes = with_verdicts(proposed, judged.set_aside)
   set_aside = still_listed(good.set_aside, outcomes)
-  var next = Snapshot { ..judged, through: number, set_aside, links: good.links }
+  var next = Snapshot { ..judged, through: number, set_aside, links: known }
   relink(edit next.links, outcomes, judged.links)
   links.follow_moves(edit next.links, next.set_aside, tried)
   Restored { next, outcomes }
 }
 
 // Returns the action and its dependents. Those that it calls restored have yet to be judged.
-fn propose(good: Snapshot, request: Restore) -> List<Outcome> {
-  at = position_of(request.number, good) else panic("the action is listed")
-  named = good.set_aside[at].entry
+fn propose(listed: [SetAside], known: Map<Int, Link>, request: Restore) -> List<Outcome> {
+  at = position_of(request.number, listed) else panic("the action is listed")
+  named = listed[at].entry
   action = corrected(named.action, request) else panic("the request suits the action")
-  additions = Map.of(good.set_aside, item => (item.entry.number, item.entry.action.adds()))
+  additions = Map.of(listed, item => (item.entry.number, item.entry.action.adds()))
   var proposed: List<Outcome> = [Outcome { entry: Entry { ..named, action }, fate: :restored }]
   var taken = Set.of([named.number])
-  for item in good.set_aside[at + 1..] {
-    link = good.links.get(item.entry.number) else continue
+  added = named.action.adds()
+  later = listed[at + 1..]
+  reused_at = later.find_where(item => item.entry.action.adds() == added) else later.size
+  for index, item in later {
+    link = known.get(item.entry.number) else links.from_reason(item) else continue
     if not link.sources.any(source => taken.has(source)) { continue }
     taken.add(item.entry.number)
 
+    // An older line's one reason may be another line, though it meant this one's group too.
+    means_named =
+      link.sources.has(named.number) or (index <= reused_at and not known.has(item.entry.number))
     var entry = copy item.entry
-    if request.id is some(id)
-        and link.sources.has(named.number)
-        and named.action.adds() is some(added) {
-      entry.action = redirected(entry.action, added, id)
+    if means_named and request.id is some(id) and added is some(renamed) {
+      entry.action = redirected(entry.action, renamed, id)
     }
 
     proposed.push(Outcome { entry, fate: first_fate(item.entry.action, link, additions, taken) })

@@ -147,3 +147,32 @@ test "a move that's restored by its own number is never outdated" {
   var saved = saved_after("{stray_move}; move a -")
   expect saved.restore(4, group: "k") == ["restored 4: move a k"]
 }
+
+// Returns the snapshot as an older version would have saved it.
+fn older(lines: Str) -> Snapshot { Snapshot { ..saved_after(lines), links: Map() } }
+
+test "an older list is restored by its reasons, without its deletes and rewrites" {
+  var saved = older("group g typo G; note a g One; rewrite a Two; delete a; move a g")
+  expect saved.restore(1, "h", "-")
+    == ["restored 1: group h - G", "restored 2: note a h One", "restored 5: move a h"]
+  expect saved.listed() == ["3: rewrite a Two", "4: delete a"]
+  expect saved.restore(3) == ["restored 3: rewrite a Two"]
+}
+
+test "an older line gets the new id, though its reason is another line" {
+  var saved = older("group g - Old; group g - New; group j g J; nest j -; nest g j")
+  _ = saved.restore(2, "h")
+  expect saved.board == board_of("group g - Old; group j - J; group h j New")
+}
+
+test "but not once a later line has had the id" {
+  var saved = older("group g typo G; group j g J; group g j Inner; note a g One")
+  _ = saved.restore(1, "h", "-")
+  expect saved.board == board_of("group h - G; group j h J; group g j Inner; note a g One")
+}
+
+test "lines that are set aside on an older board are like any others" {
+  var saved = older("note a - One; note a - Two; rewrite a 2")
+  saved.send("note a - Three; rewrite a 3")
+  expect saved.restore(4, "c") == ["restored 4: note c - Three", "restored 5: rewrite c 3"]
+}

@@ -5,6 +5,7 @@ import ./actions { Action, Entry, Restore }
 import ./audit { every_text_survives }
 import ./faults
 import ./journal { Backlog, Batch }
+import ./links
 import ./rebuild
 import ./restore { Refusal }
 import ./snapshot_file
@@ -126,6 +127,8 @@ pub fn Saver.accept(edit self, take actions: List<Action>, wants_save: Bool) -> 
 
 // Why a restore is refused on the board as it was last saved.
 pub fn Saver.refusal(self, request: Restore) -> Refusal? { restore.refusal(@good, request) }
+
+pub fn Saver.last_unlinked(self) -> Int? { links.last_unlinked(@good) }
 
 // Makes the earliest save that's due, and returns what it set aside or restored.
 pub fn Saver.save(edit self) -> List<Outcome> {

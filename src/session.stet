@@ -179,7 +179,7 @@ fn Session.handle_line(edit self, bytes: [u8]) {
 fn Session.restore(edit self, request: Restore) {
   if @saver.has_unsaved() or not @unanswered.is_empty() { @save() }
   if @saver.refusal(request) is some(refusal) { return @refuse(refusal.message()) }
-  @unanswered.push(:restore(request))
+  @unanswered.push(:restore(Restore { ..request, last_unlinked: @saver.last_unlinked() }))
   @save()
 }
 

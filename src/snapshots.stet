@@ -19,7 +19,8 @@ pub fn SetAside.outcome(self) -> Outcome { Outcome { entry: @entry, fate: :set_a
 // `through` is the number of the last action that was either applied or set aside.
 // `in_doubt` has each note on the board whose id was last added by a line that was set aside, with
 // that line's number. A delete or a rewrite of such a note may be meant for that line's.
-// `links` has an entry for each dependent in the list, by its number.
+// `links` has an entry for each dependent in the list, by its number, apart from those that an
+// older version saved.
 pub data Snapshot {
   through: Int = 0,
   board: Board = Board {},
