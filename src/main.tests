@@ -7,10 +7,11 @@ import server/scenarios {
   CommandResult, HostProcess, becomes_true, check_concurrent, power_loss, run_command,
   set_disk_fault, start_command, write_file, read_file, read_file_bytes, remove_file,
 }
-import ./actions { Entry }
+import ./actions { Action, Entry }
 import ./boards { Board }
 import ./rebuild
-import ./samples { Step, board_of, script }
+import ./restore
+import ./samples { Pick, Step, board_of, script }
 import ./snapshots { Snapshot }
 
 with scenarios
@@ -481,7 +482,7 @@ fn saved_snapshot() -> Snapshot {
 }
 
 // The number is where the lines are cut in two on their way.
-type Event = send(List<Step>, u8) | save | end_input | kill | cut_power
+type Event = send(List<Step>, u8) | restore(Pick) | save | end_input | kill | cut_power
 type Events = List<Event> where it.size <= 24
 
 // What a board's folder should hold.
@@ -501,6 +502,19 @@ fn Expected.save(edit self) -> Text {
   "{notices.join("")}saved {@count}\n"
 }
 
+// Returns the line to send, and its replies. One that would be refused isn't sent.
+fn Expected.bring_back(edit self, pick: Pick) -> (Text, Text)? {
+  saved = rebuild.next_snapshot(@saved, @unsaved)
+  request = pick.request(saved)
+  if restore.refusal(saved, request) is not none { return none }
+  first = if @unsaved.is_empty() { "" } else { @save() }
+  @count += 1
+  restored = restore.carry_out(saved, request, @count)
+  @saved = restored.next
+  notices = restored.outcomes.map(outcome => "{outline.notice(outcome)}\n").join("")
+  ("{Action.restore(request).line()}\n", "{first}ok {@count}\n{notices}saved {@count}\n")
+}
+
 test "each action reaches one save, through any runs, kills and power cuts" (events: Events) {
   set_time_limit(120s)
   with_tool(() => {
@@ -515,6 +529,10 @@ test "each action reaches one save, through any runs, kills and power cuts" (eve
           scenarios.wait(1ms)
           writer.type_text(lines[at..])
           for step in steps { replies.add(expected.add(step)) }
+        }
+        :restore(pick) => if expected.bring_back(pick) is some((line, reply)) {
+          writer.type_text(line)
+          replies.add(reply)
         }
         :save => {
           writer.type_text("save\n")

@@ -1,6 +1,8 @@
 import ./actions { Place }
-import ./samples { board_of, saved_after }
+import ./restore_model { PlainFolder }
+import ./samples { Pick, Start, Step, actions_of, board_of, numbered, saved_after, script }
 import ./outline
+import ./audit
 
 // Carries out the restore, and returns its replies.
 fn Snapshot.restore(edit self, number: Int, id: Text? = none, group: Text? = none) -> List<Text> {
@@ -175,4 +177,72 @@ test "lines that are set aside on an older board are like any others" {
   var saved = older("note a - One; note a - Two; rewrite a 2")
   saved.send("note a - Three; rewrite a 3")
   expect saved.restore(4, "c") == ["restored 4: note c - Three", "restored 5: rewrite c 3"]
+}
+
+// A save's actions, and then some restores.
+data Round { mistake: Mistake, steps: List<Step>, picks: List<Pick> }
+type Rounds = List<Round> where it.size <= 6
+
+// Generated steps seldom have many dependents, so each day begins with one of these.
+table Mistake | lines: Str {
+  no_mistake  | ""
+  lost_group  | "group b typo x"
+  two_clashes | "group a - x; note a - x"
+  chain       | "group b - x; group c b x; note b c x; note c - x"
+}
+
+fn day_of(start: Start, round: Round, saved: Snapshot) -> List<Entry> {
+  opening = if saved.through == 0 { script(start.lines) } else { [] }
+  numbered(opening + script(round.mistake.lines) + actions_of(round.steps), after: saved.through)
+}
+
+test "it matches a slow model, and passes the audit" (start: Start, rounds: Rounds) {
+  set_time_limit(120s)
+  var saved = Snapshot {}, plain = PlainFolder {}
+  for round in rounds {
+    day = day_of(start, round, saved)
+    saved = rebuild.next_snapshot(saved, day)
+    plain.save(day)
+    for pick in round.picks {
+      request = pick.request(saved)
+      expected =
+        plain.restore(request.number, request.id, request.place.map(place => place.group else "-"))
+      expect (refusal(saved, request) is none) == (expected is not none)
+      if expected is none { continue }
+
+      restored = carry_out(saved, request, saved.through + 1)
+      lines = restored.lines()
+      expect audit.passes(audit.before_restore(saved, lines), lines, restored.next)
+      saved = restored.next
+      expect expected == restored.outcomes.map(outcome => {
+        fate = outline.notice(outcome).cut(' ').0
+        "{fate} {outcome.entry.number}: {outcome.entry.action.line()}"
+      })
+
+      expect saved.board == plain.board.board() and saved.in_doubt == plain.in_doubt
+      expect saved.set_aside.map(item => (item.entry, some(item.reason))) == plain.set_aside()
+    }
+  }
+}
+
+test "an older board and its rebuild agree from their first restore on" (
+  before: Round,
+  rounds: Rounds,
+) {
+  set_time_limit(120s)
+  morning = day_of(:full, before, Snapshot {})
+  var rebuilt = rebuild.next_snapshot(Snapshot {}, morning)
+  var live = Snapshot { ..rebuilt, links: Map() }
+  for round in rounds {
+    day = day_of(:full, round, live)
+    live = rebuild.next_snapshot(live, day)
+    rebuilt = rebuild.next_snapshot(rebuilt, day)
+    for pick in round.picks {
+      request = Restore { ..pick.request(live), last_unlinked: links.last_unlinked(live) }
+      if refusal(live, request) is not none { continue }
+      live = carry_out(live, request, live.through + 1).next
+      rebuilt = carry_out(rebuilt, request, rebuilt.through + 1).next
+      expect rebuilt == live
+    }
+  }
 }

@@ -1,5 +1,5 @@
 // Boards and actions for the tests.
-import ./actions { Action, Entry }
+import ./actions { Action, Entry, Place, Restore }
 import ./boards { Board }
 import ./model { PlainBoard }
 import ./rebuild
@@ -66,6 +66,26 @@ pub fn Step.line(self) -> Text {
     :ungroup(id) => "ungroup {id.name}"
     :voter(name, dots) => "voter {name.name} {dots.abs()}"
     :vote(name, note, dots) => "vote {name.name} {note.name} {dots}"
+  }
+}
+
+// A restore, of whichever line is at this position in the list. `d` is an id that no step uses.
+pub type NewId = a | b | d
+pub type NewPlace = top | a | b | c
+pub data Pick { position: u8, id: NewId?, place: NewPlace? }
+
+pub fn Pick.request(self, saved: Snapshot) -> Restore {
+  if saved.set_aside.is_empty() { return Restore { number: 1 } }
+  entry = saved.set_aside[Int(@position) % saved.set_aside.size].entry
+
+  // Most corrections wouldn't suit their line, so half of those are left off.
+  keeps_all = @position % 2 == 1
+  id = if keeps_all or entry.action.adds() is not none { @id } else { none }
+  group = if keeps_all or entry.action.displaces() is not none { @place } else { none }
+  Restore {
+    number: entry.number,
+    id: id.map(each => copy each.name),
+    place: group.map(each => Place { group: if each is :top { none } else { copy each.name } }),
   }
 }
 

@@ -1,0 +1,173 @@
+// A slow, plain model of `restore`, written from the ticket. It works on the words of each line,
+// and remembers every action that was made. It asks the program only for the verdicts on a day's
+// actions, which rebuild.tests compares with a model of its own.
+import ./actions { Entry }
+import ./model { PlainBoard }
+import ./rebuild
+import ./samples { script }
+import ./snapshots { Reason, Snapshot }
+
+// A name is "note a" or "group g". `from` has the set-aside line that each of its names meant.
+data Line { number: Int, words: List<Text>, reason: Reason? = none, from: Map<Text, Int> = Map() }
+
+pub data PlainFolder {
+  board: PlainBoard = PlainBoard {},
+  in_doubt: Map<Text, Int> = Map(),
+  listed: List<Line> = [],
+  made: List<Line> = [],
+}
+
+fn Line.entry(self) -> Entry {
+  Entry { number: @number, action: script(@words.join(" "))[0] }
+}
+
+fn Line.adds(self) -> Text? {
+  if @words[0] is "note" | "group" { "{@words[0]} {@words[1]}" } else { none }
+}
+
+// Which of its words stand for a note or a group that has to be there.
+fn Line.mentions(self) -> List<(Str, Int)> {
+  match @words[0] {
+    "note" | "group" => [("group", 2)]
+    "rewrite" | "delete" => [("note", 1)]
+    "rename" | "ungroup" => [("group", 1)]
+    "move" => [("note", 1), ("group", 2)]
+    "nest" => [("group", 1), ("group", 2)]
+    "vote" => [("note", 2)]
+    else => []
+  }
+}
+
+fn Line.places(self) -> Text? {
+  match @words[0] {
+    "note" | "move" => "note {@words[1]}"
+    "group" | "nest" => "group {@words[1]}"
+    else => none
+  }
+}
+
+// Makes the lines that are kept, and returns them all with their reasons.
+fn PlainFolder.judge(edit self, lines: [Line]) -> List<Line> {
+  before = Snapshot { board: @board.board(), in_doubt: @in_doubt }
+  after = rebuild.next_snapshot(before, lines.map(line => line.entry()))
+  @in_doubt = after.in_doubt
+  var judged = List<Line>(), adding = List<Line>()
+  for sent in lines {
+    reason = after.set_aside.first_where(item => item.entry.number == sent.number)?.reason
+    var line = Line { ..sent, reason, from: Map() }
+    for (kind, at) in sent.mentions() {
+      name = "{kind} {sent.words[at]}"
+      source = adding.last_where(each => each.adds() == name) else continue
+      if source.reason is not none and reason is some(:depends_on(_)) {
+        line.from[name] = source.number
+      }
+    }
+
+    if reason is none or not @board.is_resent(line.entry().action) { adding.push(line) }
+    if reason is none {
+      @board = @board.after(line.entry().action)
+      @made.push(line)
+    }
+
+    judged.push(line)
+  }
+
+  judged
+}
+
+pub fn PlainFolder.save(edit self, day: [Entry]) {
+  lines = day.map(entry => Line { number: entry.number, words: words_of(entry.action.line()) })
+  judged = @judge(lines)
+  @listed.append(judged.filter(line => line.reason is not none))
+}
+
+fn words_of(line: Str) -> List<Text> { line.words().map(word => copy word) }
+
+fn PlainFolder.is_listed(self, number: Int) -> Bool { @listed.any(line => line.number == number) }
+
+fn PlainFolder.has(self, name: Str) -> Bool {
+  @board.rows.any(
+    row => name == match row.item {
+      :note(id) => "note {id}"
+      :group(id) => "group {id}"
+    }
+  )
+}
+
+fn PlainFolder.is_outdated(self, line: Line) -> Bool {
+  name = line.places() else return false
+  line.words[0] is "move" | "nest"
+    and not (line.from.get(name) is some(source) and @is_listed(source))
+    and @has(name)
+    and @made.last_where(each => each.places() == name) is some(placer)
+    and placer.number > line.number
+}
+
+fn Line.corrected(self, id: Text?, place: Text?) -> Line? {
+  var line = copy self
+  if id is some(word) {
+    _ = try @adds()
+    line.words[1] = word
+  }
+
+  if place is some(word) {
+    _ = try @places()
+    line.words[2] = word
+  }
+
+  line
+}
+
+fn Line.with_new_id(self, source: Int, id: Text) -> Line {
+  var line = copy self
+  for (kind, at) in @mentions() {
+    if @from.get("{kind} {@words[at]}") == source { line.words[at] = id }
+  }
+
+  line.from = Map()
+  for (kind, at) in @mentions() {
+    line.from["{kind} {line.words[at]}"] = @from.get("{kind} {@words[at]}") else continue
+  }
+
+  line
+}
+
+// Returns what became of each line, as in "restored 4: note b g Clash", or none for a refusal.
+pub fn PlainFolder.restore(edit self, number: Int, id: Text?, place: Text?) -> List<Text>? {
+  named = try (try @listed.first_where(line => line.number == number)).corrected(id, place)
+  if id is not none and @has(try named.adds()) { return none }
+
+  var taken: List<Int> = [number], tried: List<Line> = [named], settled = Map<Int, (Text, Line)>()
+  for line in @listed {
+    if not line.from.any((_, source) => taken.has(source)) { continue }
+    taken.push(line.number)
+    fixed = if id is some(word) { line.with_new_id(number, word) } else { copy line }
+    others = line.from.values().filter(source => @is_listed(source) and not taken.has(source))
+    if others is [other] {
+      settled[line.number] = ("set-aside", Line { ..fixed, reason: :depends_on(other) })
+    } else if @is_outdated(line) {
+      settled[line.number] = ("outdated", fixed)
+    } else {
+      tried.push(fixed)
+    }
+  }
+
+  for line in @judge(tried) {
+    is_still_dependent = line.number == number and line.reason is some(:depends_on(_))
+    settled[line.number] = (
+      if line.reason is none { "restored" } else { "set-aside" },
+      if is_still_dependent { Line { ..line, from: named.from } } else { line },
+    )
+  }
+
+  @listed = @listed.filter_map(line => match settled.get(line.number) {
+    some((fate, now)) => if fate == "set-aside" { now } else { none }
+    none => line
+  })
+
+  taken.map(each => "{settled[each].0} {each}: {settled[each].1.words.join(" ")}")
+}
+
+pub fn PlainFolder.set_aside(self) -> List<(Entry, Reason?)> {
+  @listed.map(line => (line.entry(), line.reason))
+}
