@@ -219,7 +219,7 @@ test "it matches a slow model, and passes the audit" (start: Start, rounds: Roun
         "{fate} {outcome.entry.number}: {outcome.entry.action.line()}"
       })
 
-      expect saved.board == plain.board.board() and saved.in_doubt == plain.in_doubt
+      expect saved.board == plain.board.board() and saved.in_doubt == plain.judged.in_doubt
       expect saved.set_aside.map(item => (item.entry, some(item.reason))) == plain.set_aside()
     }
   }

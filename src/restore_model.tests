@@ -12,7 +12,8 @@ data Line { number: Int, words: List<Text>, reason: Reason? = none, from: Map<Te
 
 pub data PlainFolder {
   board: PlainBoard = PlainBoard {},
-  in_doubt: Map<Text, Int> = Map(),
+  // What the last verdicts left. The order of its groups decides which one a circle's reason names.
+  judged: Snapshot = Snapshot {},
   listed: List<Line> = [],
   made: List<Line> = [],
 }
@@ -48,12 +49,11 @@ fn Line.places(self) -> Text? {
 
 // Makes the lines that are kept, and returns them all with their reasons.
 fn PlainFolder.judge(edit self, lines: [Line]) -> List<Line> {
-  before = Snapshot { board: @board.board(), in_doubt: @in_doubt }
-  after = rebuild.next_snapshot(before, lines.map(line => line.entry()))
-  @in_doubt = after.in_doubt
-  var judged = List<Line>(), adding = List<Line>()
+  before = Snapshot { board: @judged.board, in_doubt: @judged.in_doubt }
+  @judged = rebuild.next_snapshot(before, lines.map(line => line.entry()))
+  var all = List<Line>(), adding = List<Line>()
   for sent in lines {
-    reason = after.set_aside.first_where(item => item.entry.number == sent.number)?.reason
+    reason = @judged.set_aside.first_where(item => item.entry.number == sent.number)?.reason
     var line = Line { ..sent, reason, from: Map() }
     for (kind, at) in sent.mentions() {
       name = "{kind} {sent.words[at]}"
@@ -69,16 +69,16 @@ fn PlainFolder.judge(edit self, lines: [Line]) -> List<Line> {
       @made.push(line)
     }
 
-    judged.push(line)
+    all.push(line)
   }
 
-  judged
+  all
 }
 
 pub fn PlainFolder.save(edit self, day: [Entry]) {
   lines = day.map(entry => Line { number: entry.number, words: words_of(entry.action.line()) })
-  judged = @judge(lines)
-  @listed.append(judged.filter(line => line.reason is not none))
+  all = @judge(lines)
+  @listed.append(all.filter(line => line.reason is not none))
 }
 
 fn words_of(line: Str) -> List<Text> { line.words().map(word => copy word) }
