@@ -57,6 +57,24 @@ pub fn Action.moves(self) -> Item? {
   if self is :move_note(_, _) | :nest_group(_, _) { @displaces() } else { none }
 }
 
+// Returns the note or group that the action works on, if that has to be there already.
+pub fn Action.subject(self) -> Item? {
+  match self {
+    :edit_note(id, _) | :move_note(id, _) | :delete_note(id) | :vote(_, id, _) => :note(id)
+    :rename_group(id, _) | :nest_group(id, _) | :remove_group(id) => :group(id)
+    else => none
+  }
+}
+
+// Returns the group that the action puts something in.
+pub fn Action.destination(self) -> Item? {
+  match self {
+    :add_note(_, id, _) | :move_note(_, id) | :add_group(_, id, _) | :nest_group(_, id) =>
+      :group(try id)
+    else => none
+  }
+}
+
 // Returns the notes and groups that the action expects to be there already.
 pub fn Action.needs(self) -> List<Item> {
   match self {

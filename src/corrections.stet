@@ -1,5 +1,6 @@
 // What a restore changes in a listed line.
-import ./actions { Action, Item, Restore }
+import ./actions { Action, Restore }
+import ./links { Link }
 
 // Returns the line with the request's id and group, or none if those don't suit it.
 pub fn corrected(action: Action, request: Restore) -> Action? {
@@ -26,28 +27,22 @@ fn with_place(action: Action, place: Text?) -> Action? {
   }
 }
 
-// Returns the line with `id` wherever it needs the item. What it adds keeps its own id.
-pub fn redirected(action: Action, item: Item, id: Text) -> Action {
+// Returns a dependent with `id` wherever it meant what the line numbered `source` adds. That can't
+// be told from its words, since an earlier correction may have given two of them the same id.
+pub fn redirected(action: Action, link: Link, source: Int, id: Text) -> Action {
+  acting = if link.subject == source { with_subject(action, id) } else { copy action }
+  if link.destination == source and with_place(acting, id) is some(moved) { moved } else { acting }
+}
+
+fn with_subject(action: Action, id: Text) -> Action {
   match action {
-    :add_note(note, group, text) => :add_note(note, place_id(group, item, id), text)
-    :edit_note(note, text) => :edit_note(note_id(note, item, id), text)
-    :move_note(note, group) => :move_note(note_id(note, item, id), place_id(group, item, id))
-    :delete_note(note) => :delete_note(note_id(note, item, id))
-    :add_group(group, parent, title) => :add_group(group, place_id(parent, item, id), title)
-    :rename_group(group, title) => :rename_group(group_id(group, item, id), title)
-    :nest_group(group, parent) => :nest_group(group_id(group, item, id), place_id(parent, item, id))
-    :remove_group(group) => :remove_group(group_id(group, item, id))
-    :vote(voter, note, dots) => :vote(voter, note_id(note, item, id), dots)
-    :allow(_, _) | :restore(_) | :unreadable(_) => action
+    :edit_note(_, text) => :edit_note(id, text)
+    :move_note(_, group) => :move_note(id, group)
+    :delete_note(_) => :delete_note(id)
+    :rename_group(_, title) => :rename_group(id, title)
+    :nest_group(_, parent) => :nest_group(id, parent)
+    :remove_group(_) => :remove_group(id)
+    :vote(voter, _, dots) => :vote(voter, id, dots)
+    :add_note(_, _, _) | :add_group(_, _, _) | :allow(_, _) | :restore(_) | :unreadable(_) => action
   }
 }
-
-fn note_id(note: Text, item: Item, id: Text) -> Text {
-  if item == :note(note) { id } else { note }
-}
-
-fn group_id(group: Text, item: Item, id: Text) -> Text {
-  if item == :group(group) { id } else { group }
-}
-
-fn place_id(place: Text?, item: Item, id: Text) -> Text? { group_id(try place, item, id) }

@@ -27,21 +27,22 @@ test "any other line comes back only as it is, and damage doesn't at all" {
   expect corrected(:unreadable("f9a"), Restore { number: 1 }) is none
 }
 
-test "a new id goes only where a line needs that note, or that group" {
-  (line, for_note, for_group) = each(
+test "a new id goes only to the subject, or the destination, that came from that line" {
+  (line, for_subject, for_destination) = each(
     ("note a a a", "note a a a", "note a z a"),
     ("rewrite a a", "rewrite z a", "rewrite a a"),
     ("move a a", "move z a", "move a z"),
     ("delete a", "delete z", "delete a"),
     ("group a a a", "group a a a", "group a z a"),
-    ("rename a a", "rename a a", "rename z a"),
-    ("nest a a", "nest a a", "nest z z"),
-    ("ungroup a", "ungroup a", "ungroup z"),
+    ("rename a a", "rename z a", "rename a a"),
+    ("nest a a", "nest z a", "nest a z"),
+    ("ungroup a", "ungroup z", "ungroup a"),
     ("voter a 1", "voter a 1", "voter a 1"),
     ("vote a a 1", "vote a z 1", "vote a a 1"),
   )
   action = script(line)[0]
-  expect redirected(action, :note("a"), "z").line() == for_note
-  expect redirected(action, :group("a"), "z").line() == for_group
-  expect redirected(action, each(Item.note("b"), :group("b")), "z") == action
+  link = Link { subject: 1, destination: 2 }
+  expect redirected(action, link, 1, "z").line() == for_subject
+  expect redirected(action, link, 2, "z").line() == for_destination
+  expect redirected(action, link, 3, "z") == action
 }

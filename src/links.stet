@@ -4,11 +4,16 @@ import ./actions { Entry, Item }
 import ./boards { Board }
 import ./snapshots { Reason, SetAside, Snapshot }
 
-// `sources` has each set-aside line that added a note or a group that the dependent names. It's
-// empty for a delete or a rewrite that's listed only because its note was in doubt.
-// `is_overtaken` means that it's a move or a nest, and that a higher-numbered action put what it
-// moves where that is now.
-pub data Link { sources: List<Int>, is_overtaken: Bool = false }
+pub data Link {
+  // The set-aside lines that added its action's subject and its destination. A delete or a rewrite
+  // that's listed only because its note was in doubt has neither.
+  subject: Int? = none,
+  destination: Int? = none,
+  // For a move or a nest, the higher-numbered action that put its subject where that is now.
+  overtaken_by: Int? = none,
+}
+
+pub fn Link.sources(self) -> List<Int> { [@destination, @subject].filter_map(source => source) }
 
 // Finds the links of one save's dependents.
 pub data Linker {
@@ -20,9 +25,10 @@ pub data Linker {
 // Takes the save's next action, with the board that it finds.
 pub fn Linker.follow(edit self, entry: Entry, reason: Reason?, board: Board) {
   if reason is some(:depends_on(_)) {
-    var sources = entry.action.needs().filter_map(item => @withheld.get(item))
-    sources.dedup()
-    @links[entry.number] = Link { sources }
+    @links[entry.number] = Link {
+      subject: @source_of(entry.action.subject()),
+      destination: @source_of(entry.action.destination()),
+    }
   }
 
   if reason is none and @withheld.is_empty() { return }
@@ -34,7 +40,9 @@ pub fn Linker.follow(edit self, entry: Entry, reason: Reason?, board: Board) {
   }
 }
 
-// Brings `is_overtaken` up to date, once those of the entries that aren't listed have been made.
+fn Linker.source_of(self, item: Item?) -> Int? { @withheld.get(try item) }
+
+// Brings `overtaken_by` up to date, once those of the entries that aren't listed have been made.
 pub fn follow_moves(edit links: Map<Int, Link>, listed: [SetAside], entries: [Entry]) {
   watched = Set.of(listed.filter_map(item => item.entry.action.moves()))
   if watched.is_empty() { return }
@@ -52,16 +60,26 @@ pub fn follow_moves(edit links: Map<Int, Link>, listed: [SetAside], entries: [En
   for line in listed {
     placer = placed_by.get(line.entry.action.moves() else continue) else continue
     edit link = links.get(line.entry.number) else continue
-    link.is_overtaken = placer is some(number) and number > line.entry.number
+    link.overtaken_by = if placer is some(number) and number > line.entry.number {
+      number
+    } else {
+      none
+    }
   }
 }
 
 // A line that an older version saved has only its reason to go by. That doesn't say whether a
-// delete or a rewrite is listed just for a doubt, so neither gets a source.
-pub fn from_reason(item: SetAside) -> Link? {
+// delete or a rewrite is listed just for a doubt, so neither gets a source. `additions` has what
+// each listed line adds.
+pub fn from_reason(item: SetAside, additions: Map<Int, Item?>) -> Link? {
   :depends_on(source) = item.reason else return none
-  if item.entry.action is :delete_note(_) | :edit_note(_, _) { return none }
-  Link { sources: [source] }
+  action = item.entry.action
+  if action is :delete_note(_) | :edit_note(_, _) { return none }
+  added = try try additions.get(source)
+  Link {
+    subject: if action.subject() == added { source } else { none },
+    destination: if action.destination() == added { source } else { none },
+  }
 }
 
 // Returns the number of the last dependent that an older version saved.

@@ -1,5 +1,5 @@
 // Brings a listed action back, with its dependents.
-import ./actions { Action, Entry, Item, Restore }
+import ./actions { Entry, Item, Restore }
 import ./corrections { corrected, redirected }
 import ./faults { is_sound }
 import ./links { Link }
@@ -67,33 +67,38 @@ fn propose(listed: [SetAside], known: Map<Int, Link>, request: Restore) -> List<
   later = listed[at + 1..]
   reused_at = later.find_where(item => item.entry.action.adds() == added) else later.size
   for index, item in later {
-    link = known.get(item.entry.number) else links.from_reason(item) else continue
-    if not link.sources.any(source => taken.has(source)) { continue }
-    taken.add(item.entry.number)
+    number = item.entry.number
+    var link = known.get(number) else links.from_reason(item, additions) else continue
+    if not link.sources().any(source => taken.has(source)) { continue }
+    taken.add(number)
 
     // An older line's one reason may be another line, though it meant this one's group too.
-    means_named =
-      link.sources.has(named.number) or (index <= reused_at and not known.has(item.entry.number))
-    var entry = copy item.entry
-    if means_named and request.id is some(id) and added is some(renamed) {
-      entry.action = redirected(entry.action, renamed, id)
+    if not known.has(number) and index <= reused_at and item.entry.action.subject() == added {
+      link.subject = named.number
     }
 
-    proposed.push(Outcome { entry, fate: first_fate(item.entry.action, link, additions, taken) })
+    line = match request.id {
+      some(id) => redirected(item.entry.action, link, named.number, id)
+      none => item.entry.action
+    }
+
+    proposed.push(Outcome {
+      entry: Entry { number, action: line },
+      fate: first_fate(link, additions, taken),
+    })
   }
 
   proposed
 }
 
-// `additions` has what each listed line adds, and `taken` has the lines that this restore takes up.
-fn first_fate(dependent: Action, link: Link, additions: Map<Int, Item?>, taken: Set<Int>) -> Fate {
-  for source in link.sources {
-    if additions.has(source) and not taken.has(source) { return :set_aside(:depends_on(source)) }
+// `listed` has each line in the list, and `taken` has those that this restore takes up.
+fn first_fate(link: Link, listed: Map<Int, Item?>, taken: Set<Int>) -> Fate {
+  for source in link.sources() {
+    if listed.has(source) and not taken.has(source) { return :set_aside(:depends_on(source)) }
   }
 
-  moved = dependent.moves() else return :restored
-  is_from_list = link.sources.any(source => additions.get(source) == some(some(moved)))
-  if link.is_overtaken and not is_from_list { :outdated } else { :restored }
+  is_from_list = link.subject is some(source) and listed.has(source)
+  if link.overtaken_by is not none and not is_from_list { :outdated } else { :restored }
 }
 
 fn with_verdicts(proposed: [Outcome], rejected: [SetAside]) -> List<Outcome> {
@@ -119,8 +124,10 @@ fn relink(edit all: Map<Int, Link>, outcomes: [Outcome], judged: Map<Int, Link>)
   for index, outcome in outcomes {
     number = outcome.entry.number
     if outcome.fate is :set_aside(:depends_on(_)) {
-      edit link = all.get_or_insert(number, Link { sources: [] })
-      if index > 0 and judged.get(number) is some(found) { link.sources = found.sources }
+      edit link = all.get_or_insert(number, Link {})
+      if index > 0 and judged.get(number) is some(found) {
+        link = Link { ..found, overtaken_by: link.overtaken_by }
+      }
     } else {
       all.swap_remove(number)
     }

@@ -57,6 +57,13 @@ test "a dependent of two lines waits for the second, whichever comes back first"
   expect saved.board == board_of("note a - One; group g - G; group h - New; note b h Clash")
 }
 
+test "a dependent's two groups are told apart, even once they have one id" {
+  var saved = saved_after("group g - G; group h - H; group g - New; group h typo Lost; nest g h")
+  saved.send("ungroup g")
+  expect saved.restore(4, "g")[1] == "set-aside 5 (it depends on action 3): nest g g"
+  expect saved.restore(3, "k")[1] == "set-aside 5 (it depends on action 4): nest k g"
+}
+
 test "a line that fails again keeps its place and its dependents, with their corrections" {
   var saved = saved_after("note a typo One; note x typo X; rewrite a Two")
   _ = saved.restore(1, "b")

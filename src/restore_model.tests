@@ -7,8 +7,8 @@ import ./rebuild
 import ./samples { script }
 import ./snapshots { Reason, Snapshot }
 
-// A name is "note a" or "group g". `from` has the set-aside line that each of its names meant.
-data Line { number: Int, words: List<Text>, reason: Reason? = none, from: Map<Text, Int> = Map() }
+// A name is "note a" or "group g". `from` has the set-aside line that each word meant, by position.
+data Line { number: Int, words: List<Text>, reason: Reason? = none, from: Map<Int, Int> = Map() }
 
 pub data PlainFolder {
   board: PlainBoard = PlainBoard {},
@@ -59,7 +59,7 @@ fn PlainFolder.judge(edit self, lines: [Line]) -> List<Line> {
       name = "{kind} {sent.words[at]}"
       source = adding.last_where(each => each.adds() == name) else continue
       if source.reason is not none and reason is some(:depends_on(_)) {
-        line.from[name] = source.number
+        line.from[at] = source.number
       }
     }
 
@@ -97,7 +97,7 @@ fn PlainFolder.has(self, name: Str) -> Bool {
 fn PlainFolder.is_outdated(self, line: Line) -> Bool {
   name = line.places() else return false
   line.words[0] is "move" | "nest"
-    and not (line.from.get(name) is some(source) and @is_listed(source))
+    and not (line.from.get(1) is some(source) and @is_listed(source))
     and @has(name)
     and @made.last_where(each => each.places() == name) is some(placer)
     and placer.number > line.number
@@ -120,13 +120,8 @@ fn Line.corrected(self, id: Text?, place: Text?) -> Line? {
 
 fn Line.with_new_id(self, source: Int, id: Text) -> Line {
   var line = copy self
-  for (kind, at) in @mentions() {
-    if @from.get("{kind} {@words[at]}") == source { line.words[at] = id }
-  }
-
-  line.from = Map()
-  for (kind, at) in @mentions() {
-    line.from["{kind} {line.words[at]}"] = @from.get("{kind} {@words[at]}") else continue
+  for at, meant in @from {
+    if meant == source { line.words[at] = id }
   }
 
   line
