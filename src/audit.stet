@@ -39,6 +39,11 @@ pub spec fn is_listed(entry: Entry, staged: Snapshot) -> Bool {
   any item in staged.set_aside { item.entry == entry }
 }
 
+// The actions in their order, with none in place of each that's listed.
+pub spec fn unlisted(pending: [Entry], staged: Snapshot) -> [Action?] {
+  pending.map(entry => if is_listed(entry, staged) { none } else { some(entry.action) })
+}
+
 pub fn passes(good: Snapshot, pending: [Entry], staged: Snapshot) -> Bool {
   claim result == (faults.is_sound(staged.board) and every_text_survives(good, pending, staged))
 
@@ -80,9 +85,28 @@ fn replaced_by(action: Action) -> Text? {
   if action is :edit_note(id, _) | :delete_note(id) { id } else { none }
 }
 
+// Rule 11. Each text on the board is accounted for, and so is each in the list, under the id that
+// its corrected line gives it.
+pub spec fn survives_restore(good: Snapshot, corrected: [Entry], staged: Snapshot) -> Bool {
+  (every id, note in good.board.notes { survives(id, note.text, corrected, 0, staged) })
+    and (every index in 0..corrected.size { is_accounted_for(corrected, index, staged) })
+    and every item in good.set_aside {
+      is_listed(item.entry, staged) or any line in corrected {
+        line.number == item.entry.number
+          and if item.entry.action is :add_note(_, _, text) | :edit_note(_, text) {
+            line.action is :add_note(_, _, same) | :edit_note(_, same) and same == text
+          }
+      }
+    }
+}
+
 // A restore is audited as a save of its corrected lines, from a snapshot that no longer lists them.
 // A listed line is let go only for one that has its number and writes its text.
 pub fn before_restore(good: Snapshot, corrected: [Entry]) -> Snapshot {
+  claim every staged: Snapshot {
+    if every_text_survives(result, corrected, staged) { survives_restore(good, corrected, staged) }
+  }
+
   texts = Set.of(corrected.map(entry => (entry.number, text_in(entry.action))))
   set_aside =
     good.set_aside.filter(item => not texts.has((item.entry.number, text_in(item.entry.action))))

@@ -45,6 +45,15 @@ pub spec fn rise_from(through: Int, entries: [Entry]) -> Bool {
   }
 }
 
+pub proof fn first_due_rises(backlog: Backlog, through: Int) {
+  require backlog.follows(through) and not backlog.due.is_empty()
+  claim rise_from(through, backlog.due[0]) and not backlog.due[0].is_empty()
+
+  prove backlog.due == [backlog.due[0]] + backlog.due[1..]
+  prove backlog.entries()
+    == backlog.due[0] + backlog.due[1..].flat_map(entries => entries[..]) + backlog.pending
+}
+
 pub fn Backlog.last_number(self) -> Int? {
   claim if every entries in @due { not entries.is_empty() } { result == @entries().last()?.number }
 

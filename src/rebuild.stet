@@ -29,6 +29,19 @@ pub fn next_snapshot(good: Snapshot, pending: [Entry]) -> Snapshot {
     }
   }
 
+  // The same in a restore's terms: a doubt lasts, and so does its note, if no line adds that id.
+  claim every id: Text {
+    if good.in_doubt.has(id)
+        and good.board.notes.has(id)
+        and not has_note_line(pending, pending.size, id) {
+      result.board.text_of(:note(id)) == good.board.text_of(:note(id)) and result.in_doubt.has(id)
+    }
+  }
+
+  claim if are_new(good, pending) {
+    identical(result.board, board_after(good.board, audit.unlisted(pending, result), pending.size))
+  }
+
   claim is_sound(result.board)
   claim result.through == (pending.last()?.number else good.through)
   claim good.set_aside.is_prefix_of(result.set_aside)
@@ -63,6 +76,14 @@ pub fn next_snapshot(good: Snapshot, pending: [Entry]) -> Snapshot {
       }
     }
 
+    invariant every id: Text {
+      if good.in_doubt.has(id)
+          and good.board.notes.has(id)
+          and not has_note_line(pending, index, id) {
+        board.text_of(:note(id)) == good.board.text_of(:note(id)) and in_doubt.has(id)
+      }
+    }
+
     invariant set_aside == good.set_aside + listed(pending, reasons, index)
     invariant if has_no_mistake(good, pending) { set_aside == good.set_aside }
 
@@ -83,6 +104,7 @@ pub fn next_snapshot(good: Snapshot, pending: [Entry]) -> Snapshot {
       audit.is_listed(entry, next) == (reasons[index] is not none)
     }
 
+    prove audit.unlisted(pending, next) == day_of(pending, reasons)
     audit.texts_survive_fitting_day(good, pending, day_of(pending, reasons), next)
   }
 
@@ -356,14 +378,14 @@ spec fn heeds_doubts(good: Snapshot, pending: [Entry]) -> Bool {
   }
 }
 
-spec fn has_note_line(pending: [Entry], count: Int, id: Text) -> Bool {
+pub spec fn has_note_line(pending: [Entry], count: Int, id: Text) -> Bool {
   any index in 0..count {
     pending.get(index)?.action is some(:add_note(other, _, _)) and other == id
   }
 }
 
 // No two of the entries have one number, and none is in the set-aside list yet.
-spec fn are_new(good: Snapshot, pending: [Entry]) -> Bool {
+pub spec fn are_new(good: Snapshot, pending: [Entry]) -> Bool {
   every later, entry in pending {
     not audit.is_listed(entry, good)
       and every earlier in 0..later { pending[earlier].number != entry.number }

@@ -1,7 +1,13 @@
 // Brings a listed action back, with its dependents.
-import ./actions { Entry, Item, Restore }
-import ./corrections { corrected, redirected }
+part proofs/restore
+
+import ./actions { Action, Entry, Item, Restore }
+import ./audit
+import ./blame
+import ./boards { Board }
+import ./corrections { corrected, redirected, without_ids }
 import ./faults { is_sound }
+import ./harm { board_after }
 import ./links { Link }
 import ./outline
 import ./rebuild
@@ -42,12 +48,38 @@ pub fn Restored.lines(self) -> List<Entry> { @outcomes.map(outcome => outcome.en
 // The request mustn't be one that's refused. `number` is the restore's own.
 pub fn carry_out(good: Snapshot, request: Restore, number: Int) -> Restored {
   proved require is_sound(good.board)
+  claim is_sound(result.next.board) and result.next.through == number
+
+  // Rule 10. It takes up listed lines, once each, and makes just those that it calls restored.
+  claim are_from_list(result.outcomes, good.set_aside)
+  claim identical(
+    result.next.board,
+    board_after(good.board, made(result.outcomes), result.outcomes.size),
+  )
+  claim is_list_after(good.set_aside, result.outcomes, result.next.set_aside)
+
+  // Rule 7. A note in doubt keeps its text and its doubt, unless a line that's taken up adds its
+  // id.
+  claim every id: Text {
+    if good.in_doubt.has(id)
+        and good.board.notes.has(id)
+        and every outcome in result.outcomes { outcome.entry.action.adds() != Item.note(id) } {
+      result.next.board.text_of(:note(id)) == good.board.text_of(:note(id))
+        and result.next.in_doubt.has(id)
+    }
+  }
 
   known = links.as_first_seen(good.links, request.last_unlinked)
   proposed = propose(good.set_aside, known, request)
   tried = proposed.filter(outcome => outcome.fate is :restored).map(outcome => outcome.entry)
   judged = rebuild.next_snapshot(Snapshot { board: good.board, in_doubt: good.in_doubt }, tried)
   outcomes = with_verdicts(proposed, judged.set_aside)
+  prove every index, outcome in proposed {
+    (outcomes[index].fate is :restored)
+      == (outcome.fate is :restored and not audit.is_listed(outcome.entry, judged))
+  }
+
+  proof untried_lines_change_nothing(good.board, proposed, judged, made(outcomes))
   set_aside = still_listed(good.set_aside, outcomes)
   var next = Snapshot { ..judged, through: number, set_aside, links: known }
   relink(edit next.links, outcomes, judged.links)
@@ -57,6 +89,8 @@ pub fn carry_out(good: Snapshot, request: Restore, number: Int) -> Restored {
 
 // Returns the action and its dependents. Those that it calls restored have yet to be judged.
 fn propose(listed: [SetAside], known: Map<Int, Link>, request: Restore) -> List<Outcome> {
+  claim are_from_list(result, listed)
+
   at = position_of(request.number, listed) else panic("the action is listed")
   named = listed[at].entry
   action = corrected(named.action, request) else panic("the request suits the action")
@@ -67,10 +101,12 @@ fn propose(listed: [SetAside], known: Map<Int, Link>, request: Restore) -> List<
   later = listed[at + 1..]
   reused_at = later.find_where(item => item.entry.action.adds() == added) else later.size
   for index, item in later {
+    invariant are_from_list(proposed, listed)
+      and every outcome in proposed { taken.has(outcome.entry.number) }
+
     number = item.entry.number
     var link = known.get(number) else links.from_reason(item, additions) else continue
-    if not link.sources().any(source => taken.has(source)) { continue }
-    taken.add(number)
+    if not link.sources().any(source => taken.has(source)) or not taken.add(number) { continue }
 
     // An older line's one reason may be another line, though it meant this one's group too.
     if not known.has(number) and index <= reused_at and item.entry.action.subject() == added {
@@ -84,7 +120,7 @@ fn propose(listed: [SetAside], known: Map<Int, Link>, request: Restore) -> List<
 
     proposed.push(Outcome {
       entry: Entry { number, action: line },
-      fate: first_fate(link, additions, taken),
+      fate: first_fate(line, link, additions, taken),
     })
   }
 
@@ -92,11 +128,12 @@ fn propose(listed: [SetAside], known: Map<Int, Link>, request: Restore) -> List<
 }
 
 // `listed` has each line in the list, and `taken` has those that this restore takes up.
-fn first_fate(link: Link, listed: Map<Int, Item?>, taken: Set<Int>) -> Fate {
+fn first_fate(line: Action, link: Link, listed: Map<Int, Item?>, taken: Set<Int>) -> Fate {
   for source in link.sources() {
     if listed.has(source) and not taken.has(source) { return :set_aside(:depends_on(source)) }
   }
 
+  if line.moves() is none { return :restored }
   is_from_list = link.subject is some(source) and listed.has(source)
   if link.overtaken_by is not none and not is_from_list { :outdated } else { :restored }
 }
@@ -110,6 +147,8 @@ fn with_verdicts(proposed: [Outcome], rejected: [SetAside]) -> List<Outcome> {
 }
 
 fn still_listed(listed: [SetAside], outcomes: [Outcome]) -> List<SetAside> {
+  claim if are_from_list(outcomes, listed) { is_list_after(listed, outcomes, result) }
+
   by_number = Map.of(outcomes, outcome => (outcome.entry.number, outcome))
   listed.filter_map(item => {
     outcome = by_number.get(item.entry.number) else return item
@@ -132,4 +171,39 @@ fn relink(edit all: Map<Int, Link>, outcomes: [Outcome], judged: Map<Int, Link>)
       all.swap_remove(number)
     }
   }
+}
+
+// Each outcome is a listed line's, with at most its ids changed, and no line has two. Only a move
+// or a nest is outdated.
+spec fn are_from_list(outcomes: [Outcome], listed: [SetAside]) -> Bool {
+  every index, outcome in outcomes {
+    (any item in listed {
+      item.entry.number == outcome.entry.number
+        and without_ids(item.entry.action) == without_ids(outcome.entry.action)
+    })
+      and (every earlier in 0..index { outcomes[earlier].entry.number != outcome.entry.number })
+      and if outcome.fate is :outdated {
+        outcome.entry.action is :move_note(_, _) | :nest_group(_, _)
+      }
+  }
+}
+
+spec fn made(outcomes: [Outcome]) -> [Action?] {
+  outcomes.map(outcome => if outcome.fate is :restored { some(outcome.entry.action) } else { none })
+}
+
+// The list has just the lines that have no outcome, as they were, and those that are set aside
+// again.
+spec fn is_list_after(before: [SetAside], outcomes: [Outcome], after: [SetAside]) -> Bool {
+  (every item in before { after.has(item) or has_outcome(item, outcomes) })
+    and (every outcome in outcomes {
+      if outcome.fate is :set_aside(reason) { after.has(SetAside { entry: outcome.entry, reason }) }
+    })
+    and every item in after {
+      outcomes.has(item.outcome()) or (before.has(item) and not has_outcome(item, outcomes))
+    }
+}
+
+spec fn has_outcome(item: SetAside, outcomes: [Outcome]) -> Bool {
+  any outcome in outcomes { outcome.entry.number == item.entry.number }
 }

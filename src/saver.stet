@@ -7,7 +7,7 @@ import ./faults
 import ./journal { Backlog, Batch }
 import ./links
 import ./rebuild
-import ./restore { Refusal }
+import ./restore { Refusal, Restored }
 import ./snapshot_file
 import ./snapshots { Outcome, Snapshot }
 
@@ -17,22 +17,28 @@ pub type Saver {
   good: Snapshot,
   backlog: Backlog,
   pub readonly last_number: Int,
-  // The snapshot that it started from, and every entry that it has found in the journal or added.
-  opened: ProofOnly<Snapshot>,
+  // Every entry that it has found in the journal or added.
   pub readonly journaled: ProofOnly<List<Entry>>,
   // Those of them that a save has been handed.
   saved: ProofOnly<List<Entry>> = proof_only([]),
+  // The snapshot that it opened or that the last restore left, and the entries saved since.
+  start: ProofOnly<Snapshot>,
+  since_start: ProofOnly<List<Entry>> = proof_only([]),
 }
   claim faults.is_sound(@good.board)
   // Each entry is saved once and in its turn, and `through` says how far that has got.
   claim @journaled == @saved + @backlog.entries()
   claim @backlog.follows(@good.through) and every entry in @saved { entry.number <= @good.through }
   claim @last_number == (@backlog.entries().last()?.number else @good.through)
-  // Rule 3, across any number of saves.
-  claim every_text_survives(@opened, @saved, @good)
+  // Rule 3, across any number of saves. `save` claims that it carries over a restore.
+  claim every_text_survives(@start, @since_start, @good)
+  claim every entry in @since_start { entry.number <= @good.through }
   // Only a save changes what it takes to be in the folder.
   claim every method except [save] { identical(@good, old @good) }
-  claim every method { @folder == old @folder and identical(@opened, old @opened) }
+  claim every method except [save] {
+    identical(@start, old @start) and @since_start == old @since_start
+  }
+  claim every method { @folder == old @folder }
 
 pub table Obstacle | message: LogLine {
   in_use           | "another boardsaver is writing to this board"
@@ -56,7 +62,7 @@ pub fn Saver.open(take folder: io.Folder) -> Saver {
 
   claim if succeeds {
     result.folder == folder
-      and identical(result.opened, result.good)
+      and identical(result.start, result.good)
       and any journal.recover(from, through) returned backlog {
         from == folder and through == result.good.through and result.journaled == backlog.entries()
       }
@@ -74,9 +80,9 @@ pub fn Saver.open(take folder: io.Folder) -> Saver {
   good = snapshot_file.load(folder) catch snapshot_file.Problem.damaged { start_over(folder) }
   backlog = journal.recover(folder, good.through)
   last_number = backlog.last_number() else good.through
-  opened: ProofOnly<Snapshot> = proof_only(good)
+  start: ProofOnly<Snapshot> = proof_only(good)
   journaled: ProofOnly<List<Entry>> = proof_only(backlog.entries())
-  Saver { folder, _lock: lock, good, backlog, last_number, opened, journaled }
+  Saver { folder, _lock: lock, good, backlog, last_number, journaled, start }
 }
 
 // Returns the empty snapshot to use in place of a damaged one. Every save in the journal is then
@@ -133,8 +139,15 @@ pub fn Saver.last_unlinked(self) -> Int? { links.last_unlinked(@good) }
 // Makes the earliest save that's due, and returns what it set aside or restored.
 pub fn Saver.save(edit self) -> List<Outcome> {
   require @is_save_due()
-  claim before snapshot_file.replace(folder, good, pending, _) {
+  claim before save_actions(folder, good, pending) {
     folder == old @folder and identical(good, old @good) and pending == (old @backlog.due)[0]
+  }
+
+  claim before save_restore(folder, good, request, number) {
+    folder == old @folder
+      and identical(good, old @good)
+      and (old @backlog.due)[0] == [Entry { number, action: :restore(request) }]
+      and restore.refusal(good, request) is none
   }
 
   claim snapshot_file.replace.calls.size <= 1
@@ -142,42 +155,93 @@ pub fn Saver.save(edit self) -> List<Outcome> {
     any snapshot_file.replace(_, _, _, next) returned _ { identical(@good, next) }
   }
 
+  // Only a restore takes anything off the list, or gives rule 3 a new start.
+  claim if succeeds {
+    if save_restore never called {
+      @good.set_aside.map(item => item.outcome())
+          == (old @good.set_aside).map(item => item.outcome()) + result
+        and identical(@start, old @start)
+        and @since_start == old @since_start + (old @backlog.due)[0]
+    } else {
+      audit.survives_restore(old @good, result.map(outcome => outcome.entry), @good)
+        and identical(@start, @good)
+    }
+  }
+
   claim @journaled == old @journaled
     and @last_number == old @last_number
     and @is_all_due() == (old self).is_all_due()
 
   pending = @backlog.due[0]
-  (next, outcomes) = if pending is [Entry { number, action: :restore(request) }]
-      and @refusal(request) is none {
-    save_restore(@folder, @good, request, number)
+  var outcomes = List<Outcome>()
+  if pending is [Entry { number, action: :restore(request) }] and @refusal(request) is none {
+    restored = save_restore(@folder, @good, request, number)
+    @start = proof_only(restored.next)
+    @since_start = proof_only([])
+    @good = restored.next
+    outcomes = restored.outcomes
   } else {
-    save_actions(@folder, @good, pending)
+    next = save_actions(@folder, @good, pending)
+    proof journal.first_due_rises(@backlog, @good.through)
+    proof audit.texts_survive_two_saves(@start, @since_start, @good, pending, next)
+    outcomes = next.set_aside[@good.set_aside.size..].map(item => item.outcome())
+    @since_start = proof_only(@since_start + pending)
+    @good = next
   }
 
-  proof audit.texts_survive_two_saves(@opened, @saved, @good, pending, next)
   @saved = proof_only(@saved + pending)
-  @good = next
   _ = @backlog.due.remove(0)
   outcomes
 }
 
-fn save_actions(folder: io.Folder, good: Snapshot, pending: [Entry]) -> (Snapshot, List<Outcome>) {
+fn save_actions(folder: io.Folder, good: Snapshot, pending: [Entry]) -> Snapshot {
+  proved require faults.is_sound(good.board)
+  claim if succeeds {
+    faults.is_sound(result.board)
+      and result.through == (pending.last()?.number else good.through)
+      and every_text_survives(good, pending, result)
+      and good.set_aside.is_prefix_of(result.set_aside)
+      and every item in result.set_aside { good.set_aside.has(item) or pending.has(item.entry) }
+  }
+
+  claim snapshot_file.replace.calls.size <= 1
+  claim if succeeds {
+    any snapshot_file.replace(_, _, _, next) returned _ { identical(result, next) }
+  }
+
+  claim before snapshot_file.replace(within, from, entries, _) {
+    within == folder and identical(from, good) and entries == pending
+  }
+
   next = rebuild.next_snapshot(good, pending)
   snapshot_file.replace(folder, good, pending, next)
-  outcomes = next.set_aside[good.set_aside.size..].map(item => item.outcome())
-  (next, outcomes)
+  next
 }
 
-fn save_restore(
-  folder: io.Folder,
-  good: Snapshot,
-  request: Restore,
-  number: Int,
-) -> (Snapshot, List<Outcome>) {
+fn save_restore(folder: io.Folder, good: Snapshot, request: Restore, number: Int) -> Restored {
+  proved require faults.is_sound(good.board)
+  claim if succeeds {
+    faults.is_sound(result.next.board)
+      and result.next.through == number
+      and audit.survives_restore(good, result.outcomes.map(outcome => outcome.entry), result.next)
+  }
+
+  claim snapshot_file.replace.calls.size <= 1
+  claim if succeeds {
+    any snapshot_file.replace(_, _, _, next) returned _ { identical(result.next, next) }
+  }
+
+  // What passes the audit that it asks for has kept rule 11.
+  claim before snapshot_file.replace(within, from, lines, _) {
+    within == folder and every staged: Snapshot {
+      if every_text_survives(from, lines, staged) { audit.survives_restore(good, lines, staged) }
+    }
+  }
+
   restored = restore.carry_out(good, request, number)
   lines = restored.lines()
   snapshot_file.replace(folder, audit.before_restore(good, lines), lines, restored.next)
-  (restored.next, restored.outcomes)
+  restored
 }
 
 pub fn Saver.saved_through(self) -> Int { @good.through }

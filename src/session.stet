@@ -26,10 +26,15 @@ spec fn Session.input(self) -> [u8] { @lines.flat_map(line => line + ['\n']) + @
 
 spec fn Session.journaled(self) -> [Action] { @saver.journaled.map(entry => entry.action) }
 
-// Each line that's an action has been journaled or is waiting to be, once and in order.
+// Each line that's an action has been journaled or is waiting to be, once and in order. A restore
+// may be refused, so `handle_line` has a claim of its own for those.
 spec fn Session.is_in_step(self) -> Bool {
-  @journaled() + @unanswered == @recovered + @lines.flat_map(line => actions_in(line))
+  @accepted().filter(action => action is not :restore(_))
+    == @recovered.filter(action => action is not :restore(_))
+      + @lines.flat_map(line => actions_in(line))
 }
+
+spec fn Session.accepted(self) -> [Action] { @journaled() + @unanswered }
 
 // The same with nothing waiting, and with the input cut at every line feed.
 spec fn Session.has_answered_all(self) -> Bool {
@@ -164,6 +169,12 @@ fn request_in(bytes: [u8]) -> Request? {
 fn Session.handle_line(edit self, bytes: [u8]) {
   claim @lines == old @lines + [bytes] and @unfinished_line == old @unfinished_line
   claim if succeeds and (old self).is_in_step() { @is_in_step() }
+  claim if succeeds {
+    match request_in(bytes) {
+      some(:restore(request)) => @has_taken(request, old self)
+      else => @accepted() == (old self).accepted() + actions_in(bytes)
+    }
+  }
 
   @line_number += 1
   @lines = proof_only(@lines + [bytes])
@@ -175,8 +186,21 @@ fn Session.handle_line(edit self, bytes: [u8]) {
   }
 }
 
+// The restore has been refused, or is journaled once, after all that came before it. Nothing is
+// left to save.
+spec fn Session.has_taken(self, request: Restore, before: Session) -> Bool {
+  @unanswered.is_empty()
+    and not @saver.has_unsaved()
+    and ((@journaled() == before.accepted() and @saver.refusal(request) is not none)
+      or (@journaled().last() is some(:restore(taken))
+        and Restore { ..taken, last_unlinked: request.last_unlinked } == request
+        and @journaled() == before.accepted() + [:restore(taken)]))
+}
+
 // A restore shares a journal line with its request to save, so a crash leaves both or neither.
 fn Session.restore(edit self, request: Restore) {
+  claim if succeeds { @has_taken(request, old self) }
+
   if @saver.has_unsaved() or not @unanswered.is_empty() { @save() }
   if @saver.refusal(request) is some(refusal) { return @refuse(refusal.message()) }
   @unanswered.push(:restore(Restore { ..request, last_unlinked: @saver.last_unlinked() }))

@@ -2,7 +2,7 @@
 part of blame
 
 // One more action changes none of the boards that came before it.
-proof fn earlier_boards_stay(good: Board, day: [Action?], next: Action?) {
+pub proof fn earlier_boards_stay(good: Board, day: [Action?], next: Action?) {
   claim every count in 0..=day.size {
     identical(board_after(good, day + [next], count), board_after(good, day, count))
   }
