@@ -50,8 +50,6 @@ pub proof fn first_due_rises(backlog: Backlog, through: Int) {
   claim rise_from(through, backlog.due[0]) and not backlog.due[0].is_empty()
 
   prove backlog.due == [backlog.due[0]] + backlog.due[1..]
-  prove backlog.entries()
-    == backlog.due[0] + backlog.due[1..].flat_map(entries => entries[..]) + backlog.pending
 }
 
 pub fn Backlog.last_number(self) -> Int? {

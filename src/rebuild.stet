@@ -378,14 +378,14 @@ spec fn heeds_doubts(good: Snapshot, pending: [Entry]) -> Bool {
   }
 }
 
-pub spec fn has_note_line(pending: [Entry], count: Int, id: Text) -> Bool {
+spec fn has_note_line(pending: [Entry], count: Int, id: Text) -> Bool {
   any index in 0..count {
     pending.get(index)?.action is some(:add_note(other, _, _)) and other == id
   }
 }
 
 // No two of the entries have one number, and none is in the set-aside list yet.
-pub spec fn are_new(good: Snapshot, pending: [Entry]) -> Bool {
+spec fn are_new(good: Snapshot, pending: [Entry]) -> Bool {
   every later, entry in pending {
     not audit.is_listed(entry, good)
       and every earlier in 0..later { pending[earlier].number != entry.number }

@@ -31,9 +31,6 @@ proof fn untried_lines_change_nothing(
     last = proposed.size - 1
     earlier = audit.unlisted(tried_in(proposed[..last]), judged)
     untried_lines_change_nothing(good, proposed[..last], judged, day[..last])
-    prove day == day[..last] + [day[last]]
-    prove proposed == proposed[..last] + [proposed[last]]
-    blame.earlier_boards_stay(good, day[..last], day[last])
     blame.earlier_boards_stay(good, earlier, day[last])
     prove audit.unlisted(tried_in(proposed), judged)
       == if proposed[last].fate is :restored { earlier + [day[last]] } else { earlier }
