@@ -1,10 +1,12 @@
 # Notes
 
 ## Open questions
-- **Should a restored line end a doubt that began after it was first sent?** It does, since it's
-  judged as if just sent. So if `note a h One` is listed as a resent line, and `note a - Clash` then
-  puts a in doubt, restoring group h counts as resending One for rule 7. The alternative is to keep
-  the doubt unless the restored line has the higher number.
+- **Should dismissing a note count as deleting it?** It doesn't, since the ticket for `dismiss` leaves
+  rule 3 as it was. So a dismissal is refused if it would lose the text of a `note` or `rewrite` line,
+  whether that's the action that you name, a dependent or part of a damaged journal line. To be rid of
+  such a note, restore it and delete it. A damaged line with a note in it stays listed for good. The
+  alternative is to add "or dismissed" to rule 3, for the action that you name or for its dependents
+  too.
 
 ## Rules that must always hold
 1. A save that can't be read back, or that fails its checks, never replaces my good one.
@@ -21,9 +23,13 @@
    this doesn't hold if the id was reused on such a line.
 8. A file that's refused as someone else's is never changed.
 9. A crash or a power cut, even during a board's first action, never gets my folder refused.
-10. A listed action is made at most once, and leaves the list only when it's made or outdated.
+10. A listed action is made at most once, and leaves the list only when it's made, outdated or
+    dismissed.
 11. A restore loses no note's text, except to a delete or rewrite that it restores.
 12. After a crash, a restore has happened wholly or not at all, and wholly if it was acknowledged.
+13. A dismissal changes no note, group, dot or allowance on the board.
+14. After a crash or a rebuild from the journal, a dismissal has happened wholly or not at all, and
+    wholly if it was acknowledged.
 
 ## Other rules
 - The board need only be sound at a save, so an action is harmful only if what it broke stays broken
@@ -49,6 +55,8 @@
 - The action that a restore names never waits and is never outdated, even if it's listed as a
   dependent. It's judged as if just sent, so a delete or a rewrite of a note that's still in doubt is
   set aside again.
+- A restored line that counts as resent ends a doubt, whenever it was first sent, since an app reloads
+  after a restore.
 - A line that a restore finds harmful is no longer a dependent of anything. One that it sets aside as
   a dependent depends on the lines that it would have if they had all just been sent.
 - `as` changes a `group` line's own id, and not its parent, even if the two were the same.
@@ -56,11 +64,21 @@
   back. The action that put a thing where it is now is the last one made that adds, moves or nests
   it, even a resent line or a move to the same place. A move of something that has gone isn't
   outdated.
-- A line may still give as its reason one that has been restored, if it's listed for a doubt or comes
-  from an older board.
+- A line may still give as its reason one that has been restored or dismissed, if it's listed for a
+  doubt or comes from an older board.
 - A restore's NUMBER is malformed if it's negative.
 - If a damaged journal leaves a rebuild with a restore that would now be refused, the `restore` line
   is set aside, and can't itself be restored.
+- A dismissal ends no doubt, by rule 7.
+- A dismissal doesn't lose a text that's on the board under the same id, or on another line for that
+  id that stays listed. Nor does it if the note's own delete or rewrite is dismissed with it. This goes
+  by the board as it is now, so a resent line can't be dismissed once its note has changed or gone.
+- A damaged journal line counts as having a note's text if `add_note` or `edit_note` can be read in it.
+- A rebuild repeats a dismissal on just the actions that it took when it was sent, even on an older
+  board. If a damaged journal, or an older version's verdicts, leave only some of them listed, those
+  go, and any that the rebuild has kept stay on the board. If none is listed, or a text would now be
+  lost, the `dismiss` line is set aside, and can't be restored. A dismissal that's itself on a damaged
+  line is forgotten.
 - An older board's lines are never outdated until a restore has judged them afresh. A rebuild repeats
   a restore of them as it was made. But if the board is rebuilt before its first restore, its list is
   like any other from then on.
