@@ -26,6 +26,10 @@ pub data Restore {
   last_unlinked: Int? = none,
 }
 
+// A request to take a listed action off the list. The line has only `number`. The rest is added for
+// the journal, so that a rebuild takes nothing else, even if its list has turned out differently.
+pub data Dismissal { number: Int, dependents: List<Int> = [], is_of_damage: Bool = false }
+
 pub data Place { group: Text? }
 
 // An action with its number. A board's actions are numbered from 1, in the order that they came.

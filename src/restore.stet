@@ -87,6 +87,13 @@ pub fn carry_out(good: Snapshot, request: Restore, number: Int) -> Restored {
   Restored { next, outcomes }
 }
 
+// Returns the numbers of the dependents that a restore of the action would take up.
+pub fn dependents(good: Snapshot, number: Int) -> List<Int> {
+  request = Restore { number }
+  if refusal(good, request) is not none { return [] }
+  propose(good.set_aside, good.links, request)[1..].map(outcome => outcome.entry.number)
+}
+
 // Returns the action and its dependents. Those that it calls restored have yet to be judged.
 fn propose(listed: [SetAside], known: Map<Int, Link>, request: Restore) -> List<Outcome> {
   claim are_from_list(result, listed)

@@ -1,6 +1,8 @@
 import ./actions { Place }
 import ./restore_model { PlainFolder }
-import ./samples { Pick, Start, Step, actions_of, board_of, numbered, saved_after, script }
+import ./samples {
+  Pick, Start, Step, actions_of, board_of, listed_in, numbered, older, saved_after, script,
+}
 import ./outline
 import ./audit
 
@@ -15,10 +17,6 @@ fn Snapshot.restore(edit self, number: Int, id: Text? = none, group: Text? = non
 }
 
 fn Snapshot.send(edit self, lines: Str) { self = saved_after(lines, from: self) }
-
-fn Snapshot.listed(self) -> List<Text> {
-  @set_aside.map(item => "{item.entry.number}: {item.entry.action.line()}")
-}
 
 test "a refusal gives the first thing that's wrong" {
   saved = saved_after("note a - One; group g - G; note a - Clash; delete a; group g - Clash")
@@ -35,7 +33,7 @@ test "dependents come back, directly or not, and other lines stay listed" {
   expect saved.restore(1, group: "-")
     == ["restored 1: group g - G", "restored 3: note a g One", "restored 4: rewrite a Two"]
   expect saved.board == board_of("group g - G; note a g Two") and saved.through == 5
-  expect saved.listed() == ["2: note x typo X"] and saved.links.is_empty()
+  expect listed_in(saved) == ["2: note x typo X"] and saved.links.is_empty()
 }
 
 test "a dependent keeps an id that meant another line's group" {
@@ -67,9 +65,9 @@ test "a dependent's two groups are told apart, even once they have one id" {
 test "a line that fails again keeps its place and its dependents, with their corrections" {
   var saved = saved_after("note a typo One; note x typo X; rewrite a Two")
   _ = saved.restore(1, "b")
-  expect saved.listed() == ["1: note b typo One", "2: note x typo X", "3: rewrite b Two"]
+  expect listed_in(saved) == ["1: note b typo One", "2: note x typo X", "3: rewrite b Two"]
   _ = saved.restore(1, "c", "-")
-  expect saved.board == board_of("note c - Two") and saved.listed() == ["2: note x typo X"]
+  expect saved.board == board_of("note c - Two") and listed_in(saved) == ["2: note x typo X"]
 }
 
 test "dependents are judged together, on today's board" {
@@ -95,6 +93,12 @@ test "a delete that's listed for a doubt doesn't come along, and needs the doubt
   expect saved.restore(3) == ["set-aside 3 (it depends on action 2): delete a"]
   saved.send("note a - One")
   expect saved.restore(3) == ["restored 3: delete a"] and saved.board == board_of("note b - Clash")
+}
+
+test "a restored line that counts as resent ends a doubt, even one that began after it was sent" {
+  var saved = saved_after("note a - One; group h typo H; note a h One; save; note a - Clash")
+  expect saved.in_doubt.has("a")
+  expect saved.restore(2, group: "-")[1] == "restored 3: note a h One" and saved.in_doubt.is_empty()
 }
 
 test "a rewrite that was tried too soon still comes back with its own note" {
@@ -157,14 +161,11 @@ test "a move that's restored by its own number is never outdated" {
   expect saved.restore(4, group: "k") == ["restored 4: move a k"]
 }
 
-// Returns the snapshot as an older version would have saved it.
-fn older(lines: Str) -> Snapshot { Snapshot { ..saved_after(lines), links: Map() } }
-
 test "an older list is restored by its reasons, without its deletes and rewrites" {
   var saved = older("group g typo G; note a g One; rewrite a Two; delete a; move a g")
   expect saved.restore(1, "h", "-")
     == ["restored 1: group h - G", "restored 2: note a h One", "restored 5: move a h"]
-  expect saved.listed() == ["3: rewrite a Two", "4: delete a"]
+  expect listed_in(saved) == ["3: rewrite a Two", "4: delete a"]
   expect saved.restore(3) == ["restored 3: rewrite a Two"]
 }
 

@@ -33,6 +33,13 @@ pub fn saved_after(lines: Str, from: Snapshot = Snapshot {}) -> Snapshot {
   saved
 }
 
+// Returns the snapshot as the version before `restore` would have saved it.
+pub fn older(lines: Str) -> Snapshot { Snapshot { ..saved_after(lines), links: Map() } }
+
+pub fn listed_in(saved: Snapshot) -> List<Text> {
+  saved.set_aside.map(item => "{item.entry.number}: {item.entry.action.line()}")
+}
+
 pub fn plain_board_of(lines: Str) -> PlainBoard { PlainBoard {}.after_all(script(lines)) }
 
 // Generated actions use few names, so that they often meet. A note, a group and a voter may share
