@@ -6,7 +6,7 @@ import ./actions { Action, Entry }
 import ./boards { Board, changed_text }
 import ./faults
 import ./harm { board_after, fits }
-import ./snapshots { Snapshot }
+import ./snapshots { SetAside, Snapshot }
 
 // Each text that the good snapshot had, or that an action has written since, is accounted for.
 pub spec fn every_text_survives(good: Snapshot, pending: [Entry], staged: Snapshot) -> Bool {
@@ -115,4 +115,34 @@ pub fn before_restore(good: Snapshot, corrected: [Entry]) -> Snapshot {
 
 fn text_in(action: Action) -> Text? {
   if action is :add_note(_, _, text) | :edit_note(_, text) { text } else { none }
+}
+
+// Rule 3, for lines that leave the list without being made. Returns the number of the first whose
+// text would be lost.
+pub fn first_lost_text(board: Board, staying: [SetAside], leaving: [Entry]) -> Int? {
+  listed = Set.of(staying.filter_map(item => written_by(item.entry.action)))
+
+  // Going backward, these are the notes that a later line deletes or rewrites. Once a line has
+  // added such a note, only that line's text is given up, since any other was another note's.
+  var replaced = Map<Text, Text?>(), lost: Int? = none
+  for _, entry in reverse leaving {
+    if entry.action is :unreadable(remains) and shows_text(remains) { lost = entry.number }
+    if written_by(entry.action) is some((id, text)) {
+      is_replaced = replaced.get(id) is some(only) and (only is none or only == text)
+      if not (is_replaced or listed.has((id, text)) or board.notes.get(id)?.text == text) {
+        lost = entry.number
+      }
+
+      if is_replaced { replaced[id] = some(text) } else { replaced.swap_remove(id) }
+    }
+
+    if replaced_by(entry.action) is some(id) { replaced[id] = none }
+  }
+
+  lost
+}
+
+// Whether a damaged journal line has the journal's name for a `note` or a `rewrite` in it.
+fn shows_text(remains: Str) -> Bool {
+  remains.contains("add_note") or remains.contains("edit_note")
 }

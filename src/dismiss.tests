@@ -1,6 +1,8 @@
+import json
 import ./actions { Restore }
+import ./journal { Batch }
 import ./rebuild
-import ./samples { listed_in, numbered, older, saved_after }
+import ./samples { listed_in, numbered, older, saved_after, script }
 
 // Carries out the dismissal, and returns the numbers of the actions that went.
 fn Snapshot.dismiss(edit self, number: Int) -> List<Int> {
@@ -77,4 +79,47 @@ test "on a list that has turned out differently, it takes just what it took befo
   rebuilt = saved_after("{each("group g typo G", "voter v 1")}; rename g H; rename g I")
   expect refusal(rebuilt, request) is none
   expect listed_in(carry_out(rebuilt, request, 4).next) == ["3: rename g I"]
+}
+
+test "it's refused if a note's text would be lost, and names the first such line" {
+  saved = saved_after("note a - One; group g typo G; note b g Two; note a - Clash; rewrite x Three")
+  expect saved.refusal_of(2) == :loses_text(3)
+  number = each(3, 4, 5)
+  expect saved.refusal_of(number) == :loses_text(number)
+  expect saved_after("group g typo G; note a g One; note b g Two").refusal_of(1) == :loses_text(2)
+}
+
+test "a note that has been sent again can be dismissed, but not another with its words" {
+  var saved = saved_after("note a typo One; note b typo One; save; note a - One")
+  expect saved.dismiss(1) == [1] and saved.refusal_of(2) == :loses_text(2)
+}
+
+test "so can one of two lines for the same note, but not both" {
+  var saved = saved_after("group g typo G; note a g One; note a g One")
+  expect saved.refusal_of(1) == :loses_text(2)
+  (first, second) = each((2, 3), (3, 2))
+  expect saved.dismiss(first) == [first] and saved.refusal_of(second) == :loses_text(second)
+}
+
+test "a note goes with its own delete" {
+  var saved = saved_after("group g typo G; note a g One; note a g One; rewrite a Two; delete a")
+  expect saved.dismiss(1) == [1, 2, 3, 4, 5]
+}
+
+test "but not with one that was meant for another note, or came before it, or stays listed" {
+  lines = each("note a g One; note a g Two; delete a", "note a g One; delete a; note a g One")
+  expect saved_after("group g typo G; {lines}").refusal_of(1) is some(:loses_text(_))
+  expect saved_after("note a - One; note a - Clash; save; delete a").refusal_of(2) == :loses_text(2)
+  expect older("note a - One; note a - Clash; delete a").refusal_of(2) == :loses_text(2)
+}
+
+test "a rewrite gives up the old text, and its own has to last" {
+  expect saved_after("note a - One; note a - Clash; rewrite a Two").refusal_of(2) == :loses_text(3)
+}
+
+test "a damaged line stays if it has a note's text in it" {
+  (line, has_text) =
+    each(("note a - One", true), ("rewrite a One", true), ("move a -; delete a", false))
+  saved = with_damage(json.encode(Batch { first: 1, actions: script(line) }))
+  expect (saved.refusal_of(1) == :loses_text(1)) == has_text
 }
