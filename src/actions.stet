@@ -12,8 +12,10 @@ pub type Action =
   | remove_group(group: Text)
   | allow(voter: Text, dots: u32)
   | vote(voter: Text, note: Text, dots: i32)
-  // This one is saved alone, and changes the board only through the actions that it brings back.
+  // These two are saved alone. A restore changes the board only through the actions that it brings
+  // back, and a dismissal doesn't change it.
   | restore(Restore)
+  | dismiss(Dismissal)
   // No app sends this. It stands for a damaged part of the journal, and has what's left of it.
   | unreadable(remains: Text)
 
@@ -38,6 +40,8 @@ pub data Entry { number: Int, action: Action }
 // A note and a group may have the same id.
 pub type Item = note(Text) | group(Text)
 
+pub fn Action.is_saved_alone(self) -> Bool { self is :restore(_) | :dismiss(_) }
+
 pub fn Action.adds(self) -> Item? {
   match self {
     :add_note(note, _, _) => :note(note)
@@ -52,7 +56,7 @@ pub fn Action.displaces(self) -> Item? {
     :add_note(note, _, _) | :move_note(note, _) | :delete_note(note) => :note(note)
     :add_group(group, _, _) | :nest_group(group, _) | :remove_group(group) => :group(group)
     :edit_note(_, _) | :rename_group(_, _) | :allow(_, _) | :vote(_, _, _) => none
-    :restore(_) | :unreadable(_) => none
+    :restore(_) | :dismiss(_) | :unreadable(_) => none
   }
 }
 
@@ -87,7 +91,7 @@ pub fn Action.needs(self) -> List<Item> {
     :move_note(note, group) => items_of(group) + [:note(note)]
     :rename_group(group, _) | :remove_group(group) => [:group(group)]
     :nest_group(group, parent) => items_of(parent) + [:group(group)]
-    :allow(_, _) | :restore(_) | :unreadable(_) => []
+    :allow(_, _) | :restore(_) | :dismiss(_) | :unreadable(_) => []
   }
 }
 
@@ -174,12 +178,21 @@ fn Words.restore(edit self) -> Restore? {
   if request.number >= 0 and @rest.is_blank() { request } else { none }
 }
 
+fn Words.dismissal(edit self) -> Dismissal? {
+  number = try (try @next()).to_int()
+  if number >= 0 and @rest.is_blank() { Dismissal { number } } else { none }
+}
+
 pub fn parse(line: Str) -> Action {
   var words = Words { rest: line }
   first = words.next() else ""
   if first == "restore" {
     return :restore(words.restore()
       else fail Malformed { expected: "restore NUMBER [as ID] [in GROUP]" })
+  }
+
+  if first == "dismiss" {
+    return :dismiss(words.dismissal() else fail Malformed { expected: "dismiss NUMBER" })
   }
 
   verb = Verb.from_name(first)
@@ -202,6 +215,7 @@ pub fn Action.line(self) -> Text {
     :allow(voter, dots) => "voter {voter} {dots}"
     :vote(voter, note, dots) => "vote {voter} {note} {dots}"
     :restore(request) => request.line()
+    :dismiss(request) => "dismiss {request.number}"
     :unreadable(remains) => "# {remains}"
   }
 }

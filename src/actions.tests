@@ -16,6 +16,7 @@ test "each action is written as it was read" {
     "restore 4 as n2",
     "restore 4 in -",
     "restore 4 as in in as",
+    "dismiss 4",
   )
   expect parse(line).line() == line
 }
@@ -39,6 +40,11 @@ test "so is a malformed restore" {
   expect parse("restore {operands}") fails Malformed {
     expected: "restore NUMBER [as ID] [in GROUP]",
   }
+}
+
+test "and a malformed dismissal" {
+  operands = each("", "four", "-4", "4 5", "4 as b", "9223372036854775808")
+  expect parse("dismiss {operands}") fails Malformed { expected: "dismiss NUMBER" }
 }
 
 test "whatever is accepted reads back the same" (verb: Verb, words: [Text; 3]) {

@@ -182,7 +182,7 @@ fn Trace.apply(edit self, action: Action, index: Size) {
   prove every each in @watched { is_contained(action, each.fault, before.board, @board) }
 
   match action {
-    :edit_note(_, _) | :rename_group(_, _) | :restore(_) | :unreadable(_) => {}
+    :edit_note(_, _) | :rename_group(_, _) | :restore(_) | :dismiss(_) | :unreadable(_) => {}
     :add_note(note, _, _) | :move_note(note, _) => @review_note(note, index)
     :delete_note(note) => {
       @review_note(note, index)

@@ -88,7 +88,7 @@ pub type Misfit =
   | overwrites_note
   | overwrites_group
   | unreadable
-  // A restore is replayed as an action only if damage to the journal has left it one to refuse.
+  // A restore or a dismissal is replayed as an action only if a rebuild has left it one to refuse.
   | refused_restore
 
 // The action can be read, finds the item that it changes, and doesn't add one over another.
@@ -102,7 +102,7 @@ pub spec fn Board.fits(self, action: Action) -> Bool {
       @text_of(:group(id)) is not none
     }
     :allow(_, _) | :vote(_, _, _) => true
-    :restore(_) | :unreadable(_) => false
+    :restore(_) | :dismiss(_) | :unreadable(_) => false
   }
 }
 
@@ -123,7 +123,7 @@ pub fn Board.misfit(self, action: Action) -> Misfit? {
       if @groups.has(id) { none } else { :no_such_group }
     }
     :allow(_, _) | :vote(_, _, _) => none
-    :restore(_) => :refused_restore
+    :restore(_) | :dismiss(_) => :refused_restore
     :unreadable(_) => :unreadable
   }
 }
@@ -160,7 +160,7 @@ pub fn Board.apply(edit self, action: Action) {
     :remove_group(id) => @groups.swap_remove(id)
     :allow(name, dots) => @voters.get_or_insert(name, Voter {}).allowance = dots
     :vote(name, note, dots) => @voters.get_or_insert(name, Voter {}).add_dots(note, dots)
-    :restore(_) | :unreadable(_) => {}
+    :restore(_) | :dismiss(_) | :unreadable(_) => {}
   }
 }
 

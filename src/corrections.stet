@@ -14,7 +14,7 @@ pub spec fn without_ids(action: Action) -> Action {
     :nest_group(_, _) => :nest_group("", none)
     :remove_group(_) => :remove_group("")
     :vote(voter, _, dots) => :vote(voter, "", dots)
-    :allow(_, _) | :restore(_) | :unreadable(_) => action
+    :allow(_, _) | :restore(_) | :dismiss(_) | :unreadable(_) => action
   }
 }
 
@@ -22,7 +22,7 @@ pub spec fn without_ids(action: Action) -> Action {
 pub fn corrected(action: Action, request: Restore) -> Action? {
   claim if result is some(line) { without_ids(line) == without_ids(action) }
 
-  if action is :restore(_) | :unreadable(_) { return none }
+  if action is :restore(_) | :dismiss(_) | :unreadable(_) { return none }
   named = if request.id is some(id) { try with_id(action, id) } else { copy action }
   if request.place is some(place) { with_place(named, place.group) } else { named }
 }
@@ -63,6 +63,11 @@ fn with_subject(action: Action, id: Text) -> Action {
     :nest_group(_, parent) => :nest_group(id, parent)
     :remove_group(_) => :remove_group(id)
     :vote(voter, _, dots) => :vote(voter, id, dots)
-    :add_note(_, _, _) | :add_group(_, _, _) | :allow(_, _) | :restore(_) | :unreadable(_) => action
+    :add_note(_, _, _)
+      | :add_group(_, _, _)
+      | :allow(_, _)
+      | :restore(_)
+      | :dismiss(_)
+      | :unreadable(_) => action
   }
 }

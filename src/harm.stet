@@ -67,7 +67,7 @@ pub spec fn count_in(board: Board, id: Text) -> Int {
 spec fn touches(action: Action, fault: Fault) -> Bool {
   note: Text? = if fault is :lost_note(id) | :impossible_dots(_, id) { id } else { none }
   match action {
-    :edit_note(_, _) | :rename_group(_, _) | :restore(_) | :unreadable(_) => false
+    :edit_note(_, _) | :rename_group(_, _) | :restore(_) | :dismiss(_) | :unreadable(_) => false
     :add_note(id, _, _) | :move_note(id, _) => note == id
     :delete_note(id) => note == id or fault is :overspent(_)
     :allow(name, _) => fault == :overspent(name)

@@ -250,8 +250,9 @@ pub fn Backlog.add(edit self, batch: Batch, through: Int) {
     @follows(through)
   }
 
-  // A restore is saved alone, even if the request to save before it was on a damaged line.
-  if batch.then_save and batch.actions is [:restore(_)] { @make_due() }
+  // A restore or a dismissal is saved alone, even if the request to save before it was on a damaged
+  // line.
+  if batch.then_save and batch.actions is [only] and only.is_saved_alone() { @make_due() }
   @pending.append(batch.entries().filter(entry => entry.number > through))
   if batch.then_save { @make_due() }
 }

@@ -35,7 +35,7 @@ pub fn PlainBoard.after(self, action: Action) -> PlainBoard {
     :remove_group(id) => next.rows.retain(row => row.item != :group(id))
     :allow(voter, dots) => next.allowances.push((voter, dots))
     :vote(voter, note, dots) => next.votes.push(Vote { voter, note, dots })
-    :restore(_) | :unreadable(_) => {}
+    :restore(_) | :dismiss(_) | :unreadable(_) => {}
   }
 
   if action is :allow(voter, _) | :vote(voter, _, _) { next.voters.add(voter) }
@@ -77,7 +77,7 @@ pub fn PlainBoard.fits(self, action: Action) -> Bool {
     :edit_note(id, _) | :move_note(id, _) | :delete_note(id) => @row(:note(id)) is not none
     :rename_group(id, _) | :nest_group(id, _) | :remove_group(id) => @row(:group(id)) is not none
     :allow(_, _) | :vote(_, _, _) => true
-    :restore(_) | :unreadable(_) => false
+    :restore(_) | :dismiss(_) | :unreadable(_) => false
   }
 }
 

@@ -22,6 +22,7 @@ pub fn notice(outcome: Outcome) -> Text {
   heading = match outcome.fate {
     :restored => "restored {number}"
     :outdated => "outdated {number}"
+    :dismissed => "dismissed {number}"
     :set_aside(reason) => "set-aside {number} ({explain(reason)})"
   }
 

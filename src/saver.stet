@@ -1,8 +1,9 @@
 // The one writer of a board's folder. After any failure it has to be dropped, and the next one
 // carries on from the journal.
 import io
-import ./actions { Action, Entry, Restore }
+import ./actions { Action, Dismissal, Entry, Restore }
 import ./audit { every_text_survives }
+import ./dismiss { Dismissed }
 import ./faults
 import ./journal { Backlog, Batch }
 import ./links
@@ -21,7 +22,8 @@ pub type Saver {
   pub readonly journaled: ProofOnly<List<Entry>>,
   // Those of them that a save has been handed.
   saved: ProofOnly<List<Entry>> = proof_only([]),
-  // The snapshot that it opened or that the last restore left, and the entries saved since.
+  // The snapshot that it opened or that the last restore or dismissal left, and the entries saved
+  // since.
   start: ProofOnly<Snapshot>,
   since_start: ProofOnly<List<Entry>> = proof_only([]),
 }
@@ -30,7 +32,8 @@ pub type Saver {
   claim @journaled == @saved + @backlog.entries()
   claim @backlog.follows(@good.through) and every entry in @saved { entry.number <= @good.through }
   claim @last_number == (@backlog.entries().last()?.number else @good.through)
-  // Rule 3, across any number of saves. `save` claims that it carries over a restore.
+  // Rule 3, across any number of saves. `save` claims that it carries over a restore or a
+  // dismissal.
   claim every_text_survives(@start, @since_start, @good)
   claim every entry in @since_start { entry.number <= @good.through }
   // Only a save changes what it takes to be in the folder.
@@ -136,7 +139,13 @@ pub fn Saver.refusal(self, request: Restore) -> Refusal? { restore.refusal(@good
 
 pub fn Saver.last_unlinked(self) -> Int? { links.last_unlinked(@good) }
 
-// Makes the earliest save that's due, and returns what it set aside or restored.
+pub fn Saver.dismissal_of(self, number: Int) -> Dismissal { dismiss.request_for(@good, number) }
+
+pub fn Saver.refusal_to_dismiss(self, request: Dismissal) -> Refusal? {
+  dismiss.refusal(@good, request)
+}
+
+// Makes the earliest save that's due, and returns what it set aside, restored or dismissed.
 pub fn Saver.save(edit self) -> List<Outcome> {
   require @is_save_due()
   claim before save_actions(folder, good, pending) {
@@ -180,6 +189,13 @@ pub fn Saver.save(edit self) -> List<Outcome> {
     @since_start = proof_only([])
     @good = restored.next
     outcomes = restored.outcomes
+  } else if pending is [Entry { number, action: :dismiss(request) }]
+      and @refusal_to_dismiss(request) is none {
+    dismissed = save_dismissal(@folder, @good, request, number)
+    @start = proof_only(dismissed.next)
+    @since_start = proof_only([])
+    @good = dismissed.next
+    outcomes = dismissed.lines.map(entry => Outcome { entry, fate: :dismissed })
   } else {
     next = save_actions(@folder, @good, pending)
     proof journal.first_due_rises(@backlog, @good.through)
@@ -242,6 +258,15 @@ fn save_restore(folder: io.Folder, good: Snapshot, request: Restore, number: Int
   lines = restored.lines()
   snapshot_file.replace(folder, audit.before_restore(good, lines), lines, restored.next)
   restored
+}
+
+fn save_dismissal(folder: io.Folder, good: Snapshot, request: Dismissal, number: Int) -> Dismissed {
+  dismissed = dismiss.carry_out(good, request, number)
+
+  // It's audited as a save of no actions, from a snapshot that no longer lists its lines.
+  from = Snapshot { board: good.board, set_aside: dismissed.next.set_aside }
+  snapshot_file.replace(folder, from, [], dismissed.next)
+  dismissed
 }
 
 pub fn Saver.saved_through(self) -> Int { @good.through }

@@ -155,7 +155,7 @@ fn Session.finish(edit self) {
   if @saver.has_unsaved() { @save() }
 }
 
-type Request = act(Action) | restore(Restore) | save | malformed(why: Text)
+type Request = act(Action) | restore(Restore) | dismiss(Int) | save | malformed(why: Text)
 
 // Returns none for a blank line or a comment.
 fn request_in(bytes: [u8]) -> Request? {
@@ -163,7 +163,11 @@ fn request_in(bytes: [u8]) -> Request? {
   if line.is_empty() or line.starts_with("#") { return none }
   if line == "save" { return :save }
   action = actions.parse(line) catch e { return :malformed("expected {e.expected}") }
-  if action is :restore(request) { :restore(request) } else { :act(action) }
+  match action {
+    :restore(request) => :restore(request)
+    :dismiss(request) => :dismiss(request.number)
+    else => :act(action)
+  }
 }
 
 fn Session.handle_line(edit self, bytes: [u8]) {
@@ -181,6 +185,7 @@ fn Session.handle_line(edit self, bytes: [u8]) {
   match request_in(bytes) else return {
     :act(action) => @unanswered.push(action)
     :restore(request) => @restore(request)
+    :dismiss(number) => @dismiss(number)
     :save => @save()
     :malformed(why) => @refuse(why)
   }
@@ -204,6 +209,15 @@ fn Session.restore(edit self, request: Restore) {
   if @saver.has_unsaved() or not @unanswered.is_empty() { @save() }
   if @saver.refusal(request) is some(refusal) { return @refuse(refusal.message()) }
   @unanswered.push(:restore(Restore { ..request, last_unlinked: @saver.last_unlinked() }))
+  @save()
+}
+
+// So does a dismissal.
+fn Session.dismiss(edit self, number: Int) {
+  if @saver.has_unsaved() or not @unanswered.is_empty() { @save() }
+  request = @saver.dismissal_of(number)
+  if @saver.refusal_to_dismiss(request) is some(refusal) { return @refuse(refusal.message()) }
+  @unanswered.push(:dismiss(request))
   @save()
 }
 

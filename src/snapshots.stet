@@ -10,8 +10,9 @@ import ./links { Link }
 pub type Reason = harmful(Harm) | depends_on(Int)
 pub data SetAside { entry: Entry, reason: Reason }
 
-// What an app is told of an action that a save sets aside, or that a restore takes up.
-pub type Fate = restored | outdated | set_aside(Reason)
+// What an app is told of an action that a save sets aside, or that a restore or a dismissal takes
+// up.
+pub type Fate = restored | outdated | dismissed | set_aside(Reason)
 pub data Outcome { entry: Entry, fate: Fate }
 
 pub fn SetAside.outcome(self) -> Outcome { Outcome { entry: @entry, fate: :set_aside(@reason) } }
