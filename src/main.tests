@@ -950,6 +950,109 @@ test "of two writers that restore one action at once, only one does" {
   })
 }
 
+fn listed_numbers() -> List<Int> { saved_snapshot().set_aside.map(item => item.entry.number) }
+
+test "an older board's entry can be dismissed, and a rebuild takes no more than that did" {
+  with_tool(() => {
+    write_file("w/board", older_board.join(""))
+    write_file("w/journal", older_journal.join(""))
+
+    // Its rewrite isn't known to be a dependent, though a rebuild finds that it is.
+    expect replies_to("note b - Two; dismiss 2", exit_code: 0).ends_with(
+      "dismissed 2: group h typo H\ndismissed 3: note b h Two\ndismissed 5: move a h\nsaved 8\n"
+    )
+    before = shown()
+    remove_file("w/board")
+    expect run_command("save w").exit_code == 1 and shown() == before and listed_numbers() == [4]
+  })
+}
+
+test "a line that a crash cut short can be dismissed, and a rebuild doesn't bring it back" {
+  with_tool(() => {
+    write_file("w/journal", "f9a")
+    expect replies_to("dismiss 1", exit_code: 1).ends_with("ok 2\ndismissed 1: # f9a\nsaved 2\n")
+    remove_file("w/board")
+    expect run_command("save w").exit_code == 1 and listed_numbers() == []
+  })
+}
+
+// Spoils the journal's lines that have the word, and returns the replies of a rebuild.
+fn rebuild_without(word: Str) -> Text {
+  _ = spoil("w/journal", word)
+  remove_file("w/board")
+  run_command("save w").stdout
+}
+
+test "a rebuild dismisses all that it can find, whichever line before it is damaged" {
+  with_tool(() => {
+    // The malformed line puts the two groups on different lines of the journal.
+    day = "group g typo First; typo; group h g Second; save; voter Third 1; dismiss 1"
+    _ = replies_to(day, exit_code: 1)
+    (word, number) = each(("First", 1), ("Second", 2), ("Third", 3))
+    _ = rebuild_without(word)
+    expect listed_numbers() == [number] and shown().contains("the journal is damaged")
+  })
+}
+
+test "a rebuild lists a dismissal whose action was on a damaged line, and keeps that line" {
+  with_tool(() => {
+    _ = replies_to("note a - One; vote v a 500; dismiss 2", exit_code: 1)
+    expect rebuild_without("500")
+      .ends_with("set-aside 3 (it doesn't suit the board that was rebuilt): dismiss 2\nsaved 3\n")
+    expect replies_to("restore 3; dismiss 3", exit_code: 1) == """
+      ready 3
+      refused line 1: action 3 can't be restored that way
+      ok 4
+      dismissed 3: dismiss 2
+      saved 4
+
+      """
+    expect listed_numbers() == [2] and shown().contains("One")
+  })
+}
+
+test "a rebuild lists a dismissal that would now lose a note" {
+  with_tool(() => {
+    _ = replies_to("note a typo One; save; group Spoil - G; note a - One; dismiss 1", exit_code: 1)
+    expect rebuild_without("Spoil").ends_with("dismiss 1\nsaved 4\n")
+    expect listed_numbers() == [1, 3, 4]
+  })
+}
+
+test "whatever fails, a dismissal happens wholly or not at all, and wholly if it got its ok" {
+  set_time_limit(120s)
+  with_tool(() => {
+    _ = replies_to("note a - One; group g typo G; move a g; rename g H; move x -", exit_code: 1)
+    before = (board_of("note a - One"), 4)
+    after = (board_of("note a - One"), 1)
+    replies = simulate(() => record_lines("dismiss 2\n")).stdout
+    expect board_and_listed() == after
+      or (board_and_listed() == before and not replies.contains("dismissed"))
+
+    expect run_command("save w").exit_code <= 1
+    recovered = board_and_listed()
+    expect recovered == after or (recovered == before and not replies.contains("ok"))
+
+    power_loss()
+    remove_file("w/board")
+    expect run_command("save w").exit_code == 1 and board_and_listed() == recovered
+  })
+}
+
+test "of a writer that dismisses an action and one that restores it, only one does" {
+  with_tool(() => {
+    _ = replies_to("group g typo G; rename g H", exit_code: 1)
+    check_concurrent(
+      "record w",
+      "record w",
+      reads: ["show w"],
+      busy: ["another boardsaver"],
+      first_input: "dismiss 1\n",
+      second_input: each("restore 1 in -\n", "dismiss 1\n"),
+    )
+  })
+}
+
 // Gives the command a folder whose one file is this `journal`, which anyone may read.
 fn expect_refused_untouched(command: Str, contents: [u8]) {
   write_file("w/journal", contents)
