@@ -119,27 +119,32 @@ fn text_in(action: Action) -> Text? {
 
 // Rule 3, for lines that leave the list without being made. Returns the number of the first whose
 // text would be lost.
-pub fn first_lost_text(board: Board, staying: [SetAside], leaving: [Entry]) -> Int? {
-  listed = Set.of(staying.filter_map(item => written_by(item.entry.action)))
+pub fn first_lost_text(good: Snapshot, staying: [SetAside], leaving: [Entry]) -> Int? {
+  var excused = Set.of(staying.filter_map(item => written_by(item.entry.action)))
 
-  // Going backward, these are the notes that a later line deletes or rewrites. Once a line has
-  // added such a note, only that line's text is given up, since any other was another note's.
-  var replaced = Map<Text, Text?>(), lost: Int? = none
+  // Going backward, these are the notes that a later line deletes or rewrites.
+  var replaced = Set<(Text, Int?)>(), lost: Int? = none
   for _, entry in reverse leaving {
+    note = origin(good, entry)
     if entry.action is :unreadable(remains) and shows_text(remains) { lost = entry.number }
     if written_by(entry.action) is some((id, text)) {
-      is_replaced = replaced.get(id) is some(only) and (only is none or only == text)
-      if not (is_replaced or listed.has((id, text)) or board.notes.get(id)?.text == text) {
-        lost = entry.number
-      }
-
-      if is_replaced { replaced[id] = some(text) } else { replaced.swap_remove(id) }
+      if replaced.has((id, note)) { excused.add((id, text)) }
+      if not excused.has((id, text)) and not shows(good, id, text) { lost = entry.number }
     }
 
-    if replaced_by(entry.action) is some(id) { replaced[id] = none }
+    if replaced_by(entry.action) is some(id) { replaced.add((id, note)) }
   }
 
   lost
+}
+
+// Returns the number of the listed line that added the entry's note, since two may have one id.
+fn origin(good: Snapshot, entry: Entry) -> Int? {
+  if entry.action is :add_note(_, _, _) {
+    entry.number
+  } else {
+    good.links.get(entry.number)?.subject
+  }
 }
 
 // Whether a damaged journal line has the journal's name for a `note` or a `rewrite` in it.

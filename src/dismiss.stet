@@ -17,7 +17,7 @@ pub fn request_for(good: Snapshot, number: Int) -> Dismissal {
 pub fn refusal(good: Snapshot, request: Dismissal) -> Refusal? {
   (lines, staying) = divide(good.set_aside, request)
   if lines.is_empty() { return :not_listed(request.number) }
-  :loses_text(try audit.first_lost_text(good.board, staying, lines))
+  :loses_text(try audit.first_lost_text(good, staying, lines))
 }
 
 // `lines` has the actions that went, in order, as they were listed.

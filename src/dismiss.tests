@@ -106,6 +106,17 @@ test "a note goes with its own delete" {
   expect saved.dismiss(1) == [1, 2, 3, 4, 5]
 }
 
+test "even if another note had its id in between, and is on the board" {
+  var saved = saved_after("group g typo G; note a g One; note a g Two; note a g One; delete a")
+  saved = saved_after("note a - Two", from: saved)
+  expect saved.dismiss(1) == [1, 2, 3, 4, 5]
+}
+
+test "or a line in between was resent" {
+  var saved = saved_after("note a - One; group g typo G; note a g Two; note a g One; delete a")
+  expect saved.dismiss(2) == [2, 3, 4, 5]
+}
+
 test "but not with one that was meant for another note, or came before it, or stays listed" {
   lines = each("note a g One; note a g Two; delete a", "note a g One; delete a; note a g One")
   expect saved_after("group g typo G; {lines}").refusal_of(1) is some(:loses_text(_))

@@ -9,9 +9,10 @@ import server/scenarios {
 }
 import ./actions { Action, Entry }
 import ./boards { Board }
+import ./dismiss
 import ./rebuild
 import ./restore
-import ./samples { Pick, Step, board_of, script }
+import ./samples { Pick, Step, board_of, number_at, script }
 import ./snapshots { Snapshot }
 
 with scenarios
@@ -627,7 +628,15 @@ fn saved_snapshot() -> Snapshot {
 }
 
 // The number is where the lines are cut in two on their way.
-type Event = send(List<Step>, u8) | restore(Pick) | save | end_input | kill | cut_power
+type Event =
+  | send(List<Step>, u8)
+  | restore(Pick)
+  | dismiss(u8)
+  | save
+  | end_input
+  | kill
+  | cut_power
+
 type Events = List<Event> where it.size <= 24
 
 // What a board's folder should hold.
@@ -660,6 +669,19 @@ fn Expected.bring_back(edit self, pick: Pick) -> (Text, Text)? {
   ("{Action.restore(request).line()}\n", "{first}ok {@count}\n{notices}saved {@count}\n")
 }
 
+// The same for a dismissal.
+fn Expected.throw_away(edit self, position: u8) -> (Text, Text)? {
+  saved = rebuild.next_snapshot(@saved, @unsaved)
+  request = dismiss.request_for(saved, number_at(position, saved))
+  if dismiss.refusal(saved, request) is not none { return none }
+  first = if @unsaved.is_empty() { "" } else { @save() }
+  @count += 1
+  dismissed = dismiss.carry_out(saved, request, @count)
+  @saved = dismissed.next
+  notices = dismissed.lines.map(line => "dismissed {line.number}: {line.action.line()}\n").join("")
+  ("dismiss {request.number}\n", "{first}ok {@count}\n{notices}saved {@count}\n")
+}
+
 test "each action reaches one save, through any runs, kills and power cuts" (events: Events) {
   set_time_limit(120s)
   with_tool(() => {
@@ -676,6 +698,10 @@ test "each action reaches one save, through any runs, kills and power cuts" (eve
           for step in steps { replies.add(expected.add(step)) }
         }
         :restore(pick) => if expected.bring_back(pick) is some((line, reply)) {
+          writer.type_text(line)
+          replies.add(reply)
+        }
+        :dismiss(position) => if expected.throw_away(position) is some((line, reply)) {
           writer.type_text(line)
           replies.add(reply)
         }

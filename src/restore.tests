@@ -1,10 +1,12 @@
 import ./actions { Place }
 import ./restore_model { PlainFolder }
 import ./samples {
-  Pick, Start, Step, actions_of, board_of, listed_in, numbered, older, saved_after, script,
+  Pick, Start, Step, actions_of, board_of, listed_in, number_at, numbered, older, saved_after,
+  script,
 }
 import ./outline
 import ./audit
+import ./dismiss
 
 // Carries out the restore, and returns its replies.
 fn Snapshot.restore(edit self, number: Int, id: Text? = none, group: Text? = none) -> List<Text> {
@@ -187,8 +189,9 @@ test "lines that are set aside on an older board are like any others" {
   expect saved.restore(4, "c") == ["restored 4: note c - Three", "restored 5: rewrite c 3"]
 }
 
-// A save's actions, and then some restores.
-data Round { mistake: Mistake, steps: List<Step>, picks: List<Pick> }
+// A save's actions, and then some restores, and some dismissals by their positions in the list.
+data Round { mistake: Mistake, steps: List<Step>, picks: List<Pick>, dismissals: Positions }
+type Positions = List<u8> where it.size <= 3
 type Rounds = List<Round> where it.size <= 6
 
 // Generated steps seldom have many dependents, so each day begins with one of these.
@@ -230,6 +233,19 @@ test "it matches a slow model, and passes the audit" (start: Start, rounds: Roun
       expect saved.board == plain.board.board() and saved.in_doubt == plain.judged.in_doubt
       expect saved.set_aside.map(item => (item.entry, some(item.reason))) == plain.set_aside()
     }
+
+    for position in round.dismissals {
+      request = dismiss.request_for(saved, number_at(position, saved))
+      expected = plain.dismiss(request.number)
+      expect (dismiss.refusal(saved, request) is none) == (expected is not none)
+      if expected is none { continue }
+
+      dismissed = dismiss.carry_out(saved, request, saved.through + 1)
+      saved = dismissed.next
+      expect expected == dismissed.lines.map(line => "{line.number}: {line.action.line()}")
+      expect saved.board == plain.board.board() and saved.in_doubt == plain.judged.in_doubt
+      expect saved.set_aside.map(item => (item.entry, some(item.reason))) == plain.set_aside()
+    }
   }
 }
 
@@ -251,6 +267,16 @@ test "an older board and its rebuild agree from their first restore on" (
       live = carry_out(live, request, live.through + 1).next
       rebuilt = carry_out(rebuilt, request, rebuilt.through + 1).next
       expect rebuilt == live
+    }
+
+    // A dismissal leaves the links that only the rebuild has, for the first restore to drop.
+    for position in round.dismissals {
+      request = dismiss.request_for(live, number_at(position, live))
+      expect dismiss.refusal(rebuilt, request) == dismiss.refusal(live, request)
+      if dismiss.refusal(live, request) is not none { continue }
+      live = dismiss.carry_out(live, request, live.through + 1).next
+      rebuilt = dismiss.carry_out(rebuilt, request, rebuilt.through + 1).next
+      expect Snapshot { ..rebuilt, links: live.links } == live
     }
   }
 }

@@ -1,6 +1,6 @@
-// A slow, plain model of `restore`, written from the ticket. It works on the words of each line,
-// and remembers every action that was made. It asks the program only for the verdicts on a day's
-// actions, which rebuild.tests compares with a model of its own.
+// A slow, plain model of `restore` and `dismiss`, written from the tickets. It works on the words
+// of each line, and remembers every action that was made. It asks the program only for the verdicts
+// on a day's actions, which rebuild.tests compares with a model of its own.
 import ./actions { Entry }
 import ./model { PlainBoard }
 import ./rebuild
@@ -165,4 +165,41 @@ pub fn PlainFolder.restore(edit self, number: Int, id: Text?, place: Text?) -> L
 
 pub fn PlainFolder.set_aside(self) -> List<(Entry, Reason?)> {
   @listed.map(line => (line.entry(), line.reason))
+}
+
+// The note's id and its text, for a line that writes one.
+fn Line.writes(self) -> (Text, Text)? {
+  match @words[0] {
+    "note" => (@words[1], @words[3..].join(" "))
+    "rewrite" => (@words[1], @words[2..].join(" "))
+    else => none
+  }
+}
+
+// A later one of the lines is a delete or a rewrite that meant this line's note.
+fn Line.is_replaced_in(self, lines: [Line]) -> Bool {
+  note = if @words[0] == "note" { some(@number) } else { @from.get(1) }
+  lines.any(
+    later => later.number > @number
+      and later.words[0] is "delete" | "rewrite"
+      and later.from.get(1) == note
+  )
+}
+
+// Returns each line that goes, as in "4: nest g h", or none for a refusal.
+pub fn PlainFolder.dismiss(edit self, number: Int) -> List<Text>? {
+  var trial = copy self
+  taken = (try trial.restore(number, none, none)).map(reply => reply.words().get(1) else "")
+  going = @listed.filter(line => taken.has("{line.number}:"))
+  staying = @listed.filter(line => not going.has(line))
+  for index, line in going {
+    (id, text) = line.writes() else continue
+    is_safe = @board.rows.any(row => row.item == :note(id) and row.text == text)
+      or staying.any(other => other.writes() == line.writes())
+      or going[index..].any(same => same.writes() == line.writes() and same.is_replaced_in(going))
+    if not is_safe { return none }
+  }
+
+  @listed = staying
+  going.map(line => "{line.number}: {line.words.join(" ")}")
 }

@@ -96,6 +96,11 @@ pub fn Pick.request(self, saved: Snapshot) -> Restore {
   }
 }
 
+// Returns the number of whichever line is at this position in the list, for a dismissal.
+pub fn number_at(position: u8, saved: Snapshot) -> Int {
+  Pick { position, id: none, place: none }.request(saved).number
+}
+
 pub fn actions_of(steps: [Step]) -> List<Action> {
   script(steps.map(step => step.line()).join(";"))
 }
