@@ -183,7 +183,7 @@ fn relink(edit all: Map<Int, Link>, outcomes: [Outcome], judged: Map<Int, Link>)
 }
 
 // Each outcome is a listed line's, with at most its ids changed, and no line has two. Only a move
-// or a nest is outdated.
+// or a nest is outdated, and nothing is dismissed.
 spec fn are_from_list(outcomes: [Outcome], listed: [SetAside]) -> Bool {
   every index, outcome in outcomes {
     (any item in listed {
@@ -191,6 +191,7 @@ spec fn are_from_list(outcomes: [Outcome], listed: [SetAside]) -> Bool {
         and without_ids(item.entry.action) == without_ids(outcome.entry.action)
     })
       and (every earlier in 0..index { outcomes[earlier].entry.number != outcome.entry.number })
+      and outcome.fate is not :dismissed
       and if outcome.fate is :outdated {
         outcome.entry.action is :move_note(_, _) | :nest_group(_, _)
       }

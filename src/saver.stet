@@ -159,18 +159,29 @@ pub fn Saver.save(edit self) -> List<Outcome> {
       and restore.refusal(good, request) is none
   }
 
+  claim before save_dismissal(folder, good, request, number) {
+    folder == old @folder
+      and identical(good, old @good)
+      and (old @backlog.due)[0] == [Entry { number, action: :dismiss(request) }]
+  }
+
   claim snapshot_file.replace.calls.size <= 1
   claim if succeeds {
     any snapshot_file.replace(_, _, _, next) returned _ { identical(@good, next) }
   }
 
-  // Only a restore takes anything off the list, or gives rule 3 a new start.
+  // Only a restore or a dismissal takes anything off the list, or gives rule 3 a new start.
   claim if succeeds {
-    if save_restore never called {
+    if save_restore never called and save_dismissal never called {
       @good.set_aside.map(item => item.outcome())
           == (old @good.set_aside).map(item => item.outcome()) + result
         and identical(@start, old @start)
         and @since_start == old @since_start + (old @backlog.due)[0]
+    } else if save_restore never called {
+      audit.survives_dismissal(old @good, result.map(outcome => outcome.entry), @good)
+        and identical(@good.in_doubt, old @good.in_doubt)
+        and (every outcome in result { outcome.fate is :dismissed })
+        and identical(@start, @good)
     } else {
       audit.survives_restore(old @good, result.map(outcome => outcome.entry), @good)
         and identical(@start, @good)
@@ -261,6 +272,20 @@ fn save_restore(folder: io.Folder, good: Snapshot, request: Restore, number: Int
 }
 
 fn save_dismissal(folder: io.Folder, good: Snapshot, request: Dismissal, number: Int) -> Dismissed {
+  proved require dismiss.is_allowed(good, request)
+  claim if succeeds {
+    audit.survives_dismissal(good, result.lines, result.next)
+      and identical(result.next.in_doubt, good.in_doubt)
+      and result.next.through == number
+  }
+
+  claim snapshot_file.replace.calls.size <= 1
+  claim if succeeds {
+    any snapshot_file.replace(_, _, _, next) returned _ { identical(result.next, next) }
+  }
+
+  claim before snapshot_file.replace(within, _, _, _) { within == folder }
+
   dismissed = dismiss.carry_out(good, request, number)
 
   // It's audited as a save of no actions, from a snapshot that no longer lists its lines.

@@ -27,10 +27,10 @@ spec fn Session.input(self) -> [u8] { @lines.flat_map(line => line + ['\n']) + @
 spec fn Session.journaled(self) -> [Action] { @saver.journaled.map(entry => entry.action) }
 
 // Each line that's an action has been journaled or is waiting to be, once and in order. A restore
-// may be refused, so `handle_line` has a claim of its own for those.
+// or a dismissal may be refused, so `handle_line` has a claim of its own for those.
 spec fn Session.is_in_step(self) -> Bool {
-  @accepted().filter(action => action is not :restore(_))
-    == @recovered.filter(action => action is not :restore(_))
+  @accepted().filter(action => not action.is_saved_alone())
+    == @recovered.filter(action => not action.is_saved_alone())
       + @lines.flat_map(line => actions_in(line))
 }
 
@@ -176,6 +176,7 @@ fn Session.handle_line(edit self, bytes: [u8]) {
   claim if succeeds {
     match request_in(bytes) {
       some(:restore(request)) => @has_taken(request, old self)
+      some(:dismiss(number)) => @has_dismissed(number, old self)
       else => @accepted() == (old self).accepted() + actions_in(bytes)
     }
   }
@@ -212,8 +213,21 @@ fn Session.restore(edit self, request: Restore) {
   @save()
 }
 
-// So does a dismissal.
+// The same, for a dismissal.
+spec fn Session.has_dismissed(self, number: Int, before: Session) -> Bool {
+  @unanswered.is_empty()
+    and not @saver.has_unsaved()
+    and ((@journaled() == before.accepted()
+        and @saver.refusal_to_dismiss(@saver.dismissal_of(number)) is not none)
+      or (@journaled().last() is some(:dismiss(taken))
+        and taken.number == number
+        and @journaled() == before.accepted() + [:dismiss(taken)]))
+}
+
+// A dismissal also shares a journal line with its request to save.
 fn Session.dismiss(edit self, number: Int) {
+  claim if succeeds { @has_dismissed(number, old self) }
+
   if @saver.has_unsaved() or not @unanswered.is_empty() { @save() }
   request = @saver.dismissal_of(number)
   if @saver.refusal_to_dismiss(request) is some(refusal) { return @refuse(refusal.message()) }
