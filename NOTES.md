@@ -29,7 +29,8 @@
 12. After a crash, a restore has happened wholly or not at all, and wholly if it was acknowledged.
 13. A dismissal changes no note, group, dot or allowance on the board.
 14. After a crash or a rebuild from the journal, a dismissal has happened wholly or not at all, and
-    wholly if it was acknowledged.
+    wholly if it was acknowledged. There's one limit: a rebuild may undo it if the journal is damaged,
+    or if an older version judged its actions by other rules.
 
 ## Other rules
 - The board need only be sound at a save, so an action is harmful only if what it broke stays broken
@@ -69,10 +70,8 @@
 - A restore's NUMBER is malformed if it's negative.
 - If a damaged journal leaves a rebuild with a restore that would now be refused, the `restore` line
   is set aside, and can't itself be restored.
-- A dismissal ends no doubt, by rule 7.
-- A dismissal doesn't lose a text that's on the board under the same id, or on another line for that
-  id that stays listed. Nor does it if the note's own delete or rewrite is dismissed with it. This goes
-  by the board as it is now, so a resent line can't be dismissed once its note has changed or gone.
+- Whether a dismissal would lose a text goes by the board as it is now. So a resent line can't be
+  dismissed once its note has changed or gone.
 - A damaged journal line counts as having a note's text if `add_note` or `edit_note` can be read in it.
 - A rebuild repeats a dismissal on just the actions that it took when it was sent, even on an older
   board. If a damaged journal, or an older version's verdicts, leave only some of them listed, those
