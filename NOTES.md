@@ -7,6 +7,9 @@
   such a note, restore it and delete it. A damaged line with a note in it stays listed for good. The
   alternative is to add "or dismissed" to rule 3, for the action that you name or for its dependents
   too.
+- **Is rule 14's limit acceptable?** A rebuild judges each day afresh, so after journal damage, or on a
+  board that an older version judged by other rules, it may keep an action that was later dismissed.
+  The alternative is for a rebuild to read ahead, and leave out such an action whatever its verdict.
 
 ## Rules that must always hold
 1. A save that can't be read back, or that fails its checks, never replaces my good one.
