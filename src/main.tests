@@ -610,6 +610,26 @@ test "a recording keeps to its own board when another takes the folder's name" {
   })
 }
 
+// Does what `cp -al` does.
+fn copy_by_links(from: Str, to: Str) {
+  io.remove_tree("./{to}")
+  io.make_folders("./{to}")
+  for name in io.list_names("./{from}") {
+    file_details.make_hard_link("./{from}/{name}", "./{to}/{name}")
+  }
+}
+
+test "a recording in a hard-linked copy doesn't change the original" {
+  with_tool(() => {
+    _ = record_lines("note a - One\n")
+    copy_by_links("w", "backup")
+    expect run_command("record backup", input: "delete a\n")
+      == CommandResult { stdout: "ready 1\nok 2\nsaved 2\n" }
+    expect run_command("save w") == CommandResult { stdout: "saved 1\n" }
+    expect shown().contains("a: One") and not run_command("show backup").stdout.contains("One")
+  })
+}
+
 test "only record starts a board" {
   with_tool(() => {
     write_file("other/letter", "")
