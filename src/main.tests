@@ -630,6 +630,87 @@ test "a recording in a hard-linked copy doesn't change the original" {
   })
 }
 
+// The bytes and the mode of each file.
+fn files_in(folder: Str) -> Map<Text, (List<u8>, Int?)> {
+  Map.of(io.list_names("./{folder}"), name => {
+    path: Path = "./{folder}/{name}"
+    (name, (io.read(path), file_details.metadata(path, follow: false)?.mode))
+  })
+}
+
+fn copy_by_bytes(from: Str, to: Str) {
+  io.remove_tree("./{to}")
+  io.make_folders("./{to}")
+  for name in io.list_names("./{from}") { io.copy_file("./{from}/{name}", "./{to}/{name}") }
+}
+
+// Something that's done to one of two folders, each of which is being recorded.
+type Side = left | right
+type Use = send(Step) | save | end_input | kill | rebuild | copy_to_other
+type Uses = List<(Side, Use)> where it.size <= 12
+
+fn Side.other(self) -> Side {
+  if self is :left { :right } else { :left }
+}
+
+fn start_recording(folder: Str) -> HostProcess {
+  writer = start_command("record {folder}")
+  scenarios.wait(1s)
+  writer
+}
+
+fn kill_and_wait(writer: HostProcess) {
+  writer.signal(:kill)
+  _ = writer.wait_for_exit(1s)
+}
+
+// Returns each folder's files after each use, having checked that it left the other's alone.
+fn files_after(
+  uses: [(Side, Use)],
+  copy_folder: fn(Str, Str),
+) -> List<Map<Text, (List<u8>, Int?)>> {
+  var history = List<Map<Text, (List<u8>, Int?)>>()
+  for side in Side.all { io.remove_tree("./{side.name}") }
+  var writers = Side.all.map(side => start_recording(side.name))
+  for (side, use) in uses {
+    writer = writers[Int(side)]
+    other = side.other()
+    before = files_in(other.name)
+    match use {
+      :send(step) => writer.type_text("{step.line()}\n")
+      :save => writer.type_text("save\n")
+      :end_input => writer.close_input()
+      :kill | :rebuild => kill_and_wait(writer)
+      :copy_to_other => {
+        kill_and_wait(writers[Int(other)])
+        copy_folder(side.name, other.name)
+        writers[Int(other)] = start_recording(other.name)
+      }
+    }
+
+    scenarios.wait(1s)
+    if use is :rebuild { io.remove("./{side.name}/board") }
+    if use is :end_input | :kill | :rebuild { writers[Int(side)] = start_recording(side.name) }
+    expect use is :copy_to_other or files_in(other.name) == before
+    history.append(Side.all.map(each => files_in(each.name)))
+  }
+
+  for writer in writers { kill_and_wait(writer) }
+  history
+}
+
+test "a hard-linked copy is a board of its own, just like any other copy" (
+  earlier: Uses,
+  later: Uses,
+) {
+  set_time_limit(120s)
+  with_tool(() => {
+    uses = earlier + [(Side.left, Use.copy_to_other)] + later
+    expect files_after(uses, (from, to) => copy_by_links(from, to))
+      == files_after(uses, (from, to) => copy_by_bytes(from, to))
+  })
+}
+
 test "only record starts a board" {
   with_tool(() => {
     write_file("other/letter", "")
