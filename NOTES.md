@@ -20,7 +20,8 @@
    order that I made them. There are two limits. The first harmful action stays out even if losing a
    later one would do, and an action comes back only with its dependents.
 5. A crash, a power cut or a full disk loses nothing that was acknowledged.
-6. A recording never writes to another board, whatever happens to its folder's name.
+6. A recording never changes another board, whatever happens to its folder's name, and even if that
+   board's files are hard links to its own.
 7. A note's text is never lost to a delete or rewrite sent after another note reused its id, unless
    I've since resent that note. There's one limit: a damaged journal line puts no note in doubt, so
    this doesn't hold if the id was reused on such a line.

@@ -1,5 +1,6 @@
 // The record of every action and every request to save. Nothing is ever removed from it, so it
 // alone is enough to rebuild the board.
+import file_details
 import io
 import json { Json }
 import ./actions { Action, Entry }
@@ -91,9 +92,38 @@ pub fn append(folder: io.Folder, batch: Batch) {
   }
 
   claim if succeeds { io.Folder.append_lines returned _ }
-  claim never uses files except [io.Folder.append_lines]
+  claim never uses files except [stop_sharing, io.Folder.append_lines]
 
+  // Rule 6. A folder can be copied at any time, so it looks again for each batch.
+  claim before io.Folder.append_lines { stop_sharing(folder) returned _ }
+
+  stop_sharing(folder)
   folder.append_lines(file_name, batch.line())
+}
+
+// A journal with a second hard link may be another board's too, so this folder gets a copy of its
+// own. No other file needs that, since none is written in place.
+fn stop_sharing(folder: io.Folder) {
+  claim if succeeds {
+    io.Folder.save returned _ or any file_details.metadata_in(within, name) returned found {
+      within == folder and name == file_name and (found?.links else 0) <= 1
+    }
+  }
+
+  claim before io.Folder.save(within, name, saved, _, _) {
+    within == folder
+      and name == file_name
+      and last io.File.read_all returned contents
+      and saved == contents
+  }
+
+  claim before io.Folder.open(within, name) { within == folder and name == file_name }
+  claim never uses files except [files.read, io.Folder.save]
+
+  found = file_details.metadata_in(folder, file_name) else return
+
+  // `Folder.read` would give up if links kept being made while it read.
+  if found.links > 1 { folder.save(file_name, folder.open(file_name).read_all()) }
 }
 
 // The backlog has, in order and once each, just the journal's actions that are numbered above

@@ -1,6 +1,7 @@
 // boardsaver record|save|show FOLDER
 import cli
 import error
+import file_details
 import io
 import sockets
 import system
@@ -40,6 +41,8 @@ claim never uses Session.send_oks except [Session.acknowledge]
 claim never uses files except [
   system.private_file_modes,
   open_folder,
+  file_details.metadata_in,
+  io.File.read_all,
   io.Folder.append_lines,
   io.Folder.exists,
   io.Folder.lock,

@@ -1,6 +1,5 @@
 // These tests run the real main on a simulated machine.
 import exec { Script }
-import file_details
 import json
 import unix
 import server/scenarios {
@@ -610,13 +609,15 @@ test "a recording keeps to its own board when another takes the folder's name" {
   })
 }
 
-// Does what `cp -al` does.
+// Does what `cp -al` does, and makes the copy durable.
 fn copy_by_links(from: Str, to: Str) {
   io.remove_tree("./{to}")
   io.make_folders("./{to}")
   for name in io.list_names("./{from}") {
     file_details.make_hard_link("./{from}/{name}", "./{to}/{name}")
   }
+
+  io.sync("./{to}")
 }
 
 test "a recording in a hard-linked copy doesn't change the original" {
@@ -889,6 +890,41 @@ test "whatever fails, the save stays good and nothing acknowledged is lost" {
     expect record_lines("group g - Later\n").exit_code == 0
     power_loss()
     expect saved_snapshot().board.groups.has("g") and run_command("show w").stderr == ""
+  })
+}
+
+test "whatever fails in a hard-linked copy, it loses nothing and the original stays as it was" {
+  set_time_limit(120s)
+  with_tool(() => {
+    _ = run_command("record original", input: "note a - One\n")
+    copy_by_links("original", "w")
+    before = files_in("original")
+    replies = simulate(() => record_lines("note b - Two\n")).stdout
+    expect run_command("save w").exit_code <= 1
+    expect count_saved() == 2 or not replies.contains("ok")
+    expect files_in("original") == before
+
+    remove_file("w/board")
+    expect run_command("save w").exit_code <= 1 and shown().contains("a: One")
+  })
+}
+
+test "a board and its hard-linked copy can be recorded at the same time" {
+  with_tool(() => {
+    _ = record_lines("note a - One\n")
+    copy_by_links("w", "backup")
+    simulate(only: [], () => {
+      writers = ["w", "backup"].map(
+        folder => start_command("record {folder}", piped_input: "note b - In {folder}\n")
+      )
+      for writer in writers { expect writer.wait_for_exit(1m) == 0 }
+    })
+
+    for folder in ["w", "backup"] {
+      remove_file("{folder}/board")
+      expect run_command("save {folder}") == CommandResult { stdout: "saved 2\n" }
+      expect run_command("show {folder}").stdout.ends_with("  a: One\n  b: In {folder}\n")
+    }
   })
 }
 
