@@ -401,6 +401,69 @@ test "a restore can be tried again, and doesn't undo a later move" {
   })
 }
 
+test "a rewrite is restored onto the note that it was meant for, and the first stays in doubt" {
+  with_tool(() => {
+    day = """
+      note a - One; note a - Clash; save; rewrite a Clash2; restore 3 as b; restore 2 as b;
+      restore 3 as a; restore 3 as b in -; restore 3 as b; delete a
+      """
+    expect replies_to(day, exit_code: 1) == """
+      ready 0
+      ok 1
+      ok 2
+      set-aside 2 (it would overwrite another note with that id): note a - Clash
+      saved 2
+      ok 3
+      set-aside 3 (it depends on action 2): rewrite a Clash2
+      saved 3
+      refused line 5: action 3 can't be restored that way
+      ok 4
+      restored 2: note b - Clash
+      saved 4
+      refused line 7: action 3 can't be restored that way
+      refused line 8: action 3 can't be restored that way
+      ok 5
+      restored 3: rewrite b Clash2
+      saved 5
+      ok 6
+      set-aside 6 (it depends on action 2): delete a
+      saved 6
+
+      """
+    expect shown() == """
+      Saved through action 6.
+
+      Board:
+        a: One
+        b: Clash2
+
+      Set aside:
+        6: delete a
+          because it depends on action 2
+
+      """
+  })
+}
+
+test "a rewrite can be restored onto a spare note, to be rid of it" {
+  with_tool(() => {
+    day = "rewrite x Typo; note spare - Spare; restore 1 as spare; delete spare"
+    expect replies_to(day, exit_code: 1) == """
+      ready 0
+      ok 1
+      ok 2
+      set-aside 1 (that note isn't on the board): rewrite x Typo
+      saved 2
+      ok 3
+      restored 1: rewrite spare Typo
+      saved 3
+      ok 4
+      saved 4
+
+      """
+  })
+}
+
 test "a dismissed action is off the list for good" {
   with_tool(() => {
     morning = """
