@@ -249,6 +249,35 @@ test "it matches a slow model, and passes the audit" (start: Start, rounds: Roun
   }
 }
 
+// This follows README.md's advice.
+test "any listed text can be got rid of, at no cost to another note" (
+  start: Start,
+  rounds: Rounds,
+) {
+  set_time_limit(120s)
+  var before = Snapshot {}
+  for round in rounds {
+    before = rebuild.next_snapshot(before, day_of(start, round, before))
+  }
+
+  for item in before.set_aside {
+    number = item.entry.number
+    var saved = copy before
+    match item.entry.action {
+      :add_note(_, _, _) => _ = saved.restore(number, "spare", "-")
+      :edit_note(_, _) => {
+        saved.send("note spare - Spare")
+        _ = saved.restore(number, "spare")
+      }
+      else => continue
+    }
+
+    saved.send("delete spare")
+    expect saved.set_aside.all(other => other.entry.number != number)
+    expect saved.board == before.board and saved.in_doubt == before.in_doubt
+  }
+}
+
 test "an older board and its rebuild agree from their first restore on" (
   before: Round,
   rounds: Rounds,
