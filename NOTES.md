@@ -58,8 +58,8 @@
   verdict has changed since. It's put back with its dependents, unless that would spoil the rebuilt
   day. A dependent that's harmful itself is then set aside in its own right.
 - The action that a restore names never waits and is never outdated, even if it's listed as a
-  dependent. It's judged as if just sent, so a delete or a rewrite of a note that's still in doubt is
-  set aside again.
+  dependent. It's judged as if just sent, so without `as`, a delete or a rewrite of a note that's still
+  in doubt is set aside again.
 - A restored line that counts as resent ends a doubt, whenever it was first sent, since an app reloads
   after a restore.
 - A line that a restore finds harmful is no longer a dependent of anything. One that it sets aside as

@@ -31,6 +31,7 @@ fn with_id(action: Action, id: Text) -> Action? {
   match action {
     :add_note(_, group, text) => :add_note(id, group, text)
     :add_group(_, parent, title) => :add_group(id, parent, title)
+    :edit_note(_, text) => :edit_note(id, text)
     else => none
   }
 }

@@ -20,8 +20,14 @@ test "a move or a nest can only get another place" {
   expect line_after(each("move a g", "nest g -"), "b", each(none, some(in_k))) is none
 }
 
+test "a rewrite can only get another note" {
+  expect line_after("rewrite a New") == "rewrite a New"
+  expect line_after("rewrite a New", id: "b") == "rewrite b New"
+  expect line_after("rewrite a New", each(none, some("b")), in_k) is none
+}
+
 test "any other line comes back only as it is, and damage doesn't at all" {
-  line = each("rewrite a New", "delete a", "rename g New", "ungroup g", "voter v 1", "vote v a 1")
+  line = each("delete a", "rename g New", "ungroup g", "voter v 1", "vote v a 1")
   expect line_after(line) == line
   expect line_after(line, id: "b") is none and line_after(line, place: in_k) is none
   expect corrected(:unreadable("f9a"), Restore { number: 1 }) is none

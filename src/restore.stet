@@ -26,16 +26,25 @@ pub fn Refusal.message(self) -> Text {
 }
 
 pub fn refusal(good: Snapshot, request: Restore) -> Refusal? {
+  // `as` can aim a rewrite at any note on the board that isn't in doubt, and at no other.
+  claim if good.set_aside.first_where(item => item.entry.number == request.number) is some(item)
+      and item.entry.action is :edit_note(_, _)
+      and request.id is some(id) {
+    (result is none)
+      == (good.board.notes.has(id) and not good.in_doubt.has(id) and request.place is none)
+  }
+
   at = position_of(request.number, good.set_aside) else return :not_listed(request.number)
   action =
     corrected(good.set_aside[at].entry.action, request) else return :unsuitable(request.number)
-  is_taken = match action {
-    :add_note(id, _, _) => good.board.notes.has(id)
-    :add_group(id, _, _) => good.board.groups.has(id)
-    else => false
+  id = try request.id
+  match action {
+    :add_note(_, _, _) if good.board.notes.has(id) => :id_taken(id)
+    :add_group(_, _, _) if good.board.groups.has(id) => :id_taken(id)
+    :edit_note(_, _) if not good.board.notes.has(id) or good.in_doubt.has(id) =>
+      :unsuitable(request.number)
+    else => none
   }
-
-  if is_taken { :id_taken(try request.id) } else { none }
 }
 
 fn position_of(number: Int, listed: [SetAside]) -> Size? {

@@ -1,4 +1,5 @@
 import ./actions { Place }
+import ./boards { Voter }
 import ./restore_model { PlainFolder }
 import ./samples {
   Pick, Start, Step, actions_of, board_of, listed_in, number_at, numbered, older, saved_after,
@@ -107,6 +108,14 @@ test "a rewrite that was tried too soon still comes back with its own note" {
   var saved = saved_after("note a - One; note a - Clash; rewrite a Fixed")
   expect saved.restore(3) == ["set-aside 3 (it depends on action 2): rewrite a Fixed"]
   expect saved.restore(2, "b")[1] == "restored 3: rewrite b Fixed"
+}
+
+test "a rewrite that's restored onto another note doesn't come back with its own" {
+  var saved =
+    saved_after("note a - One; note b - Two; group c - C; note a - Clash; rewrite a Fixed")
+  expect refusal(saved, Restore { number: 5, id: each("a", "c") }) == :unsuitable(5)
+  expect saved.restore(5, "b") == ["restored 5: rewrite b Fixed"] and saved.in_doubt.has("a")
+  expect saved.restore(4, "c") == ["restored 4: note c - Clash"]
 }
 
 test "a dependent can be restored by its own number, and then isn't made again" {
@@ -274,6 +283,9 @@ test "any listed text can be got rid of, at no cost to another note" (
 
     saved.send("delete spare")
     expect saved.set_aside.all(other => other.entry.number != number)
+
+    // A dependent vote can leave behind a new voter, with no allowance and no dots.
+    saved.board.voters.retain((name, voter) => before.board.voters.has(name) or voter != Voter {})
     expect saved.board == before.board and saved.in_doubt == before.in_doubt
   }
 }

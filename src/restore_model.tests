@@ -106,7 +106,7 @@ fn PlainFolder.is_outdated(self, line: Line) -> Bool {
 fn Line.corrected(self, id: Text?, place: Text?) -> Line? {
   var line = copy self
   if id is some(word) {
-    _ = try @adds()
+    if @words[0] is not "note" | "group" | "rewrite" { return none }
     line.words[1] = word
   }
 
@@ -130,7 +130,14 @@ fn Line.with_new_id(self, source: Int, id: Text) -> Line {
 // Returns what became of each line, as in "restored 4: note b g Clash", or none for a refusal.
 pub fn PlainFolder.restore(edit self, number: Int, id: Text?, place: Text?) -> List<Text>? {
   named = try (try @listed.first_where(line => line.number == number)).corrected(id, place)
-  if id is not none and @has(try named.adds()) { return none }
+  if id is some(word) {
+    suits = match named.adds() {
+      some(name) => not @has(name)
+      none => @has("note {word}") and not @judged.in_doubt.has(word)
+    }
+
+    if not suits { return none }
+  }
 
   var taken: List<Int> = [number], tried: List<Line> = [named], settled = Map<Int, (Text, Line)>()
   for line in @listed {

@@ -87,7 +87,8 @@ pub fn Pick.request(self, saved: Snapshot) -> Restore {
 
   // Most corrections wouldn't suit their line, so half of those are left off.
   keeps_all = @position % 2 == 1
-  id = if keeps_all or entry.action.adds() is not none { @id } else { none }
+  takes_id = entry.action.adds() is not none or entry.action is :edit_note(_, _)
+  id = if keeps_all or takes_id { @id } else { none }
   group = if keeps_all or entry.action.displaces() is not none { @place } else { none }
   Restore {
     number: entry.number,
