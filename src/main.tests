@@ -1245,6 +1245,40 @@ test "a rebuild lists a dismissal that would now lose a note" {
   })
 }
 
+fn record_dismissed_delete() {
+  _ = record_lines("note a - One\n")
+  _ = record_lines("note a - Clash\n")
+  _ = record_lines("delete a\ndismiss 3\n")
+}
+
+test "a rebuild doesn't make a dismissed delete, though the clash before it is damaged" {
+  with_tool(() => {
+    record_dismissed_delete()
+    write_file("w/journal", io.read_text("w/journal").replace("Clash", "Clasx"))
+    remove_file("w/board")
+    remains = `# 151ea1e9 {"first":2,"actions":[{"add_note":["a",null,"Clasx"]}],"then_save":false}`
+    replies = """
+      set-aside 2 (the journal is damaged or was cut short here): {remains}
+      set-aside 3 (it was dismissed later): delete a
+      dismissed 3: delete a
+      saved 4
+
+      """
+    expect run_command("save w") == CommandResult { exit_code: 1, stdout: replies }
+    expect shown() == """
+      Saved through action 4.
+
+      Board:
+        a: One
+
+      Set aside:
+        2: {remains}
+          because the journal is damaged or was cut short here
+
+      """
+  })
+}
+
 test "whatever fails, a dismissal happens wholly or not at all, and wholly if it got its ok" {
   set_time_limit(120s)
   with_tool(() => {
