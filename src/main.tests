@@ -1279,6 +1279,79 @@ test "a rebuild doesn't make a dismissed delete, though the clash before it is d
   })
 }
 
+// Lines whose verdicts hang on one another, so that losing one changes the rest.
+table Knot    | lines: Str {
+  first_note  | "note a - One"
+  clash       | "note a - Clash"
+  group_clash | "group g - Ideas; note b g Two"
+  lost_group  | "group h typo Lost; note a h Three"
+  delete      | "delete a"
+  delete_b    | "delete b"
+  rewrite     | "rewrite a One"
+  withdraw    | "rewrite b Four; delete b"
+  save        | "save"
+}
+
+// Some lines, and then a restore or a dismissal.
+data Spell { knots: [Knot; 4], then: Pick, is_restore: Bool }
+type Spells = List<Spell> where 1 <= it.size <= 3
+
+// Gives each line a journal line of its own, and ends by dismissing all that it can.
+fn record_spells(spells: [Spell]) -> Text {
+  writer = start_recording("w")
+  say(writer, "group g - Pains\n", "ok 1\n")
+  say(writer, "note a - One\n", "ok 2\n")
+  for spell in spells {
+    for line in "{spell.knots.map(knot => knot.lines).join(";")};save".split(';') {
+      writer.type_text("{line}\n")
+      scenarios.wait(1s)
+    }
+
+    request = spell.then.request(saved_snapshot())
+    writer.type_text(
+      if spell.is_restore {
+        "{Action.restore(request).line()}\n"
+      } else {
+        "dismiss {request.number}\n"
+      }
+    )
+    scenarios.wait(1s)
+  }
+
+  for number in listed_numbers() { writer.type_text("dismiss {number}\n") }
+  writer.close_input()
+  expect writer.wait_for_exit(1m) is some(0 | 1)
+  writer.stdout()
+}
+
+test "whichever other line is damaged, a dismissed delete or rewrite is never made" (
+  spells: Spells,
+) {
+  set_time_limit(120s)
+  with_tool(() => {
+    replies = record_spells(spells)
+    dismissed = replies.lines().filter(
+      line => line.starts_with("dismissed") and line.words().get(2) is some("delete" | "rewrite")
+    )
+    if dismissed.is_empty() { return }
+
+    whole = io.read_text("w/journal")
+    for line in whole.lines() {
+      if line.contains("dismiss") { continue }
+      write_file("w/journal", whole.replace(line, "#{line}"))
+      remove_file("w/board")
+      rebuilt = run_command("save w")
+      expect rebuilt.exit_code == 1
+
+      // One that was made would be neither dismissed again nor listed.
+      for reply in dismissed {
+        number = reply.words().get(1)?.trim_suffix(":").to_int() else panic("it has a number")
+        expect rebuilt.stdout.contains("dismissed {number}:") or listed_numbers().has(number)
+      }
+    }
+  })
+}
+
 test "whatever fails, a dismissal happens wholly or not at all, and wholly if it got its ok" {
   set_time_limit(120s)
   with_tool(() => {
