@@ -7,17 +7,19 @@
   such a note, restore it and delete it. A damaged line with a note in it stays listed for good. The
   alternative is to add "or dismissed" to rule 3, for the action that you name or for its dependents
   too.
-- **Is rule 14's limit acceptable?** A rebuild judges each day afresh, so after journal damage, or on a
-  board that an older version judged by other rules, it may keep an action that was later dismissed.
-  The alternative is for a rebuild to read ahead, and leave out such an action whatever its verdict.
+- **May I restore a dismissed delete or rewrite that a rebuild has left on the list?** That happens if
+  repeating its dismissal would now lose a text. Rule 15 says that it's never made, so a restore sets it
+  aside again, even with `as`. To be rid of such a rewrite, give a spare note the same text, restore the
+  rewrite onto that, and dismiss it. The alternative is for rule 15 to give way to a restore that's sent
+  after the dismissal.
 
 ## Rules that must always hold
 1. A save that can't be read back, or that fails its checks, never replaces my good one.
 2. My saved board has no lost notes, no circular groups and no impossible vote counts.
 3. Every note that was acknowledged is on the board or in the set-aside list, unless I deleted or
    rewrote it.
-4. Only harmful actions, and those that depend on them, are set aside. The rest are kept, in the
-   order that I made them. There are two limits. The first harmful action stays out even if losing a
+4. Apart from rule 15, only harmful actions, and those that depend on them, are set aside. The rest are
+   kept, in the order that I made them. There are two limits. The first harmful action stays out even if losing a
    later one would do, and an action comes back only with its dependents.
 5. A crash, a power cut or a full disk loses nothing that was acknowledged.
 6. A recording never changes another board, whatever happens to its folder's name, and even if that
@@ -34,7 +36,8 @@
 13. A dismissal changes no note, group, dot or allowance on the board.
 14. After a crash or a rebuild from the journal, a dismissal has happened wholly or not at all, and
     wholly if it was acknowledged. There's one limit: a rebuild may undo it if the journal is damaged,
-    or if an older version judged its actions by other rules.
+    or if an older version judged its actions by other rules. That never overrides rule 15.
+15. A dismissed delete or rewrite is never made, so long as the dismissal's journal line is intact.
 
 ## Other rules
 - The board need only be sound at a save, so an action is harmful only if what it broke stays broken
@@ -81,7 +84,10 @@
   board. If a damaged journal, or an older version's verdicts, leave only some of them listed, those
   go, and any that the rebuild has kept stay on the board. If none is listed, or a text would now be
   lost, the `dismiss` line is set aside, and can't be restored. A dismissal that's itself on a damaged
-  line is forgotten.
+  line is forgotten, and so is one on a line whose numbers go backward.
+- Once a dismissed delete or rewrite is out, the rest of its day is judged as if it had never been sent.
+  It still comes along with a listed line that it depends on, and goes in that line's dismissal.
+  Dismissing a damaged line doesn't count as dismissing the action that had its number.
 - An older board's lines are never outdated until a restore has judged them afresh. A rebuild repeats
   a restore of them as it was made. But if the board is rebuilt before its first restore, its list is
   like any other from then on.

@@ -42,6 +42,11 @@ pub type Item = note(Text) | group(Text)
 
 pub fn Action.is_saved_alone(self) -> Bool { self is :restore(_) | :dismiss(_) }
 
+// `dismissed` has the numbers of the actions that the journal says were dismissed.
+pub fn Entry.is_dismissed_edit(self, dismissed: Set<Int>) -> Bool {
+  @action is :delete_note(_) | :edit_note(_, _) and dismissed.has(@number)
+}
+
 pub fn Action.adds(self) -> Item? {
   match self {
     :add_note(note, _, _) => :note(note)

@@ -9,7 +9,9 @@ import ./harm {
 }
 import ./removals { Removals }
 
-pub type Harm = misfit(Misfit) | fault(Fault)
+// `dismissed` is for a delete or a rewrite that fits, but that the journal says was dismissed. No
+// replay finds that.
+pub type Harm = misfit(Misfit) | fault(Fault) | dismissed
 pub data Culprit { index: Size, harm: Harm }
 
 // A replay of the actions that are being kept, which may turn out to hold a harmful one.

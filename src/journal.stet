@@ -28,7 +28,12 @@ pub NotOurs is Shown {
 
 // The entries that a snapshot doesn't have yet. Each list in `due` was followed by a request to
 // save, and `pending` has those that came after the last request.
-pub data Backlog { due: List<List<Entry>> = [], pending: List<Entry> = [] }
+pub data Backlog {
+  due: List<List<Entry>> = [],
+  pending: List<Entry> = [],
+  // The numbers of the actions that any dismissal in the journal took, even one that's been saved.
+  dismissed: Set<Int> = Set(),
+}
 
 pub fn Backlog.size(self) -> Int { @due.sum(entries => entries.size) + @pending.size }
 
@@ -285,6 +290,14 @@ pub fn Backlog.add(edit self, batch: Batch, through: Int) {
   if batch.then_save and batch.actions is [only] and only.is_saved_alone() { @make_due() }
   @pending.append(batch.entries().filter(entry => entry.number > through))
   if batch.then_save { @make_due() }
+
+  // A dismissal of a damaged line says nothing of the action that had that line's number.
+  for action in batch.actions {
+    if action is :dismiss(request) and not request.is_of_damage {
+      @dismissed.extend(request.dependents)
+      @dismissed.add(request.number)
+    }
+  }
 }
 
 fn Backlog.make_due(edit self) {

@@ -1,4 +1,5 @@
 import system { FakeDisk }
+import ./actions { Dismissal }
 import ./samples { Step, actions_of, numbered, script }
 
 with Fs, Disk, FileInfo, FileControl = FakeDisk.new()
@@ -42,6 +43,19 @@ test "what's appended reads back, with its saves" (sent: List<(List<Step>, Bool)
   }
 
   expect recover(folder(), through) == expected and read_backlog(folder(), through) == expected
+}
+
+test "the backlog knows what was dismissed, even by a line that's been saved, apart from damage" {
+  _ = write_four()
+  dismissals = [
+    Dismissal { number: 1, dependents: [3] },
+    Dismissal { number: 2, is_of_damage: true },
+  ]
+  for index, request in dismissals {
+    append(folder(), Batch { first: 5 + index, actions: [:dismiss(request)], then_save: true })
+  }
+
+  expect recover(folder(), each(0, 5, 6)).dismissed == Set.of([1, 3])
 }
 
 test "any text reads back from its line" (first: Size, actions: List<Action>) {

@@ -24,7 +24,7 @@ pub data Linker {
 
 // Takes the save's next action, with the board that it finds.
 pub fn Linker.follow(edit self, entry: Entry, reason: Reason?, board: Board) {
-  if reason is some(:depends_on(_)) {
+  if reason is some(why) and why.has_link() {
     @links[entry.number] = Link {
       subject: @source_of(entry.action.subject()),
       destination: @source_of(entry.action.destination()),

@@ -1279,6 +1279,66 @@ test "a rebuild doesn't make a dismissed delete, though the clash before it is d
   })
 }
 
+test "a note goes again with its own delete, though that's now set aside for being dismissed" {
+  with_tool(() => {
+    _ = replies_to("group g typo Spoil; typo; note a g One; delete a; dismiss 1", exit_code: 1)
+    expect rebuild_without("Spoil").ends_with("""
+      set-aside 2 (note a would be lost in a missing group): note a g One
+      set-aside 3 (it was dismissed later): delete a
+      dismissed 2: note a g One
+      dismissed 3: delete a
+      saved 4
+
+      """)
+  })
+}
+
+test "a restore that a rebuild repeats doesn't make a delete that was then dismissed" {
+  with_tool(() => {
+    day =
+      "note a - One; note a - Two; save; delete a; note a - One; save; note a - Spoil; restore 3"
+    expect replies_to("{day}; dismiss 3", exit_code: 1)
+      .ends_with("dismissed 3: delete a\nsaved 7\n")
+    expect rebuild_without("Spoil")
+      .ends_with("set-aside 3 (it was dismissed later): delete a\ndismissed 3: delete a\nsaved 7\n")
+    expect saved_snapshot().board == board_of("note a - One")
+  })
+}
+
+test "a dismissed rewrite that has to stay listed isn't made by a later restore" {
+  with_tool(() => {
+    day = """
+      note a - One; save; note a - Clash; save; rewrite a Two; save; note a - Two; dismiss 3
+      """
+    expect replies_to(day, exit_code: 1).ends_with("dismissed 3: rewrite a Two\nsaved 5\n")
+    _ = spoil("w/journal", "Clash")
+    _ = rebuild_without(`null,"Two"`)
+    expect listed_numbers() == [2, 3, 4, 5]
+    expect replies_to("restore 3", exit_code: 1)
+      == "ready 5\nok 6\nset-aside 3 (it was dismissed later): rewrite a Two\nsaved 6\n"
+
+    // It can be dismissed again once its text is on the board.
+    later = "note spare - Two; restore 3 as spare; dismiss 3; delete spare"
+    expect replies_to(later, exit_code: 1).contains("dismissed 3: rewrite spare Two")
+    before = saved_snapshot()
+    expect before.board == board_of("note a - One")
+    remove_file("w/board")
+    expect run_command("save w").exit_code == 1 and saved_snapshot() == before
+  })
+}
+
+test "a rebuild that's interrupted still doesn't make a dismissed delete" {
+  set_time_limit(120s)
+  with_tool(() => {
+    record_dismissed_delete()
+    _ = spoil("w/journal", "Clash")
+    io.remove("w/board")
+    _ = simulate(() => run_command("save w"))
+    expect run_command("save w").exit_code <= 1
+    expect saved_snapshot().board == board_of("note a - One") and listed_numbers() == [2]
+  })
+}
+
 // Lines whose verdicts hang on one another, so that losing one changes the rest.
 table Knot    | lines: Str {
   first_note  | "note a - One"

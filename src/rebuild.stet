@@ -11,7 +11,8 @@ import ./harm { board_after, does_harm, is_harmless }
 import ./links { Linker }
 import ./snapshots { Reason, SetAside, Snapshot }
 
-pub fn next_snapshot(good: Snapshot, pending: [Entry]) -> Snapshot {
+// `dismissed` has the numbers of the actions that the journal says were dismissed.
+pub fn next_snapshot(good: Snapshot, pending: [Entry], dismissed: Set<Int> = Set()) -> Snapshot {
   proved require is_sound(good.board)
   claim any choose_set_aside(_, _) returned reasons {
     are_fair(good, pending, reasons)
@@ -53,7 +54,7 @@ pub fn next_snapshot(good: Snapshot, pending: [Entry]) -> Snapshot {
   // A day with no mistakes loses nothing.
   claim if has_no_mistake(good, pending) { result.set_aside == good.set_aside }
 
-  reasons = choose_set_aside(good, pending)
+  reasons = choose_set_aside(good, pending, dismissed)
   var board = copy good.board, set_aside = copy good.set_aside, in_doubt = copy good.in_doubt
   var linker = Linker { links: good.links }
   for index, entry in pending {
@@ -130,8 +131,26 @@ data Verdicts {
   is_firm: List<Bool>,
 }
 
-// Returns why each action is set aside, or none for one that's kept.
-fn choose_set_aside(good: Snapshot, pending: [Entry]) -> List<Reason?> {
+// Returns why each action is set aside, or none for one that's kept. A dismissed delete or rewrite
+// is barred only once it would be kept, since barring it sooner could change the other verdicts of
+// a day that never makes it.
+fn choose_set_aside(good: Snapshot, pending: [Entry], dismissed: Set<Int>) -> List<Reason?> {
+  proved require is_sound(good.board)
+
+  var barred = Set<Size>()
+  loop {
+    reasons = judge(good, pending, barred)
+    count = barred.size
+    for index, entry in pending {
+      if reasons[index] is none and entry.is_dismissed_edit(dismissed) { barred.add(index) }
+    }
+
+    if barred.size == count { return reasons }
+  }
+}
+
+// Returns the same, with the actions at the `barred` indexes left out from the start.
+fn judge(good: Snapshot, pending: [Entry], barred: Set<Size>) -> List<Reason?> {
   proved require is_sound(good.board)
   claim are_fair(good, pending, result)
   claim if has_no_mistake(good, pending) {
@@ -139,7 +158,7 @@ fn choose_set_aside(good: Snapshot, pending: [Entry]) -> List<Reason?> {
   }
 
   all = pending.map(entry => entry.action)
-  var verdicts = search(good, pending, all), cleared = Set<Size>()
+  var verdicts = search(good, pending, all, barred), cleared = Set<Size>()
 
   // Putting one action back may clear another, so it goes round until none is.
   loop {
@@ -150,7 +169,7 @@ fn choose_set_aside(good: Snapshot, pending: [Entry]) -> List<Reason?> {
       invariant has_changed
         or every seen in 0..index { is_rightly_blamed(good, pending, verdicts.blamed, seen) }
 
-      if verdicts.blamed[index] is none or verdicts.is_firm[index] { continue }
+      if verdicts.blamed[index] is none | some(:dismissed) or verdicts.is_firm[index] { continue }
       verdicts = put_back(index, verdicts, cleared, good, pending, all) else continue
       cleared.add(index)
       has_changed = true
@@ -163,13 +182,14 @@ fn choose_set_aside(good: Snapshot, pending: [Entry]) -> List<Reason?> {
 
 // Leaving one action out may mend what the later ones broke, or make them harmful, so this looks
 // again after each.
-fn search(good: Snapshot, pending: [Entry], all: [Action]) -> Verdicts {
+fn search(good: Snapshot, pending: [Entry], all: [Action], barred: Set<Size>) -> Verdicts {
   proved require is_sound(good.board) and all == pending.map(entry => entry.action)
   claim result.hold_for(good, pending)
   claim if has_no_mistake(good, pending) { result.keep_all() }
 
-  var blamed = List<Harm?>.filled(pending.size, none), retries = List.filled(pending.size, Retry {})
-  var is_firm = List.filled(pending.size, false)
+  var blamed =
+    List<Harm?>.filled_by(pending.size, index => if barred.has(index) { :dismissed } else { none })
+  var retries = List.filled(pending.size, Retry {}), is_firm = List.filled(pending.size, false)
   loop {
     // This is why a firm blame needs no last look.
     invariant firm_blames_hold(good, pending, blamed, is_firm)
@@ -185,7 +205,7 @@ fn search(good: Snapshot, pending: [Entry], all: [Action]) -> Verdicts {
     spec blamed_before = blamed
     spec firm_before = is_firm
     is_firm[at..].fill(false)
-    is_firm[at] = blamed[at..].all(harm => harm is none)
+    is_firm[at] = blamed[at..].all(harm => harm is none | some(:dismissed))
     reconsider_after(at, attempt.resent.has(at), edit blamed, edit retries)
     blamed[at] = culprit.harm
     prove if is_firm[at] and blamed[at] is some(harm) {
@@ -243,7 +263,10 @@ fn reconsider_after(culprit: Size, is_resent: Bool, edit blamed: [Harm?], edit r
 
   for index in culprit + 1..blamed.size {
     edit retry = retries[index]
-    if blamed[index] is none and not retry.is_used { continue }
+    if blamed[index] is some(:dismissed) or (blamed[index] is none and not retry.is_used) {
+      continue
+    }
+
     if is_resent and retry.fresh_starts < max_fresh_starts {
       retry = Retry { fresh_starts: retry.fresh_starts + 1 }
       blamed[index] = none

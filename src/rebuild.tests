@@ -132,6 +132,30 @@ test "an action that's harmless alone stays out, if its dependent clashes with o
     == "1 2 3 4<3"
 }
 
+fn rebuilt_with_dismissed(lines: Str, dismissed: [Int]) -> Snapshot {
+  next_snapshot(Snapshot { board: board_of(start) }, numbered(script(lines)), Set.of(dismissed))
+}
+
+fn barred_in(next: Snapshot) -> List<Int> {
+  next.set_aside.filter(item => item.reason is :harmful(:dismissed)).map(item => item.entry.number)
+}
+
+test "of the dismissed actions, only a delete or a rewrite that would be made is barred" {
+  next = rebuilt_with_dismissed("rewrite n new; move n -; delete x; delete n", [1, 2, 3, 4])
+  expect summary(next) == "1 3 4" and barred_in(next) == [1, 4]
+  expect next.board == board_of("{start}; move n -")
+}
+
+test "so is one that would be made only once another is out" {
+  next = rebuilt_with_dismissed("delete n; delete n; rewrite n new", [1, 2, 3])
+  expect barred_in(next) == [1, 2, 3] and next.board == board_of(start)
+}
+
+test "the rest of the day is judged without a barred action" {
+  next = rebuilt_with_dismissed("delete n; note n g second; delete n", [1])
+  expect summary(next) == "1 2 3<2" and next.board == board_of(start)
+}
+
 test "culprits that come to light in reverse order don't take exponential time" {
   notes = List.filled_by(40, n => "note m{n} h{39 - n} text")
   groups = List.filled_by(40, n => "group h{n} typo title")
@@ -311,6 +335,35 @@ test "it matches a slow model, and the board is sound" (from: Start, steps: List
   expect next.board == expected.board() and expected.faults().is_empty()
   expect next.set_aside.map(item => item.entry)
     == pending.filter(entry => not kept.has(entry.number - 1))
+}
+
+test "it matches the slow model when some actions were dismissed" (
+  from: Start,
+  steps: List<(Step, Bool)>,
+) {
+  set_time_limit(120s)
+  good = plain_board_of(from.lines)
+  pending = numbered(actions_of(steps.map(step => step.0)))
+  dismissed = pending.filter(entry => steps[entry.number - 1].1)
+  unwanted =
+    dismissed.filter(entry => entry.action.line().words().first() is some("delete" | "rewrite"))
+
+  // Those that would be made are taken out of the day, as if they had never been sent.
+  var barred = List<Entry>(), kept = List<Entry>()
+  loop {
+    day = pending.filter(entry => not barred.has(entry))
+    kept = slow_kept(good, day.map(entry => entry.action)).map(index => day[index])
+    made = kept.filter(entry => unwanted.has(entry))
+    if made.is_empty() { break }
+    barred.append(made)
+  }
+
+  saved = Snapshot { board: good.board() }
+  next = next_snapshot(saved, pending, Set.of(dismissed.map(entry => entry.number)))
+  expect next.board == good.after_all(kept.map(entry => entry.action)).board()
+  expect next.set_aside.map(item => item.entry) == pending.filter(entry => not kept.has(entry))
+  expect barred_in(next) == barred.map(entry => entry.number).sorted()
+  expect not barred.is_empty() or next == next_snapshot(saved, pending)
 }
 
 // A `note` line, unless it was resent and set aside.

@@ -57,7 +57,12 @@ pub data Restored { next: Snapshot, outcomes: List<Outcome> }
 pub fn Restored.lines(self) -> List<Entry> { @outcomes.map(outcome => outcome.entry) }
 
 // The request mustn't be one that's refused. `number` is the restore's own.
-pub fn carry_out(good: Snapshot, request: Restore, number: Int) -> Restored {
+pub fn carry_out(
+  good: Snapshot,
+  request: Restore,
+  number: Int,
+  dismissed: Set<Int> = Set(),
+) -> Restored {
   proved require is_sound(good.board)
   claim is_sound(result.next.board) and result.next.through == number
 
@@ -83,7 +88,8 @@ pub fn carry_out(good: Snapshot, request: Restore, number: Int) -> Restored {
   known = links.as_first_seen(good.links, request.last_unlinked)
   proposed = propose(good.set_aside, known, request)
   tried = proposed.filter(outcome => outcome.fate is :restored).map(outcome => outcome.entry)
-  judged = rebuild.next_snapshot(Snapshot { board: good.board, in_doubt: good.in_doubt }, tried)
+  today = Snapshot { board: good.board, in_doubt: good.in_doubt }
+  judged = rebuild.next_snapshot(today, tried, dismissed)
   outcomes = with_verdicts(proposed, judged.set_aside)
   prove every index, outcome in proposed {
     (outcomes[index].fate is :restored)
@@ -180,7 +186,7 @@ fn still_listed(listed: [SetAside], outcomes: [Outcome]) -> List<SetAside> {
 fn relink(edit all: Map<Int, Link>, outcomes: [Outcome], judged: Map<Int, Link>) {
   for index, outcome in outcomes {
     number = outcome.entry.number
-    if outcome.fate is :set_aside(:depends_on(_)) {
+    if outcome.fate is :set_aside(reason) and reason.has_link() {
       edit link = all.get_or_insert(number, Link {})
       if index > 0 and judged.get(number) is some(found) {
         link = Link { ..found, overtaken_by: link.overtaken_by }

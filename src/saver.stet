@@ -195,7 +195,7 @@ pub fn Saver.save(edit self) -> List<Outcome> {
   pending = @backlog.due[0]
   var outcomes = List<Outcome>()
   if pending is [Entry { number, action: :restore(request) }] and @refusal(request) is none {
-    restored = save_restore(@folder, @good, request, number)
+    restored = save_restore(@folder, @good, request, number, @backlog.dismissed)
     @start = proof_only(restored.next)
     @since_start = proof_only([])
     @good = restored.next
@@ -208,7 +208,7 @@ pub fn Saver.save(edit self) -> List<Outcome> {
     @good = dismissed.next
     outcomes = dismissed.lines.map(entry => Outcome { entry, fate: :dismissed })
   } else {
-    next = save_actions(@folder, @good, pending)
+    next = save_actions(@folder, @good, pending, @backlog.dismissed)
     proof journal.first_due_rises(@backlog, @good.through)
     proof audit.texts_survive_two_saves(@start, @since_start, @good, pending, next)
     outcomes = next.set_aside[@good.set_aside.size..].map(item => item.outcome())
@@ -221,7 +221,12 @@ pub fn Saver.save(edit self) -> List<Outcome> {
   outcomes
 }
 
-fn save_actions(folder: io.Folder, good: Snapshot, pending: [Entry]) -> Snapshot {
+fn save_actions(
+  folder: io.Folder,
+  good: Snapshot,
+  pending: [Entry],
+  dismissed: Set<Int>,
+) -> Snapshot {
   proved require faults.is_sound(good.board)
   claim if succeeds {
     faults.is_sound(result.board)
@@ -240,12 +245,18 @@ fn save_actions(folder: io.Folder, good: Snapshot, pending: [Entry]) -> Snapshot
     within == folder and identical(from, good) and entries == pending
   }
 
-  next = rebuild.next_snapshot(good, pending)
+  next = rebuild.next_snapshot(good, pending, dismissed)
   snapshot_file.replace(folder, good, pending, next)
   next
 }
 
-fn save_restore(folder: io.Folder, good: Snapshot, request: Restore, number: Int) -> Restored {
+fn save_restore(
+  folder: io.Folder,
+  good: Snapshot,
+  request: Restore,
+  number: Int,
+  dismissed: Set<Int>,
+) -> Restored {
   proved require faults.is_sound(good.board)
   claim if succeeds {
     faults.is_sound(result.next.board)
@@ -265,7 +276,7 @@ fn save_restore(folder: io.Folder, good: Snapshot, request: Restore, number: Int
     }
   }
 
-  restored = restore.carry_out(good, request, number)
+  restored = restore.carry_out(good, request, number, dismissed)
   lines = restored.lines()
   snapshot_file.replace(folder, audit.before_restore(good, lines), lines, restored.next)
   restored

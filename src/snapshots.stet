@@ -10,6 +10,9 @@ import ./links { Link }
 pub type Reason = harmful(Harm) | depends_on(Int)
 pub data SetAside { entry: Entry, reason: Reason }
 
+// Whether a line that's set aside for this reason may depend on another, and so has a link.
+pub fn Reason.has_link(self) -> Bool { self is :depends_on(_) | :harmful(:dismissed) }
+
 // What an app is told of an action that a save sets aside, or that a restore or a dismissal takes
 // up.
 pub type Fate = restored | outdated | dismissed | set_aside(Reason)
@@ -20,8 +23,8 @@ pub fn SetAside.outcome(self) -> Outcome { Outcome { entry: @entry, fate: :set_a
 // `through` is the number of the last action that was either applied or set aside.
 // `in_doubt` has each note on the board whose id was last added by a line that was set aside, with
 // that line's number. A delete or a rewrite of such a note may be meant for that line's.
-// `links` has an entry for each dependent in the list, by its number, apart from those that an
-// older version saved.
+// `links` has an entry for each listed line whose reason `has_link`, by its number, apart from
+// those that an older version saved.
 pub data Snapshot {
   through: Int = 0,
   board: Board = Board {},
