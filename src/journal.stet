@@ -132,12 +132,35 @@ fn stop_sharing(folder: io.Folder) {
 }
 
 // The backlog has, in order and once each, just the journal's actions that are numbered above
-// `through`. Anything else in it stands for damage.
+// `through`. Anything else in it stands for damage. It knows just what the journal has dismissed.
 pub spec fn is_backlog_of(contents: [u8], through: Int, backlog: Backlog) -> Bool {
   lines = contents.parts('\n')
   backlog.follows(through)
     and invents_nothing(lines, backlog.entries())
-    and every at in 0..lines.size { has_line(lines, at, through, backlog.entries()) }
+    and (every at in 0..lines.size { has_line(lines, at, through, backlog.entries()) })
+    and knows_dismissals(lines, lines.size, backlog.dismissed)
+}
+
+// The numbers include all that the first `count` lines dismiss, and none that no line does.
+spec fn knows_dismissals(lines: [[u8]], count: Int, dismissed: Set<Int>) -> Bool {
+  (every at in 0..min(count, lines.size) {
+    if batch_in(lines[at]) is some(batch) and is_in_turn(lines, at, batch) {
+      every number: Int {
+        if batch.dismisses(number) { dismissed.has(number) }
+      }
+    }
+  })
+    and every number in dismissed {
+      any line in lines { batch_in(line) is some(batch) and batch.dismisses(number) }
+    }
+}
+
+pub spec fn Batch.dismisses(self, number: Int) -> Bool {
+  any action in @actions {
+    action is :dismiss(request)
+      and not request.is_of_damage
+      and (request.number == number or request.dependents.has(number))
+  }
 }
 
 spec fn invents_nothing(lines: [[u8]], entries: [Entry]) -> Bool {
@@ -241,6 +264,7 @@ fn scan(contents: [u8], through: Int) -> Scan {
     invariant backlog.follows(through) and every entry in backlog.entries() { entry.number < next }
     invariant invents_nothing(lines, backlog.entries())
     invariant every at in 0..done { has_line(lines, at, through, backlog.entries()) }
+    invariant knows_dismissals(lines, done, backlog.dismissed)
     invariant next == 1 or any at in 0..done {
       batch_in(lines[at]) is some(batch) and next == batch.first + batch.actions.size
     }
@@ -279,6 +303,10 @@ fn unreadable(number: Size, lines: [Text]) -> Batch {
 // Adds the batch's entries, apart from those numbered up to `through`.
 pub fn Backlog.add(edit self, batch: Batch, through: Int) {
   claim @entries() == (old self).entries() + batch.entries().filter(entry => entry.number > through)
+  claim every number: Int {
+    @dismissed.has(number) == ((old @dismissed).has(number) or batch.dismisses(number))
+  }
+
   claim if batch.then_save { @pending.is_empty() } else { @due == old @due }
   claim if (old self).follows(through)
       and every entry in (old self).entries() { entry.number < batch.first } {

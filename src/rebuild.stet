@@ -14,15 +14,16 @@ import ./snapshots { Reason, SetAside, Snapshot }
 // `dismissed` has the numbers of the actions that the journal says were dismissed.
 pub fn next_snapshot(good: Snapshot, pending: [Entry], dismissed: Set<Int> = Set()) -> Snapshot {
   proved require is_sound(good.board)
-  claim any choose_set_aside(_, _) returned reasons {
+  claim any choose_set_aside(_, _, _) returned reasons {
     are_fair(good, pending, reasons)
+      and heed_dismissals(pending, dismissed, reasons)
       and result.set_aside == good.set_aside + listed(pending, reasons, pending.size)
       and identical(result.board, board_after(good.board, day_of(pending, reasons), pending.size))
       and lists_doubts(good, pending, reasons, result)
   }
 
   // Rule 7. What this leaves in doubt is at risk in the next save too, and so on.
-  claim any choose_set_aside(_, _) returned reasons {
+  claim any choose_set_aside(_, _, _) returned reasons {
     every id: Text, text: Text {
       if is_at_risk(good, day_of(pending, reasons), pending, pending.size, id, text) {
         result.board.text_of(:note(id)) == text and result.in_doubt.has(id)
@@ -52,7 +53,14 @@ pub fn next_snapshot(good: Snapshot, pending: [Entry], dismissed: Set<Int> = Set
   claim if are_new(good, pending) { audit.every_text_survives(good, pending, result) }
 
   // A day with no mistakes loses nothing.
-  claim if has_no_mistake(good, pending) { result.set_aside == good.set_aside }
+  claim if has_no_mistake(good, pending) and has_none_dismissed(pending, dismissed) {
+    result.set_aside == good.set_aside
+  }
+
+  // Rule 15.
+  claim every entry in pending {
+    if entry.is_dismissed_edit(dismissed) { audit.is_listed(entry, result) }
+  }
 
   reasons = choose_set_aside(good, pending, dismissed)
   var board = copy good.board, set_aside = copy good.set_aside, in_doubt = copy good.in_doubt
@@ -86,7 +94,9 @@ pub fn next_snapshot(good: Snapshot, pending: [Entry], dismissed: Set<Int> = Set
     }
 
     invariant set_aside == good.set_aside + listed(pending, reasons, index)
-    invariant if has_no_mistake(good, pending) { set_aside == good.set_aside }
+    invariant if has_no_mistake(good, pending) and has_none_dismissed(pending, dismissed) {
+      set_aside == good.set_aside
+    }
 
     update_doubts(edit in_doubt, entry, is_kept: reasons[index] is none, board: board)
     linker.follow(entry, reasons[index], board)
@@ -136,16 +146,25 @@ data Verdicts {
 // a day that never makes it.
 fn choose_set_aside(good: Snapshot, pending: [Entry], dismissed: Set<Int>) -> List<Reason?> {
   proved require is_sound(good.board)
+  claim are_fair(good, pending, result) and heed_dismissals(pending, dismissed, result)
+  claim if has_no_mistake(good, pending) and has_none_dismissed(pending, dismissed) {
+    every reason in result { reason is none }
+  }
 
   var barred = Set<Size>()
   loop {
-    reasons = judge(good, pending, barred)
-    count = barred.size
-    for index, entry in pending {
-      if reasons[index] is none and entry.is_dismissed_edit(dismissed) { barred.add(index) }
+    invariant every index in barred {
+      index < pending.size and pending[index].is_dismissed_edit(dismissed)
     }
 
-    if barred.size == count { return reasons }
+    reasons = judge(good, pending, barred)
+    var made = List<Size>()
+    for index, entry in pending {
+      if reasons[index] is none and entry.is_dismissed_edit(dismissed) { made.push(index) }
+    }
+
+    if made.is_empty() { return reasons }
+    barred.extend(made)
   }
 }
 
@@ -153,7 +172,11 @@ fn choose_set_aside(good: Snapshot, pending: [Entry], dismissed: Set<Int>) -> Li
 fn judge(good: Snapshot, pending: [Entry], barred: Set<Size>) -> List<Reason?> {
   proved require is_sound(good.board)
   claim are_fair(good, pending, result)
-  claim if has_no_mistake(good, pending) {
+  claim every index, reason in result {
+    (reason is some(:harmful(:dismissed))) == barred.has(index)
+  }
+
+  claim if has_no_mistake(good, pending) and barred.is_empty() {
     every reason in result { reason is none }
   }
 
@@ -164,8 +187,8 @@ fn judge(good: Snapshot, pending: [Entry], barred: Set<Size>) -> List<Reason?> {
   loop {
     var has_changed = false
     for index in 0..pending.size {
-      invariant verdicts.hold_for(good, pending)
-      invariant if has_no_mistake(good, pending) { verdicts.keep_all() }
+      invariant verdicts.hold_for(good, pending) and bars_just(verdicts.blamed, barred)
+      invariant if has_no_mistake(good, pending) and barred.is_empty() { verdicts.keep_all() }
       invariant has_changed
         or every seen in 0..index { is_rightly_blamed(good, pending, verdicts.blamed, seen) }
 
@@ -184,8 +207,8 @@ fn judge(good: Snapshot, pending: [Entry], barred: Set<Size>) -> List<Reason?> {
 // again after each.
 fn search(good: Snapshot, pending: [Entry], all: [Action], barred: Set<Size>) -> Verdicts {
   proved require is_sound(good.board) and all == pending.map(entry => entry.action)
-  claim result.hold_for(good, pending)
-  claim if has_no_mistake(good, pending) { result.keep_all() }
+  claim result.hold_for(good, pending) and bars_just(result.blamed, barred)
+  claim if has_no_mistake(good, pending) and barred.is_empty() { result.keep_all() }
 
   var blamed =
     List<Harm?>.filled_by(pending.size, index => if barred.has(index) { :dismissed } else { none })
@@ -193,12 +216,16 @@ fn search(good: Snapshot, pending: [Entry], all: [Action], barred: Set<Size>) ->
   loop {
     // This is why a firm blame needs no last look.
     invariant firm_blames_hold(good, pending, blamed, is_firm)
-    invariant if has_no_mistake(good, pending) {
+    invariant bars_just(blamed, barred)
+    invariant if has_no_mistake(good, pending) and barred.is_empty() {
       every harm in blamed { harm is none }
     }
 
     (reasons, attempt) = replay_without(blamed, good, pending)
-    prove if has_no_mistake(good, pending) { attempt.day == whole_day(pending) }
+    prove if has_no_mistake(good, pending) and barred.is_empty() {
+      attempt.day == whole_day(pending)
+    }
+
     culprit = attempt.first_harmful(good.board, all)
       else return Verdicts { blamed, reasons, is_firm }
     at = culprit.index
@@ -229,8 +256,9 @@ fn put_back(
 ) -> Verdicts? {
   proved require is_sound(good.board) and all == pending.map(entry => entry.action)
   proved require index < pending.size and verdicts.hold_for(good, pending)
+  proved require verdicts.blamed[index] is not some(:dismissed)
   claim match result {
-    some(next) => next.hold_for(good, pending)
+    some(next) => next.hold_for(good, pending) and bar_the_same(next.blamed, verdicts.blamed)
     none => spoils_if_put_back(good, pending, verdicts.blamed, index)
   }
 
@@ -240,6 +268,7 @@ fn put_back(
   loop {
     invariant blamed == verdicts.blamed.with_item_at(index, none)
       or spoils_if_put_back(good, pending, verdicts.blamed, index)
+    invariant bar_the_same(blamed, verdicts.blamed)
 
     (reasons, attempt) = replay_without(blamed, good, pending)
     culprit = attempt.first_harmful(good.board, all)
@@ -260,6 +289,7 @@ const max_fresh_starts = 8
 // had never been sent, so it starts afresh, with its retry unused.
 fn reconsider_after(culprit: Size, is_resent: Bool, edit blamed: [Harm?], edit retries: [Retry]) {
   claim every index in 0..min(culprit, blamed.size) { blamed[index] == (old blamed)[index] }
+  claim bar_the_same(blamed, old blamed)
 
   for index in culprit + 1..blamed.size {
     edit retry = retries[index]
@@ -392,6 +422,21 @@ spec fn has_no_mistake(good: Snapshot, pending: [Entry]) -> Bool {
   is_harmless(good.board, whole_day(pending)) and heeds_doubts(good, pending)
 }
 
+spec fn has_none_dismissed(pending: [Entry], dismissed: Set<Int>) -> Bool {
+  every entry in pending { not entry.is_dismissed_edit(dismissed) }
+}
+
+// Rule 15. No dismissed delete or rewrite is kept, and nothing else is set aside as one.
+spec fn heed_dismissals(pending: [Entry], dismissed: Set<Int>, reasons: [Reason?]) -> Bool {
+  reasons.size == pending.size and every index, entry in pending {
+    if entry.action is :delete_note(_) | :edit_note(_, _) and dismissed.has(entry.number) {
+      reasons[index] is not none
+    } else {
+      reasons[index] is not some(:harmful(:dismissed))
+    }
+  }
+}
+
 // Each note in doubt is resent before it's deleted or rewritten.
 spec fn heeds_doubts(good: Snapshot, pending: [Entry]) -> Bool {
   every later, entry in pending {
@@ -415,8 +460,8 @@ spec fn are_new(good: Snapshot, pending: [Entry]) -> Bool {
   }
 }
 
-// Rule 4. What's kept does no harm, and what's set aside is harmful or depends on something that
-// is.
+// Rule 4. What's kept does no harm, and what's set aside is harmful, depends on something that is,
+// or was dismissed.
 spec fn are_fair(good: Snapshot, pending: [Entry], reasons: [Reason?]) -> Bool {
   is_rebuild(good, pending, reasons)
     and is_harmless(good.board, day_of(pending, reasons))
@@ -427,12 +472,14 @@ spec fn are_fair(good: Snapshot, pending: [Entry], reasons: [Reason?]) -> Bool {
 
 spec fn is_rightly_blamed(good: Snapshot, pending: [Entry], blamed: [Harm?], index: Int) -> Bool {
   if blamed.get(index) is some(some(harm)) {
-    harms_day_as_sent(good, pending, blamed, index, harm)
+    harm is :dismissed
+      or harms_day_as_sent(good, pending, blamed, index, harm)
       or spoils_if_put_back(good, pending, blamed, index)
   }
 }
 
-// The action does this harm in the day as it was sent, less what's blamed before it.
+// The action does this harm in the day as it was sent, less what's blamed before it and what's
+// barred.
 spec fn harms_day_as_sent(
   good: Snapshot,
   pending: [Entry],
@@ -449,7 +496,8 @@ spec fn harms_day_as_sent(
 
 spec fn blames_just_before(blamed: [Harm?], index: Int, trial: [Reason?]) -> Bool {
   trial.size == blamed.size and every at in 0..trial.size {
-    harm_in(trial[at]) == if at < index { blamed[at] } else { none }
+    harm_in(trial[at])
+      == if at < index or blamed[at] is some(:dismissed) { blamed[at] } else { none }
   }
 }
 

@@ -74,6 +74,11 @@ pub fn carry_out(
   )
   claim is_list_after(good.set_aside, result.outcomes, result.next.set_aside)
 
+  // Rule 15.
+  claim every outcome in result.outcomes {
+    if outcome.entry.is_dismissed_edit(dismissed) { outcome.fate is :set_aside(_) }
+  }
+
   // Rule 7. A note in doubt keeps its text and its doubt, unless a line that's taken up adds its
   // id.
   claim every id: Text {

@@ -42,6 +42,10 @@ pub type Saver {
     identical(@start, old @start) and @since_start == old @since_start
   }
   claim every method { @folder == old @folder }
+  // Rule 15. No dismissal is forgotten.
+  claim every method {
+    every number in old @backlog.dismissed { @backlog.dismissed.has(number) }
+  }
 
 pub table Obstacle | message: LogLine {
   in_use           | "another boardsaver is writing to this board"
@@ -67,7 +71,10 @@ pub fn Saver.open(take folder: io.Folder) -> Saver {
     result.folder == folder
       and identical(result.start, result.good)
       and any journal.recover(from, through) returned backlog {
-        from == folder and through == result.good.through and result.journaled == backlog.entries()
+        from == folder
+          and through == result.good.through
+          and result.journaled == backlog.entries()
+          and identical(result.dismissed(), backlog.dismissed)
       }
   }
 
@@ -101,6 +108,7 @@ fn start_over(folder: io.Folder) -> Snapshot {
 
 pub fn Saver.has_unsaved(self) -> Bool { @last_number > @good.through }
 pub spec fn Saver.is_all_due(self) -> Bool { @backlog.pending.is_empty() }
+pub spec fn Saver.dismissed(self) -> Set<Int> { @backlog.dismissed }
 pub fn Saver.is_save_due(self) -> Bool { not @backlog.due.is_empty() }
 
 // Journals the actions, and returns them with their numbers once they're durable. A request to save
@@ -170,6 +178,22 @@ pub fn Saver.save(edit self) -> List<Outcome> {
     any snapshot_file.replace(_, _, _, next) returned _ { identical(@good, next) }
   }
 
+  // Rule 15, of what's saved. A dismissed delete or rewrite ends up on the list, whether it's one
+  // of the actions or a restore takes it up.
+  claim if succeeds {
+    every entry in (old @backlog.due)[0] {
+      if entry.is_dismissed_edit(old @backlog.dismissed) { audit.is_listed(entry, @good) }
+    }
+  }
+
+  claim if succeeds and save_restore called {
+    every outcome in result {
+      if outcome.entry.is_dismissed_edit(old @backlog.dismissed) {
+        audit.is_listed(outcome.entry, @good)
+      }
+    }
+  }
+
   // Only a restore or a dismissal takes anything off the list, or gives rule 3 a new start.
   claim if succeeds {
     if save_restore never called and save_dismissal never called {
@@ -232,6 +256,9 @@ fn save_actions(
     faults.is_sound(result.board)
       and result.through == (pending.last()?.number else good.through)
       and every_text_survives(good, pending, result)
+      and (every entry in pending {
+        if entry.is_dismissed_edit(dismissed) { audit.is_listed(entry, result) }
+      })
       and good.set_aside.is_prefix_of(result.set_aside)
       and every item in result.set_aside { good.set_aside.has(item) or pending.has(item.entry) }
   }
@@ -262,6 +289,11 @@ fn save_restore(
     faults.is_sound(result.next.board)
       and result.next.through == number
       and audit.survives_restore(good, result.outcomes.map(outcome => outcome.entry), result.next)
+      and every outcome in result.outcomes {
+        if outcome.entry.is_dismissed_edit(dismissed) {
+          audit.is_listed(outcome.entry, result.next)
+        }
+      }
   }
 
   claim snapshot_file.replace.calls.size <= 1

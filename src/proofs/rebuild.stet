@@ -104,6 +104,16 @@ spec fn Verdicts.keep_all(self) -> Bool {
   every reason in @reasons { reason is none }
 }
 
+spec fn bars_just(blamed: [Harm?], barred: Set<Size>) -> Bool {
+  every index, harm in blamed { (harm is some(:dismissed)) == barred.has(index) }
+}
+
+spec fn bar_the_same(blamed: [Harm?], other: [Harm?]) -> Bool {
+  blamed.size == other.size and every index in 0..blamed.size {
+    (blamed[index] is some(:dismissed)) == (other[index] is some(:dismissed))
+  }
+}
+
 spec fn firm_blames_hold(
   good: Snapshot,
   pending: [Entry],
@@ -127,7 +137,7 @@ proof fn earlier_blames_stay_firm(
   from: Int,
 ) {
   require firm_blames_hold(good, pending, blamed, is_firm)
-  require changed.size == blamed.size and from <= blamed.size
+  require bar_the_same(changed, blamed) and from <= blamed.size
   require every index in 0..from { changed[index] == blamed[index] }
   claim every index in 0..from {
     if is_firm[index] and changed[index] is some(harm) {
