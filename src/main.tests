@@ -1481,6 +1481,17 @@ test "a journal that was cut short in its first checksum is still ours" {
   })
 }
 
+fn mode_of(path: Path) -> Int? { file_details.metadata(path, follow: false)?.mode }
+
+test "an empty journal that anyone could read is private once it has a note" {
+  with_tool(() => {
+    write_file("w/journal", "")
+    file_details.chmod("w/journal", 0o644)
+    expect record_lines("note a - Secret\n") == CommandResult { stdout: "ready 0\nok 1\nsaved 1\n" }
+    expect mode_of("w/journal") == 0o600
+  })
+}
+
 // What a file may go on with, once it has begun with some of one of our lines.
 table Scrap  | text: Str {
   digit      | "7"
