@@ -1492,6 +1492,44 @@ test "an empty journal that anyone could read is private once it has a note" {
   })
 }
 
+// Files that are taken for our journal.
+table Found | contents: Str {
+  empty     | ""
+  zeros     | "\u{0}\u{0}"
+  cut_short | "f9a"
+  no_save   | `cda1daa4 {"first":2,"actions":[{"add_note":["b",null,"Two"]}],"then_save":false}`
+  save_due  | `99e18334 {"first":1,"actions":[{"add_note":["a",null,"One"]}],"then_save":true}`
+}
+
+// The rights of a file's group and of everyone else.
+type OthersRights = Int where 1 <= it <= 0o77
+
+// Each file is private, or is the journal just as it was found.
+fn expect_nothing_new_in_the_open(before: Map<Text, (List<u8>, Int?)>) {
+  for name, file in files_in("w") { expect file.1 == 0o600 or before.get(name) == file }
+}
+
+test "whatever journal is taken for ours, others can read nothing that's written" (
+  found: Found,
+  rights: OthersRights,
+  is_linked: Bool,
+) {
+  set_time_limit(120s)
+  with_tool(() => {
+    write_file("w/journal", found.contents)
+    file_details.chmod("w/journal", 0o600 + rights)
+    if is_linked { copy_by_links("w", "backup") }
+    before = files_in("w")
+    opened_earlier = io.open("w/journal")
+    command = each(commands)
+    expect run_command(command, input: "note c - Secret\n").exit_code <= 1
+    expect_nothing_new_in_the_open(before)
+    expect opened_earlier.read_all() == found.contents.bytes
+    expect not command.starts_with("show") or files_in("w") == before
+    expect not is_linked or files_in("backup") == before
+  })
+}
+
 // What a file may go on with, once it has begun with some of one of our lines.
 table Scrap  | text: Str {
   digit      | "7"
