@@ -38,6 +38,7 @@
     wholly if it was acknowledged. There's one limit: a rebuild may undo it if the journal is damaged,
     or if an older version judged its actions by other rules. That never overrides rule 15.
 15. A dismissed delete or rewrite is never made, so long as the dismissal's journal line is intact.
+16. In a folder with no `board`, a journal is private to its owner before anything is written to it.
 
 ## Other rules
 - The board need only be sound at a save, so an action is harmful only if what it broke stays broken
@@ -100,6 +101,8 @@
   had, and it isn't the last, it isn't listed.
 - A journal that's missing, or ends before the saved board does, gets a warning on standard error,
   and the run goes on from the board. A cut at the end of a later line can't be noticed.
+- A journal is made private by replacing it, so it then belongs to whoever ran `record` or `save`, and
+  has mode 600. Beside a `board`, even a damaged one, it keeps its mode.
 - The hex digits that mark a journal as ours are in lower case, as the program writes them.
 - Control characters other than tabs, and marks that change the direction of text, are saved as they
   were sent, but are shown as U+FFFD. `show --json` has the exact text.

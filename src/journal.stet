@@ -80,6 +80,7 @@ pub fn Batch.entries(self) -> List<Entry> {
 fn Batch.line(self) -> Text { checksums.to_line(json.encode(self)) }
 
 const file_name = "journal"
+const staged_name = "journal.staged"
 
 pub fn exists(folder: io.Folder) -> Bool { folder.exists(file_name) }
 
@@ -88,6 +89,42 @@ pub fn check_is_ours(folder: io.Folder) {
   contents = contents_in(folder)
   if checksums.may_begin_line(contents) { return }
   if contents.split('\n').all(line => checksums.payload_of(line) is none) { fail NotOurs {} }
+}
+
+// If others have any right to the journal, this puts a private file with the same bytes in its
+// place. A chmod would change a hard-linked copy too, wouldn't stop someone who has
+// the file open, and would fail on a disk with no modes.
+pub fn make_private(folder: io.Folder) {
+  claim if succeeds {
+    io.Folder.rename returned _ or any file_details.metadata_in(within, name) returned found {
+      within == folder and name == file_name and ((found?.mode else 0) & 0o077) == 0
+    }
+  }
+
+  claim before io.Folder.rename(within, from, to, is_durable, into) {
+    within == folder
+      and into is none
+      and from == staged_name
+      and to == file_name
+      and is_durable
+      and last contents_in(folder) returned contents
+      and any io.Folder.save_new(_, name, saved, mode, _) returned _ {
+        name == staged_name and saved == contents and mode == 0o600
+      }
+  }
+
+  claim before io.Folder.remove(within, name, _) { within == folder and name == staged_name }
+  claim before io.Folder.save_new(within, name, _, _, _) {
+    within == folder and name == staged_name
+  }
+
+  claim never uses files except [files.read, io.Folder.remove, io.Folder.save_new, io.Folder.rename]
+
+  found = file_details.metadata_in(folder, file_name) else return
+  if (found.mode & 0o077) == 0 { return }
+  folder.remove(staged_name, durable: false)
+  folder.save_new(staged_name, contents_in(folder), mode: 0o600)
+  folder.rename(staged_name, file_name)
 }
 
 // The batch is durable when this returns.

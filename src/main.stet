@@ -23,6 +23,7 @@ claim never uses files except [
   io.Folder.sync,
   system.private_file_modes,
   journal.append,
+  journal.make_private,
   journal.recover,
   snapshot_file.keep_damaged,
   snapshot_file.replace,
@@ -32,6 +33,7 @@ claim never uses files except [
 claim never uses snapshot_file.replace except [saver.Saver.save]
 claim never uses journal.append except [saver.Saver.accept]
 claim never uses journal.recover except [saver.Saver.open]
+claim never uses journal.make_private except [saver.Saver.open]
 
 // Every ok goes through `acknowledge`, whose claim says when it may be sent.
 claim never uses Session.send_oks except [Session.acknowledge]
@@ -51,6 +53,7 @@ claim never uses files except [
   io.Folder.remove,
   io.Folder.rename,
   io.Folder.save,
+  io.Folder.save_new,
   io.Folder.stage,
   io.Folder.sync,
   page_cache.evict,

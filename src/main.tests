@@ -1530,6 +1530,37 @@ test "whatever journal is taken for ours, others can read nothing that's written
   })
 }
 
+test "whatever fails as a journal is made private, nothing is lost or left in the open" {
+  set_time_limit(120s)
+  with_tool(() => {
+    write_file("w/journal", Found.save_due.contents)
+    file_details.chmod("w/journal", 0o644)
+    io.sync_tree("w")
+    before = files_in("w")
+    _ = simulate(() => record_lines("note b - Secret\n"))
+    expect_nothing_new_in_the_open(before)
+    expect run_command("save w").exit_code <= 1 and shown().contains("a: One")
+    expect mode_of("w/journal") == 0o600
+  })
+}
+
+test "on a disk that has no modes, a journal with no board is still taken up" {
+  with_tool(() => {
+    scenarios.main_host().edit_disk(disk => disk.fixed_mode = 0o755)
+    write_file("w/journal", Found.save_due.contents)
+    expect run_command("save w") == CommandResult { stdout: "saved 1\n" }
+  })
+}
+
+test "beside a saved board, a journal keeps the mode that its owner gave it" {
+  with_tool(() => {
+    _ = record_lines("note a - One\n")
+    file_details.chmod("w/journal", 0o640)
+    if each(true, false) { copy_by_links("w", "backup") }
+    expect record_lines("note b - Two\n").exit_code == 0 and mode_of("w/journal") == 0o640
+  })
+}
+
 // What a file may go on with, once it has begun with some of one of our lines.
 table Scrap  | text: Str {
   digit      | "7"

@@ -82,11 +82,21 @@ pub fn Saver.open(take folder: io.Folder) -> Saver {
     any io.Folder.lock(locked, _, is_shared) returned _ { locked == from and not is_shared }
   }
 
+  // Rule 16. Nothing is added to a journal before it has been recovered.
+  claim before journal.recover(from, _) {
+    snapshot_file.exists(from) returned true or journal.make_private(from) returned _
+  }
+
+  claim before journal.make_private(from) {
+    any io.Folder.lock(locked, _, is_shared) returned _ { locked == from and not is_shared }
+  }
+
   // The kernel releases the lock however this process ends, so it's never left stale.
   lock = folder.lock(0s) catch io.Error { reason: :busy, .. } { fail Obstacle.in_use }
 
   // A run that was killed may have renamed a snapshot into place without making that durable.
   folder.sync()
+  if not snapshot_file.exists(folder) { journal.make_private(folder) }
   good = snapshot_file.load(folder) catch snapshot_file.Problem.damaged { start_over(folder) }
   backlog = journal.recover(folder, good.through)
   last_number = backlog.last_number() else good.through
