@@ -1649,6 +1649,32 @@ test "wherever the journal is cut, a run says so unless it can still rebuild the
   })
 }
 
+test "ready comes before the replies to a save that a crash left unmade" {
+  with_tool(() => {
+    write_file("w/journal", concat([
+      `f9a9f2a8 {"first":1,"actions":[{"add_note":["a",null,"One"]},`,
+      `{"add_note":["a",null,"Clash"]}],"then_save":true}`,
+      "\n",
+    ]))
+
+    replies = """
+      ready 2
+      set-aside 2 (it would overwrite another note with that id): note a - Clash
+      saved 2
+
+      """
+    expect record_lines("") == CommandResult { exit_code: 1, stdout: replies }
+  })
+}
+
+test "that save may be below ready's number, and comes before any reply to new input" {
+  with_tool(() => {
+    write_file("w/journal", "{Found.save_due.contents}\n{Found.no_save.contents}\n")
+    expect record_lines("note c - Three\n")
+      == CommandResult { stdout: "ready 2\nsaved 1\nok 3\nsaved 3\n" }
+  })
+}
+
 test "a signal ends a recording with a save, even in the middle of one" {
   with_tool(() => {
     set_disk_fault(:slow(50ms))
