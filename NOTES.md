@@ -39,6 +39,7 @@
     or if an older version judged its actions by other rules. That never overrides rule 15.
 15. A dismissed delete or rewrite is never made, so long as the dismissal's journal line is intact.
 16. In a folder with no `board`, a journal is private to its owner before anything is written to it.
+17. Whatever a recording prints on standard output begins with `ready N`.
 
 ## Other rules
 - The board need only be sound at a save, so an action is harmful only if what it broke stays broken

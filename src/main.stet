@@ -92,6 +92,8 @@ fn open_existing(path: Path, open: fn(Path) -> io.Folder fails io.Error) -> io.F
 }
 
 fn record(take folder: io.Folder) -> u8 {
+  claim never uses Stdout except [Session.record]
+
   var opened = Session.open(folder)
   (_, received) = sockets.until_signal([:int, :term, :hup], time_to_save, () => opened.record())
   if received is some(signal) { Signals.exit_with_signal(signal) }

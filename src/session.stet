@@ -74,6 +74,13 @@ pub fn Session.record(edit self) {
 
   claim if fails { has_saver_failed() or not @saver.has_unsaved() }
 
+  // Rule 17. The first thing that it prints is `ready`, with the journal's last number.
+  claim before io.write_stdout(lines) {
+    io.write_stdout called or lines == "ready {old @saver.last_number}\n".bytes
+  }
+
+  claim never uses Stdout except [io.write_stdout]
+
   tasks.uncanceled(forever, () => @greet())
   while @cut_off_by is none {
     invariant if (old self).has_answered_all() {
