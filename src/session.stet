@@ -122,8 +122,8 @@ fn Session.greet(edit self) {
     @has_answered_all() and @input() == (old self).input()
   }
 
-  if @saver.is_save_due() { @make_due_saves() }
   @reply("ready {@saver.last_number}\n")
+  if @saver.is_save_due() { @make_due_saves() }
 }
 
 fn Session.handle_input(edit self, chunk: [u8]) {
