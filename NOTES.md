@@ -1,12 +1,6 @@
 # Notes
 
 ## Open questions
-- **Should dismissing a note count as deleting it?** It doesn't, since the ticket for `dismiss` leaves
-  rule 3 as it was. So a dismissal is refused if it would lose the text of a `note` or `rewrite` line,
-  whether that's the action that you name, a dependent or part of a damaged journal line. To be rid of
-  such a note, restore it and delete it. A damaged line with a note in it stays listed for good. The
-  alternative is to add "or dismissed" to rule 3, for the action that you name or for its dependents
-  too.
 - **May I restore a dismissed delete or rewrite that a rebuild has left on the list?** That happens if
   repeating its dismissal would now lose a text. Rule 15 says that it's never made, so a restore sets it
   aside again, even with `as`. To be rid of such a rewrite, give a spare note the same text, restore the
@@ -17,10 +11,11 @@
 1. A save that can't be read back, or that fails its checks, never replaces my good one.
 2. My saved board has no lost notes, no circular groups and no impossible vote counts.
 3. Every note that was acknowledged is on the board or in the set-aside list, unless I deleted or
-   rewrote it.
-4. Apart from rule 15, only harmful actions, and those that depend on them, are set aside. The rest are
-   kept, in the order that I made them. There are two limits. The first harmful action stays out even if losing a
-   later one would do, and an action comes back only with its dependents.
+   rewrote it. Dismissing a note doesn't count as deleting it.
+4. Apart from rule 15, only harmful actions, and those that depend on them, are set aside. The rest
+   are kept, in the order that I made them. There are three limits. The first harmful action stays
+   out even if losing a later one would do, an action comes back only with its dependents, and
+   unrelated mistakes can use up an action's one more try.
 5. A crash, a power cut or a full disk loses nothing that was acknowledged.
 6. A recording never changes another board, whatever happens to its folder's name, and even if that
    board's files are hard links to its own.
