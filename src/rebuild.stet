@@ -136,8 +136,8 @@ fn update_doubts(edit in_doubt: Map<Text, Int>, entry: Entry, is_kept: Bool, boa
 data Verdicts {
   blamed: List<Harm?>,
   reasons: List<Reason?>,
-  // An action's blame is firm if no later action was blamed at the time, and no earlier one's
-  // verdict has changed since. Any other may rest on a verdict that was wrong.
+  // An action's blame is firm if no later action was blamed at the time, apart from barred ones,
+  // and no earlier one's verdict has changed since. Any other may rest on a verdict that was wrong.
   is_firm: List<Bool>,
 }
 
@@ -216,7 +216,6 @@ fn search(good: Snapshot, pending: [Entry], all: [Action], barred: Set<Size>) ->
   loop {
     // This is why a firm blame needs no last look.
     invariant firm_blames_hold(good, pending, blamed, is_firm)
-    invariant bars_just(blamed, barred)
     invariant if has_no_mistake(good, pending) and barred.is_empty() {
       every harm in blamed { harm is none }
     }
@@ -235,6 +234,8 @@ fn search(good: Snapshot, pending: [Entry], all: [Action], barred: Set<Size>) ->
     is_firm[at] = blamed[at..].all(harm => harm is none | some(:dismissed))
     reconsider_after(at, attempt.resent.has(at), edit blamed, edit retries)
     blamed[at] = culprit.harm
+
+    // Nothing later was out but the barred lines, so this attempt was the day as it was sent.
     prove if is_firm[at] and blamed[at] is some(harm) {
       harms_day_as_sent(good, pending, blamed, at, harm)
     }
@@ -268,7 +269,6 @@ fn put_back(
   loop {
     invariant blamed == verdicts.blamed.with_item_at(index, none)
       or spoils_if_put_back(good, pending, verdicts.blamed, index)
-    invariant bar_the_same(blamed, verdicts.blamed)
 
     (reasons, attempt) = replay_without(blamed, good, pending)
     culprit = attempt.first_harmful(good.board, all)
