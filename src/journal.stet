@@ -92,8 +92,8 @@ pub fn check_is_ours(folder: io.Folder) {
 }
 
 // If others have any right to the journal, this puts a private file with the same bytes in its
-// place. A chmod would change a hard-linked copy too, wouldn't stop someone who has
-// the file open, and would fail on a disk with no modes.
+// place. A chmod would change a hard-linked copy too, wouldn't stop someone who has the file open,
+// and would fail on a disk with no modes.
 pub fn make_private(folder: io.Folder) {
   claim if succeeds {
     io.Folder.rename returned _ or any file_details.metadata_in(within, name) returned found {
