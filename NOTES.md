@@ -1,18 +1,14 @@
 # Notes
 
-## Open questions
-- **May I restore a dismissed delete or rewrite that a rebuild has left on the list?** That happens if
-  repeating its dismissal would now lose a text. Rule 15 says that it's never made, so a restore sets it
-  aside again, even with `as`. To be rid of such a rewrite, give a spare note the same text, restore the
-  rewrite onto that, and dismiss it. The alternative is for rule 15 to give way to a restore that's sent
-  after the dismissal.
-
 ## Rules that must always hold
+Comments in src/ cite these by number.
+
 1. A save that can't be read back, or that fails its checks, never replaces my good one.
 2. My saved board has no lost notes, no circular groups and no impossible vote counts.
-3. Every note that was acknowledged is on the board or in the set-aside list, unless I deleted or
-   rewrote it. Dismissing a note doesn't count as deleting it.
-4. Apart from rule 15, only harmful actions, and those that depend on them, are set aside. The rest
+3. Every note's text that was acknowledged is on the board or in the set-aside list, unless I deleted
+   or rewrote that note. So a restore loses a text only to a delete or a rewrite that it restores, and
+   dismissing a note doesn't count as deleting it.
+4. Apart from rule 13, only harmful actions, and those that depend on them, are set aside. The rest
    are kept, in the order that I made them. There are three limits. The first harmful action stays
    out even if losing a later one would do, an action comes back only with its dependents, and
    unrelated mistakes can use up an action's one more try.
@@ -26,37 +22,42 @@
 9. A crash or a power cut, even during a board's first action, never gets my folder refused.
 10. A listed action is made at most once, and leaves the list only when it's made, outdated or
     dismissed.
-11. A restore loses no note's text, except to a delete or rewrite that it restores.
-12. After a crash, a restore has happened wholly or not at all, and wholly if it was acknowledged.
-13. A dismissal changes no note, group, dot or allowance on the board.
-14. After a crash or a rebuild from the journal, a dismissal has happened wholly or not at all, and
-    wholly if it was acknowledged. There's one limit: a rebuild may undo it if the journal is damaged,
-    or if an older version judged its actions by other rules. That never overrides rule 15.
-15. A dismissed delete or rewrite is never made, so long as the dismissal's journal line is intact.
-16. In a folder with no `board`, a journal is private to its owner before anything is written to it.
-17. Whatever a recording prints on standard output begins with `ready N`.
+11. After a crash, a restore or a dismissal has happened wholly or not at all, and wholly if it was
+    acknowledged. That holds of a dismissal after a rebuild from the journal too, with one limit: a
+    rebuild may undo it if the journal is damaged, or if an older version judged its actions by other
+    rules. That never overrides rule 13.
+12. A dismissal changes no note, group, dot or allowance on the board.
+13. A dismissed delete or rewrite is never made, so long as the dismissal's journal line is intact.
+    If a rebuild has left it on the list, a restore sets it aside again, even with `as`.
+14. In a folder with no `board`, a journal is private to its owner before anything is written to it.
+15. Whatever a recording prints on standard output begins with `ready N`.
 
 ## Other rules
-- The board need only be sound at a save, so an action is harmful only if what it broke stays broken
-  until then. A voter who goes over the allowance, comes back and goes over again loses the later
-  vote, since the first can't be told from moving a dot.
+
+### Lines
+- A last line with no line feed is refused, since its sender may have died partway through it.
+- A NUMBER is malformed if it's negative.
+- A voter who was never given an allowance has none.
+- Control characters other than tabs, and marks that change the direction of text, are saved as they
+  were sent, but are shown as U+FFFD. `show --json` has the exact text.
+
+### What a save sets aside
+- The board need only be sound at a save. So a voter who goes over the allowance, comes back and goes
+  over again loses the later vote, since the first can't be told from moving a dot.
 - An action depends on the last line to add a note or a group that it names, and so on from there.
-  A resent line that's set aside doesn't count. Votes don't depend on one another. Only a delete or
-  a rewrite of a note in doubt depends on a line from before the last save.
-- A board that was saved with no `in_doubt` opens with no note in doubt. A rebuild from its journal
-  finds them, and so may bring back a note that was deleted or rewritten while it was in doubt.
-- There's no timed save.
+  Votes don't depend on one another. Only a delete or a rewrite of a note in doubt depends on a line
+  from before the last save.
 - An `ungroup` that isn't harmful doesn't answer for a note or a group that's moved from there to
   another missing group. The move does.
 - The reason for an `ungroup` names something that's in its group at the save, and of those, one
   that has been lost for longest.
-- A last line with no line feed is refused, since its sender may have died partway through it.
-- An action that was blamed gets one more try if an earlier one then turns out to be harmful. A
-  resent line that turns out to be harmful doesn't use up that try: the actions after it start
-  afresh, up to 8 times each.
+- A resent line that turns out to be harmful doesn't use up a later action's one more try. The actions
+  after it start afresh, up to 8 times each.
 - An action gets a last look if it was blamed while a later one was out, or if an earlier one's
   verdict has changed since. It's put back with its dependents, unless that would spoil the rebuilt
   day. A dependent that's harmful itself is then set aside in its own right.
+
+### Restores and dismissals
 - The action that a restore names never waits and is never outdated, even if it's listed as a
   dependent. It's judged as if just sent, so without `as`, a delete or a rewrite of a note that's still
   in doubt is set aside again.
@@ -71,24 +72,11 @@
   outdated.
 - A line may still give as its reason one that has been restored or dismissed, if it's listed for a
   doubt or comes from an older board.
-- A restore's NUMBER is malformed if it's negative.
-- If a damaged journal leaves a rebuild with a restore that would now be refused, the `restore` line
-  is set aside, and can't itself be restored.
 - Whether a dismissal would lose a text goes by the board as it is now. So a resent line can't be
-  dismissed once its note has changed or gone.
-- A damaged journal line counts as having a note's text if `add_note` or `edit_note` can be read in it.
-- A rebuild repeats a dismissal on just the actions that it took when it was sent, even on an older
-  board. If a damaged journal, or an older version's verdicts, leave only some of them listed, those
-  go, and any that the rebuild has kept stay on the board. If none is listed, or a text would now be
-  lost, the `dismiss` line is set aside, and can't be restored. A dismissal that's itself on a damaged
-  line is forgotten, and so is one on a line whose numbers go backward.
-- Once a dismissed delete or rewrite is out, the rest of its day is judged as if it had never been sent.
-  It still comes along with a listed line that it depends on, and goes in that line's dismissal.
-  Dismissing a damaged line doesn't count as dismissing the action that had its number.
-- An older board's lines are never outdated until a restore has judged them afresh. A rebuild repeats
-  a restore of them as it was made. But if the board is rebuilt before its first restore, its list is
-  like any other from then on.
-- A voter who was never given an allowance has none. Deleting a note gives its dots back.
+  dismissed once its note has changed or gone. A damaged journal line counts as having a note's text
+  if `add_note` or `edit_note` can be read in it.
+
+### Damaged journals
 - A journal line that a crash cut short is listed as set aside, though it was never acknowledged,
   because it can't be told from one that the disk spoiled later.
 - A damaged journal line is listed as one action, however many it had. If it's the last line, the
@@ -97,9 +85,28 @@
   had, and it isn't the last, it isn't listed.
 - A journal that's missing, or ends before the saved board does, gets a warning on standard error,
   and the run goes on from the board. A cut at the end of a later line can't be noticed.
+- A rebuild repeats a dismissal on just the actions that it took when it was sent, even on an older
+  board. If a damaged journal, or an older version's verdicts, leave only some of them listed, those
+  go, and any that the rebuild has kept stay on the board. A dismissal on a line whose numbers go
+  backward is forgotten.
+- A `restore` or `dismiss` line that a rebuild would now refuse is set aside, and can't itself be
+  restored. For a dismissal, that's if none of its actions is listed, or a text would now be lost.
+- Once a dismissed delete or rewrite is out, the rest of its day is judged as if it had never been sent.
+  It still comes along with a listed line that it depends on, and goes in that line's dismissal.
+  Dismissing a damaged line doesn't count as dismissing the action that had its number.
+- To clear a dismissed rewrite that a rebuild has left on the list, give a spare note the same text,
+  restore the rewrite onto that, and dismiss it, as in
+  `note spare - Two; restore 3 as spare; dismiss 3; delete spare`.
+
+### Older boards
+- A board that was saved with no `in_doubt` opens with no note in doubt. A rebuild from its journal
+  finds them, and so may bring back a note that was deleted or rewritten while it was in doubt.
+- An older list's line is like any other once a restore has judged it afresh. A rebuild repeats a
+  restore of such lines as it was made. But if the board is rebuilt before its first restore, its list
+  is like any other from then on.
+
+### Files
 - A journal is made private by replacing it, so it then belongs to whoever ran `record` or `save`, and
-  has mode 600. Beside a `board`, even a damaged one, it keeps its mode.
+  has mode 600.
 - The hex digits that mark a journal as ours are in lower case, as the program writes them.
-- Control characters other than tabs, and marks that change the direction of text, are saved as they
-  were sent, but are shown as U+FFFD. `show --json` has the exact text.
 - A file in a format that this version doesn't know is never replaced.

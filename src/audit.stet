@@ -85,8 +85,8 @@ fn replaced_by(action: Action) -> Text? {
   if action is :edit_note(id, _) | :delete_note(id) { id } else { none }
 }
 
-// Rule 11. Each text on the board is accounted for, and so is each in the list, under the id that
-// its corrected line gives it.
+// Rule 3, of a restore. Each text on the board is accounted for, and so is each in the list, under
+// the id that its corrected line gives it.
 pub spec fn survives_restore(good: Snapshot, corrected: [Entry], staged: Snapshot) -> Bool {
   (every id, note in good.board.notes { survives(id, note.text, corrected, 0, staged) })
     and (every index in 0..corrected.size { is_accounted_for(corrected, index, staged) })
@@ -117,7 +117,7 @@ fn text_in(action: Action) -> Text? {
   if action is :add_note(_, _, text) | :edit_note(_, text) { text } else { none }
 }
 
-// Rules 3 and 13. The board is as it was, and so is each listed line that isn't `leaving`. No text
+// Rules 3 and 12. The board is as it was, and so is each listed line that isn't `leaving`. No text
 // goes with those that are.
 pub spec fn survives_dismissal(good: Snapshot, leaving: [Entry], staged: Snapshot) -> Bool {
   identical(staged.board, good.board)

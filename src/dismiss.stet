@@ -33,7 +33,7 @@ pub data Dismissed { next: Snapshot, lines: List<Entry> }
 
 // The request mustn't be one that's refused. `number` is the dismissal's own.
 pub fn carry_out(good: Snapshot, request: Dismissal, number: Int) -> Dismissed {
-  // Rules 13 and 7. The board and its doubts stay as they are.
+  // Rules 12 and 7. The board and its doubts stay as they are.
   claim identical(result.next.board, good.board) and identical(result.next.in_doubt, good.in_doubt)
   claim result.next.through == number
 
@@ -41,7 +41,7 @@ pub fn carry_out(good: Snapshot, request: Dismissal, number: Int) -> Dismissed {
   claim result.lines == going(good.set_aside, request)
     and result.next.set_aside == not_going(good.set_aside, request)
 
-  // Rule 3.
+  // Rule 3. A dismissal that's allowed loses no note's text.
   claim if is_allowed(good, request) { audit.survives_dismissal(good, result.lines, result.next) }
 
   (lines, staying) = divide(good.set_aside, request)

@@ -57,7 +57,7 @@ pub fn next_snapshot(good: Snapshot, pending: [Entry], dismissed: Set<Int> = Set
     result.set_aside == good.set_aside
   }
 
-  // Rule 15.
+  // Rule 13. A dismissed delete or rewrite is listed, and so is never made.
   claim every entry in pending {
     if entry.is_dismissed_edit(dismissed) { audit.is_listed(entry, result) }
   }
@@ -426,7 +426,7 @@ spec fn has_none_dismissed(pending: [Entry], dismissed: Set<Int>) -> Bool {
   every entry in pending { not entry.is_dismissed_edit(dismissed) }
 }
 
-// Rule 15. No dismissed delete or rewrite is kept, and nothing else is set aside as one.
+// Rule 13. No dismissed delete or rewrite is kept, and nothing else is set aside as one.
 spec fn heed_dismissals(pending: [Entry], dismissed: Set<Int>, reasons: [Reason?]) -> Bool {
   reasons.size == pending.size and every index, entry in pending {
     if entry.action is :delete_note(_) | :edit_note(_, _) and dismissed.has(entry.number) {

@@ -74,7 +74,7 @@ pub fn carry_out(
   )
   claim is_list_after(good.set_aside, result.outcomes, result.next.set_aside)
 
-  // Rule 15.
+  // Rule 13. A dismissed delete or rewrite that it takes up is set aside again.
   claim every outcome in result.outcomes {
     if outcome.entry.is_dismissed_edit(dismissed) { outcome.fate is :set_aside(_) }
   }

@@ -42,7 +42,7 @@ pub type Saver {
     identical(@start, old @start) and @since_start == old @since_start
   }
   claim every method { @folder == old @folder }
-  // Rule 15. No dismissal is forgotten.
+  // Rule 13. No dismissal is forgotten.
   claim every method {
     every number in old @backlog.dismissed { @backlog.dismissed.has(number) }
   }
@@ -82,7 +82,8 @@ pub fn Saver.open(take folder: io.Folder) -> Saver {
     any io.Folder.lock(locked, _, is_shared) returned _ { locked == from and not is_shared }
   }
 
-  // Rule 16. Nothing is added to a journal before it has been recovered.
+  // Rule 14. With no board, the journal is made private before it's recovered, and nothing is added
+  // to it until then.
   claim before journal.recover(from, _) {
     snapshot_file.exists(from) returned true or journal.make_private(from) returned _
   }
@@ -188,7 +189,7 @@ pub fn Saver.save(edit self) -> List<Outcome> {
     any snapshot_file.replace(_, _, _, next) returned _ { identical(@good, next) }
   }
 
-  // Rule 15, of what's saved. A dismissed delete or rewrite ends up on the list, whether it's one
+  // Rule 13, of what's saved. A dismissed delete or rewrite ends up on the list, whether it's one
   // of the actions or a restore takes it up.
   claim if succeeds {
     every entry in (old @backlog.due)[0] {
@@ -311,7 +312,7 @@ fn save_restore(
     any snapshot_file.replace(_, _, _, next) returned _ { identical(result.next, next) }
   }
 
-  // What passes the audit that it asks for has kept rule 11.
+  // What passes the audit that it asks for has lost no text, as rule 3 requires.
   claim before snapshot_file.replace(within, from, lines, _) {
     within == folder and every staged: Snapshot {
       if every_text_survives(from, lines, staged) { audit.survives_restore(good, lines, staged) }

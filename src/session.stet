@@ -74,7 +74,7 @@ pub fn Session.record(edit self) {
 
   claim if fails { has_saver_failed() or not @saver.has_unsaved() }
 
-  // Rule 17. The first thing that it prints is `ready`, with the journal's last number.
+  // Rule 15. The first thing that it prints is `ready`, with the journal's last number.
   claim before io.write_stdout(lines) {
     io.write_stdout called or lines == "ready {old @saver.last_number}\n".bytes
   }
