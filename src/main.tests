@@ -65,12 +65,19 @@ test "a harmful action and its dependents are listed, and the rest are saved" {
   })
 }
 
-// Records lines that are separated by semicolons, and returns the replies that set one aside.
+// Records lines that are separated by semicolons.
+fn replies_to(lines: Str, exit_code: Int) -> Text {
+  result = record_lines(lines.split(';').map(line => "{line.trim()}\n").join(""))
+  expect result.exit_code == exit_code and result.stderr == ""
+  result.stdout
+}
+
+// The same, for lines that set something aside. It returns just the replies that say so.
 fn set_aside_from(lines: Str) -> List<Text> {
-  result = record_lines("{lines.replace("; ", "\n")}\n")
+  replies = replies_to(lines, exit_code: 1)
   count = lines.split(';').count() - lines.count("; save")
-  expect result.exit_code == 1 and result.stdout.ends_with("saved {count}\n")
-  result.stdout.lines().filter(line => line.starts_with("set-aside")).map(line => copy line)
+  expect replies.ends_with("saved {count}\n")
+  replies.lines().filter(line => line.starts_with("set-aside")).map(line => copy line)
 }
 
 const one_in_pains = "group g - Pains; note a g One; save"
@@ -206,13 +213,6 @@ test "show --json lists the notes in doubt, each with the line that put it there
     expect record_lines("note a - One\n").exit_code == 0
     expect run_command("show w --json").stdout.ends_with(`,"in_doubt":{}}` + "\n")
   })
-}
-
-// Records lines that are separated by semicolons.
-fn replies_to(lines: Str, exit_code: Int) -> Text {
-  result = record_lines(lines.split(';').map(line => "{line.trim()}\n").join(""))
-  expect result.exit_code == exit_code and result.stderr == ""
-  result.stdout
 }
 
 test "a clash is restored under a new id, and the old id stays in doubt" {
@@ -640,8 +640,7 @@ test "a board has one writer, can be shown meanwhile, and outlives a kill" {
       stderr: "boardsaver: the journal has 1 action to save\n",
     }
 
-    writer.signal(:kill)
-    _ = writer.wait_for_exit(1s)
+    kill_and_wait(writer)
     expect run_command("save w") == CommandResult { stdout: "saved 2\n" }
     expect shown().contains("b: Two")
   })
@@ -694,11 +693,13 @@ test "a recording in a hard-linked copy doesn't change the original" {
   })
 }
 
-// The bytes and the mode of each file.
-fn files_in(folder: Str) -> Map<Text, (List<u8>, Int?)> {
+// The bytes and the mode of each file, by its name.
+type Files = Map<Text, (List<u8>, Int?)>
+
+fn files_in(folder: Str) -> Files {
   Map.of(io.list_names("./{folder}"), name => {
     path: Path = "./{folder}/{name}"
-    (name, (io.read(path), file_details.metadata(path, follow: false)?.mode))
+    (name, (io.read(path), mode_of(path)))
   })
 }
 
@@ -729,11 +730,8 @@ fn kill_and_wait(writer: HostProcess) {
 }
 
 // Returns each folder's files after each use, having checked that it left the other's alone.
-fn files_after(
-  uses: [(Side, Use)],
-  copy_folder: fn(Str, Str),
-) -> List<Map<Text, (List<u8>, Int?)>> {
-  var history = List<Map<Text, (List<u8>, Int?)>>()
+fn files_after(uses: [(Side, Use)], copy_folder: fn(Str, Str)) -> List<Files> {
+  var history = List<Files>()
   for side in Side.all { io.remove_tree("./{side.name}") }
   var writers = Side.all.map(side => start_recording(side.name))
   for (side, use) in uses {
@@ -821,30 +819,32 @@ fn Expected.save(edit self) -> Text {
   "{notices.join("")}saved {@count}\n"
 }
 
-// Returns the line to send, and its replies. One that would be refused isn't sent.
-fn Expected.bring_back(edit self, pick: Pick) -> (Text, Text)? {
+// Returns the line to send for a restore or a dismissal, and its replies. One that would be refused
+// isn't sent.
+fn Expected.change_list(edit self, event: Event) -> (Text, Text)? {
   saved = rebuild.next_snapshot(@saved, @unsaved)
-  request = pick.request(saved)
-  if restore.refusal(saved, request) is not none { return none }
-  first = if @unsaved.is_empty() { "" } else { @save() }
-  @count += 1
-  restored = restore.carry_out(saved, request, @count)
-  @saved = restored.next
-  notices = restored.outcomes.map(outcome => "{outline.notice(outcome)}\n").join("")
-  ("{Action.restore(request).line()}\n", "{first}ok {@count}\n{notices}saved {@count}\n")
-}
+  number = @count + 1
+  (line, next, notices) = match event {
+    :restore(pick) => {
+      request = pick.request(saved)
+      if restore.refusal(saved, request) is not none { return none }
+      made = restore.carry_out(saved, request, number)
+      (Action.restore(request).line(), made.next, made.outcomes.map(each => outline.notice(each)))
+    }
+    :dismiss(position) => {
+      request = dismiss.request_for(saved, number_at(position, saved))
+      if dismiss.refusal(saved, request) is not none { return none }
+      made = dismiss.carry_out(saved, request, number)
+      gone = made.lines.map(each => "dismissed {each.number}: {each.action.line()}")
+      ("dismiss {request.number}", made.next, gone)
+    }
+    else => panic("no other event changes the list")
+  }
 
-// The same for a dismissal.
-fn Expected.throw_away(edit self, position: u8) -> (Text, Text)? {
-  saved = rebuild.next_snapshot(@saved, @unsaved)
-  request = dismiss.request_for(saved, number_at(position, saved))
-  if dismiss.refusal(saved, request) is not none { return none }
   first = if @unsaved.is_empty() { "" } else { @save() }
-  @count += 1
-  dismissed = dismiss.carry_out(saved, request, @count)
-  @saved = dismissed.next
-  notices = dismissed.lines.map(line => "dismissed {line.number}: {line.action.line()}\n").join("")
-  ("dismiss {request.number}\n", "{first}ok {@count}\n{notices}saved {@count}\n")
+  @count = number
+  @saved = next
+  ("{line}\n", "{first}ok {number}\n{notices.join("\n")}\nsaved {number}\n")
 }
 
 test "each action reaches one save, through any runs, kills and power cuts" (events: Events) {
@@ -862,11 +862,7 @@ test "each action reaches one save, through any runs, kills and power cuts" (eve
           writer.type_text(lines[at..])
           for step in steps { replies.add(expected.add(step)) }
         }
-        :restore(pick) => if expected.bring_back(pick) is some((line, reply)) {
-          writer.type_text(line)
-          replies.add(reply)
-        }
-        :dismiss(position) => if expected.throw_away(position) is some((line, reply)) {
+        :restore(_) | :dismiss(_) => if expected.change_list(event) is some((line, reply)) {
           writer.type_text(line)
           replies.add(reply)
         }
@@ -894,11 +890,9 @@ test "each action reaches one save, through any runs, kills and power cuts" (eve
     }
 
     // The journal alone gives the same board.
-    writer.signal(:kill)
-    _ = writer.wait_for_exit(1s)
+    kill_and_wait(writer)
     if expected.count > 0 {
-      remove_file("w/board")
-      expect run_command("save w").exit_code <= 1 and saved_snapshot() == expected.saved
+      expect rebuild_from_journal().exit_code <= 1 and saved_snapshot() == expected.saved
     }
   })
 }
@@ -967,8 +961,7 @@ test "whatever fails in a hard-linked copy, it loses nothing and the original st
     expect count_saved() == 2 or not replies.contains("ok")
     expect files_in("original") == before
 
-    remove_file("w/board")
-    expect run_command("save w").exit_code <= 1 and shown().contains("a: One")
+    expect rebuild_from_journal().exit_code <= 1 and shown().contains("a: One")
   })
 }
 
@@ -1044,8 +1037,7 @@ test "a saved board that's damaged or gone is rebuilt just as it was" {
       message = run_command("save w").stderr
       expect read_file("w/{message.words().last() else ""}") == spoiled
     } else {
-      remove_file("w/board")
-      _ = run_command("save w")
+      _ = rebuild_from_journal()
     }
 
     expect saved_snapshot() == before
@@ -1103,8 +1095,7 @@ test "an older board can be restored, and its journal then rebuilds the same boa
     expect replies_to("restore 7 in h", exit_code: 0).contains("restored 8: rewrite c 3")
     before = saved_snapshot()
     expect before.set_aside.map(item => item.entry.number) == [4]
-    remove_file("w/board")
-    expect run_command("save w").exit_code == 1 and saved_snapshot() == before
+    expect rebuild_from_journal().exit_code == 1 and saved_snapshot() == before
   })
 }
 
@@ -1113,9 +1104,7 @@ const two_clashes = "note a - One; note a - Two; save; note a - Three; restore 2
 test "a rebuild makes a restore, though the line before it is damaged" {
   with_tool(() => {
     _ = replies_to(two_clashes, exit_code: 1)
-    _ = spoil("w/journal", "Three")
-    remove_file("w/board")
-    expect run_command("save w").stdout.ends_with("restored 2: note b - Two\nsaved 4\n")
+    expect rebuild_without("Three").ends_with("restored 2: note b - Two\nsaved 4\n")
     expect replies_to("restore 3", exit_code: 1)
       == "ready 4\nrefused line 1: action 3 can't be restored that way\n"
   })
@@ -1124,9 +1113,7 @@ test "a rebuild makes a restore, though the line before it is damaged" {
 test "a rebuild lists a restore whose action was on a damaged line" {
   with_tool(() => {
     _ = replies_to(two_clashes, exit_code: 1)
-    _ = spoil("w/journal", "Two")
-    remove_file("w/board")
-    expect run_command("save w").stdout.ends_with(
+    expect rebuild_without("Two").ends_with(
       "set-aside 4 (it doesn't suit the board that was rebuilt): restore 2 as b\nsaved 4\n"
     )
     expect replies_to("restore 4", exit_code: 1).ends_with("can't be restored that way\n")
@@ -1151,8 +1138,7 @@ test "whatever fails, a restore happens wholly or not at all, and wholly if it g
     expect record_lines("restore 3 as b\n").exit_code <= 1
     power_loss()
     expect board_and_listed() == after
-    remove_file("w/board")
-    expect run_command("save w").exit_code == 1 and board_and_listed() == after
+    expect rebuild_from_journal().exit_code == 1 and board_and_listed() == after
   })
 }
 
@@ -1188,8 +1174,7 @@ test "an older board's entry can be dismissed, and a rebuild takes no more than 
       "dismissed 2: group h typo H\ndismissed 3: note b h Two\ndismissed 5: move a h\nsaved 8\n"
     )
     before = shown()
-    remove_file("w/board")
-    expect run_command("save w").exit_code == 1 and shown() == before and listed_numbers() == [4]
+    expect rebuild_from_journal().exit_code == 1 and shown() == before and listed_numbers() == [4]
   })
 }
 
@@ -1197,16 +1182,19 @@ test "a line that a crash cut short can be dismissed, and a rebuild doesn't brin
   with_tool(() => {
     write_file("w/journal", "f9a")
     expect replies_to("dismiss 1", exit_code: 1).ends_with("ok 2\ndismissed 1: # f9a\nsaved 2\n")
-    remove_file("w/board")
-    expect run_command("save w").exit_code == 1 and listed_numbers() == []
+    expect rebuild_from_journal().exit_code == 1 and listed_numbers() == []
   })
+}
+
+fn rebuild_from_journal() -> CommandResult {
+  remove_file("w/board")
+  run_command("save w")
 }
 
 // Spoils the journal's lines that have the word, and returns the replies of a rebuild.
 fn rebuild_without(word: Str) -> Text {
   _ = spoil("w/journal", word)
-  remove_file("w/board")
-  run_command("save w").stdout
+  rebuild_from_journal().stdout
 }
 
 test "a rebuild dismisses all that it can find, whichever line before it is damaged" {
@@ -1255,7 +1243,6 @@ test "a rebuild doesn't make a dismissed delete, though the clash before it is d
   with_tool(() => {
     record_dismissed_delete()
     write_file("w/journal", io.read_text("w/journal").replace("Clash", "Clasx"))
-    remove_file("w/board")
     remains = `# 151ea1e9 {"first":2,"actions":[{"add_note":["a",null,"Clasx"]}],"then_save":false}`
     replies = """
       set-aside 2 (the journal is damaged or was cut short here): {remains}
@@ -1264,7 +1251,7 @@ test "a rebuild doesn't make a dismissed delete, though the clash before it is d
       saved 4
 
       """
-    expect run_command("save w") == CommandResult { exit_code: 1, stdout: replies }
+    expect rebuild_from_journal() == CommandResult { exit_code: 1, stdout: replies }
     expect shown() == """
       Saved through action 4.
 
@@ -1322,8 +1309,7 @@ test "a dismissed rewrite that has to stay listed isn't made by a later restore"
     expect replies_to(later, exit_code: 1).contains("dismissed 3: rewrite spare Two")
     before = saved_snapshot()
     expect before.board == board_of("note a - One")
-    remove_file("w/board")
-    expect run_command("save w").exit_code == 1 and saved_snapshot() == before
+    expect rebuild_from_journal().exit_code == 1 and saved_snapshot() == before
   })
 }
 
@@ -1340,36 +1326,36 @@ test "a rebuild that's interrupted still doesn't make a dismissed delete" {
 }
 
 // Lines whose verdicts hang on one another, so that losing one changes the rest.
-table Knot    | lines: Str {
-  first_note  | "note a - One"
-  clash       | "note a - Clash"
-  group_clash | "group g - Ideas; note b g Two"
-  lost_group  | "group h typo Lost; note a h Three"
-  delete      | "delete a"
-  delete_b    | "delete b"
-  rewrite     | "rewrite a One"
-  withdraw    | "rewrite b Four; delete b"
-  save        | "save"
+table RelatedLines | lines: Str {
+  first_note       | "note a - One"
+  clash            | "note a - Clash"
+  group_clash      | "group g - Ideas; note b g Two"
+  lost_group       | "group h typo Lost; note a h Three"
+  delete           | "delete a"
+  delete_b         | "delete b"
+  rewrite          | "rewrite a One"
+  withdraw         | "rewrite b Four; delete b"
+  save             | "save"
 }
 
-// Some lines, and then a restore or a dismissal.
-data Spell { knots: [Knot; 4], then: Pick, is_restore: Bool }
-type Spells = List<Spell> where 1 <= it.size <= 3
+// The lines of one save, and then a restore or a dismissal.
+data Round { related: [RelatedLines; 4], then: Pick, is_restore: Bool }
+type Rounds = List<Round> where 1 <= it.size <= 3
 
 // Gives each line a journal line of its own, and ends by dismissing all that it can.
-fn record_spells(spells: [Spell]) -> Text {
+fn record_rounds(rounds: [Round]) -> Text {
   writer = start_recording("w")
   say(writer, "group g - Pains\n", "ok 1\n")
   say(writer, "note a - One\n", "ok 2\n")
-  for spell in spells {
-    for line in "{spell.knots.map(knot => knot.lines).join(";")};save".split(';') {
+  for round in rounds {
+    for line in "{round.related.map(each => each.lines).join(";")};save".split(';') {
       writer.type_text("{line}\n")
       scenarios.wait(1s)
     }
 
-    request = spell.then.request(saved_snapshot())
+    request = round.then.request(saved_snapshot())
     writer.type_text(
-      if spell.is_restore {
+      if round.is_restore {
         "{Action.restore(request).line()}\n"
       } else {
         "dismiss {request.number}\n"
@@ -1385,11 +1371,11 @@ fn record_spells(spells: [Spell]) -> Text {
 }
 
 test "whichever other line is damaged, a dismissed delete or rewrite is never made" (
-  spells: Spells,
+  rounds: Rounds,
 ) {
   set_time_limit(120s)
   with_tool(() => {
-    replies = record_spells(spells)
+    replies = record_rounds(rounds)
     dismissed = replies.lines().filter(
       line => line.starts_with("dismissed") and line.words().get(2) is some("delete" | "rewrite")
     )
@@ -1399,8 +1385,7 @@ test "whichever other line is damaged, a dismissed delete or rewrite is never ma
     for line in whole.lines() {
       if line.contains("dismiss") { continue }
       write_file("w/journal", whole.replace(line, "#{line}"))
-      remove_file("w/board")
-      rebuilt = run_command("save w")
+      rebuilt = rebuild_from_journal()
       expect rebuilt.exit_code == 1
 
       // One that was made would be neither dismissed again nor listed.
@@ -1427,8 +1412,7 @@ test "whatever fails, a dismissal happens wholly or not at all, and wholly if it
     expect recovered == after or (recovered == before and not replies.contains("ok"))
 
     power_loss()
-    remove_file("w/board")
-    expect run_command("save w").exit_code == 1 and board_and_listed() == recovered
+    expect rebuild_from_journal().exit_code == 1 and board_and_listed() == recovered
   })
 }
 
@@ -1456,7 +1440,7 @@ fn expect_refused_untouched(command: Str, contents: [u8]) {
   }
 
   expect io.list_names("w") == ["journal"] and read_file_bytes("w/journal") == contents
-  expect file_details.metadata("w/journal", follow: false)?.mode == 0o644
+  expect mode_of("w/journal") == 0o644
 }
 
 const commands: List<Text> = ["record w", "save w", "show w", "show w --json"]
@@ -1493,30 +1477,30 @@ test "an empty journal that anyone could read is private once it has a note" {
 }
 
 // Files that are taken for our journal.
-table Found | contents: Str {
-  empty     | ""
-  zeros     | "\u{0}\u{0}"
-  cut_short | "f9a"
-  no_save   | `cda1daa4 {"first":2,"actions":[{"add_note":["b",null,"Two"]}],"then_save":false}`
-  save_due  | `99e18334 {"first":1,"actions":[{"add_note":["a",null,"One"]}],"then_save":true}`
+table ExistingJournal | contents: Str {
+  empty               | ""
+  zeros               | "\u{0}\u{0}"
+  cut_short           | "f9a"
+  no_save             | `cda1daa4 {"first":2,"actions":[{"add_note":["b",null,"Two"]}],"then_save":false}`
+  save_due            | `99e18334 {"first":1,"actions":[{"add_note":["a",null,"One"]}],"then_save":true}`
 }
 
 // The rights of a file's group and of everyone else.
 type OthersRights = Int where 1 <= it <= 0o77
 
 // Each file is private, or is the journal just as it was found.
-fn expect_nothing_new_in_the_open(before: Map<Text, (List<u8>, Int?)>) {
+fn expect_nothing_new_in_the_open(before: Files) {
   for name, file in files_in("w") { expect file.1 == 0o600 or before.get(name) == file }
 }
 
 test "whatever journal is taken for ours, others can read nothing that's written" (
-  found: Found,
+  existing: ExistingJournal,
   rights: OthersRights,
   is_linked: Bool,
 ) {
   set_time_limit(120s)
   with_tool(() => {
-    write_file("w/journal", found.contents)
+    write_file("w/journal", existing.contents)
     file_details.chmod("w/journal", 0o600 + rights)
     if is_linked { copy_by_links("w", "backup") }
     before = files_in("w")
@@ -1524,7 +1508,7 @@ test "whatever journal is taken for ours, others can read nothing that's written
     command = each(commands)
     expect run_command(command, input: "note c - Secret\n").exit_code <= 1
     expect_nothing_new_in_the_open(before)
-    expect opened_earlier.read_all() == found.contents.bytes
+    expect opened_earlier.read_all() == existing.contents.bytes
     expect not command.starts_with("show") or files_in("w") == before
     expect not is_linked or files_in("backup") == before
   })
@@ -1533,7 +1517,7 @@ test "whatever journal is taken for ours, others can read nothing that's written
 test "whatever fails as a journal is made private, nothing is lost or left in the open" {
   set_time_limit(120s)
   with_tool(() => {
-    write_file("w/journal", Found.save_due.contents)
+    write_file("w/journal", ExistingJournal.save_due.contents)
     file_details.chmod("w/journal", 0o644)
     io.sync_tree("w")
     before = files_in("w")
@@ -1547,7 +1531,7 @@ test "whatever fails as a journal is made private, nothing is lost or left in th
 test "on a disk that has no modes, a journal with no board is still taken up" {
   with_tool(() => {
     scenarios.main_host().edit_disk(disk => disk.fixed_mode = 0o755)
-    write_file("w/journal", Found.save_due.contents)
+    write_file("w/journal", ExistingJournal.save_due.contents)
     expect run_command("save w") == CommandResult { stdout: "saved 1\n" }
   })
 }
@@ -1643,8 +1627,7 @@ test "wherever the journal is cut, a run says so unless it can still rebuild the
     has_warned = "{result.stdout}{result.stderr}".contains("cut short")
     expect size < whole.size or not has_warned
     if not has_warned {
-      remove_file("w/board")
-      expect run_command("save w").exit_code == 0 and saved_snapshot() == before
+      expect rebuild_from_journal().exit_code == 0 and saved_snapshot() == before
     }
   })
 }
@@ -1669,7 +1652,10 @@ test "ready comes before the replies to a save that a crash left unmade" {
 
 test "that save may be below ready's number, and comes before any reply to new input" {
   with_tool(() => {
-    write_file("w/journal", "{Found.save_due.contents}\n{Found.no_save.contents}\n")
+    write_file(
+      "w/journal",
+      "{ExistingJournal.save_due.contents}\n{ExistingJournal.no_save.contents}\n",
+    )
     expect record_lines("note c - Three\n")
       == CommandResult { stdout: "ready 2\nsaved 1\nok 3\nsaved 3\n" }
   })
