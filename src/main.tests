@@ -3,34 +3,28 @@ import exec { Script }
 import json
 import unix
 import server/scenarios {
-  CommandResult, HostProcess, becomes_true, check_concurrent, power_loss, run_command,
-  set_disk_fault, start_command, write_file, read_file, read_file_bytes, remove_file,
+  CommandResult, becomes_true, check_concurrent, power_loss, read_file, read_file_bytes,
+  remove_file, run_command, set_disk_fault, start_command, write_file,
 }
 import ./actions { Action, Entry }
-import ./boards { Board }
 import ./dismiss
 import ./rebuild
 import ./restore
 import ./samples { Pick, Step, board_of, number_at, script }
 import ./snapshots { Snapshot }
+import ./end_to_end/helpers {
+  ExistingJournal, Files, afternoon, board_and_listed, copy_by_links, count_saved, files_in,
+  kill_and_wait, listed_numbers, mode_of, rebuild_from_journal, record_lines, replies_to,
+  saved_snapshot, say, shown, start_recording,
+}
 
 with scenarios
 
-fn with_tool(dd: Script = Script {}, scene: fn()) {
+pub fn with_tool(dd: Script = Script {}, scene: fn()) {
   scenarios.run(main, autostart: false, () => {
     Exec.register("dd", dd)
     scene()
   })
-}
-
-fn record_lines(input: [u8]) -> CommandResult { run_command("record w", input: input) }
-
-fn shown() -> Text { run_command("show w").stdout }
-
-// Types the lines, and waits for the reply.
-fn say(process: HostProcess, lines: Str, reply: Str) {
-  process.type_text(lines)
-  expect becomes_true(1s, () => process.stdout().ends_with(reply))
 }
 
 test "actions are acknowledged and saved, and the next run carries on" {
@@ -41,177 +35,6 @@ test "actions are acknowledged and saved, and the next run carries on" {
     expect run_command("show w")
       == CommandResult { stdout: "Saved through action 3.\n\nBoard:\n  b: Two\n" }
     expect json.parse(run_command("show w --json").stdout).at("through").int() == 3
-  })
-}
-
-test "a harmful action and its dependents are listed, and the rest are saved" {
-  with_tool(() => {
-    replies = """
-      ready 0
-      ok 1
-      ok 2
-      ok 3
-      set-aside 1 (group g would be inside itself): group g g Loop
-      set-aside 2 (it depends on action 1): note a g One
-      saved 3
-
-      """
-    expect record_lines("group g g Loop\nnote a g One\nnote b - Two\n")
-      == CommandResult { exit_code: 1, stdout: replies }
-
-    // A corrected action can be sent again.
-    expect record_lines("note a - One\n").exit_code == 0
-    expect shown().contains("  a: One\n  b: Two\n") and shown().contains("2: note a g One")
-  })
-}
-
-// Records lines that are separated by semicolons.
-fn replies_to(lines: Str, exit_code: Int) -> Text {
-  result = record_lines(lines.split(';').map(line => "{line.trim()}\n").join(""))
-  expect result.exit_code == exit_code and result.stderr == ""
-  result.stdout
-}
-
-// The same, for lines that set something aside. It returns just the replies that say so.
-fn set_aside_from(lines: Str) -> List<Text> {
-  replies = replies_to(lines, exit_code: 1)
-  count = lines.split(';').count() - lines.count("; save")
-  expect replies.ends_with("saved {count}\n")
-  replies.lines().filter(line => line.starts_with("set-aside")).map(line => copy line)
-}
-
-const one_in_pains = "group g - Pains; note a g One; save"
-
-test "a stray ungroup is set aside, and not the notes that follow it" {
-  with_tool(() => {
-    expect set_aside_from("{one_in_pains}; ungroup g; note b g Two; move a -")
-      == ["set-aside 3 (note b would be lost in a missing group): ungroup g"]
-    expect shown().contains("Board:\n  a: One\n  [g] Pains\n    b: Two\n\n")
-  })
-}
-
-test "a stray ungroup is set aside, and not the groups that follow it" {
-  with_tool(() => {
-    expect set_aside_from("{one_in_pains}; ungroup g; group h g Billing; note b h Two; delete a")
-      == ["set-aside 3 (group h would be lost in a missing group): ungroup g"]
-  })
-}
-
-test "an ungroup is kept once its group has been empty" {
-  with_tool(() => {
-    expect set_aside_from("{one_in_pains}; ungroup g; move a -; note b g Two")
-      == ["set-aside 5 (note b would be lost in a missing group): note b g Two"]
-  })
-}
-
-test "an ungroup is kept once its group is back, though its note is lost elsewhere" {
-  with_tool(() => {
-    expect set_aside_from("{one_in_pains}; ungroup g; move a typo; group g - Gains")
-      == ["set-aside 4 (note a would be lost in a missing group): move a typo"]
-  })
-}
-
-test "a resent note is set aside alone" {
-  with_tool(() => {
-    morning = "group g - Pains; note a g One; move a -; ungroup g; voter ana 3; save"
-    expect set_aside_from("{morning}; note a g One; vote ana a 1; rewrite a One better")
-      == ["set-aside 6 (note a would be lost in a missing group): note a g One"]
-    expect shown().contains("Board:\n  a: One better  (1 dot: ana 1)\n\n")
-  })
-}
-
-test "a resent group is set aside alone" {
-  with_tool(() => {
-    later = "note b g Two; rename g Pain points; note c g Three"
-    expect set_aside_from("group g - Pains; save; group g g Pains; {later}")
-      == ["set-aside 2 (group g would be inside itself): group g g Pains"]
-  })
-}
-
-test "a resent line that's a dependent has none of its own, unlike one with other text" {
-  with_tool(() => {
-    later = "group h typo Lost; note a h One; vote ana a 1; note a - Other; vote ana a 1"
-    expect set_aside_from("note a - One; voter ana 2; save; {later}") == [
-      "set-aside 3 (group h would be lost in a missing group): group h typo Lost",
-      "set-aside 4 (it depends on action 3): note a h One",
-      "set-aside 6 (it would overwrite another note with that id): note a - Other",
-      "set-aside 7 (it depends on action 6): vote ana a 1",
-    ]
-  })
-}
-
-const clash_then_delete = "note a - One; note a - Clash; save; delete a"
-
-test "a delete that's meant for a clash doesn't remove the first note after a save" {
-  with_tool(() => {
-    expect set_aside_from(clash_then_delete) == [
-      "set-aside 2 (it would overwrite another note with that id): note a - Clash",
-      "set-aside 3 (it depends on action 2): delete a",
-    ]
-    expect shown().contains("Board:\n  a: One\n\n")
-  })
-}
-
-test "a note stays in doubt over saves and runs, until it's resent" {
-  with_tool(() => {
-    _ = set_aside_from(clash_then_delete)
-    replies = """
-      ready 3
-      ok 4
-      ok 5
-      saved 5
-      ok 6
-      set-aside 6 (it depends on action 2): rewrite a Clash, fixed
-      saved 6
-
-      """
-    expect record_lines("voter ana 2\nvote ana a 1\nsave\nrewrite a Clash, fixed\n")
-      == CommandResult { exit_code: 1, stdout: replies }
-    expect record_lines("note a - One\nrewrite a One, better\nsave\nrewrite a One, best\n")
-      == CommandResult { stdout: "ready 6\nok 7\nok 8\nsaved 8\nok 9\nsaved 9\n" }
-    expect shown() == """
-      Saved through action 9.
-
-      Board:
-        a: One, best  (1 dot: ana 1)
-
-      Dots used:
-        ana: 1 of 2
-
-      Set aside:
-        2: note a - Clash
-          because it would overwrite another note with that id
-        3: delete a
-          because it depends on action 2
-        6: rewrite a Clash, fixed
-          because it depends on action 2
-
-      """
-  })
-}
-
-test "a dependent can start a doubt, and a resent line that's set aside doesn't count" {
-  with_tool(() => {
-    lost = "group h typo Lost; note a h Clash; note b h Two; note c h Three"
-    later = "note a typo One; rewrite a New; delete b; delete c"
-    expect set_aside_from("note a - One; note b - Two; {lost}; save; {later}") == [
-      "set-aside 3 (group h would be lost in a missing group): group h typo Lost",
-      "set-aside 4 (it depends on action 3): note a h Clash",
-      "set-aside 5 (it depends on action 3): note b h Two",
-      "set-aside 6 (it depends on action 3): note c h Three",
-      "set-aside 7 (note a would be lost in a missing group): note a typo One",
-      "set-aside 8 (it depends on action 4): rewrite a New",
-      "set-aside 10 (that note isn't on the board): delete c",
-    ]
-  })
-}
-
-test "show --json lists the notes in doubt, each with the line that put it there" {
-  with_tool(() => {
-    _ = set_aside_from("note a - One; note b - Two; note a - Clash; note c typo Lost")
-    expect run_command("show w --json").stdout.ends_with(`,"in_doubt":{"a":3}}` + "\n")
-    expect record_lines("note a - One\n").exit_code == 0
-    expect run_command("show w --json").stdout.ends_with(`,"in_doubt":{}}` + "\n")
   })
 }
 
@@ -671,17 +494,6 @@ test "a recording keeps to its own board when another takes the folder's name" {
   })
 }
 
-// Does what `cp -al` does, and makes the copy durable.
-fn copy_by_links(from: Str, to: Str) {
-  io.remove_tree("./{to}")
-  io.make_folders("./{to}")
-  for name in io.list_names("./{from}") {
-    file_details.make_hard_link("./{from}/{name}", "./{to}/{name}")
-  }
-
-  io.sync("./{to}")
-}
-
 test "a recording in a hard-linked copy doesn't change the original" {
   with_tool(() => {
     _ = record_lines("note a - One\n")
@@ -690,16 +502,6 @@ test "a recording in a hard-linked copy doesn't change the original" {
       == CommandResult { stdout: "ready 1\nok 2\nsaved 2\n" }
     expect run_command("save w") == CommandResult { stdout: "saved 1\n" }
     expect shown().contains("a: One") and not run_command("show backup").stdout.contains("One")
-  })
-}
-
-// The bytes and the mode of each file, by its name.
-type Files = Map<Text, (List<u8>, Int?)>
-
-fn files_in(folder: Str) -> Files {
-  Map.of(io.list_names("./{folder}"), name => {
-    path: Path = "./{folder}/{name}"
-    (name, (io.read(path), mode_of(path)))
   })
 }
 
@@ -716,17 +518,6 @@ type Uses = List<(Side, Use)> where it.size <= 12
 
 fn Side.other(self) -> Side {
   if self is :left { :right } else { :left }
-}
-
-fn start_recording(folder: Str) -> HostProcess {
-  writer = start_command("record {folder}")
-  scenarios.wait(1s)
-  writer
-}
-
-fn kill_and_wait(writer: HostProcess) {
-  writer.signal(:kill)
-  _ = writer.wait_for_exit(1s)
 }
 
 // Returns each folder's files after each use, having checked that it left the other's alone.
@@ -781,13 +572,6 @@ test "only record starts a board" {
       == CommandResult { exit_code: 3, stderr: "boardsaver: there's no board in {folder}\n" }
     expect run_command("record").exit_code == 2
   })
-}
-
-// Returns what `show --json` prints, with the links that only the file has.
-fn saved_snapshot() -> Snapshot {
-  printed = json.try_decode<Snapshot>(run_command("show w --json").stdout)
-    else panic("there's no good save")
-  Snapshot { ..printed, links: snapshot_file.load(io.Folder.open_to_read("w")).links }
 }
 
 // The number is where the lines are cut in two on their way.
@@ -895,39 +679,6 @@ test "each action reaches one save, through any runs, kills and power cuts" (eve
       expect rebuild_from_journal().exit_code <= 1 and saved_snapshot() == expected.saved
     }
   })
-}
-
-// Actions 2 to 6, of which 3 is harmful and 4 depends on it.
-const afternoon = """
-  note b - Two
-  note a - Clash
-  rewrite a Clash again
-  save
-  note c - Three
-  delete b
-
-  """
-
-// What the board and the list hold once the first so many actions have been saved.
-table outcome(count: Int) -> (Str, Str) {
-  1    => ("One", "")
-  2    => ("One Two", "")
-  3    => ("One Two", "3")
-  4    => ("One Two", "3 4")
-  5    => ("One Three Two", "3 4")
-  else => ("One Three", "3 4")
-}
-
-// Returns how many of the afternoon's actions are saved, having checked that they're saved right.
-fn count_saved() -> Int {
-  snapshot = saved_snapshot()
-  readable = snapshot.set_aside.filter(item => item.entry.action is not :unreadable(_))
-  count = snapshot.through - (snapshot.set_aside.size - readable.size)
-  expect 1 <= count <= 6
-  (texts, numbers) = outcome(count)
-  expect snapshot.board.notes.map((_, note) => note.text).sorted().join(" ") == texts
-  expect readable.map(item => "{item.entry.number}").join(" ") == numbers
-  count
 }
 
 test "whatever fails, the save stays good and nothing acknowledged is lost" {
@@ -1142,12 +893,6 @@ test "whatever fails, a restore happens wholly or not at all, and wholly if it g
   })
 }
 
-// Counts the listed lines, apart from any that a crash cut short.
-fn board_and_listed() -> (Board, Int) {
-  saved = saved_snapshot()
-  (saved.board, saved.set_aside.count(item => item.entry.action is not :unreadable(_)))
-}
-
 test "of two writers that restore one action at once, only one does" {
   with_tool(() => {
     _ = replies_to("note a - One; note a - Two", exit_code: 1)
@@ -1161,8 +906,6 @@ test "of two writers that restore one action at once, only one does" {
     )
   })
 }
-
-fn listed_numbers() -> List<Int> { saved_snapshot().set_aside.map(item => item.entry.number) }
 
 test "an older board's entry can be dismissed, and a rebuild takes no more than that did" {
   with_tool(() => {
@@ -1184,11 +927,6 @@ test "a line that a crash cut short can be dismissed, and a rebuild doesn't brin
     expect replies_to("dismiss 1", exit_code: 1).ends_with("ok 2\ndismissed 1: # f9a\nsaved 2\n")
     expect rebuild_from_journal().exit_code == 1 and listed_numbers() == []
   })
-}
-
-fn rebuild_from_journal() -> CommandResult {
-  remove_file("w/board")
-  run_command("save w")
 }
 
 // Spoils the journal's lines that have the word, and returns the replies of a rebuild.
@@ -1465,8 +1203,6 @@ test "a journal that was cut short in its first checksum is still ours" {
   })
 }
 
-fn mode_of(path: Path) -> Int? { file_details.metadata(path, follow: false)?.mode }
-
 test "an empty journal that anyone could read is private once it has a note" {
   with_tool(() => {
     write_file("w/journal", "")
@@ -1474,15 +1210,6 @@ test "an empty journal that anyone could read is private once it has a note" {
     expect record_lines("note a - Secret\n") == CommandResult { stdout: "ready 0\nok 1\nsaved 1\n" }
     expect mode_of("w/journal") == 0o600
   })
-}
-
-// Files that are taken for our journal.
-table ExistingJournal | contents: Str {
-  empty               | ""
-  zeros               | "\u{0}\u{0}"
-  cut_short           | "f9a"
-  no_save             | `cda1daa4 {"first":2,"actions":[{"add_note":["b",null,"Two"]}],"then_save":false}`
-  save_due            | `99e18334 {"first":1,"actions":[{"add_note":["a",null,"One"]}],"then_save":true}`
 }
 
 // The rights of a file's group and of everyone else.
