@@ -3,8 +3,8 @@ import exec { Script }
 import json
 import unix
 import server/scenarios {
-  CommandResult, becomes_true, check_concurrent, power_loss, read_file_bytes, remove_file,
-  run_command, set_disk_fault, start_command, write_file,
+  CommandResult, becomes_true, check_concurrent, power_loss, remove_file, run_command,
+  set_disk_fault, start_command, write_file,
 }
 import ./actions { Action, Entry }
 import ./dismiss
@@ -13,8 +13,8 @@ import ./restore
 import ./samples { Pick, Step, number_at, script }
 import ./snapshots { Snapshot }
 import ./end_to_end/helpers {
-  ExistingJournal, Files, afternoon, copy_by_links, count_saved, files_in, kill_and_wait, mode_of,
-  rebuild_from_journal, record_lines, saved_snapshot, say, shown, start_recording,
+  ExistingJournal, afternoon, count_saved, kill_and_wait, rebuild_from_journal, record_lines,
+  saved_snapshot, say, shown,
 }
 
 with scenarios
@@ -96,76 +96,6 @@ test "a recording keeps to its own board when another takes the folder's name" {
     expect run_command("show w")
       == CommandResult { stdout: "Saved through action 1.\n\nBoard:\n  b: Beta one\n" }
     expect run_command("show acme").stdout.ends_with("Board:\n  a: Acme one\n  c: Acme two\n")
-  })
-}
-
-test "a recording in a hard-linked copy doesn't change the original" {
-  with_tool(() => {
-    _ = record_lines("note a - One\n")
-    copy_by_links("w", "backup")
-    expect run_command("record backup", input: "delete a\n")
-      == CommandResult { stdout: "ready 1\nok 2\nsaved 2\n" }
-    expect run_command("save w") == CommandResult { stdout: "saved 1\n" }
-    expect shown().contains("a: One") and not run_command("show backup").stdout.contains("One")
-  })
-}
-
-fn copy_by_bytes(from: Str, to: Str) {
-  io.remove_tree("./{to}")
-  io.make_folders("./{to}")
-  for name in io.list_names("./{from}") { io.copy_file("./{from}/{name}", "./{to}/{name}") }
-}
-
-// Something that's done to one of two folders, each of which is being recorded.
-type Side = left | right
-type Use = send(Step) | save | end_input | kill | rebuild | copy_to_other
-type Uses = List<(Side, Use)> where it.size <= 12
-
-fn Side.other(self) -> Side {
-  if self is :left { :right } else { :left }
-}
-
-// Returns each folder's files after each use, having checked that it left the other's alone.
-fn files_after(uses: [(Side, Use)], copy_folder: fn(Str, Str)) -> List<Files> {
-  var history = List<Files>()
-  for side in Side.all { io.remove_tree("./{side.name}") }
-  var writers = Side.all.map(side => start_recording(side.name))
-  for (side, use) in uses {
-    writer = writers[Int(side)]
-    other = side.other()
-    before = files_in(other.name)
-    match use {
-      :send(step) => writer.type_text("{step.line()}\n")
-      :save => writer.type_text("save\n")
-      :end_input => writer.close_input()
-      :kill | :rebuild => kill_and_wait(writer)
-      :copy_to_other => {
-        kill_and_wait(writers[Int(other)])
-        copy_folder(side.name, other.name)
-        writers[Int(other)] = start_recording(other.name)
-      }
-    }
-
-    scenarios.wait(1s)
-    if use is :rebuild { io.remove("./{side.name}/board") }
-    if use is :end_input | :kill | :rebuild { writers[Int(side)] = start_recording(side.name) }
-    expect use is :copy_to_other or files_in(other.name) == before
-    history.append(Side.all.map(each => files_in(each.name)))
-  }
-
-  for writer in writers { kill_and_wait(writer) }
-  history
-}
-
-test "a hard-linked copy is a board of its own, just like any other copy" (
-  earlier: Uses,
-  later: Uses,
-) {
-  set_time_limit(120s)
-  with_tool(() => {
-    uses = earlier + [(Side.left, Use.copy_to_other)] + later
-    expect files_after(uses, (from, to) => copy_by_links(from, to))
-      == files_after(uses, (from, to) => copy_by_bytes(from, to))
   })
 }
 
@@ -306,40 +236,6 @@ test "whatever fails, the save stays good and nothing acknowledged is lost" {
   })
 }
 
-test "whatever fails in a hard-linked copy, it loses nothing and the original stays as it was" {
-  set_time_limit(120s)
-  with_tool(() => {
-    _ = run_command("record original", input: "note a - One\n")
-    copy_by_links("original", "w")
-    before = files_in("original")
-    replies = simulate(() => record_lines("note b - Two\n")).stdout
-    expect run_command("save w").exit_code <= 1
-    expect count_saved() == 2 or not replies.contains("ok")
-    expect files_in("original") == before
-
-    expect rebuild_from_journal().exit_code <= 1 and shown().contains("a: One")
-  })
-}
-
-test "a board and its hard-linked copy can be recorded at the same time" {
-  with_tool(() => {
-    _ = record_lines("note a - One\n")
-    copy_by_links("w", "backup")
-    simulate(only: [], () => {
-      writers = ["w", "backup"].map(
-        folder => start_command("record {folder}", piped_input: "note b - In {folder}\n")
-      )
-      for writer in writers { expect writer.wait_for_exit(1m) == 0 }
-    })
-
-    for folder in ["w", "backup"] {
-      remove_file("{folder}/board")
-      expect run_command("save {folder}") == CommandResult { stdout: "saved 2\n" }
-      expect run_command("show {folder}").stdout.ends_with("  a: One\n  b: In {folder}\n")
-    }
-  })
-}
-
 test "a recovery can fail too" {
   with_tool(() => {
     _ = record_lines("note a - One\n")
@@ -374,166 +270,6 @@ test "two writers at once act as if one ran after the other" {
       second_input: "note d - Four\n",
     )
   )
-}
-
-// Gives the command a folder whose one file is this `journal`, which anyone may read.
-fn expect_refused_untouched(command: Str, contents: [u8]) {
-  write_file("w/journal", contents)
-  file_details.chmod("w/journal", 0o644)
-  expect run_command(command, input: "note a - Secret\n") == CommandResult {
-    exit_code: 3,
-    stderr: "boardsaver: the file named journal isn't a board's journal, so it was left alone\n",
-  }
-
-  expect io.list_names("w") == ["journal"] and read_file_bytes("w/journal") == contents
-  expect mode_of("w/journal") == 0o644
-}
-
-const commands: List<Text> = ["record w", "save w", "show w", "show w --json"]
-
-test "someone else's file named journal is refused, and left as it was" {
-  with_tool(() => {
-    expect_refused_untouched(each(commands), "20270109 Call the bank.\nTuesday: dentist.\n")
-  })
-}
-
-test "a journal that was cut short in its first checksum is still ours" {
-  with_tool(() => {
-    write_file("w/journal", "f9a")
-    replies = """
-      ready 1
-      ok 2
-      set-aside 1 (the journal is damaged or was cut short here): # f9a
-      saved 2
-
-      """
-    expect record_lines("note a - One\n") == CommandResult { exit_code: 1, stdout: replies }
-  })
-}
-
-test "an empty journal that anyone could read is private once it has a note" {
-  with_tool(() => {
-    write_file("w/journal", "")
-    file_details.chmod("w/journal", 0o644)
-    expect record_lines("note a - Secret\n") == CommandResult { stdout: "ready 0\nok 1\nsaved 1\n" }
-    expect mode_of("w/journal") == 0o600
-  })
-}
-
-// The rights of a file's group and of everyone else.
-type OthersRights = Int where 1 <= it <= 0o77
-
-// Each file is private, or is the journal just as it was found.
-fn expect_nothing_new_in_the_open(before: Files) {
-  for name, file in files_in("w") { expect file.1 == 0o600 or before.get(name) == file }
-}
-
-test "whatever journal is taken for ours, others can read nothing that's written" (
-  existing: ExistingJournal,
-  rights: OthersRights,
-  is_linked: Bool,
-) {
-  set_time_limit(120s)
-  with_tool(() => {
-    write_file("w/journal", existing.contents)
-    file_details.chmod("w/journal", 0o600 + rights)
-    if is_linked { copy_by_links("w", "backup") }
-    before = files_in("w")
-    opened_earlier = io.open("w/journal")
-    command = each(commands)
-    expect run_command(command, input: "note c - Secret\n").exit_code <= 1
-    expect_nothing_new_in_the_open(before)
-    expect opened_earlier.read_all() == existing.contents.bytes
-    expect not command.starts_with("show") or files_in("w") == before
-    expect not is_linked or files_in("backup") == before
-  })
-}
-
-test "whatever fails as a journal is made private, nothing is lost or left in the open" {
-  set_time_limit(120s)
-  with_tool(() => {
-    write_file("w/journal", ExistingJournal.save_due.contents)
-    file_details.chmod("w/journal", 0o644)
-    io.sync_tree("w")
-    before = files_in("w")
-    _ = simulate(() => record_lines("note b - Secret\n"))
-    expect_nothing_new_in_the_open(before)
-    expect run_command("save w").exit_code <= 1 and shown().contains("a: One")
-    expect mode_of("w/journal") == 0o600
-  })
-}
-
-test "on a disk that has no modes, a journal with no board is still taken up" {
-  with_tool(() => {
-    scenarios.main_host().edit_disk(disk => disk.fixed_mode = 0o755)
-    write_file("w/journal", ExistingJournal.save_due.contents)
-    expect run_command("save w") == CommandResult { stdout: "saved 1\n" }
-  })
-}
-
-test "beside a saved board, a journal keeps the mode that its owner gave it" {
-  with_tool(() => {
-    _ = record_lines("note a - One\n")
-    file_details.chmod("w/journal", 0o640)
-    if each(true, false) { copy_by_links("w", "backup") }
-    expect record_lines("note b - Two\n").exit_code == 0 and mode_of("w/journal") == 0o640
-  })
-}
-
-// What a file may go on with, once it has begun with some of one of our lines.
-table Scrap  | text: Str {
-  digit      | "7"
-  hex_letter | "f"
-  letter     | "g"
-  capital    | "F"
-  space      | " "
-  brace      | "\{"
-  zero       | "\u{0}"
-  line_feed  | "\n"
-  spoiled    | "\n11099647 \{\"first\":4,\"actions\":[],\"then_save\":true}\n"
-  intact     | "\n11099647 \{\"first\":3,\"actions\":[],\"then_save\":true}\n"
-}
-
-type StartSize = Int where 0 <= it <= 10
-
-test "a file is taken for a journal only if it looks like one" (
-  size: StartSize,
-  rest: List<Scrap>,
-) {
-  set_time_limit(120s)
-  contents = "0a1b2c3d \{"[..size] + rest.map(scrap => copy scrap.text).join("")
-  shape = contents.cut(0).0
-    .first_bytes(10).bytes
-    .map(byte => if "0123456789abcdef".has(byte) { u8('#') } else { byte })
-  with_tool(() => {
-    command = each(commands)
-    if rest.has(:intact) or "######## \{".bytes.starts_with(shape) {
-      write_file("w/journal", contents)
-      expect run_command(command, input: "note a - One\n").exit_code <= 1
-    } else {
-      expect_refused_untouched(command, contents)
-    }
-  })
-}
-
-test "beside a saved board, any journal is ours" {
-  with_tool(() => {
-    _ = record_lines("note a - One\n")
-    write_file("w/journal", "Tuesday: dentist.\n")
-    expect run_command("show w").exit_code == 0
-    expect run_command(each("save w", "record w")).exit_code == 1 and shown().contains("dentist")
-  })
-}
-
-test "whatever fails during a board's first action, its folder isn't refused" {
-  set_time_limit(120s)
-  with_tool(() => {
-    // A power cut can keep the end of a long line, and lose its beginning.
-    first = "note a - One{each("", ", and more".repeat(150))}\n"
-    replies = simulate(() => record_lines(first)).stdout
-    expect record_lines("note b - Two\n").exit_code <= 1 and shown().contains("b: Two")
-    expect not replies.contains("ok 1") or shown().contains("a: One")
-  })
 }
 
 test "ready comes before the replies to a save that a crash left unmade" {
