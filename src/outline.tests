@@ -1,10 +1,8 @@
 import ./rebuild
-import ./samples { Start, Step, actions_of, board_of, numbered, script }
-
-fn saved(lines: Str) -> Snapshot { rebuild.next_snapshot(Snapshot {}, numbered(script(lines))) }
+import ./samples { Start, Step, actions_of, board_of, numbered, saved_after }
 
 test "an outline has the groups, the votes and what was set aside" {
-  snapshot = saved("""
+  snapshot = saved_after("""
     group b - Second; group a - First; group c a Inner; note n10 a Ten; note n2 a Two;
     note deep c Deep; note loose - Loose; voter bo 1; voter ana 3; vote bo n2 1; vote ana n2 2;
     note gone typo Mislaid; rewrite gone Mislaid twice
@@ -35,12 +33,12 @@ test "an outline has the groups, the votes and what was set aside" {
 }
 
 test "text can't send commands to the terminal" {
-  snapshot = saved("note a - \u{1b}[2J; note b typo \u{1b}[2J")
+  snapshot = saved_after("note a - \u{1b}[2J; note b typo \u{1b}[2J")
   expect not of(snapshot).has(0x1b) and not notice(snapshot.set_aside[0].outcome()).has(0x1b)
 }
 
 test "a tab in a text is shown as a tab" {
-  snapshot = saved("note a - Cost\t40; note b typo Cost\t50")
+  snapshot = saved_after("note a - Cost\t40; note b typo Cost\t50")
   expect of(snapshot).contains("a: Cost\t40\n") and of(snapshot).contains("typo Cost\t50\n")
   expect notice(snapshot.set_aside[0].outcome()).ends_with("): note b typo Cost\t50")
 }
@@ -55,7 +53,7 @@ test "a text is shown as it was sent, apart from what's dangerous" (picks: List<
   sent = "<{pieces.join("")}>"
   expected =
     "<{pieces.map(piece => if dangerous.has(piece) { "\u{fffd}" } else { piece }).join("")}>"
-  snapshot = saved("group g - {sent}; note a g {sent}; note b typo {sent}")
+  snapshot = saved_after("group g - {sent}; note a g {sent}; note b typo {sent}")
   expect of(snapshot).count(" {expected}\n") == 3
   expect notice(snapshot.set_aside[0].outcome()).ends_with("): note b typo {expected}")
 }

@@ -1,13 +1,13 @@
 import ./actions { Action }
 import ./model { PlainBoard, does_lasting_harm, slow_first_harmful }
 import ./samples {
-  Name, Start, Step, actions_of, board_of, numbered, plain_board_of, script, sound_day,
+  Name, Start, Step, actions_of, board_of, numbered, plain_board_of, saved_after, script, sound_day,
 }
 
 const start = "group g - G; note n g first; voter v 1; vote v n 1"
 
-fn rebuilt(lines: Str) -> Snapshot {
-  next_snapshot(Snapshot { board: board_of(start) }, numbered(script(lines)))
+fn rebuilt(lines: Str, dismissed: [Int] = []) -> Snapshot {
+  saved_after(lines, from: Snapshot { board: board_of(start) }, dismissed: dismissed)
 }
 
 // Lists what was set aside, as in "1 2<1" when action 1 is harmful and action 2 depends on it.
@@ -43,9 +43,7 @@ test "deleting a note that took another's id doesn't delete the other" {
 }
 
 // Like `rebuilt`, after a save at which action 1 put n in doubt.
-fn rebuilt_in_doubt(lines: Str) -> Snapshot {
-  next_snapshot(rebuilt("note n g second"), numbered(script(lines), after: 1))
-}
+fn rebuilt_in_doubt(lines: Str) -> Snapshot { rebuilt("note n g second; save; {lines}") }
 
 test "a note in doubt can be moved and voted on, and stays in doubt" {
   next = rebuilt_in_doubt("move n -; vote v n -1; group n - N; rename n M; ungroup n; delete n")
@@ -132,27 +130,23 @@ test "an action that's harmless alone stays out, if its dependent clashes with o
     == "1 2 3 4<3"
 }
 
-fn rebuilt_with_dismissed(lines: Str, dismissed: [Int]) -> Snapshot {
-  next_snapshot(Snapshot { board: board_of(start) }, numbered(script(lines)), Set.of(dismissed))
-}
-
 fn barred_in(next: Snapshot) -> List<Int> {
   next.set_aside.filter(item => item.reason is :harmful(:dismissed)).map(item => item.entry.number)
 }
 
 test "of the dismissed actions, only a delete or a rewrite that would be made is barred" {
-  next = rebuilt_with_dismissed("rewrite n new; move n -; delete x; delete n", [1, 2, 3, 4])
+  next = rebuilt("rewrite n new; move n -; delete x; delete n", dismissed: [1, 2, 3, 4])
   expect summary(next) == "1 3 4" and barred_in(next) == [1, 4]
   expect next.board == board_of("{start}; move n -")
 }
 
 test "so is one that would be made only once another is out" {
-  next = rebuilt_with_dismissed("delete n; delete n; rewrite n new", [1, 2, 3])
+  next = rebuilt("delete n; delete n; rewrite n new", dismissed: [1, 2, 3])
   expect barred_in(next) == [1, 2, 3] and next.board == board_of(start)
 }
 
 test "the rest of the day is judged without a barred action" {
-  next = rebuilt_with_dismissed("delete n; note n g second; delete n", [1])
+  next = rebuilt("delete n; note n g second; delete n", dismissed: [1])
   expect summary(next) == "1 2 3<2" and next.board == board_of(start)
 }
 

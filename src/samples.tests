@@ -24,10 +24,12 @@ pub fn board_of(lines: Str) -> Board {
 }
 
 // Returns what's saved after these lines, which may have a `save` among them.
-pub fn saved_after(lines: Str, from: Snapshot = Snapshot {}) -> Snapshot {
+// `dismissed` has the numbers of the actions that the journal says were dismissed.
+pub fn saved_after(lines: Str, from: Snapshot = Snapshot {}, dismissed: [Int] = []) -> Snapshot {
   var saved = copy from
   for day in lines.split_text("; save;") {
-    saved = rebuild.next_snapshot(saved, numbered(script(day), after: saved.through))
+    pending = numbered(script(day), after: saved.through)
+    saved = rebuild.next_snapshot(saved, pending, Set.of(dismissed))
   }
 
   saved

@@ -2,6 +2,7 @@
 # One reused group id sets aside 100,000 dependents, whose notes are all deleted again. A later run
 # dismisses them and leaves the board as it was, as does a rebuild from the journal.
 set -eu
+. "$(dirname "$0")/helpers.sh"
 
 day() {
   awk 'BEGIN {
@@ -10,13 +11,6 @@ day() {
       print "note n" n " g Thought " n "\nvote ana n" n " 1\nrewrite n" n " Idea " n "\ndelete n" n
     }
   }'
-}
-
-# Runs a command that has to set something aside.
-sets_aside() {
-  code=0
-  "$PROGRAM" "$@" > /dev/null || code=$?
-  [ "$code" = 1 ]
 }
 
 day | head -n 2 | "$PROGRAM" record meant > /dev/null

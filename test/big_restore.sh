@@ -2,6 +2,7 @@
 # One reused group id sets aside 100,000 dependents. A later run restores them under a new id, and
 # gets the board that the day would have had, as does a rebuild from the journal.
 set -eu
+. "$(dirname "$0")/helpers.sh"
 
 day() {
   awk -v id="$1" 'BEGIN {
@@ -11,13 +12,6 @@ day() {
       print "move n" n " " (n % 2 ? id : "-")
     }
   }'
-}
-
-# Runs a command that has to set something aside.
-sets_aside() {
-  code=0
-  "$PROGRAM" "$@" > /dev/null || code=$?
-  [ "$code" = 1 ]
 }
 
 day h | "$PROGRAM" record meant > /dev/null

@@ -2,10 +2,7 @@
 # Copies a folder with real hard links, again and again during a recording, and records in each
 # copy. No board gets another's notes.
 set -eu
-
-wait_for_reply() {
-  timeout 60 sh -c "until grep -qx '$1' replies; do sleep 0.01; done"
-}
+. "$(dirname "$0")/helpers.sh"
 
 mkfifo pipe
 : > replies

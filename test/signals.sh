@@ -1,15 +1,7 @@
 #!/bin/sh
 # Stops real recordings with real signals.
 set -eu
-
-wait_for_reply() {
-  for _ in $(seq 600); do
-    if grep -qx "$1" replies; then return; fi
-    sleep 0.1
-  done
-  echo "never got '$1'"
-  exit 1
-}
+. "$(dirname "$0")/helpers.sh"
 
 expect_exit() {
   code=0
