@@ -204,3 +204,29 @@ test "a save goes ahead with a warning if the page cache can't be emptied" {
     },
   )
 }
+
+test "a run's replies keep the order of its lines, and show --json has all that it saved" {
+  with_tool(() => {
+    day =
+      "# Morning\n\nnote n10 - Ten\nnote n2 - Two\nmove n2\nnote n2 - Clash\ndismiss 3\ndelete n1"
+    replies = """
+      ready 0
+      ok 1
+      ok 2
+      refused line 5: expected move ID GROUP
+      ok 3
+      set-aside 3 (it would overwrite another note with that id): note n2 - Clash
+      saved 3
+      refused line 7: dismissing that would lose the note's text in action 3
+      refused line 8: it doesn't end with a line feed
+
+      """
+    expect record_lines(day) == CommandResult { exit_code: 1, stdout: replies }
+    expect run_command("show w --json").stdout.bytes == concat([
+      `{"through":3,"board":{"notes":{"n10":{"text":"Ten"},"n2":{"text":"Two"}},"groups":{},`,
+      `"voters":{}},"set_aside":[{"entry":{"number":3,"action":{"add_note":["n2",null,"Clash"]}},`,
+      `"reason":{"harmful":{"misfit":"overwrites_note"}}}],"in_doubt":{"n2":3}}`,
+      "\n",
+    ])
+  })
+}

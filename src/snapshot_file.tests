@@ -1,7 +1,7 @@
 import exec { FakeExec, FakeStreams, Script, Scripts }
 import system { FakeDisk }
 import ./rebuild
-import ./samples { Start, Step, actions_of, board_of, numbered, script }
+import ./samples { Start, Step, actions_of, board_of, numbered, saved_after, script }
 
 with Fs, Disk, FileInfo, FileControl = FakeDisk.new(),
   Exec, Scripts = machine_with_dd(),
@@ -40,6 +40,23 @@ test "a board that was saved with no list of doubts still opens" {
 
   same_day = rebuild.next_snapshot(Snapshot {}, numbered(script("note a - One; note a - Clash")))
   expect load(folder()) == Snapshot { ..same_day, in_doubt: Map() }
+}
+
+test "each kind of reason is written and read as older versions have it" {
+  saved =
+    saved_after("note a - One; delete a; note a - Clash; move a -; group g g G", dismissed: [2])
+  replace(folder(), Snapshot {}, [], saved)
+  expect load(folder()) == saved
+  expect checksums.payload_of(io.read("w/board")) == concat([
+    `{"through":5,"board":{"notes":{"a":{"text":"One"}},"groups":{},"voters":{}},"set_aside":[`,
+    `{"entry":{"number":2,"action":{"delete_note":"a"}},"reason":{"harmful":"dismissed"}},`,
+    `{"entry":{"number":3,"action":{"add_note":["a",null,"Clash"]}},`,
+    `"reason":{"harmful":{"misfit":"overwrites_note"}}},`,
+    `{"entry":{"number":4,"action":{"move_note":["a",null]}},"reason":{"depends_on":3}},`,
+    `{"entry":{"number":5,"action":{"add_group":["g","g","G"]}},`,
+    `"reason":{"harmful":{"fault":{"circular_group":"g"}}}}],`,
+    `"in_doubt":{"a":3},"links":[[2,{}],[4,{"subject":3}]]}`,
+  ])
 }
 
 test "a snapshot that fails its checks doesn't replace the good one" {

@@ -240,6 +240,93 @@ test "a dismissed rewrite that has to stay listed isn't made by a later restore"
   })
 }
 
+test "a rebuild leaves out a dismissed rewrite and delete, and keeps the note that went with them" {
+  with_tool(() => {
+    write_file("w/board", "garbage\n")
+    write_file("w/journal", concat([
+      `582a6975 {"first":1,"actions":[{"add_group":["g",null,"Painx"]}],"then_save":true}`,
+      "\n",
+      `b2a7d41d {"first":2,"actions":[{"add_group":["g",null,"Ideas"]},{"add_note":["b","g",`,
+      `"Two"]},{"edit_note":["b","Four"]},{"delete_note":"b"}],"then_save":true}`,
+      "\n",
+      `1e01bfa2 {"first":6,"actions":[{"dismiss":{"number":2,"dependents":[3,4,5],`,
+      `"is_of_damage":false}}],"then_save":true}`,
+      "\n",
+    ]))
+    refused = run_command("show w")
+    expect refused.exit_code == 3 and refused.stdout == "" and refused.stderr.contains("damaged")
+
+    remains = `# 582a6975 {"first":1,"actions":[{"add_group":["g",null,"Painx"]}],"then_save":true}`
+    saved = run_command("save w")
+    expect saved.exit_code == 1 and saved.stderr.contains("rebuilding")
+    expect saved.stdout == """
+      set-aside 1 (the journal is damaged or was cut short here): {remains}
+      set-aside 4 (it was dismissed later): rewrite b Four
+      set-aside 5 (it was dismissed later): delete b
+      dismissed 4: rewrite b Four
+      dismissed 5: delete b
+      saved 6
+
+      """
+    expect shown() == """
+      Saved through action 6.
+
+      Board:
+        [g] Ideas
+          b: Two
+
+      Set aside:
+        1: {remains}
+          because the journal is damaged or was cut short here
+
+      """
+  })
+}
+
+// This is NOTES.md's way to clear one.
+test "a dismissed rewrite that's still listed is set aside by each restore, and can be cleared" {
+  with_tool(() => {
+    write_file("w/journal", concat([
+      `99e18334 {"first":1,"actions":[{"add_note":["a",null,"One"]}],"then_save":true}`,
+      "\n",
+      `51ff5ab6 {"first":2,"actions":[{"add_note":["a",null,"Clasx"]}],"then_save":true}`,
+      "\n",
+      `0c679820 {"first":3,"actions":[{"edit_note":["a","Two"]}],"then_save":true}`,
+      "\n",
+      `26235cc4 {"first":4,"actions":[{"add_note":["a",null,"Twx"]}],"then_save":true}`,
+      "\n",
+      `7555e872 {"first":5,"actions":[{"dismiss":{"number":3,"dependents":[],`,
+      `"is_of_damage":false}}],"then_save":true}`,
+      "\n",
+    ]))
+    clash = `# 51ff5ab6 {"first":2,"actions":[{"add_note":["a",null,"Clasx"]}],"then_save":true}`
+    resent = `# 26235cc4 {"first":4,"actions":[{"add_note":["a",null,"Twx"]}],"then_save":true}`
+    lines = "restore 3; note spare - Two; restore 3 as spare; dismiss 3; delete spare"
+    expect replies_to(lines, exit_code: 1) == """
+      ready 5
+      set-aside 2 (the journal is damaged or was cut short here): {clash}
+      set-aside 3 (it was dismissed later): rewrite a Two
+      set-aside 4 (the journal is damaged or was cut short here): {resent}
+      set-aside 5 (it doesn't suit the board that was rebuilt): dismiss 3
+      saved 5
+      ok 6
+      set-aside 3 (it was dismissed later): rewrite a Two
+      saved 6
+      ok 7
+      saved 7
+      ok 8
+      set-aside 3 (it was dismissed later): rewrite spare Two
+      saved 8
+      ok 9
+      dismissed 3: rewrite spare Two
+      saved 9
+      ok 10
+      saved 10
+
+      """
+  })
+}
+
 test "a rebuild that's interrupted still doesn't make a dismissed delete" {
   set_time_limit(120s)
   with_tool(() => {

@@ -52,3 +52,35 @@ test "an older board's entry can be dismissed, and a rebuild takes no more than 
     expect rebuild_from_journal().exit_code == 1 and shown() == before and listed_numbers() == [4]
   })
 }
+
+test "an older list's dependents get the new id, and its rewrite comes back by its own number" {
+  with_tool(() => {
+    write_file("w/board", concat([
+      `f63189a1 {"through":6,"board":{"notes":{"a":{"text":"One"}},"groups":{},"voters":{}},`,
+      `"set_aside":[{"entry":{"number":2,"action":{"add_group":["h","typo","Ideas"]}},`,
+      `"reason":{"harmful":{"fault":{"lost_group":"h"}}}},{"entry":{"number":3,`,
+      `"action":{"add_note":["b","h","Two"]}},"reason":{"depends_on":2}},{"entry":{"number":4,`,
+      `"action":{"edit_note":["b","Three"]}},"reason":{"depends_on":3}},{"entry":{"number":5,`,
+      `"action":{"move_note":["a","h"]}},"reason":{"depends_on":2}}],"in_doubt":{}}`,
+      "\n",
+    ]))
+    write_file("w/journal", concat([
+      `746950be {"first":1,"actions":[{"add_note":["a",null,"One"]},{"add_group":["h","typo",`,
+      `"Ideas"]},{"add_note":["b","h","Two"]},{"edit_note":["b","Three"]},{"move_note":["a",`,
+      `"h"]},{"move_note":["a",null]}],"then_save":true}`,
+      "\n",
+    ]))
+    expect replies_to("restore 2 as k in -; restore 4", exit_code: 0) == """
+      ready 6
+      ok 7
+      restored 2: group k - Ideas
+      restored 3: note b k Two
+      restored 5: move a k
+      saved 7
+      ok 8
+      restored 4: rewrite b Three
+      saved 8
+
+      """
+  })
+}

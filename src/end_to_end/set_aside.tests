@@ -57,6 +57,13 @@ test "an ungroup is kept once its group is back, though its note is lost elsewhe
   })
 }
 
+test "an action that was blamed only because of another is put back" {
+  with_tool(() => {
+    expect set_aside_from("{one_in_pains}; move a h; nest g h; group h g Billing; note b h Two")
+      == ["set-aside 4 (group g would be lost in a missing group): nest g h"]
+  })
+}
+
 test "a resent note is set aside alone" {
   with_tool(() => {
     morning = "group g - Pains; note a g One; move a -; ungroup g; voter ana 3; save"
