@@ -1,4 +1,4 @@
-import ./actions { Action }
+import ./boards { Board }
 import ./model { PlainBoard, does_lasting_harm, slow_first_harmful }
 import ./samples {
   Name, Start, Step, actions_of, board_of, numbered, plain_board_of, saved_after, script, sound_day,
@@ -380,16 +380,16 @@ test "it matches the slow model over several saves" (from: Start, days: List<Lis
       if is_kept { board = board.after(entry.action) } else { left_out.push(entry) }
     }
 
-    doubts = board.board().notes
+    doubted = board.board().notes
       .keys()
       .filter_map(id => additions.last_where(each => each.id == id).map(each => copy each))
       .filter(last => not last.is_kept)
-    board.in_doubt = doubts.map(doubt => doubt.id)
+    board.in_doubt = doubted.map(doubt => doubt.id)
 
     next = next_snapshot(saved, pending)
     expect next.board == board.board()
     expect next.set_aside[saved.set_aside.size..].map(item => item.entry) == left_out
-    expect next.in_doubt == Map.of(doubts, doubt => (doubt.id, doubt.number))
+    expect next.in_doubt == Map.of(doubted, doubt => (doubt.id, doubt.number))
     saved = next
   }
 }

@@ -1,5 +1,5 @@
 // What a replay without the blamed actions keeps true as it goes.
-part of rebuild
+part of verdicts
 
 // `withheld` has just the items whose last addition was set aside, each with that action's index.
 spec fn are_withheld(
