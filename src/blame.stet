@@ -9,9 +9,7 @@ import ./harm {
 }
 import ./removals { Removals }
 
-// `dismissed` is for a delete or a rewrite that fits, but that the journal says was dismissed. No
-// replay finds that.
-pub type Harm = misfit(Misfit) | fault(Fault) | dismissed
+pub type Harm = misfit(Misfit) | fault(Fault)
 pub data Culprit { index: Size, harm: Harm }
 
 // A replay of the actions that are being kept, which may turn out to hold a harmful one.

@@ -12,34 +12,37 @@ pub spec fn are_fair(good: Snapshot, pending: [Entry], reasons: [Reason?]) -> Bo
   is_rebuild(good, pending, reasons)
     and is_harmless(good.board, day_of(pending, reasons))
     and every index in 0..pending.size {
-      is_rightly_blamed(good, pending, reasons.map(reason => harm_in(reason)), index)
+      blamed = reasons.map(reason => harm_in(reason))
+      is_rightly_blamed(good, pending, dismissed_in(reasons), blamed, index)
     }
 }
 
 pub spec fn is_rightly_blamed(
   good: Snapshot,
   pending: [Entry],
+  is_dismissed: [Bool],
   blamed: [Harm?],
   index: Int,
 ) -> Bool {
   if blamed.get(index) is some(some(harm)) {
-    harm is :dismissed
-      or harms_day_as_sent(good, pending, blamed, index, harm)
-      or spoils_if_put_back(good, pending, blamed, index)
+    harms_day_as_sent(good, pending, is_dismissed, blamed, index, harm)
+      or spoils_if_put_back(good, pending, is_dismissed, blamed, index)
   }
 }
 
 // The action does this harm in the day as it was sent, less what's blamed before it and what's
-// barred.
+// dismissed.
 pub spec fn harms_day_as_sent(
   good: Snapshot,
   pending: [Entry],
+  is_dismissed: [Bool],
   blamed: [Harm?],
   index: Int,
   harm: Harm,
 ) -> Bool {
   any trial: List<Reason?> {
     is_rebuild(good, pending, trial)
+      and dismissed_in(trial) == is_dismissed
       and blames_just_before(blamed, index, trial)
       and does_harm(good.board, day_of(pending, trial), index, harm)
   }
@@ -47,8 +50,7 @@ pub spec fn harms_day_as_sent(
 
 spec fn blames_just_before(blamed: [Harm?], index: Int, trial: [Reason?]) -> Bool {
   trial.size == blamed.size and every at in 0..trial.size {
-    harm_in(trial[at])
-      == if at < index or blamed[at] is some(:dismissed) { blamed[at] } else { none }
+    harm_in(trial[at]) == if at < index { blamed[at] } else { none }
   }
 }
 
@@ -56,11 +58,13 @@ spec fn blames_just_before(blamed: [Harm?], index: Int, trial: [Reason?]) -> Boo
 pub spec fn spoils_if_put_back(
   good: Snapshot,
   pending: [Entry],
+  is_dismissed: [Bool],
   blamed: [Harm?],
   index: Int,
 ) -> Bool {
   any trial: List<Reason?> {
     is_rebuild(good, pending, trial)
+      and dismissed_in(trial) == is_dismissed
       and trial.size == blamed.size
       and (every at in 0..trial.size {
         harm_in(trial[at]) == if at == index { none } else { blamed[at] }
@@ -69,7 +73,8 @@ pub spec fn spoils_if_put_back(
   }
 }
 
-// Besides the actions that are called harmful, the reasons set aside just their dependents.
+// Besides the actions that are called harmful or dismissed, the reasons set aside just their
+// dependents.
 pub spec fn is_rebuild(good: Snapshot, pending: [Entry], reasons: [Reason?]) -> Bool {
   reasons.size == pending.size
     and has_all_dependents(good, pending, reasons)
@@ -78,6 +83,10 @@ pub spec fn is_rebuild(good: Snapshot, pending: [Entry], reasons: [Reason?]) -> 
 
 pub spec fn harm_in(reason: Reason?) -> Harm? {
   if reason is some(:harmful(harm)) { harm } else { none }
+}
+
+pub spec fn dismissed_in(reasons: [Reason?]) -> [Bool] {
+  reasons.map(reason => reason is some(:dismissed))
 }
 
 pub spec fn whole_day(pending: [Entry]) -> [Action?] { pending.map(entry => some(entry.action)) }
@@ -209,7 +218,7 @@ pub spec fn heed_dismissals(pending: [Entry], dismissed: Set<Int>, reasons: [Rea
     if entry.action is :delete_note(_) | :edit_note(_, _) and dismissed.has(entry.number) {
       reasons[index] is not none
     } else {
-      reasons[index] is not some(:harmful(:dismissed))
+      reasons[index] is not some(:dismissed)
     }
   }
 }

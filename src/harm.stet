@@ -37,7 +37,7 @@ pub spec fn is_harmless(good: Board, day: [Action?]) -> Bool {
 
 // The action at `index` doesn't fit, or it breaks something that stays broken to the day's end.
 pub spec fn does_harm(good: Board, day: [Action?], index: Int, harm: Harm) -> Bool {
-  :fault(fault) = harm else return harm is :misfit(_) and not fits(good, day, index)
+  :fault(fault) = harm else return not fits(good, day, index)
   some(some(action)) = day.get(index) else return false
   has_fault(board_after(good, day, day.size), fault) and match action {
     :remove_group(id) => fault.lost_in(board_after(good, day, day.size)) == id

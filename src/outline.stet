@@ -37,7 +37,7 @@ pub fn safe_to_show(line: Str) -> Text {
 fn explain(reason: Reason) -> Text {
   match reason {
     :depends_on(number) => "it depends on action {number}"
-    :harmful(:dismissed) => "it was dismissed later"
+    :dismissed => "it was dismissed later"
     :harmful(:misfit(misfit)) => match misfit {
       :no_such_note => "that note isn't on the board"
       :no_such_group => "that group isn't on the board"

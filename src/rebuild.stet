@@ -15,7 +15,7 @@ import ./verdicts
 // `dismissed` has the numbers of the actions that the journal says were dismissed.
 pub fn next_snapshot(good: Snapshot, pending: [Entry], dismissed: Set<Int> = Set()) -> Snapshot {
   proved require is_sound(good.board)
-  claim any verdicts.choose_set_aside(_, _, _) returned reasons {
+  claim any verdicts.decide(_, _, _) returned reasons {
     are_fair(good, pending, reasons)
       and heed_dismissals(pending, dismissed, reasons)
       and result.set_aside == good.set_aside + listed(pending, reasons, pending.size)
@@ -24,7 +24,7 @@ pub fn next_snapshot(good: Snapshot, pending: [Entry], dismissed: Set<Int> = Set
   }
 
   // Rule 7. What this leaves in doubt is at risk in the next save too, and so on.
-  claim any verdicts.choose_set_aside(_, _, _) returned reasons {
+  claim any verdicts.decide(_, _, _) returned reasons {
     every id: Text, text: Text {
       if is_at_risk(good, day_of(pending, reasons), pending, pending.size, id, text) {
         result.board.text_of(:note(id)) == text and result.in_doubt.has(id)
@@ -63,7 +63,7 @@ pub fn next_snapshot(good: Snapshot, pending: [Entry], dismissed: Set<Int> = Set
     if entry.is_dismissed_edit(dismissed) { audit.is_listed(entry, result) }
   }
 
-  reasons = verdicts.choose_set_aside(good, pending, dismissed)
+  reasons = verdicts.decide(good, pending, dismissed)
   var board = copy good.board, set_aside = copy good.set_aside, in_doubt = copy good.in_doubt
   var linker = Linker { links: good.links }
   for index, entry in pending {

@@ -14,7 +14,7 @@ fn rebuilt(lines: Str, dismissed: [Int] = []) -> Snapshot {
 fn summary(next: Snapshot) -> Text {
   next.set_aside
     .map(item => match item.reason {
-      :harmful(_) => "{item.entry.number}"
+      :harmful(_) | :dismissed => "{item.entry.number}"
       :depends_on(source) => "{item.entry.number}<{source}"
     })
     .join(" ")
@@ -130,22 +130,22 @@ test "an action that's harmless alone stays out, if its dependent clashes with o
     == "1 2 3 4<3"
 }
 
-fn barred_in(next: Snapshot) -> List<Int> {
-  next.set_aside.filter(item => item.reason is :harmful(:dismissed)).map(item => item.entry.number)
+fn listed_as_dismissed(next: Snapshot) -> List<Int> {
+  next.set_aside.filter(item => item.reason is :dismissed).map(item => item.entry.number)
 }
 
-test "of the dismissed actions, only a delete or a rewrite that would be made is barred" {
+test "of the dismissed actions, only a delete or a rewrite that would be made is listed as dismissed" {
   next = rebuilt("rewrite n new; move n -; delete x; delete n", dismissed: [1, 2, 3, 4])
-  expect summary(next) == "1 3 4" and barred_in(next) == [1, 4]
+  expect summary(next) == "1 3 4" and listed_as_dismissed(next) == [1, 4]
   expect next.board == board_of("{start}; move n -")
 }
 
 test "so is one that would be made only once another is out" {
   next = rebuilt("delete n; delete n; rewrite n new", dismissed: [1, 2, 3])
-  expect barred_in(next) == [1, 2, 3] and next.board == board_of(start)
+  expect listed_as_dismissed(next) == [1, 2, 3] and next.board == board_of(start)
 }
 
-test "the rest of the day is judged without a barred action" {
+test "the rest of the day is judged without a dismissed action" {
   next = rebuilt("delete n; note n g second; delete n", dismissed: [1])
   expect summary(next) == "1 2 3<2" and next.board == board_of(start)
 }
@@ -343,21 +343,21 @@ test "it matches the slow model when some actions were dismissed" (
     dismissed.filter(entry => entry.action.line().words().first() is some("delete" | "rewrite"))
 
   // Those that would be made are taken out of the day, as if they had never been sent.
-  var barred = List<Entry>(), kept = List<Entry>()
+  var left_out = List<Entry>(), kept = List<Entry>()
   loop {
-    day = pending.filter(entry => not barred.has(entry))
+    day = pending.filter(entry => not left_out.has(entry))
     kept = slow_kept(good, day.map(entry => entry.action)).map(index => day[index])
     made = kept.filter(entry => unwanted.has(entry))
     if made.is_empty() { break }
-    barred.append(made)
+    left_out.append(made)
   }
 
   saved = Snapshot { board: good.board() }
   next = next_snapshot(saved, pending, Set.of(dismissed.map(entry => entry.number)))
   expect next.board == good.after_all(kept.map(entry => entry.action)).board()
   expect next.set_aside.map(item => item.entry) == pending.filter(entry => not kept.has(entry))
-  expect barred_in(next) == barred.map(entry => entry.number).sorted()
-  expect not barred.is_empty() or next == next_snapshot(saved, pending)
+  expect listed_as_dismissed(next) == left_out.map(entry => entry.number).sorted()
+  expect not left_out.is_empty() or next == next_snapshot(saved, pending)
 }
 
 // A `note` line, unless it was resent and set aside.

@@ -3,15 +3,17 @@
 import json { Json }
 import ./actions { Entry }
 import ./blame { Harm }
-import ./boards { Board }
+import ./boards { Board, Misfit }
+import ./faults { Fault }
 import ./links { Link }
 
-// `depends_on` has the number of an earlier action that was set aside.
-pub type Reason = harmful(Harm) | depends_on(Int)
+// `depends_on` has the number of an earlier action that was set aside. `dismissed` is for a delete
+// or a rewrite that would be made, but that the journal says was dismissed.
+pub type Reason = harmful(Harm) | depends_on(Int) | dismissed
 pub data SetAside { entry: Entry, reason: Reason }
 
 // Whether a line that's set aside for this reason may depend on another, and so has a link.
-pub fn Reason.has_link(self) -> Bool { self is :depends_on(_) | :harmful(:dismissed) }
+pub fn Reason.has_link(self) -> Bool { self is :depends_on(_) | :dismissed }
 
 // What an app is told of an action that a save sets aside, or that a restore or a dismissal takes
 // up.
@@ -43,4 +45,31 @@ ForApp is Json
 pub fn json_for_app(take snapshot: Snapshot) -> Text {
   Snapshot { through, board, set_aside, in_doubt, .. } = take snapshot
   json.encode(ForApp { through, board, set_aside, in_doubt })
+}
+
+// The file and `show --json` give a dismissed action's reason as {"harmful":"dismissed"}.
+pub type WrittenReason = harmful(WrittenHarm) | depends_on(Int)
+pub type WrittenHarm = misfit(Misfit) | fault(Fault) | dismissed
+
+pub Reason is StandIn {
+  As = WrittenReason
+  is_lossless = true
+
+  fn stand_in(self) -> WrittenReason {
+    match self {
+      :harmful(:misfit(misfit)) => :harmful(:misfit(misfit))
+      :harmful(:fault(fault)) => :harmful(:fault(fault))
+      :depends_on(number) => :depends_on(number)
+      :dismissed => :harmful(:dismissed)
+    }
+  }
+
+  fn from_stand_in(take written: WrittenReason) -> Reason? {
+    match take written {
+      :harmful(:misfit(misfit)) => :harmful(:misfit(misfit))
+      :harmful(:fault(fault)) => :harmful(:fault(fault))
+      :depends_on(number) => :depends_on(number)
+      :harmful(:dismissed) => :dismissed
+    }
+  }
 }

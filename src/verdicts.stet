@@ -5,158 +5,102 @@ import ./actions { Action, Entry, Item }
 import ./blame { Attempt, Harm }
 import ./doubts
 import ./fairness {
-  added, are_fair, day_of, doubt_after, doubt_at, harm_in, harms_day_as_sent, has_all_dependents,
-  has_no_mistake, has_none_dismissed, has_note_line, has_only_dependents, heed_dismissals,
-  heeds_doubts, is_rebuild, is_rightly_blamed, names, spoils_if_put_back, text_after, whole_day,
+  added, are_fair, day_of, dismissed_in, doubt_after, doubt_at, harm_in, harms_day_as_sent,
+  has_all_dependents, has_no_mistake, has_none_dismissed, has_note_line, has_only_dependents,
+  heed_dismissals, heeds_doubts, is_rebuild, is_rightly_blamed, names, spoils_if_put_back,
+  text_after, whole_day,
 }
 import ./faults { is_sound }
 import ./harm { is_harmless }
 import ./snapshots { Reason, Snapshot }
 
-// Verdicts that leave no harmful action in the day.
-data Verdicts {
-  blamed: List<Harm?>,
-  reasons: List<Reason?>,
-  // An action's blame is firm if no later action was blamed at the time, apart from barred ones,
-  // and no earlier one's verdict has changed since. Any other may rest on a verdict that was wrong.
-  is_firm: List<Bool>,
-}
-
-// Returns why each action is set aside, or none for one that's kept. A dismissed delete or rewrite
-// is barred only once it would be kept, since barring it sooner could change the other verdicts of
-// a day that never makes it.
-pub fn choose_set_aside(good: Snapshot, pending: [Entry], dismissed: Set<Int>) -> List<Reason?> {
+// Returns why each action is set aside, or none for one that's kept. `dismissed` has the numbers of
+// the actions that the journal says were dismissed.
+pub fn decide(good: Snapshot, pending: [Entry], dismissed: Set<Int>) -> List<Reason?> {
   proved require is_sound(good.board)
   claim are_fair(good, pending, result) and heed_dismissals(pending, dismissed, result)
   claim if has_no_mistake(good, pending) and has_none_dismissed(pending, dismissed) {
     every reason in result { reason is none }
   }
 
-  var barred = Set<Size>()
+  // A dismissed delete or rewrite is left out only once it would be kept, since doing that sooner
+  // could change the other verdicts of a day that never makes it.
+  var is_dismissed = List.filled(pending.size, false)
   loop {
-    invariant every index in barred {
-      index < pending.size and pending[index].is_dismissed_edit(dismissed)
+    invariant is_dismissed.size == pending.size and every index, entry in pending {
+      if is_dismissed[index] { entry.is_dismissed_edit(dismissed) }
     }
 
-    reasons = judge(good, pending, barred)
-    var made = List<Size>()
+    search = Search { good, pending, actions: pending.map(entry => entry.action), is_dismissed }
+    reasons = search.take_last_looks(search.blame_until_harmless())
+    var would_make_one = false
     for index, entry in pending {
-      if reasons[index] is none and entry.is_dismissed_edit(dismissed) { made.push(index) }
+      if reasons[index] is none and entry.is_dismissed_edit(dismissed) {
+        is_dismissed[index] = true
+        would_make_one = true
+      }
     }
 
-    if made.is_empty() { return reasons }
-    barred.extend(made)
+    if not would_make_one { return reasons }
   }
 }
 
-// Returns the same, with the actions at the `barred` indexes left out from the start.
-fn judge(good: Snapshot, pending: [Entry], barred: Set<Size>) -> List<Reason?> {
-  proved require is_sound(good.board)
-  claim are_fair(good, pending, result)
-  claim every index, reason in result {
-    (reason is some(:harmful(:dismissed))) == barred.has(index)
-  }
+// A search for the harmful actions of one day.
+type Search {
+  good: read Snapshot,
+  pending: [Entry],
+  actions: List<Action>,
+  // Whether each action is set aside as dismissed. No replay makes one that is, so it's never
+  // blamed.
+  is_dismissed: [Bool],
+}
+  claim is_sound(@good.board) and @is_dismissed.size == @pending.size
+  claim @actions == @pending.map(entry => entry.action)
 
-  claim if has_no_mistake(good, pending) and barred.is_empty() {
-    every reason in result { reason is none }
-  }
-
-  all = pending.map(entry => entry.action)
-  var verdicts = search(good, pending, all, barred), cleared = Set<Size>()
-
-  // Putting one action back may clear another, so it goes round until none is.
-  loop {
-    var has_changed = false
-    for index in 0..pending.size {
-      invariant verdicts.hold_for(good, pending) and bars_just(verdicts.blamed, barred)
-      invariant if has_no_mistake(good, pending) and barred.is_empty() { verdicts.keep_all() }
-      invariant has_changed
-        or every seen in 0..index { is_rightly_blamed(good, pending, verdicts.blamed, seen) }
-
-      if verdicts.blamed[index] is none | some(:dismissed) or verdicts.is_firm[index] { continue }
-      verdicts = put_back(index, verdicts, cleared, good, pending, all) else continue
-      cleared.add(index)
-      has_changed = true
-    }
-
-    prove verdicts.reasons.map(reason => harm_in(reason)) == verdicts.blamed
-    if not has_changed { return verdicts.reasons }
-  }
+// Verdicts that leave no harmful action in the day.
+data Verdicts {
+  blamed: List<Harm?>,
+  reasons: List<Reason?>,
+  // An action's blame is firm if no later action was blamed at the time, and no earlier one's
+  // verdict has changed since. Any other may rest on a verdict that was wrong.
+  is_firm: List<Bool>,
 }
 
 // Leaving one action out may mend what the later ones broke, or make them harmful, so this looks
 // again after each.
-fn search(good: Snapshot, pending: [Entry], all: [Action], barred: Set<Size>) -> Verdicts {
-  proved require is_sound(good.board) and all == pending.map(entry => entry.action)
-  claim result.hold_for(good, pending) and bars_just(result.blamed, barred)
-  claim if has_no_mistake(good, pending) and barred.is_empty() { result.keep_all() }
+fn Search.blame_until_harmless(self) -> Verdicts {
+  claim @bears_out(result)
+  claim if @has_nothing_to_find() { result.keep_all() }
 
-  var blamed =
-    List<Harm?>.filled_by(pending.size, index => if barred.has(index) { :dismissed } else { none })
-  var retries = List.filled(pending.size, Retry {}), is_firm = List.filled(pending.size, false)
+  var blamed = List<Harm?>.filled(@pending.size, none), is_firm = List.filled(@pending.size, false)
+  var retries = List.filled(@pending.size, Retry {})
   loop {
     // This is why a firm blame needs no last look.
-    invariant firm_blames_hold(good, pending, blamed, is_firm)
-    invariant if has_no_mistake(good, pending) and barred.is_empty() {
+    invariant @firm_blames_hold(blamed, is_firm)
+    invariant @can_blame(blamed)
+    invariant if @has_nothing_to_find() {
       every harm in blamed { harm is none }
     }
 
-    (reasons, attempt) = replay_without(blamed, good, pending)
-    prove if has_no_mistake(good, pending) and barred.is_empty() {
-      attempt.day == whole_day(pending)
-    }
+    (reasons, attempt) = @replay_without(blamed)
+    prove if @has_nothing_to_find() { attempt.day == whole_day(@pending) }
 
-    culprit = attempt.first_harmful(good.board, all)
+    culprit = attempt.first_harmful(@good.board, @actions)
       else return Verdicts { blamed, reasons, is_firm }
     at = culprit.index
     spec blamed_before = blamed
     spec firm_before = is_firm
     is_firm[at..].fill(false)
-    is_firm[at] = blamed[at..].all(harm => harm is none | some(:dismissed))
+    is_firm[at] = blamed[at..].all(harm => harm is none)
     reconsider_after(at, attempt.resent.has(at), edit blamed, edit retries)
     blamed[at] = culprit.harm
 
-    // Nothing later was out but the barred lines, so this attempt was the day as it was sent.
+    // Nothing later was blamed, so this attempt was the day as it was sent.
     prove if is_firm[at] and blamed[at] is some(harm) {
-      harms_day_as_sent(good, pending, blamed, at, harm)
+      harms_day_as_sent(@good, @pending, @is_dismissed, blamed, at, harm)
     }
 
-    proof earlier_blames_stay_firm(good, pending, blamed_before, firm_before, blamed, at)
-  }
-}
-
-// Returns the verdicts with a blamed action put back, or none if that would spoil the day. Its
-// dependents come back with it, and may be blamed in their turn. One that was `cleared` before may
-// not, so that no action is put back twice.
-fn put_back(
-  index: Size,
-  verdicts: Verdicts,
-  cleared: Set<Size>,
-  good: Snapshot,
-  pending: [Entry],
-  all: [Action],
-) -> Verdicts? {
-  proved require is_sound(good.board) and all == pending.map(entry => entry.action)
-  proved require index < pending.size and verdicts.hold_for(good, pending)
-  proved require verdicts.blamed[index] is not some(:dismissed)
-  claim match result {
-    some(next) => next.hold_for(good, pending) and bar_the_same(next.blamed, verdicts.blamed)
-    none => spoils_if_put_back(good, pending, verdicts.blamed, index)
-  }
-
-  var blamed = copy verdicts.blamed, is_firm = copy verdicts.is_firm
-  blamed[index] = none
-  is_firm[index..].fill(false)
-  loop {
-    invariant blamed == verdicts.blamed.with_item_at(index, none)
-      or spoils_if_put_back(good, pending, verdicts.blamed, index)
-
-    (reasons, attempt) = replay_without(blamed, good, pending)
-    culprit = attempt.first_harmful(good.board, all)
-      else return Verdicts { blamed, reasons, is_firm }
-    came_back = culprit.index > index and verdicts.reasons[culprit.index] is some(:depends_on(_))
-    if not came_back or cleared.has(culprit.index) { return none }
-    blamed[culprit.index] = culprit.harm
+    proof earlier_blames_stay_firm(self, blamed_before, firm_before, blamed, at)
   }
 }
 
@@ -170,14 +114,11 @@ const max_fresh_starts = 8
 // had never been sent, so it starts afresh, with its retry unused.
 fn reconsider_after(culprit: Size, is_resent: Bool, edit blamed: [Harm?], edit retries: [Retry]) {
   claim every index in 0..min(culprit, blamed.size) { blamed[index] == (old blamed)[index] }
-  claim bar_the_same(blamed, old blamed)
+  claim every index, harm in blamed { harm is none or harm == (old blamed)[index] }
 
   for index in culprit + 1..blamed.size {
     edit retry = retries[index]
-    if blamed[index] is some(:dismissed) or (blamed[index] is none and not retry.is_used) {
-      continue
-    }
-
+    if blamed[index] is none and not retry.is_used { continue }
     if is_resent and retry.fresh_starts < max_fresh_starts {
       retry = Retry { fresh_starts: retry.fresh_starts + 1 }
       blamed[index] = none
@@ -188,53 +129,114 @@ fn reconsider_after(culprit: Size, is_resent: Bool, edit blamed: [Harm?], edit r
   }
 }
 
-// Replays all but the blamed actions and their dependents, and returns why each is set aside.
-fn replay_without(blamed: [Harm?], good: Snapshot, pending: [Entry]) -> (List<Reason?>, Attempt) {
-  proved require blamed.size == pending.size
-  claim is_rebuild(good, pending, result.0)
-  claim every index in 0..pending.size { harm_in(result.0[index]) == blamed[index] }
-  claim identical(result.1.good, good.board) and result.1.day == day_of(pending, result.0)
-  claim if heeds_doubts(good, pending) and every harm in blamed { harm is none } {
+// Puts back each action whose blame isn't firm, unless that would spoil the day, and returns the
+// final reasons.
+fn Search.take_last_looks(self, take verdicts: Verdicts) -> List<Reason?> {
+  proved require @bears_out(verdicts)
+  claim are_fair(@good, @pending, result) and dismissed_in(result) == @is_dismissed
+  claim if (old verdicts).keep_all() {
+    every reason in result { reason is none }
+  }
+
+  // Putting one action back may clear another, so it goes round until none is.
+  var cleared = Set<Size>()
+  loop {
+    var has_changed = false
+    for index in 0..@pending.size {
+      invariant @bears_out(verdicts)
+      invariant if (old verdicts).keep_all() { verdicts.keep_all() }
+      invariant has_changed or every seen in 0..index {
+        is_rightly_blamed(@good, @pending, @is_dismissed, verdicts.blamed, seen)
+      }
+
+      if verdicts.blamed[index] is none or verdicts.is_firm[index] { continue }
+      verdicts = @put_back(index, verdicts, cleared) else continue
+      cleared.add(index)
+      has_changed = true
+    }
+
+    prove verdicts.reasons.map(reason => harm_in(reason)) == verdicts.blamed
+    if not has_changed { return verdicts.reasons }
+  }
+}
+
+// Returns the verdicts with a blamed action put back, or none if that would spoil the day. Its
+// dependents come back with it, and may be blamed in their turn. One that was `cleared` before may
+// not, so that no action is put back twice.
+fn Search.put_back(self, index: Size, verdicts: Verdicts, cleared: Set<Size>) -> Verdicts? {
+  proved require index < @pending.size and @bears_out(verdicts)
+  claim match result {
+    some(next) => @bears_out(next)
+    none => spoils_if_put_back(@good, @pending, @is_dismissed, verdicts.blamed, index)
+  }
+
+  var blamed = copy verdicts.blamed, is_firm = copy verdicts.is_firm
+  blamed[index] = none
+  is_firm[index..].fill(false)
+  loop {
+    invariant @can_blame(blamed)
+    invariant blamed == verdicts.blamed.with_item_at(index, none)
+      or spoils_if_put_back(@good, @pending, @is_dismissed, verdicts.blamed, index)
+
+    (reasons, attempt) = @replay_without(blamed)
+    culprit = attempt.first_harmful(@good.board, @actions)
+      else return Verdicts { blamed, reasons, is_firm }
+    came_back = culprit.index > index and verdicts.reasons[culprit.index] is some(:depends_on(_))
+    if not came_back or cleared.has(culprit.index) { return none }
+    blamed[culprit.index] = culprit.harm
+  }
+}
+
+// Replays all but the blamed actions, the dismissed ones and their dependents, and returns why each
+// is set aside.
+fn Search.replay_without(self, blamed: [Harm?]) -> (List<Reason?>, Attempt) {
+  proved require @can_blame(blamed)
+  claim is_rebuild(@good, @pending, result.0) and dismissed_in(result.0) == @is_dismissed
+  claim every index in 0..@pending.size { harm_in(result.0[index]) == blamed[index] }
+  claim identical(result.1.good, @good.board) and result.1.day == day_of(@pending, result.0)
+  claim if @has_nothing_to_leave_out(blamed) {
     every reason in result.0 { reason is none }
   }
 
-  var reasons = List<Reason?>(), attempt = Attempt.new(good.board), in_doubt = copy good.in_doubt
+  var reasons = List<Reason?>(), attempt = Attempt.new(@good.board), in_doubt = copy @good.in_doubt
 
   // The notes and groups whose last addition was set aside, with that action's index.
   var withheld = Map<Item, Size>()
-  for index, entry in pending {
-    invariant reasons.size == index and are_withheld(good, pending, reasons, withheld)
-    invariant has_all_dependents(good, pending, reasons)
-      and has_only_dependents(good, pending, reasons)
+  for index, entry in @pending {
+    invariant reasons.size == index and are_withheld(@good, @pending, reasons, withheld)
+    invariant has_all_dependents(@good, @pending, reasons)
+      and has_only_dependents(@good, @pending, reasons)
     invariant every item: Item {
-      attempt.board.text_of(item) == text_after(good, pending, reasons, index, item)
+      attempt.board.text_of(item) == text_after(@good, @pending, reasons, index, item)
     }
 
-    invariant identical(attempt.good, good.board) and attempt.day.size == index
+    invariant identical(attempt.good, @good.board) and attempt.day.size == index
     invariant every at in 0..index {
       harm_in(reasons[at]) == blamed[at]
-        and attempt.day[at] == if reasons[at] is none { some(pending[at].action) } else { none }
+        and (reasons[at] is some(:dismissed)) == @is_dismissed[at]
+        and attempt.day[at] == if reasons[at] is none { some(@pending[at].action) } else { none }
     }
 
     invariant every id: Text {
-      in_doubt.get(id) == doubt_after(good, pending, reasons, index, id)
+      in_doubt.get(id) == doubt_after(@good, @pending, reasons, index, id)
     }
 
-    invariant if heeds_doubts(good, pending) and every harm in blamed { harm is none } {
+    invariant if @has_nothing_to_leave_out(blamed) {
       every each in reasons { each is none }
     }
 
     reason: Reason? = match blamed[index] {
       some(harm) => :harmful(harm)
+      none if @is_dismissed[index] => :dismissed
       none => match withheld_source(entry.action, withheld) {
-        some(source) => :depends_on(pending[source].number)
+        some(source) => :depends_on(@pending[source].number)
         none => doubts.source_of(entry.action, in_doubt).map(number => Reason.depends_on(number))
       }
     }
 
-    proof kept_lines_end_doubts(good, pending, reasons, index)
-    proof verdict_fits(good, pending, reasons, withheld, reason)
-    proof additions_stay(good, pending, reasons, reason)
+    proof kept_lines_end_doubts(@good, @pending, reasons, index)
+    proof verdict_fits(@good, @pending, reasons, withheld, reason)
+    proof additions_stay(@good, @pending, reasons, reason)
     doubts.follow(edit in_doubt, entry, is_kept: reason is none, board: attempt.board)
     if reason is none {
       attempt.apply(entry.action)

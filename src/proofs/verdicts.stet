@@ -1,4 +1,4 @@
-// What a replay without the blamed actions keeps true as it goes.
+// What the search, and each of its replays, keeps true as it goes.
 part of verdicts
 
 // `withheld` has just the items whose last addition was set aside, each with that action's index.
@@ -50,7 +50,7 @@ proof fn verdict_fits(
       or any item, index in withheld {
         pending[index].number == number and names(pending[reasons.size].action, item)
       }
-    some(:harmful(_)) => true
+    some(:harmful(_) | :dismissed) => true
   }
 
   claim has_all_dependents(good, pending, reasons + [next])
@@ -93,55 +93,62 @@ proof fn kept_lines_end_doubts(good: Snapshot, pending: [Entry], reasons: [Reaso
   if count > 0 { kept_lines_end_doubts(good, pending, reasons, count - 1) }
 }
 
-spec fn Verdicts.hold_for(self, good: Snapshot, pending: [Entry]) -> Bool {
-  firm_blames_hold(good, pending, @blamed, @is_firm)
-    and is_rebuild(good, pending, @reasons)
-    and is_harmless(good.board, day_of(pending, @reasons))
-    and every index in 0..pending.size { harm_in(@reasons[index]) == @blamed[index] }
+// The verdicts set aside just what's blamed or dismissed, with its dependents, and what's left does
+// no harm.
+spec fn Search.bears_out(self, verdicts: Verdicts) -> Bool {
+  @firm_blames_hold(verdicts.blamed, verdicts.is_firm)
+    and is_rebuild(@good, @pending, verdicts.reasons)
+    and dismissed_in(verdicts.reasons) == @is_dismissed
+    and is_harmless(@good.board, day_of(@pending, verdicts.reasons))
+    and every index in 0..@pending.size {
+      harm_in(verdicts.reasons[index]) == verdicts.blamed[index]
+    }
 }
 
 spec fn Verdicts.keep_all(self) -> Bool {
   every reason in @reasons { reason is none }
 }
 
-spec fn bars_just(blamed: [Harm?], barred: Set<Size>) -> Bool {
-  every index, harm in blamed { (harm is some(:dismissed)) == barred.has(index) }
+// No dismissed action is blamed.
+spec fn Search.can_blame(self, blamed: [Harm?]) -> Bool {
+  blamed.size == @is_dismissed.size
+    and every index, harm in blamed { harm is none or not @is_dismissed[index] }
 }
 
-spec fn bar_the_same(blamed: [Harm?], other: [Harm?]) -> Bool {
-  blamed.size == other.size and every index in 0..blamed.size {
-    (blamed[index] is some(:dismissed)) == (other[index] is some(:dismissed))
-  }
+spec fn Search.has_nothing_to_find(self) -> Bool {
+  has_no_mistake(@good, @pending) and not @is_dismissed.has(true)
 }
 
-spec fn firm_blames_hold(
-  good: Snapshot,
-  pending: [Entry],
-  blamed: [Harm?],
-  is_firm: [Bool],
-) -> Bool {
-  blamed.size == pending.size and is_firm.size == pending.size and every index in 0..pending.size {
-    if is_firm[index] and blamed[index] is some(harm) {
-      harms_day_as_sent(good, pending, blamed, index, harm)
+spec fn Search.has_nothing_to_leave_out(self, blamed: [Harm?]) -> Bool {
+  heeds_doubts(@good, @pending)
+    and not @is_dismissed.has(true)
+    and every harm in blamed { harm is none }
+}
+
+spec fn Search.firm_blames_hold(self, blamed: [Harm?], is_firm: [Bool]) -> Bool {
+  blamed.size == @pending.size
+    and is_firm.size == @pending.size
+    and every index in 0..@pending.size {
+      if is_firm[index] and blamed[index] is some(harm) {
+        harms_day_as_sent(@good, @pending, @is_dismissed, blamed, index, harm)
+      }
     }
-  }
 }
 
 // A firm blame doesn't rest on the verdicts that follow it.
 proof fn earlier_blames_stay_firm(
-  good: Snapshot,
-  pending: [Entry],
+  search: Search,
   blamed: [Harm?],
   is_firm: [Bool],
   changed: [Harm?],
   from: Int,
 ) {
-  require firm_blames_hold(good, pending, blamed, is_firm)
-  require bar_the_same(changed, blamed) and from <= blamed.size
+  require search.firm_blames_hold(blamed, is_firm)
+  require changed.size == blamed.size and from <= blamed.size
   require every index in 0..from { changed[index] == blamed[index] }
   claim every index in 0..from {
     if is_firm[index] and changed[index] is some(harm) {
-      harms_day_as_sent(good, pending, changed, index, harm)
+      harms_day_as_sent(search.good, search.pending, search.is_dismissed, changed, index, harm)
     }
   }
 }
