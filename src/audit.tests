@@ -25,7 +25,7 @@ test "a board with a fault doesn't pass" {
 
 test "a text may be in the set-aside list, and has to stay there" {
   pending = numbered(script("note m typo lost"))
-  listing = rebuild.next_snapshot(Snapshot {}, pending)
+  listing = rebuild.next_snapshot(Snapshot {}, pending, dismissed: Set())
   expect listing.board.notes.is_empty() and passes(Snapshot {}, pending, listing)
   expect passes(listing, [], listing) and not passes(listing, [], Snapshot { through: 1 })
 }
@@ -33,7 +33,7 @@ test "a text may be in the set-aside list, and has to stay there" {
 test "a deletion that was set aside excuses nothing" {
   good = Snapshot { board: board_of("note n - first") }
   pending = numbered(script("note n - second; delete n"))
-  staged = rebuild.next_snapshot(good, pending)
+  staged = rebuild.next_snapshot(good, pending, dismissed: Set())
   expect passes(good, pending, staged)
   expect not passes(good, pending, Snapshot { ..staged, board: board_of("") })
 }
@@ -41,7 +41,7 @@ test "a deletion that was set aside excuses nothing" {
 test "every rebuild passes, unless it drops a note" (start: Start, steps: List<Step>) {
   good = Snapshot { board: board_of(start.lines) }
   pending = numbered(actions_of(steps))
-  next = rebuild.next_snapshot(good, pending)
+  next = rebuild.next_snapshot(good, pending, dismissed: Set())
   expect passes(good, pending, next)
   for id, _ in next.board.notes {
     var spoiled = copy next
@@ -52,7 +52,7 @@ test "every rebuild passes, unless it drops a note" (start: Start, steps: List<S
 
 test "a restore passes, unless it loses a text or a line that it didn't take up" {
   good = saved_after("note n - first; note n - second; note m typo lost")
-  restored = restore.carry_out(good, Restore { number: 2, id: "k" }, 4)
+  restored = restore.carry_out(good, Restore { number: 2, id: "k" }, 4, dismissed: Set())
   lines = restored.lines()
   expect passes(before_restore(good, lines), lines, restored.next)
   spoiled = each(

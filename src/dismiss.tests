@@ -60,7 +60,7 @@ test "an older list is dismissed by its reasons" {
 }
 
 fn with_damage(remains: Text) -> Snapshot {
-  rebuild.next_snapshot(Snapshot {}, numbered([:unreadable(remains)]))
+  rebuild.next_snapshot(Snapshot {}, numbered([:unreadable(remains)]), dismissed: Set())
 }
 
 test "a damaged journal line can be dismissed" {

@@ -59,8 +59,11 @@ test "a text is shown as it was sent, apart from what's dangerous" (picks: List<
 }
 
 test "every note and every action that was set aside is shown" (start: Start, steps: List<Step>) {
-  snapshot =
-    rebuild.next_snapshot(Snapshot { board: board_of(start.lines) }, numbered(actions_of(steps)))
+  snapshot = rebuild.next_snapshot(
+    Snapshot { board: board_of(start.lines) },
+    numbered(actions_of(steps)),
+    dismissed: Set(),
+  )
   shown = of(snapshot)
   expect snapshot.board.notes.all((id, note) => shown.contains(" {id}: {note.text}"))
   expect snapshot.set_aside.all(item => shown.contains(item.entry.action.line()))

@@ -13,7 +13,7 @@ import ./snapshots { Reason, SetAside, Snapshot }
 import ./verdicts
 
 // `dismissed` has the numbers of the actions that the journal says were dismissed.
-pub fn next_snapshot(good: Snapshot, pending: [Entry], dismissed: Set<Int> = Set()) -> Snapshot {
+pub fn next_snapshot(good: Snapshot, pending: [Entry], dismissed: Set<Int>) -> Snapshot {
   proved require is_sound(good.board)
   claim any verdicts.decide(_, _, _) returned reasons {
     are_fair(good, pending, reasons)

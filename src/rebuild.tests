@@ -164,7 +164,11 @@ test "nor do resent lines that come to light in reverse order" {
 
 // Rebuilds a sound day with one more action in it, and expects the day's own board.
 fn expect_costs_only_itself(good: PlainBoard, day: [Action], at: Int, stray: Action) {
-  next = next_snapshot(Snapshot { board: good.board() }, numbered(day[..at] + [stray] + day[at..]))
+  next = next_snapshot(
+    Snapshot { board: good.board() },
+    numbered(day[..at] + [stray] + day[at..]),
+    dismissed: Set(),
+  )
   expect summary(next) == "{at + 1}" and next.board == good.after_all(day).board()
 }
 
@@ -211,9 +215,9 @@ test "any day is judged as if a resent line before it had never been sent" (
   in_doubt = Map.of(doubted, note => (copy note.name, -1))
   good = Snapshot { board: board_of(Start.full.lines), in_doubt }
   day = numbered(actions_of(steps))
-  without = next_snapshot(good, day)
+  without = next_snapshot(good, day, dismissed: Set())
   for resent in ["a", "b", "c", "gone"].flat_map(place => resends(good.board, place)) {
-    next = next_snapshot(good, [Entry { number: 0, action: resent }] + day)
+    next = next_snapshot(good, [Entry { number: 0, action: resent }] + day, dismissed: Set())
     if next.set_aside.first()?.entry.number == 0 {
       expect next.set_aside[1..] == without.set_aside and next.board == without.board
     }
@@ -325,7 +329,7 @@ test "it matches a slow model, and the board is sound" (from: Start, steps: List
   kept = slow_kept(good, actions_of(steps))
   expected = good.after_all(kept.map(index => pending[index].action))
 
-  next = next_snapshot(Snapshot { board: good.board() }, pending)
+  next = next_snapshot(Snapshot { board: good.board() }, pending, dismissed: Set())
   expect next.board == expected.board() and expected.faults().is_empty()
   expect next.set_aside.map(item => item.entry)
     == pending.filter(entry => not kept.has(entry.number - 1))
@@ -357,7 +361,7 @@ test "it matches the slow model when some actions were dismissed" (
   expect next.board == good.after_all(kept.map(entry => entry.action)).board()
   expect next.set_aside.map(item => item.entry) == pending.filter(entry => not kept.has(entry))
   expect listed_as_dismissed(next) == left_out.map(entry => entry.number).sorted()
-  expect not left_out.is_empty() or next == next_snapshot(saved, pending)
+  expect not left_out.is_empty() or next == next_snapshot(saved, pending, dismissed: Set())
 }
 
 // A `note` line, unless it was resent and set aside.
@@ -386,7 +390,7 @@ test "it matches the slow model over several saves" (from: Start, days: List<Lis
       .filter(last => not last.is_kept)
     board.in_doubt = doubted.map(doubt => doubt.id)
 
-    next = next_snapshot(saved, pending)
+    next = next_snapshot(saved, pending, dismissed: Set())
     expect next.board == board.board()
     expect next.set_aside[saved.set_aside.size..].map(item => item.entry) == left_out
     expect next.in_doubt == Map.of(doubted, doubt => (doubt.id, doubt.number))
@@ -398,7 +402,7 @@ test "it matches the slow model over several saves" (from: Start, days: List<Lis
 // that's listed as harmful does lasting harm in the day as it was sent, once the earlier ones on
 // the list are out. Or else it would spoil the rebuilt day if it were put back.
 fn expect_only_harm_is_set_aside(good: PlainBoard, all: [Action]) {
-  next = next_snapshot(Snapshot { board: good.board() }, numbered(all))
+  next = next_snapshot(Snapshot { board: good.board() }, numbered(all), dismissed: Set())
   harmful = next.set_aside.filter(item => item.reason is :harmful(_))
   blamed = harmful.map(item => item.entry.number - 1)
   day_without = kept_without(blamed, good, all).map(index => all[index])
@@ -452,7 +456,7 @@ test "a note whose id is reused keeps its text until it's resent" (days: List<Li
   var board = plain_board_of(Start.full.lines), at_risk = Map<Text, Text>()
   for steps in days {
     pending = numbered(actions_of(steps), after: saved.through)
-    saved = next_snapshot(saved, pending)
+    saved = next_snapshot(saved, pending, dismissed: Set())
     for entry in pending {
       is_kept = saved.set_aside.all(item => item.entry != entry)
       if entry.action is :add_note(id, _, text) and board.board().notes.get(id) is some(note) {

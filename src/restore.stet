@@ -57,12 +57,7 @@ pub data Restored { next: Snapshot, outcomes: List<Outcome> }
 pub fn Restored.lines(self) -> List<Entry> { @outcomes.map(outcome => outcome.entry) }
 
 // The request mustn't be one that's refused. `number` is the restore's own.
-pub fn carry_out(
-  good: Snapshot,
-  request: Restore,
-  number: Int,
-  dismissed: Set<Int> = Set(),
-) -> Restored {
+pub fn carry_out(good: Snapshot, request: Restore, number: Int, dismissed: Set<Int>) -> Restored {
   proved require is_sound(good.board)
   claim is_sound(result.next.board) and result.next.through == number
 

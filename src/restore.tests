@@ -14,7 +14,7 @@ fn Snapshot.restore(edit self, number: Int, id: Text? = none, group: Text? = non
   place = group.map(word => Place { group: if word == "-" { none } else { word } })
   request = Restore { number, id, place }
   expect refusal(self, request) is none
-  restored = carry_out(self, request, @through + 1)
+  restored = carry_out(self, request, @through + 1, dismissed: Set())
   self = restored.next
   restored.outcomes.map(outcome => outline.notice(outcome))
 }
@@ -221,7 +221,7 @@ test "it matches a slow model, and passes the audit" (start: Start, rounds: Roun
   var saved = Snapshot {}, plain = PlainFolder {}
   for round in rounds {
     day = day_of(start, round, saved)
-    saved = rebuild.next_snapshot(saved, day)
+    saved = rebuild.next_snapshot(saved, day, dismissed: Set())
     plain.save(day)
     for pick in round.picks {
       request = pick.request(saved)
@@ -230,7 +230,7 @@ test "it matches a slow model, and passes the audit" (start: Start, rounds: Roun
       expect (refusal(saved, request) is none) == (expected is not none)
       if expected is none { continue }
 
-      restored = carry_out(saved, request, saved.through + 1)
+      restored = carry_out(saved, request, saved.through + 1, dismissed: Set())
       lines = restored.lines()
       expect audit.passes(audit.before_restore(saved, lines), lines, restored.next)
       saved = restored.next
@@ -266,7 +266,7 @@ test "any listed text can be got rid of, at no cost to another note" (
   set_time_limit(120s)
   var before = Snapshot {}
   for round in rounds {
-    before = rebuild.next_snapshot(before, day_of(start, round, before))
+    before = rebuild.next_snapshot(before, day_of(start, round, before), dismissed: Set())
   }
 
   for item in before.set_aside {
@@ -296,17 +296,17 @@ test "an older board and its rebuild agree from their first restore on" (
 ) {
   set_time_limit(120s)
   morning = day_of(:full, before, Snapshot {})
-  var rebuilt = rebuild.next_snapshot(Snapshot {}, morning)
+  var rebuilt = rebuild.next_snapshot(Snapshot {}, morning, dismissed: Set())
   var live = Snapshot { ..rebuilt, links: Map() }
   for round in rounds {
     day = day_of(:full, round, live)
-    live = rebuild.next_snapshot(live, day)
-    rebuilt = rebuild.next_snapshot(rebuilt, day)
+    live = rebuild.next_snapshot(live, day, dismissed: Set())
+    rebuilt = rebuild.next_snapshot(rebuilt, day, dismissed: Set())
     for pick in round.picks {
       request = Restore { ..pick.request(live), last_unlinked: links.last_unlinked(live) }
       if refusal(live, request) is not none { continue }
-      live = carry_out(live, request, live.through + 1).next
-      rebuilt = carry_out(rebuilt, request, rebuilt.through + 1).next
+      live = carry_out(live, request, live.through + 1, dismissed: Set()).next
+      rebuilt = carry_out(rebuilt, request, rebuilt.through + 1, dismissed: Set()).next
       expect rebuilt == live
     }
 

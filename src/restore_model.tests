@@ -50,7 +50,7 @@ fn Line.places(self) -> Text? {
 // Makes the lines that are kept, and returns them all with their reasons.
 fn PlainFolder.judge(edit self, lines: [Line]) -> List<Line> {
   before = Snapshot { board: @judged.board, in_doubt: @judged.in_doubt }
-  @judged = rebuild.next_snapshot(before, lines.map(line => line.entry()))
+  @judged = rebuild.next_snapshot(before, lines.map(line => line.entry()), dismissed: Set())
   var all = List<Line>(), adding = List<Line>()
   for sent in lines {
     reason = @judged.set_aside.first_where(item => item.entry.number == sent.number)?.reason

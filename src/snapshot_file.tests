@@ -16,7 +16,7 @@ fn machine_with_dd() -> FakeExec {
 fn folder() -> io.Folder { io.Folder.open_or_create("w") }
 
 fn save_after(good: Snapshot, pending: [Entry]) -> Snapshot {
-  next = rebuild.next_snapshot(good, pending)
+  next = rebuild.next_snapshot(good, pending, dismissed: Set())
   replace(folder(), good, pending, next)
   next
 }
@@ -38,7 +38,7 @@ test "a board that was saved with no list of doubts still opens" {
     "\n",
   ]))
 
-  same_day = rebuild.next_snapshot(Snapshot {}, numbered(script("note a - One; note a - Clash")))
+  same_day = saved_after("note a - One; note a - Clash")
   expect load(folder()) == Snapshot { ..same_day, in_doubt: Map() }
 }
 

@@ -36,7 +36,7 @@ fn Expected.add(edit self, step: Step) -> Text {
 }
 
 fn Expected.save(edit self) -> Text {
-  next = rebuild.next_snapshot(@saved, replace(edit @unsaved, []))
+  next = rebuild.next_snapshot(@saved, replace(edit @unsaved, []), dismissed: Set())
   notices =
     next.set_aside[@saved.set_aside.size..].map(item => "{outline.notice(item.outcome())}\n")
   @saved = next
@@ -46,13 +46,13 @@ fn Expected.save(edit self) -> Text {
 // Returns the line to send for a restore or a dismissal, and its replies. One that would be refused
 // isn't sent.
 fn Expected.change_list(edit self, event: Event) -> (Text, Text)? {
-  saved = rebuild.next_snapshot(@saved, @unsaved)
+  saved = rebuild.next_snapshot(@saved, @unsaved, dismissed: Set())
   number = @count + 1
   (line, next, notices) = match event {
     :restore(pick) => {
       request = pick.request(saved)
       if restore.refusal(saved, request) is not none { return none }
-      made = restore.carry_out(saved, request, number)
+      made = restore.carry_out(saved, request, number, dismissed: Set())
       (Action.restore(request).line(), made.next, made.outcomes.map(each => outline.notice(each)))
     }
     :dismiss(position) => {
