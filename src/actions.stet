@@ -88,22 +88,6 @@ pub fn Action.destination(self) -> Item? {
   }
 }
 
-// Returns the notes and groups that the action expects to be there already.
-pub fn Action.needs(self) -> List<Item> {
-  match self {
-    :add_note(_, group, _) | :add_group(_, group, _) => items_of(group)
-    :edit_note(note, _) | :delete_note(note) | :vote(_, note, _) => [:note(note)]
-    :move_note(note, group) => items_of(group) + [:note(note)]
-    :rename_group(group, _) | :remove_group(group) => [:group(group)]
-    :nest_group(group, parent) => items_of(parent) + [:group(group)]
-    :allow(_, _) | :restore(_) | :dismiss(_) | :unreadable(_) => []
-  }
-}
-
-fn items_of(group: Text?) -> List<Item> {
-  if group is some(id) { [:group(id)] } else { [] }
-}
-
 // A line that isn't an action. `expected` says what it should have been.
 pub data Malformed { expected: Text }
 

@@ -1,7 +1,6 @@
 // What a restore has to know about each dependent in the set-aside list, which shows just one
 // reason.
 import ./actions { Entry, Item }
-import ./boards { Board }
 import ./snapshots { Reason, SetAside, Snapshot }
 
 pub data Link {
@@ -14,33 +13,6 @@ pub data Link {
 }
 
 pub fn Link.sources(self) -> List<Int> { [@destination, @subject].filter_map(source => source) }
-
-// Finds the links of one save's dependents.
-pub data Linker {
-  links: Map<Int, Link>,
-  // The notes and groups whose last addition was set aside, with that line's number.
-  withheld: Map<Item, Int> = Map(),
-}
-
-// Takes the save's next action, with the board that it finds.
-pub fn Linker.follow(edit self, entry: Entry, reason: Reason?, board: Board) {
-  if reason is some(why) and why.has_link() {
-    @links[entry.number] = Link {
-      subject: @source_of(entry.action.subject()),
-      destination: @source_of(entry.action.destination()),
-    }
-  }
-
-  if reason is none and @withheld.is_empty() { return }
-  item = entry.action.adds() else return
-  if reason is none {
-    @withheld.swap_remove(item)
-  } else if not board.already_has(entry.action) {
-    @withheld[item] = entry.number
-  }
-}
-
-fn Linker.source_of(self, item: Item?) -> Int? { @withheld.get(try item) }
 
 // Brings `overtaken_by` up to date, once those of the entries that aren't listed have been made.
 pub fn follow_moves(edit links: Map<Int, Link>, listed: [SetAside], entries: [Entry]) {

@@ -1,14 +1,14 @@
 // Builds the next snapshot from the last good one, without the actions that would spoil it.
 import ./actions { Action, Entry, Item }
 import ./audit
-import ./doubts
+import ./dependence { Dependence }
 import ./fairness {
   are_fair, day_of, doubt_after, has_no_mistake, has_none_dismissed, has_note_line, heed_dismissals,
   text_after,
 }
 import ./faults { is_sound }
 import ./harm { board_after }
-import ./links { Linker }
+import ./links
 import ./snapshots { Reason, SetAside, Snapshot }
 import ./verdicts
 
@@ -64,8 +64,8 @@ pub fn next_snapshot(good: Snapshot, pending: [Entry], dismissed: Set<Int>) -> S
   }
 
   reasons = verdicts.decide(good, pending, dismissed)
-  var board = copy good.board, set_aside = copy good.set_aside, in_doubt = copy good.in_doubt
-  var linker = Linker { links: good.links }
+  var board = copy good.board, set_aside = copy good.set_aside, all_links = copy good.links
+  var sources = Dependence { in_doubt: good.in_doubt }
   for index, entry in pending {
     invariant identical(board, board_after(good.board, day_of(pending, reasons), index))
     invariant every at in 0..index {
@@ -77,12 +77,12 @@ pub fn next_snapshot(good: Snapshot, pending: [Entry], dismissed: Set<Int>) -> S
     }
 
     invariant every id: Text {
-      in_doubt.get(id) == doubt_after(good, pending, reasons, index, id)
+      sources.in_doubt.get(id) == doubt_after(good, pending, reasons, index, id)
     }
 
     invariant every id: Text, text: Text {
       if is_at_risk(good, day_of(pending, reasons), pending, index, id, text) {
-        board.text_of(:note(id)) == text and in_doubt.has(id)
+        board.text_of(:note(id)) == text and sources.in_doubt.has(id)
       }
     }
 
@@ -90,7 +90,7 @@ pub fn next_snapshot(good: Snapshot, pending: [Entry], dismissed: Set<Int>) -> S
       if good.in_doubt.has(id)
           and good.board.notes.has(id)
           and not has_note_line(pending, index, id) {
-        board.text_of(:note(id)) == good.board.text_of(:note(id)) and in_doubt.has(id)
+        board.text_of(:note(id)) == good.board.text_of(:note(id)) and sources.in_doubt.has(id)
       }
     }
 
@@ -99,18 +99,21 @@ pub fn next_snapshot(good: Snapshot, pending: [Entry], dismissed: Set<Int>) -> S
       set_aside == good.set_aside
     }
 
-    doubts.follow(edit in_doubt, entry, is_kept: reasons[index] is none, board: board)
-    linker.follow(entry, reasons[index], board)
+    if reasons[index] is some(reason) and reason.has_link() {
+      all_links[entry.number] = sources.link_of(entry.action)
+    }
+
+    sources.follow(entry, is_kept: reasons[index] is none, board: board)
     match reasons[index] {
       some(reason) => set_aside.push(SetAside { entry, reason })
       none => board.apply(entry.action)
     }
   }
 
-  in_doubt.retain((id, _) => board.notes.has(id))
-  links.follow_moves(edit linker.links, set_aside, pending)
+  sources.in_doubt.retain((id, _) => board.notes.has(id))
+  links.follow_moves(edit all_links, set_aside, pending)
   through = pending.last()?.number else good.through
-  next = Snapshot { through, board, set_aside, in_doubt, links: take linker.links }
+  next = Snapshot { through, board, set_aside, in_doubt: take sources.in_doubt, links: all_links }
   proof if are_new(good, pending) {
     prove every index, entry in pending {
       audit.is_listed(entry, next) == (reasons[index] is not none)

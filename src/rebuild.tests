@@ -224,7 +224,7 @@ test "any day is judged as if a resent line before it had never been sent" (
   }
 }
 
-// These two read the words of an action's line, and so share nothing with `adds` and `needs`.
+// These two read the words of an action's line, and so share nothing with the methods of Action.
 fn added_name(action: Action) -> Text? {
   words = action.line().words().map(word => copy word)
   if words[0] == "note" or words[0] == "group" { "{words[0]} {words[1]}" } else { none }

@@ -3,7 +3,7 @@ part proofs/verdicts
 
 import ./actions { Action, Entry, Item }
 import ./blame { Attempt, Harm }
-import ./doubts
+import ./dependence { Dependence }
 import ./fairness {
   added, are_fair, day_of, dismissed_in, doubt_after, doubt_at, harm_in, harms_day_as_sent,
   has_all_dependents, has_no_mistake, has_none_dismissed, has_note_line, has_only_dependents,
@@ -198,12 +198,10 @@ fn Search.replay_without(self, blamed: [Harm?]) -> (List<Reason?>, Attempt) {
     every reason in result.0 { reason is none }
   }
 
-  var reasons = List<Reason?>(), attempt = Attempt.new(@good.board), in_doubt = copy @good.in_doubt
-
-  // The notes and groups whose last addition was set aside, with that action's index.
-  var withheld = Map<Item, Size>()
+  var reasons = List<Reason?>(), attempt = Attempt.new(@good.board)
+  var sources = Dependence { in_doubt: @good.in_doubt }
   for index, entry in @pending {
-    invariant reasons.size == index and are_withheld(@good, @pending, reasons, withheld)
+    invariant reasons.size == index and are_withheld(@good, @pending, reasons, sources.withheld)
     invariant has_all_dependents(@good, @pending, reasons)
       and has_only_dependents(@good, @pending, reasons)
     invariant every item: Item {
@@ -218,7 +216,7 @@ fn Search.replay_without(self, blamed: [Harm?]) -> (List<Reason?>, Attempt) {
     }
 
     invariant every id: Text {
-      in_doubt.get(id) == doubt_after(@good, @pending, reasons, index, id)
+      sources.in_doubt.get(id) == doubt_after(@good, @pending, reasons, index, id)
     }
 
     invariant if @has_nothing_to_leave_out(blamed) {
@@ -228,45 +226,16 @@ fn Search.replay_without(self, blamed: [Harm?]) -> (List<Reason?>, Attempt) {
     reason: Reason? = match blamed[index] {
       some(harm) => :harmful(harm)
       none if @is_dismissed[index] => :dismissed
-      none => match withheld_source(entry.action, withheld) {
-        some(source) => :depends_on(@pending[source].number)
-        none => doubts.source_of(entry.action, in_doubt).map(number => Reason.depends_on(number))
-      }
+      none => sources.source_of(entry.action).map(number => Reason.depends_on(number))
     }
 
     proof kept_lines_end_doubts(@good, @pending, reasons, index)
-    proof verdict_fits(@good, @pending, reasons, withheld, reason)
+    proof verdict_fits(@good, @pending, reasons, sources.withheld, reason)
     proof additions_stay(@good, @pending, reasons, reason)
-    doubts.follow(edit in_doubt, entry, is_kept: reason is none, board: attempt.board)
-    if reason is none {
-      attempt.apply(entry.action)
-      if not withheld.is_empty() and entry.action.adds() is some(item) {
-        withheld.swap_remove(item)
-      }
-    } else {
-      attempt.skip()
-      if entry.action.adds() is some(item) and not attempt.board.already_has(entry.action) {
-        withheld[item] = index
-      }
-    }
-
+    sources.follow(entry, is_kept: reason is none, board: attempt.board)
+    if reason is none { attempt.apply(entry.action) } else { attempt.skip() }
     reasons.push(reason)
   }
 
   (reasons, attempt)
-}
-
-// Returns the index of an action that's set aside, and that this one depends on.
-fn withheld_source(action: Action, withheld: Map<Item, Size>) -> Size? {
-  claim match result {
-    some(source) => any item, index in withheld { index == source and names(action, item) }
-    none => every item, _ in withheld { not names(action, item) }
-  }
-
-  if withheld.is_empty() { return none }
-  for item in action.needs() {
-    if withheld.get(item) is some(source) { return source }
-  }
-
-  none
 }

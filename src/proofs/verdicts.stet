@@ -1,23 +1,25 @@
 // What the search, and each of its replays, keeps true as it goes.
 part of verdicts
 
-// `withheld` has just the items whose last addition was set aside, each with that action's index.
+// `withheld` has just the items whose last addition was set aside, each with that action's number.
 spec fn are_withheld(
   good: Snapshot,
   pending: [Entry],
   reasons: [Reason?],
-  withheld: Map<Item, Size>,
+  withheld: Map<Item, Int>,
 ) -> Bool {
-  (every item, index in withheld {
-    index < reasons.size
-      and reasons[index] is not none
-      and is_last_addition(good, pending, reasons, index, item)
+  (every item, number in withheld {
+    any index in 0..reasons.size {
+      pending.get(index)?.number == number
+        and reasons[index] is not none
+        and is_last_addition(good, pending, reasons, index, item)
+    }
   })
     and every index in 0..reasons.size {
       if added(good, pending, reasons, index) is some(item)
           and reasons[index] is not none
           and is_last_addition(good, pending, reasons, index, item) {
-        withheld.get(item) == index
+        withheld.has(item)
       }
     }
 }
@@ -38,7 +40,7 @@ proof fn verdict_fits(
   good: Snapshot,
   pending: [Entry],
   reasons: [Reason?],
-  withheld: Map<Item, Size>,
+  withheld: Map<Item, Int>,
   next: Reason?,
 ) {
   require reasons.size < pending.size and are_withheld(good, pending, reasons, withheld)
@@ -47,8 +49,8 @@ proof fn verdict_fits(
     none => doubt_at(good, pending, reasons, reasons.size) is none
       and every item, _ in withheld { not names(pending[reasons.size].action, item) }
     some(:depends_on(number)) => doubt_at(good, pending, reasons, reasons.size) == number
-      or any item, index in withheld {
-        pending[index].number == number and names(pending[reasons.size].action, item)
+      or any item, source in withheld {
+        source == number and names(pending[reasons.size].action, item)
       }
     some(:harmful(_) | :dismissed) => true
   }
