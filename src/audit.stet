@@ -116,96 +116,3 @@ pub fn before_restore(good: Snapshot, corrected: [Entry]) -> Snapshot {
 fn text_in(action: Action) -> Text? {
   if action is :add_note(_, _, text) | :edit_note(_, text) { text } else { none }
 }
-
-// Rules 3 and 12. The board is as it was, and so is each listed line that isn't `leaving`. No text
-// goes with those that are.
-pub spec fn survives_dismissal(good: Snapshot, leaving: [Entry], staged: Snapshot) -> Bool {
-  identical(staged.board, good.board)
-    and (every item in good.set_aside { staged.set_aside.has(item) or leaving.has(item.entry) })
-    and loses_no_text(good, staged.set_aside, leaving, 0)
-}
-
-pub spec fn loses_no_text(
-  good: Snapshot,
-  staying: [SetAside],
-  leaving: [Entry],
-  from: Int,
-) -> Bool {
-  every index in max(from, 0)..leaving.size {
-    match leaving[index].action {
-      :add_note(id, _, text) | :edit_note(id, text) => good.board.text_of(:note(id)) == text
-        or (any item in staying { writes(item.entry, id, text) })
-        or is_withdrawn(good, id, text, leaving, index)
-      :unreadable(remains) => not shows_text(remains)
-      else => true
-    }
-  }
-}
-
-spec fn writes(entry: Entry, id: Text, text: Text) -> Bool {
-  entry.action is :add_note(note, _, sent) | :edit_note(note, sent) and note == id and sent == text
-}
-
-// One of the lines writes the text, and a later one deletes or rewrites that very note.
-spec fn is_withdrawn(good: Snapshot, id: Text, text: Text, lines: [Entry], from: Int) -> Bool {
-  any index in max(from, 0)..lines.size {
-    writes(lines[index], id, text)
-      and is_replaced(good, id, origin(good, lines[index]), lines, index + 1)
-  }
-}
-
-spec fn is_replaced(good: Snapshot, id: Text, note: Int?, lines: [Entry], from: Int) -> Bool {
-  any index in max(from, 0)..lines.size {
-    lines[index].action is :delete_note(target) | :edit_note(target, _)
-      and target == id
-      and origin(good, lines[index]) == note
-  }
-}
-
-// Returns the number of the first line that can't leave the list unmade without losing a text.
-pub fn first_lost_text(good: Snapshot, staying: [SetAside], leaving: [Entry]) -> Int? {
-  claim (result is none) == loses_no_text(good, staying, leaving, 0)
-
-  var excused = Set.of(staying.filter_map(item => written_by(item.entry.action)))
-
-  // Going backward, these are the notes that a later line deletes or rewrites.
-  var replaced = Set<(Text, Int?)>(), lost: Int? = none
-  for at, entry in reverse leaving {
-    invariant every id: Text, note: Int? {
-      replaced.has((id, note)) == is_replaced(good, id, note, leaving, at)
-    }
-
-    invariant every id: Text, text: Text {
-      excused.has((id, text))
-        == ((any item in staying { writes(item.entry, id, text) })
-          or is_withdrawn(good, id, text, leaving, at))
-    }
-
-    invariant (lost is none) == loses_no_text(good, staying, leaving, at)
-
-    note = origin(good, entry)
-    if entry.action is :unreadable(remains) and shows_text(remains) { lost = entry.number }
-    if written_by(entry.action) is some((id, text)) {
-      if replaced.has((id, note)) { excused.add((id, text)) }
-      if not excused.has((id, text)) and not shows(good, id, text) { lost = entry.number }
-    }
-
-    if replaced_by(entry.action) is some(id) { replaced.add((id, note)) }
-  }
-
-  lost
-}
-
-// Returns the number of the listed line that added the entry's note, since two may have one id.
-fn origin(good: Snapshot, entry: Entry) -> Int? {
-  if entry.action is :add_note(_, _, _) {
-    entry.number
-  } else {
-    good.links.get(entry.number)?.subject
-  }
-}
-
-// Whether a damaged journal line has the journal's name for a `note` or a `rewrite` in it.
-fn shows_text(remains: Str) -> Bool {
-  remains.contains("add_note") or remains.contains("edit_note")
-}

@@ -1,7 +1,8 @@
-// Takes a listed action off the list, with its dependents, and makes none of them.
+// Takes a listed action off the list, with its dependents, and makes none of them. It's refused
+// if that would lose a note's text.
 import ./actions { Dismissal, Entry }
-import ./audit
-import ./restore { Refusal }
+import ./list_changes { Refusal }
+import ./restore
 import ./snapshots { SetAside, Snapshot }
 
 // Returns what the line `dismiss NUMBER` asks of this list.
@@ -25,7 +26,7 @@ pub fn refusal(good: Snapshot, request: Dismissal) -> Refusal? {
 
   (lines, staying) = divide(good.set_aside, request)
   if lines.is_empty() { return :not_listed(request.number) }
-  :loses_text(try audit.first_lost_text(good, staying, lines))
+  :loses_text(try first_lost_text(good, staying, lines))
 }
 
 // `lines` has the actions that went, in order, as they were listed.
@@ -42,7 +43,7 @@ pub fn carry_out(good: Snapshot, request: Dismissal, number: Int) -> Dismissed {
     and result.next.set_aside == not_going(good.set_aside, request)
 
   // Rule 3. A dismissal that's allowed loses no note's text.
-  claim if is_allowed(good, request) { audit.survives_dismissal(good, result.lines, result.next) }
+  claim if is_allowed(good, request) { survives_dismissal(good, result.lines, result.next) }
 
   (lines, staying) = divide(good.set_aside, request)
   var next = Snapshot { ..good, through: number, set_aside: staying }
@@ -69,6 +70,58 @@ fn divide(listed: [SetAside], request: Dismissal) -> (List<Entry>, List<SetAside
   (lines, staying)
 }
 
+// Returns the number of the first line that can't leave the list unmade without losing a text.
+fn first_lost_text(good: Snapshot, staying: [SetAside], leaving: [Entry]) -> Int? {
+  claim (result is none) == loses_no_text(good, staying, leaving, 0)
+
+  var excused = Set.of(staying.filter_map(item => match item.entry.action {
+    :add_note(id, _, text) | :edit_note(id, text) => some((id, text))
+    else => none
+  }))
+
+  // Going backward, these are the notes that a later line deletes or rewrites.
+  var replaced = Set<(Text, Int?)>(), lost: Int? = none
+  for at, entry in reverse leaving {
+    invariant every id: Text, note: Int? {
+      replaced.has((id, note)) == is_replaced(good, id, note, leaving, at)
+    }
+
+    invariant every id: Text, text: Text {
+      excused.has((id, text))
+        == ((any item in staying { writes(item.entry, id, text) })
+          or is_withdrawn(good, id, text, leaving, at))
+    }
+
+    invariant (lost is none) == loses_no_text(good, staying, leaving, at)
+
+    note = origin(good, entry)
+    if entry.action is :unreadable(remains) and shows_text(remains) { lost = entry.number }
+    if entry.action is :add_note(id, _, text) | :edit_note(id, text) {
+      if replaced.has((id, note)) { excused.add((id, text)) }
+      is_on_board = good.board.notes.get(id) is some(shown) and shown.text == text
+      if not is_on_board and not excused.has((id, text)) { lost = entry.number }
+    }
+
+    if entry.action is :edit_note(id, _) | :delete_note(id) { replaced.add((id, note)) }
+  }
+
+  lost
+}
+
+// Returns the number of the listed line that added the entry's note, since two may have one id.
+fn origin(good: Snapshot, entry: Entry) -> Int? {
+  if entry.action is :add_note(_, _, _) {
+    entry.number
+  } else {
+    good.links.get(entry.number)?.subject
+  }
+}
+
+// Whether a damaged journal line has the journal's name for a `note` or a `rewrite` in it.
+fn shows_text(remains: Str) -> Bool {
+  remains.contains("add_note") or remains.contains("edit_note")
+}
+
 spec fn goes(item: SetAside, request: Dismissal) -> Bool {
   (item.entry.number == request.number or request.dependents.has(item.entry.number))
     and (item.entry.action is :unreadable(_)) == request.is_of_damage
@@ -84,5 +137,45 @@ spec fn not_going(listed: [SetAside], request: Dismissal) -> [SetAside] {
 
 pub spec fn is_allowed(good: Snapshot, request: Dismissal) -> Bool {
   lines = going(good.set_aside, request)
-  not lines.is_empty() and audit.loses_no_text(good, not_going(good.set_aside, request), lines, 0)
+  not lines.is_empty() and loses_no_text(good, not_going(good.set_aside, request), lines, 0)
+}
+
+// Rules 3 and 12. The board is as it was, and so is each listed line that isn't `leaving`. No text
+// goes with those that are.
+pub spec fn survives_dismissal(good: Snapshot, leaving: [Entry], staged: Snapshot) -> Bool {
+  identical(staged.board, good.board)
+    and (every item in good.set_aside { staged.set_aside.has(item) or leaving.has(item.entry) })
+    and loses_no_text(good, staged.set_aside, leaving, 0)
+}
+
+spec fn loses_no_text(good: Snapshot, staying: [SetAside], leaving: [Entry], from: Int) -> Bool {
+  every index in max(from, 0)..leaving.size {
+    match leaving[index].action {
+      :add_note(id, _, text) | :edit_note(id, text) => good.board.text_of(:note(id)) == text
+        or (any item in staying { writes(item.entry, id, text) })
+        or is_withdrawn(good, id, text, leaving, index)
+      :unreadable(remains) => not shows_text(remains)
+      else => true
+    }
+  }
+}
+
+spec fn writes(entry: Entry, id: Text, text: Text) -> Bool {
+  entry.action is :add_note(note, _, sent) | :edit_note(note, sent) and note == id and sent == text
+}
+
+// One of the lines writes the text, and a later one deletes or rewrites that very note.
+spec fn is_withdrawn(good: Snapshot, id: Text, text: Text, lines: [Entry], from: Int) -> Bool {
+  any index in max(from, 0)..lines.size {
+    writes(lines[index], id, text)
+      and is_replaced(good, id, origin(good, lines[index]), lines, index + 1)
+  }
+}
+
+spec fn is_replaced(good: Snapshot, id: Text, note: Int?, lines: [Entry], from: Int) -> Bool {
+  any index in max(from, 0)..lines.size {
+    lines[index].action is :delete_note(target) | :edit_note(target, _)
+      and target == id
+      and origin(good, lines[index]) == note
+  }
 }

@@ -9,21 +9,9 @@ import ./corrections { corrected, redirected, without_ids }
 import ./faults { is_sound }
 import ./harm { board_after }
 import ./links { Link }
-import ./outline
+import ./list_changes { Refusal }
 import ./rebuild
 import ./snapshots { Fate, Outcome, SetAside, Snapshot }
-
-// Why a restore or a dismissal is refused.
-pub type Refusal = not_listed(Int) | unsuitable(Int) | id_taken(Text) | loses_text(Int)
-
-pub fn Refusal.message(self) -> Text {
-  match self {
-    :not_listed(number) => "action {number} isn't set aside"
-    :unsuitable(number) => "action {number} can't be restored that way"
-    :id_taken(id) => "{outline.safe_to_show(id)} is already on the board"
-    :loses_text(number) => "dismissing that would lose the note's text in action {number}"
-  }
-}
 
 pub fn refusal(good: Snapshot, request: Restore) -> Refusal? {
   // `as` can aim a rewrite at any note on the board that isn't in doubt, and at no other.

@@ -7,8 +7,9 @@ import ./dismiss { Dismissed }
 import ./faults
 import ./journal { Backlog, Batch }
 import ./links
+import ./list_changes { Refusal }
 import ./rebuild
-import ./restore { Refusal, Restored }
+import ./restore { Restored }
 import ./snapshot_file
 import ./snapshots { Outcome, Snapshot }
 
@@ -213,7 +214,7 @@ pub fn Saver.save(edit self) -> List<Outcome> {
         and identical(@start, old @start)
         and @since_start == old @since_start + (old @backlog.due)[0]
     } else if save_restore never called {
-      audit.survives_dismissal(old @good, result.map(outcome => outcome.entry), @good)
+      dismiss.survives_dismissal(old @good, result.map(outcome => outcome.entry), @good)
         and identical(@good.in_doubt, old @good.in_doubt)
         and (every outcome in result { outcome.fate is :dismissed })
         and identical(@start, @good)
@@ -328,7 +329,7 @@ fn save_restore(
 fn save_dismissal(folder: io.Folder, good: Snapshot, request: Dismissal, number: Int) -> Dismissed {
   proved require dismiss.is_allowed(good, request)
   claim if succeeds {
-    audit.survives_dismissal(good, result.lines, result.next)
+    dismiss.survives_dismissal(good, result.lines, result.next)
       and identical(result.next.in_doubt, good.in_doubt)
       and result.next.through == number
   }
