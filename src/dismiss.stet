@@ -3,7 +3,7 @@
 import ./actions { Dismissal, Entry }
 import ./list_changes { Refusal }
 import ./restore
-import ./snapshots { SetAside, Snapshot }
+import ./snapshots { Outcome, Save, SetAside, Snapshot }
 
 // Returns what the line `dismiss NUMBER` asks of this list.
 pub fn request_for(good: Snapshot, number: Int) -> Dismissal {
@@ -29,26 +29,26 @@ pub fn refusal(good: Snapshot, request: Dismissal) -> Refusal? {
   :loses_text(try first_lost_text(good, staying, lines))
 }
 
-// `lines` has the actions that went, in order, as they were listed.
-pub data Dismissed { next: Snapshot, lines: List<Entry> }
-
 // The request mustn't be one that's refused. `number` is the dismissal's own.
-pub fn carry_out(good: Snapshot, request: Dismissal, number: Int) -> Dismissed {
+pub fn carry_out(good: Snapshot, request: Dismissal, number: Int) -> Save {
   // Rules 12 and 7. The board and its doubts stay as they are.
   claim identical(result.next.board, good.board) and identical(result.next.in_doubt, good.in_doubt)
   claim result.next.through == number
 
   // Rule 10. The other lines keep their order and their reasons.
-  claim result.lines == going(good.set_aside, request)
+  claim result.outcomes.map(outcome => outcome.entry) == going(good.set_aside, request)
+    and (every outcome in result.outcomes { outcome.fate is :dismissed })
     and result.next.set_aside == not_going(good.set_aside, request)
 
   // Rule 3. A dismissal that's allowed loses no note's text.
-  claim if is_allowed(good, request) { survives_dismissal(good, result.lines, result.next) }
+  claim if is_allowed(good, request) {
+    survives_dismissal(good, result.outcomes.map(outcome => outcome.entry), result.next)
+  }
 
   (lines, staying) = divide(good.set_aside, request)
   var next = Snapshot { ..good, through: number, set_aside: staying }
   for line in lines { next.links.swap_remove(line.number) }
-  Dismissed { next, lines }
+  Save { next, outcomes: lines.map(entry => Outcome { entry, fate: :dismissed }) }
 }
 
 // Returns the lines that go, and those that stay.

@@ -11,7 +11,7 @@ fn Snapshot.dismiss(edit self, number: Int) -> List<Int> {
   dismissed = carry_out(self, request, @through + 1)
   expect dismissed.next.board == @board and dismissed.next.through == @through + 1
   self = dismissed.next
-  dismissed.lines.map(line => line.number)
+  dismissed.lines().map(line => line.number)
 }
 
 fn Snapshot.refusal_of(self, number: Int) -> Refusal? { refusal(self, request_for(self, number)) }

@@ -11,7 +11,7 @@ import ./harm { board_after }
 import ./links { Link }
 import ./list_changes { Refusal }
 import ./rebuild
-import ./snapshots { Fate, Outcome, SetAside, Snapshot }
+import ./snapshots { Fate, Outcome, Save, SetAside, Snapshot }
 
 pub fn refusal(good: Snapshot, request: Restore) -> Refusal? {
   // `as` can aim a rewrite at any note on the board that isn't in doubt, and at no other.
@@ -39,13 +39,9 @@ fn position_of(number: Int, listed: [SetAside]) -> Size? {
   listed.find_where(item => item.entry.number == number)
 }
 
-// `outcomes` has the action and each dependent, in order, with their corrected lines.
-pub data Restored { next: Snapshot, outcomes: List<Outcome> }
-
-pub fn Restored.lines(self) -> List<Entry> { @outcomes.map(outcome => outcome.entry) }
-
-// The request mustn't be one that's refused. `number` is the restore's own.
-pub fn carry_out(good: Snapshot, request: Restore, number: Int, dismissed: Set<Int>) -> Restored {
+// The request mustn't be one that's refused. `number` is the restore's own. The outcomes are for
+// the action and each dependent, with their corrected lines.
+pub fn carry_out(good: Snapshot, request: Restore, number: Int, dismissed: Set<Int>) -> Save {
   proved require is_sound(good.board)
   claim is_sound(result.next.board) and result.next.through == number
 
@@ -89,7 +85,7 @@ pub fn carry_out(good: Snapshot, request: Restore, number: Int, dismissed: Set<I
   var next = Snapshot { ..judged, through: number, set_aside, links: known }
   relink(edit next.links, outcomes, judged.links)
   links.follow_moves(edit next.links, next.set_aside, tried)
-  Restored { next, outcomes }
+  Save { next, outcomes }
 }
 
 // Returns the numbers of the dependents that a restore of the action would take up.

@@ -251,7 +251,7 @@ test "it matches a slow model, and passes the audit" (start: Start, rounds: Roun
 
       dismissed = dismiss.carry_out(saved, request, saved.through + 1)
       saved = dismissed.next
-      expect expected == dismissed.lines.map(line => "{line.number}: {line.action.line()}")
+      expect expected == dismissed.lines().map(line => "{line.number}: {line.action.line()}")
       expect saved.board == plain.board.board() and saved.in_doubt == plain.judged.in_doubt
       expect saved.set_aside.map(item => (item.entry, some(item.reason))) == plain.set_aside()
     }

@@ -3,15 +3,15 @@
 import io
 import ./actions { Action, Dismissal, Entry, Restore }
 import ./audit { every_text_survives }
-import ./dismiss { Dismissed }
+import ./dismiss
 import ./faults
 import ./journal { Backlog, Batch }
 import ./links
 import ./list_changes { Refusal }
 import ./rebuild
-import ./restore { Restored }
+import ./restore
 import ./snapshot_file
-import ./snapshots { Outcome, Snapshot }
+import ./snapshots { Outcome, Save, Snapshot }
 
 pub type Saver {
   folder: io.Folder,
@@ -229,55 +229,66 @@ pub fn Saver.save(edit self) -> List<Outcome> {
     and @is_all_due() == (old self).is_all_due()
 
   pending = @backlog.due[0]
-  var outcomes = List<Outcome>()
-  if pending is [Entry { number, action: :restore(request) }] and @refusal(request) is none {
-    restored = save_restore(@folder, @good, request, number, @backlog.dismissed)
-    @start = proof_only(restored.next)
-    @since_start = proof_only([])
-    @good = restored.next
-    outcomes = restored.outcomes
-  } else if pending is [Entry { number, action: :dismiss(request) }]
-      and @refusal_to_dismiss(request) is none {
-    dismissed = save_dismissal(@folder, @good, request, number)
-    @start = proof_only(dismissed.next)
-    @since_start = proof_only([])
-    @good = dismissed.next
-    outcomes = dismissed.lines.map(entry => Outcome { entry, fate: :dismissed })
-  } else {
-    next = save_actions(@folder, @good, pending, @backlog.dismissed)
-    proof journal.first_due_rises(@backlog, @good.through)
-    proof audit.texts_survive_two_saves(@start, @since_start, @good, pending, next)
-    outcomes = next.set_aside[@good.set_aside.size..].map(item => item.outcome())
-    @since_start = proof_only(@since_start + pending)
-    @good = next
+  list_change = save_list_change(@folder, @good, pending, @backlog.dismissed)
+  spec is_new_start = list_change is not none
+  Save { next, outcomes } =
+    take (list_change else save_actions(@folder, @good, pending, @backlog.dismissed))
+  proof if not is_new_start {
+    journal.first_due_rises(@backlog, @good.through)
+    audit.texts_survive_two_saves(@start, @since_start, @good, pending, next)
   }
 
+  @start = proof_only(if is_new_start { next } else { @start })
+  @since_start = proof_only(if is_new_start { [] } else { @since_start + pending })
+  @good = next
   @saved = proof_only(@saved + pending)
   _ = @backlog.due.remove(0)
   outcomes
 }
 
-fn save_actions(
+// Returns none unless the entries are a restore or a dismissal that can be made. One that a rebuild
+// would now refuse is saved like any other action, and so is set aside.
+fn save_list_change(
   folder: io.Folder,
   good: Snapshot,
   pending: [Entry],
   dismissed: Set<Int>,
-) -> Snapshot {
+) -> Save? {
+  proved require faults.is_sound(good.board)
+
+  [Entry { number, action }] = pending else return none
+  match action {
+    :restore(request) if restore.refusal(good, request) is none =>
+      save_restore(folder, good, request, number, dismissed)
+    :dismiss(request) if dismiss.refusal(good, request) is none =>
+      save_dismissal(folder, good, request, number)
+    else => none
+  }
+}
+
+fn save_actions(folder: io.Folder, good: Snapshot, pending: [Entry], dismissed: Set<Int>) -> Save {
   proved require faults.is_sound(good.board)
   claim if succeeds {
-    faults.is_sound(result.board)
-      and result.through == (pending.last()?.number else good.through)
-      and every_text_survives(good, pending, result)
+    faults.is_sound(result.next.board)
+      and result.next.through == (pending.last()?.number else good.through)
+      and every_text_survives(good, pending, result.next)
       and (every entry in pending {
-        if entry.is_dismissed_edit(dismissed) { audit.is_listed(entry, result) }
+        if entry.is_dismissed_edit(dismissed) { audit.is_listed(entry, result.next) }
       })
-      and good.set_aside.is_prefix_of(result.set_aside)
-      and every item in result.set_aside { good.set_aside.has(item) or pending.has(item.entry) }
+      and good.set_aside.is_prefix_of(result.next.set_aside)
+      and every item in result.next.set_aside {
+        good.set_aside.has(item) or pending.has(item.entry)
+      }
+  }
+
+  claim if succeeds {
+    result.next.set_aside.map(item => item.outcome())
+      == good.set_aside.map(item => item.outcome()) + result.outcomes
   }
 
   claim snapshot_file.replace.calls.size <= 1
   claim if succeeds {
-    any snapshot_file.replace(_, _, _, next) returned _ { identical(result, next) }
+    any snapshot_file.replace(_, _, _, next) returned _ { identical(result.next, next) }
   }
 
   claim before snapshot_file.replace(within, from, entries, _) {
@@ -286,7 +297,8 @@ fn save_actions(
 
   next = rebuild.next_snapshot(good, pending, dismissed)
   snapshot_file.replace(folder, good, pending, next)
-  next
+  outcomes = next.set_aside[good.set_aside.size..].map(item => item.outcome())
+  Save { next, outcomes }
 }
 
 fn save_restore(
@@ -295,7 +307,7 @@ fn save_restore(
   request: Restore,
   number: Int,
   dismissed: Set<Int>,
-) -> Restored {
+) -> Save {
   proved require faults.is_sound(good.board)
   claim if succeeds {
     faults.is_sound(result.next.board)
@@ -320,16 +332,17 @@ fn save_restore(
     }
   }
 
-  restored = restore.carry_out(good, request, number, dismissed)
-  lines = restored.lines()
-  snapshot_file.replace(folder, audit.before_restore(good, lines), lines, restored.next)
-  restored
+  save = restore.carry_out(good, request, number, dismissed)
+  lines = save.lines()
+  snapshot_file.replace(folder, audit.before_restore(good, lines), lines, save.next)
+  save
 }
 
-fn save_dismissal(folder: io.Folder, good: Snapshot, request: Dismissal, number: Int) -> Dismissed {
+fn save_dismissal(folder: io.Folder, good: Snapshot, request: Dismissal, number: Int) -> Save {
   proved require dismiss.is_allowed(good, request)
   claim if succeeds {
-    dismiss.survives_dismissal(good, result.lines, result.next)
+    dismiss.survives_dismissal(good, result.outcomes.map(outcome => outcome.entry), result.next)
+      and (every outcome in result.outcomes { outcome.fate is :dismissed })
       and identical(result.next.in_doubt, good.in_doubt)
       and result.next.through == number
   }
@@ -341,12 +354,12 @@ fn save_dismissal(folder: io.Folder, good: Snapshot, request: Dismissal, number:
 
   claim before snapshot_file.replace(within, _, _, _) { within == folder }
 
-  dismissed = dismiss.carry_out(good, request, number)
+  save = dismiss.carry_out(good, request, number)
 
   // It's audited as a save of no actions, from a snapshot that no longer lists its lines.
-  from = Snapshot { board: good.board, set_aside: dismissed.next.set_aside }
-  snapshot_file.replace(folder, from, [], dismissed.next)
-  dismissed
+  from = Snapshot { board: good.board, set_aside: save.next.set_aside }
+  snapshot_file.replace(folder, from, [], save.next)
+  save
 }
 
 pub fn Saver.saved_through(self) -> Int { @good.through }

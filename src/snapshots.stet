@@ -37,6 +37,11 @@ pub data Snapshot {
 
 pub Snapshot is Json { is_saved = true }
 
+// A new snapshot, with what became of each action that its save has to report, in order.
+pub data Save { next: Snapshot, outcomes: List<Outcome> }
+
+pub fn Save.lines(self) -> List<Entry> { @outcomes.map(outcome => outcome.entry) }
+
 // The part of a snapshot that an app loads.
 data ForApp { through: Int, board: Board, set_aside: List<SetAside>, in_doubt: Map<Text, Int> }
 

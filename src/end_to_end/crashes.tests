@@ -59,7 +59,7 @@ fn Expected.change_list(edit self, event: Event) -> (Text, Text)? {
       request = dismiss.request_for(saved, number_at(position, saved))
       if dismiss.refusal(saved, request) is not none { return none }
       made = dismiss.carry_out(saved, request, number)
-      gone = made.lines.map(each => "dismissed {each.number}: {each.action.line()}")
+      gone = made.lines().map(each => "dismissed {each.number}: {each.action.line()}")
       ("dismiss {request.number}", made.next, gone)
     }
     else => panic("no other event changes the list")
