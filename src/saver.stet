@@ -6,8 +6,7 @@ import ./audit { every_text_survives }
 import ./dismiss
 import ./faults
 import ./journal { Backlog, Batch }
-import ./links
-import ./list_changes { Refusal }
+import ./list_changes { ListChange, Ruling }
 import ./rebuild
 import ./restore
 import ./snapshot_file
@@ -154,15 +153,11 @@ pub fn Saver.accept(edit self, take actions: List<Action>, wants_save: Bool) -> 
   batch.entries()
 }
 
-// Why a restore is refused on the board as it was last saved.
-pub fn Saver.refusal(self, request: Restore) -> Refusal? { restore.refusal(@good, request) }
+// These go by the board as it was last saved.
+pub fn Saver.rule_on(self, change: ListChange) -> Ruling { list_changes.rule_on(@good, change) }
 
-pub fn Saver.last_unlinked(self) -> Int? { links.last_unlinked(@good) }
-
-pub fn Saver.dismissal_of(self, number: Int) -> Dismissal { dismiss.request_for(@good, number) }
-
-pub fn Saver.refusal_to_dismiss(self, request: Dismissal) -> Refusal? {
-  dismiss.refusal(@good, request)
+pub spec fn Saver.refuses(self, change: ListChange) -> Bool {
+  list_changes.is_refused(@good, change)
 }
 
 // Makes the earliest save that's due, and returns what it set aside, restored or dismissed.

@@ -1,8 +1,9 @@
 // The conversation with a board app, which sends a line for each action and gets a line in reply.
 import io
 import tasks
-import ./actions { Action, Restore }
+import ./actions { Action }
 import ./journal
+import ./list_changes { ListChange }
 import ./outline
 import ./saver { Saver }
 
@@ -162,7 +163,7 @@ fn Session.finish(edit self) {
   if @saver.has_unsaved() { @save() }
 }
 
-type Request = act(Action) | restore(Restore) | dismiss(Int) | save | malformed(why: Text)
+type Request = act(Action) | change_list(ListChange) | save | malformed(why: Text)
 
 // Returns none for a blank line or a comment.
 fn request_in(bytes: [u8]) -> Request? {
@@ -171,8 +172,8 @@ fn request_in(bytes: [u8]) -> Request? {
   if line == "save" { return :save }
   action = actions.parse(line) catch e { return :malformed("expected {e.expected}") }
   match action {
-    :restore(request) => :restore(request)
-    :dismiss(request) => :dismiss(request.number)
+    :restore(request) => :change_list(:restore(request))
+    :dismiss(request) => :change_list(:dismiss(request.number))
     else => :act(action)
   }
 }
@@ -182,8 +183,7 @@ fn Session.handle_line(edit self, bytes: [u8]) {
   claim if succeeds and (old self).is_in_step() { @is_in_step() }
   claim if succeeds {
     match request_in(bytes) {
-      some(:restore(request)) => @has_taken(request, old self)
-      some(:dismiss(number)) => @has_dismissed(number, old self)
+      some(:change_list(change)) => @has_settled(change, old self)
       else => @accepted() == (old self).accepted() + actions_in(bytes)
     }
   }
@@ -192,54 +192,35 @@ fn Session.handle_line(edit self, bytes: [u8]) {
   @lines = proof_only(@lines + [bytes])
   match request_in(bytes) else return {
     :act(action) => @unanswered.push(action)
-    :restore(request) => @restore(request)
-    :dismiss(number) => @dismiss(number)
+    :change_list(change) => @change_list(change)
     :save => @save()
     :malformed(why) => @refuse(why)
   }
 }
 
-// The restore has been refused, or is journaled once, after all that came before it. Nothing is
-// left to save.
-spec fn Session.has_taken(self, request: Restore, before: Session) -> Bool {
+// The restore or the dismissal has been refused, or is journaled once, after all that came before
+// it. Nothing is left to save.
+spec fn Session.has_settled(self, change: ListChange, before: Session) -> Bool {
   @unanswered.is_empty()
     and not @saver.has_unsaved()
-    and ((@journaled() == before.accepted() and @saver.refusal(request) is not none)
-      or (@journaled().last() is some(:restore(taken))
-        and Restore { ..taken, last_unlinked: request.last_unlinked } == request
-        and @journaled() == before.accepted() + [:restore(taken)]))
+    and ((@journaled() == before.accepted() and @saver.refuses(change))
+      or (@journaled().last() is some(taken)
+        and list_changes.stands_for(taken, change)
+        and @journaled() == before.accepted() + [taken]))
 }
 
-// A restore shares a journal line with its request to save, so a crash leaves both or neither.
-fn Session.restore(edit self, request: Restore) {
-  claim if succeeds { @has_taken(request, old self) }
+// The change shares a journal line with its request to save, so a crash leaves both or neither.
+fn Session.change_list(edit self, change: ListChange) {
+  claim if succeeds { @has_settled(change, old self) }
 
   if @saver.has_unsaved() or not @unanswered.is_empty() { @save() }
-  if @saver.refusal(request) is some(refusal) { return @refuse(refusal.message()) }
-  @unanswered.push(:restore(Restore { ..request, last_unlinked: @saver.last_unlinked() }))
-  @save()
-}
-
-// The same, for a dismissal.
-spec fn Session.has_dismissed(self, number: Int, before: Session) -> Bool {
-  @unanswered.is_empty()
-    and not @saver.has_unsaved()
-    and ((@journaled() == before.accepted()
-        and @saver.refusal_to_dismiss(@saver.dismissal_of(number)) is not none)
-      or (@journaled().last() is some(:dismiss(taken))
-        and taken.number == number
-        and @journaled() == before.accepted() + [:dismiss(taken)]))
-}
-
-// A dismissal also shares a journal line with its request to save.
-fn Session.dismiss(edit self, number: Int) {
-  claim if succeeds { @has_dismissed(number, old self) }
-
-  if @saver.has_unsaved() or not @unanswered.is_empty() { @save() }
-  request = @saver.dismissal_of(number)
-  if @saver.refusal_to_dismiss(request) is some(refusal) { return @refuse(refusal.message()) }
-  @unanswered.push(:dismiss(request))
-  @save()
+  match take @saver.rule_on(change) {
+    :refused(refusal) => @refuse(refusal.message())
+    :accepted(action) => {
+      @unanswered.push(action)
+      @save()
+    }
+  }
 }
 
 fn Session.refuse(edit self, why: Str) {
