@@ -96,7 +96,7 @@ test "no changed byte goes unnoticed, or changes another line" (position: u16, b
   all = write_four()
   var contents = io.read("w/journal")
   contents[Int(position) % contents.size] = byte
-  backlog = scan(contents, 0).backlog
+  backlog = backlogs.scan(contents, 0).backlog
   found = backlog.due.flat_map(entries => entries) + backlog.pending
   expect found.all(entry => all.has(entry) or entry.action is :unreadable(_))
   expect found == all or found.count(entry => entry.action is :unreadable(_)) == 1
@@ -105,5 +105,5 @@ test "no changed byte goes unnoticed, or changes another line" (position: u16, b
 
 test "a newer version's line isn't mistaken for damage" {
   line = checksums.to_line(`{"first":1,"actions":[{"draw_arrow":[]}]}`)
-  expect scan(line, 0) fails UnknownFormat {}
+  expect backlogs.scan(line, 0) fails UnknownFormat {}
 }

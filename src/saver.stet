@@ -3,9 +3,10 @@
 import io
 import ./actions { Action, Dismissal, Entry, Restore }
 import ./audit { every_text_survives }
+import ./backlogs { Backlog }
 import ./dismiss
 import ./faults
-import ./journal { Backlog, Batch }
+import ./journal { Batch }
 import ./list_changes { ListChange, Ruling }
 import ./rebuild
 import ./restore
@@ -229,7 +230,7 @@ pub fn Saver.save(edit self) -> List<Outcome> {
   Save { next, outcomes } =
     take (list_change else save_actions(@folder, @good, pending, @backlog.dismissed))
   proof if not is_new_start {
-    journal.first_due_rises(@backlog, @good.through)
+    backlogs.first_due_rises(@backlog, @good.through)
     audit.texts_survive_two_saves(@start, @since_start, @good, pending, next)
   }
 
