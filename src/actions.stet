@@ -24,7 +24,7 @@ pub data Restore {
   number: Int,
   id: Text? = none,
   place: Place? = none,
-  // This isn't on the line. It's added for the journal, from `links.last_unlinked`.
+  // This isn't on the line. It's added for the journal, from `older_lists.last_unlinked`.
   last_unlinked: Int? = none,
 }
 

@@ -1,7 +1,7 @@
 // What a restore has to know about each dependent in the set-aside list, which shows just one
 // reason.
 import ./actions { Entry, Item }
-import ./snapshots { Reason, SetAside, Snapshot }
+import ./snapshots { SetAside }
 
 pub data Link {
   // The set-aside lines that added its action's subject and its destination. A delete or a rewrite
@@ -38,33 +38,4 @@ pub fn follow_moves(edit links: Map<Int, Link>, listed: [SetAside], entries: [En
       none
     }
   }
-}
-
-// A line that an older version saved has only its reason to go by. That doesn't say whether a
-// delete or a rewrite is listed just for a doubt, so neither gets a source. `additions` has what
-// each listed line adds.
-pub fn from_reason(item: SetAside, additions: Map<Int, Item?>) -> Link? {
-  :depends_on(source) = item.reason else return none
-  action = item.entry.action
-  if action is :delete_note(_) | :edit_note(_, _) { return none }
-  added = try try additions.get(source)
-  Link {
-    subject: if action.subject() == added { source } else { none },
-    destination: if action.destination() == added { source } else { none },
-  }
-}
-
-// Returns the number of the last dependent that an older version saved.
-pub fn last_unlinked(saved: Snapshot) -> Int? {
-  saved.set_aside.last_where(
-    item => item.reason is :depends_on(_) and not saved.links.has(item.entry.number)
-  )?.entry.number
-}
-
-// A rebuild from the journal finds the links that an older version didn't save. They have to go
-// again at the first restore that was made without them, or it would turn out differently.
-pub fn as_first_seen(links: Map<Int, Link>, last_unlinked: Int?) -> Map<Int, Link> {
-  var seen = copy links
-  if last_unlinked is some(last) and links.has(last) { seen.retain((number, _) => number > last) }
-  seen
 }

@@ -2,7 +2,7 @@
 // a rebuild will need to repeat it, and saved alone.
 import ./actions { Action, Restore }
 import ./dismiss
-import ./links
+import ./older_lists
 import ./outline
 import ./restore
 import ./snapshots { Snapshot }
@@ -23,7 +23,7 @@ pub fn rule_on(good: Snapshot, change: ListChange) -> Ruling {
   match change {
     :restore(request) => {
       if restore.refusal(good, request) is some(refusal) { return :refused(refusal) }
-      :accepted(:restore(Restore { ..request, last_unlinked: links.last_unlinked(good) }))
+      :accepted(:restore(Restore { ..request, last_unlinked: older_lists.last_unlinked(good) }))
     }
     :dismiss(number) => {
       request = dismiss.request_for(good, number)

@@ -10,6 +10,7 @@ import ./faults { is_sound }
 import ./harm { board_after }
 import ./links { Link }
 import ./list_changes { Refusal }
+import ./older_lists
 import ./rebuild
 import ./snapshots { Fate, Outcome, Save, SetAside, Snapshot }
 
@@ -69,7 +70,7 @@ pub fn carry_out(good: Snapshot, request: Restore, number: Int, dismissed: Set<I
     }
   }
 
-  known = links.as_first_seen(good.links, request.last_unlinked)
+  known = older_lists.as_first_seen(good.links, request.last_unlinked)
   proposed = propose(good.set_aside, known, request)
   tried = proposed.filter(outcome => outcome.fate is :restored).map(outcome => outcome.entry)
   today = Snapshot { board: good.board, in_doubt: good.in_doubt }
@@ -102,24 +103,20 @@ fn propose(listed: [SetAside], known: Map<Int, Link>, request: Restore) -> List<
   at = position_of(request.number, listed) else panic("the action is listed")
   named = listed[at].entry
   action = corrected(named.action, request) else panic("the request suits the action")
-  additions = Map.of(listed, item => (item.entry.number, item.entry.action.adds()))
+  var positions = Map<Int, Size>()
+  for position, item in listed { positions[item.entry.number] = position }
+
+  older = older_lists.Guesser.new(listed, positions, at)
   var proposed: List<Outcome> = [Outcome { entry: Entry { ..named, action }, fate: :restored }]
   var taken = Set.of([named.number])
-  added = named.action.adds()
-  later = listed[at + 1..]
-  reused_at = later.find_where(item => item.entry.action.adds() == added) else later.size
-  for index, item in later {
+  for position in at + 1..listed.size {
     invariant are_from_list(proposed, listed)
       and every outcome in proposed { taken.has(outcome.entry.number) }
 
+    item = listed[position]
     number = item.entry.number
-    var link = known.get(number) else links.from_reason(item, additions) else continue
+    link = known.get(number) else older.link_at(position, taken) else continue
     if not link.sources().any(source => taken.has(source)) or not taken.add(number) { continue }
-
-    // An older line's one reason may be another line, though it meant this one's group too.
-    if not known.has(number) and index <= reused_at and item.entry.action.subject() == added {
-      link.subject = named.number
-    }
 
     line = match request.id {
       some(id) => redirected(item.entry.action, link, named.number, id)
@@ -128,7 +125,7 @@ fn propose(listed: [SetAside], known: Map<Int, Link>, request: Restore) -> List<
 
     proposed.push(Outcome {
       entry: Entry { number, action: line },
-      fate: first_fate(line, link, additions, taken),
+      fate: first_fate(line, link, positions, taken),
     })
   }
 
@@ -136,7 +133,7 @@ fn propose(listed: [SetAside], known: Map<Int, Link>, request: Restore) -> List<
 }
 
 // `listed` has each line in the list, and `taken` has those that this restore takes up.
-fn first_fate(line: Action, link: Link, listed: Map<Int, Item?>, taken: Set<Int>) -> Fate {
+fn first_fate(line: Action, link: Link, listed: Map<Int, Size>, taken: Set<Int>) -> Fate {
   for source in link.sources() {
     if listed.has(source) and not taken.has(source) { return :set_aside(:depends_on(source)) }
   }

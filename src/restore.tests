@@ -303,7 +303,7 @@ test "an older board and its rebuild agree from their first restore on" (
     live = rebuild.next_snapshot(live, day, dismissed: Set())
     rebuilt = rebuild.next_snapshot(rebuilt, day, dismissed: Set())
     for pick in round.picks {
-      request = Restore { ..pick.request(live), last_unlinked: links.last_unlinked(live) }
+      request = Restore { ..pick.request(live), last_unlinked: older_lists.last_unlinked(live) }
       if refusal(live, request) is not none { continue }
       live = carry_out(live, request, live.through + 1, dismissed: Set()).next
       rebuilt = carry_out(rebuilt, request, rebuilt.through + 1, dismissed: Set()).next
