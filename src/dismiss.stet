@@ -24,9 +24,9 @@ pub fn request_for(good: Snapshot, number: Int) -> Dismissal {
 pub fn refusal(good: Snapshot, request: Dismissal) -> Refusal? {
   claim (result is none) == is_allowed(good, request)
 
-  (lines, staying) = divide(good.set_aside, request)
-  if lines.is_empty() { return :not_listed(request.number) }
-  :loses_text(try first_lost_text(good, staying, lines))
+  (outcomes, staying) = divide(good.set_aside, request)
+  if outcomes.is_empty() { return :not_listed(request.number) }
+  :loses_text(try first_lost_text(good, staying, outcomes))
 }
 
 // The request mustn't be one that's refused. `number` is the dismissal's own.
@@ -45,33 +45,36 @@ pub fn carry_out(good: Snapshot, request: Dismissal, number: Int) -> Save {
     survives_dismissal(good, result.outcomes.map(outcome => outcome.entry), result.next)
   }
 
-  (lines, staying) = divide(good.set_aside, request)
+  (outcomes, staying) = divide(good.set_aside, request)
   var next = Snapshot { ..good, through: number, set_aside: staying }
-  for line in lines { next.links.swap_remove(line.number) }
-  Save { next, outcomes: lines.map(entry => Outcome { entry, fate: :dismissed }) }
+  for outcome in outcomes { next.links.swap_remove(outcome.entry.number) }
+  Save { next, outcomes }
 }
 
-// Returns the lines that go, and those that stay.
-fn divide(listed: [SetAside], request: Dismissal) -> (List<Entry>, List<SetAside>) {
-  claim result.0 == going(listed, request) and result.1 == not_going(listed, request)
+// Returns an outcome for each line that goes, and the lines that stay.
+fn divide(listed: [SetAside], request: Dismissal) -> (List<Outcome>, List<SetAside>) {
+  claim result.0.map(outcome => outcome.entry) == going(listed, request)
+    and (every outcome in result.0 { outcome.fate is :dismissed })
+    and result.1 == not_going(listed, request)
 
   numbers = Set.of(request.dependents + [request.number])
-  var lines = List<Entry>(), staying = List<SetAside>()
+  var outcomes = List<Outcome>(), staying = List<SetAside>()
   for item in listed {
     // In a rebuild, a damaged line may have the number of an action that was on it.
     is_damage = item.entry.action is :unreadable(_)
     if numbers.has(item.entry.number) and is_damage == request.is_of_damage {
-      lines.push(item.entry)
+      outcomes.push(Outcome { entry: item.entry, fate: :dismissed })
     } else {
       staying.push(item)
     }
   }
 
-  (lines, staying)
+  (outcomes, staying)
 }
 
 // Returns the number of the first line that can't leave the list unmade without losing a text.
-fn first_lost_text(good: Snapshot, staying: [SetAside], leaving: [Entry]) -> Int? {
+fn first_lost_text(good: Snapshot, staying: [SetAside], outcomes: [Outcome]) -> Int? {
+  spec leaving = outcomes.map(outcome => outcome.entry)
   claim (result is none) == loses_no_text(good, staying, leaving, 0)
 
   var excused = Set.of(staying.filter_map(item => match item.entry.action {
@@ -81,7 +84,7 @@ fn first_lost_text(good: Snapshot, staying: [SetAside], leaving: [Entry]) -> Int
 
   // Going backward, these are the notes that a later line deletes or rewrites.
   var replaced = Set<(Text, Int?)>(), lost: Int? = none
-  for at, entry in reverse leaving {
+  for at, outcome in reverse outcomes {
     invariant every id: Text, note: Int? {
       replaced.has((id, note)) == is_replaced(good, id, note, leaving, at)
     }
@@ -94,6 +97,7 @@ fn first_lost_text(good: Snapshot, staying: [SetAside], leaving: [Entry]) -> Int
 
     invariant (lost is none) == loses_no_text(good, staying, leaving, at)
 
+    entry = outcome.entry
     note = origin(good, entry)
     if entry.action is :unreadable(remains) and shows_text(remains) { lost = entry.number }
     if entry.action is :add_note(id, _, text) | :edit_note(id, text) {
