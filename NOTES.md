@@ -73,8 +73,7 @@ Comments in src/ cite these by number.
 - A line may still give as its reason one that has been restored or dismissed, if it's listed for a
   doubt or comes from an older board.
 - Whether a dismissal would lose a text goes by the board as it is now. So a resent line can't be
-  dismissed once its note has changed or gone. A damaged journal line counts as having a note's text
-  if `add_note` or `edit_note` can be read in it.
+  dismissed once its note has changed or gone.
 
 ### Damaged journals
 - A journal line that a crash cut short is listed as set aside, though it was never acknowledged,
@@ -87,8 +86,7 @@ Comments in src/ cite these by number.
   and the run goes on from the board. A cut at the end of a later line can't be noticed.
 - A rebuild repeats a dismissal on just the actions that it took when it was sent, even on an older
   board. If a damaged journal, or an older version's verdicts, leave only some of them listed, those
-  go, and any that the rebuild has kept stay on the board. A dismissal on a line whose numbers go
-  backward is forgotten.
+  go, and any that the rebuild has kept stay on the board.
 - A `restore` or `dismiss` line that a rebuild would now refuse is set aside, and can't itself be
   restored. For a dismissal, that's if none of its actions is listed, or a text would now be lost.
 - Once a dismissed delete or rewrite is out, the rest of its day is judged as if it had never been sent.
