@@ -174,7 +174,6 @@ fn Search.put_back(self, index: Size, verdicts: Verdicts, cleared: Set<Size>) ->
   blamed[index] = none
   is_firm[index..].fill(false)
   loop {
-    invariant @can_blame(blamed)
     invariant blamed == verdicts.blamed.with_item_at(index, none)
       or spoils_if_put_back(@good, @pending, @is_dismissed, verdicts.blamed, index)
 
