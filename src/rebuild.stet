@@ -1,4 +1,5 @@
 // Builds the next snapshot from the last good one, without the actions that would spoil it.
+// verdicts.stet decides which those are.
 import ./actions { Action, Entry, Item }
 import ./audit
 import ./dependence { Dependence }

@@ -134,7 +134,7 @@ fn listed_as_dismissed(next: Snapshot) -> List<Int> {
   next.set_aside.filter(item => item.reason is :dismissed).map(item => item.entry.number)
 }
 
-test "of the dismissed actions, only a delete or a rewrite that would be made is listed as dismissed" {
+test "only a dismissed delete or rewrite that would be made is listed as dismissed" {
   next = rebuilt("rewrite n new; move n -; delete x; delete n", dismissed: [1, 2, 3, 4])
   expect summary(next) == "1 3 4" and listed_as_dismissed(next) == [1, 4]
   expect next.board == board_of("{start}; move n -")

@@ -226,6 +226,8 @@ pub fn Saver.save(edit self) -> List<Outcome> {
 
   pending = @backlog.due[0]
   list_change = save_list_change(@folder, @good, pending, @backlog.dismissed)
+
+  // A restore or a dismissal gives rule 3 a new start, and any other save carries it on.
   spec is_new_start = list_change is not none
   Save { next, outcomes } =
     take (list_change else save_actions(@folder, @good, pending, @backlog.dismissed))
